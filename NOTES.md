@@ -1,0 +1,15 @@
+# Notes
+
+## Open questions about the spec
+- **Who gets the benefit of a doubt that no evidence can settle?** If two customers each have a doubtful coin from one tube, and a refill shows that just one of the two fell, nothing can say whose it was. Both claims stay open, for the ticket office to decide.
+- **What does settling a claim pay?** The spec doesn't say. A coin that's shown to have fallen becomes confirmed, and one that's shown to have stayed becomes debt. The machine never drops that debt by itself, since the customer has left. It pays when the slip is redeemed.
+- **Which coins are there?** Belgium rounds cash to 5 cents, so there's one tube for each coin from 0.05 to 2.00. Any other amount is refused, and not rounded.
+
+## Rules that must always hold
+1. **The books add up.** Confirmed coins, doubtful coins and the remaining debt always add up to the change owed.
+2. **Nobody is paid twice.** No coin is released before the intention to release it is on disk, and a doubtful release is never repeated.
+3. **A promise is kept.** Change is promised only if each tube's lowest possible count covers it, and a power cut doesn't stop the certain part from being paid.
+4. **Nobody is turned away needlessly.** Exact change is found whenever the lowest counts permit it.
+5. **The ranges tell the truth.** What a tube really holds is always inside its range.
+6. **A claim is settled by evidence alone,** never wrongly, and as soon as the evidence allows.
+7. **Nobody is left short without a slip.**
