@@ -1,0 +1,189 @@
+// What the controller knows about the contents of one tube.
+//
+// A doubt is a release or a refill that a power cut interrupted. The controller assumes the worst
+// of each: that the coin fell, or that no coins went in. That gives the tube's `floor`, and the
+// tube really holds the floor plus some *spare* coins, which the doubts left in it.
+//
+// Evidence is about the whole tube, so it limits the total of the spare coins, and not any one
+// doubt's share. The tube therefore keeps a running total after each doubt. What a run of doubts
+// left behind is the difference of two totals.
+import ./coins { Count }
+
+// The numbers from `low` to `high`, both included.
+pub data Range { low: Int, high: Int }
+
+pub fn Range.has(self, number: Int) -> Bool { @low <= number <= @high }
+
+// The sensor reads low when the tube holds `low_mark` coins or fewer.
+pub data Design { capacity: Count, low_mark: Count }
+  where low_mark < capacity, "the low mark has to be below the capacity"
+
+// The counts that agree with a reading of the sensor.
+pub fn Design.counts_if(self, is_low: Bool) -> Range {
+  claim every count in 0..=@capacity { result.has(count) == (is_low == (count <= @low_mark)) }
+
+  if is_low {
+    Range { low: 0, high: @low_mark }
+  } else {
+    Range { low: @low_mark + 1, high: @capacity }
+  }
+}
+
+// The evidence can't be true of any count in the tube's range.
+pub data Contradiction {}
+
+// The spare coins from the doubts so far. There could have been up to `limit` of them, and the
+// evidence leaves from `low` to `high`.
+data Total { limit: Size, low: Size, high: Size }
+
+// `totals[n]` covers the first n doubts.
+pub type Tube { pub readonly design: Design, floor: Int, totals: List<Total> }
+  claim @totals.size >= 1 and @totals[0] == Total { limit: 0, low: 0, high: 0 }
+  claim every total in @totals { total.low <= total.high }
+  claim every i in 1..@totals.size {
+    0 <= @totals[i].low - @totals[i - 1].low <= @totals[i].limit - @totals[i - 1].limit
+      and 0 <= @totals[i].high - @totals[i - 1].high <= @totals[i].limit - @totals[i - 1].limit
+  }
+
+  claim 0 <= @floor + @totals[@totals.size - 1].low
+  claim @floor + @totals[@totals.size - 1].high <= @design.capacity
+
+// A *story* is one way that the doubts may really have gone: the true total of spare coins after
+// each. The claims below say that a tube allows exactly the stories that fit all its evidence.
+pub spec fn Tube.allows(self, story: [Int]) -> Bool {
+  story.size == @totals.size
+    and (every i in 0..story.size { @totals[i].low <= story[i] <= @totals[i].high })
+    and every i in 1..story.size {
+      0 <= story[i] - story[i - 1] <= @totals[i].limit - @totals[i - 1].limit
+    }
+}
+
+pub spec fn Tube.count_in(self, story: [Int]) -> Int { @floor + (story.last() else 0) }
+
+// The story goes on with one more doubt, which left `spare` coins.
+pub spec fn continued(story: [Int], spare: Int) -> [Int] { story + [(story.last() else 0) + spare] }
+
+pub fn Tube.new(design: Design, count: Count) -> Tube {
+  require count <= design.capacity
+  claim result.range() == Range { low: count, high: count }
+  claim result.allows([0])
+
+  Tube { design, floor: count, totals: [Total { limit: 0, low: 0, high: 0 }] }
+}
+
+pub fn Tube.doubt_count(self) -> Size { @totals.size - 1 }
+
+fn Tube.latest(self) -> Total { @totals[@totals.size - 1] }
+
+// The lowest and the highest count that the tube may hold.
+pub fn Tube.range(self) -> Range {
+  claim 0 <= result.low <= result.high <= @design.capacity
+  claim every story: List<Int> {
+    if @allows(story) { result.has(@count_in(story)) }
+  }
+
+  Range { low: @floor + @latest().low, high: @floor + @latest().high }
+}
+
+// How many spare coins were left by the doubts after the first `from`, up to the first `to`.
+pub fn Tube.spare_between(self, from: Size, to: Size) -> Range {
+  require from <= to <= @doubt_count()
+  claim 0 <= result.low <= result.high
+  claim every story: List<Int> {
+    if @allows(story) { result.has(story[to] - story[from]) }
+  }
+
+  (before, after) = (@totals[from], @totals[to])
+  Range {
+    low: max(after.low - before.high, 0),
+    high: min(after.high - before.low, after.limit - before.limit),
+  }
+}
+
+// Notes that one coin has certainly left.
+pub fn Tube.release(edit self) {
+  require @range().low >= 1
+  claim every story: List<Int> {
+    @allows(story) == (old self).allows(story)
+      and @count_in(story) == (old self).count_in(story) - 1
+  }
+
+  @floor -= 1
+}
+
+// Notes that one coin may have left.
+pub fn Tube.doubt_release(edit self) {
+  require @range().low >= 1
+  claim every story: List<Int>, stayed: Int {
+    if (old self).allows(story) {
+      @allows(continued(story, stayed)) == (0 <= stayed <= 1)
+        and @count_in(continued(story, stayed)) == (old self).count_in(story) - 1 + stayed
+    }
+  }
+
+  Total { limit, low, high } = @latest()
+  @floor -= 1
+  @totals.push(Total { limit: limit + 1, low, high: high + 1 })
+}
+
+// Notes that `added` coins went in, and whether they filled the tube.
+pub fn Tube.refill(edit self, added: Count, is_full: Bool) {
+  claim if fails { self == old self }
+  claim every story: List<Int> {
+    count = (old self).count_in(story) + added
+    fits = (old self).allows(story)
+      and count <= @design.capacity
+      and is_full == (count == @design.capacity)
+    if fails { not fits } else { @allows(story) == fits and @count_in(story) == count }
+  }
+
+  room = @design.capacity - added
+  @narrow(if is_full { Range { low: room, high: room } } else { Range { low: 0, high: room - 1 } })
+  @floor += added
+}
+
+// Notes that any number of coins up to `offered` may have gone in.
+pub fn Tube.doubt_refill(edit self, offered: Count) {
+  claim every story: List<Int>, added: Int {
+    if (old self).allows(story) {
+      count = (old self).count_in(story) + added
+      @allows(continued(story, added)) == (0 <= added <= offered and count <= @design.capacity)
+        and @count_in(continued(story, added)) == count
+    }
+  }
+
+  Total { limit, low, high } = @latest()
+  @totals.push(Total {
+    limit: limit + offered,
+    low,
+    high: min(high + offered, @design.capacity - @floor),
+  })
+}
+
+// Notes that the tube's count is in `seen`, and works out what that says about each earlier doubt.
+pub fn Tube.narrow(edit self, seen: Range) {
+  claim if fails { self == old self }
+  claim every story: List<Int> {
+    fits = (old self).allows(story) and seen.has((old self).count_in(story))
+    if fails { not fits } else { @allows(story) == fits }
+  }
+
+  claim @floor == old @floor
+  claim if succeeds {
+    @range().low == max((old self).range().low, seen.low)
+      and @range().high == min((old self).range().high, seen.high)
+  }
+
+  low = max(@range().low, seen.low)
+  high = min(@range().high, seen.high)
+  if low > high { fail Contradiction {} }
+
+  // An earlier total is at most the latest one, and falls short of it by at most what the later
+  // doubts could have left.
+  (fewest, most, limit) = (low - @floor, high - @floor, @latest().limit)
+  @totals = @totals.map(total => Total {
+    limit: total.limit,
+    low: max(total.low, fewest - (limit - total.limit)),
+    high: min(total.high, most),
+  })
+}
