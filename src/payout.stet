@@ -1,0 +1,96 @@
+// One customer's change, and the books for it.
+import arrays
+import ./coins { Coin, Coins, tube_count }
+import ./tube { Tube }
+
+pub type Tubes = [Tube; tube_count]
+
+// In cents. Debt is what the customer certainly hasn't had.
+pub data Account { owed: Int, confirmed: Int, doubtful: Int, debt: Int }
+
+pub fn Account.is_paid(self) -> Bool { @confirmed == @owed }
+
+// Each coin of the plan begins in `to_release`, is `falling` for a moment, and ends in `paid` or in
+// `doubted`. It never goes back.
+pub type Payout {
+  pub readonly number: Size,
+  pub readonly owed: Size,
+  pub readonly to_release: Coins,
+  pub readonly falling: Coin? = none,
+  pub readonly paid: Size = 0,
+  pub readonly doubted: Coins = Coins {},
+  // One payout ends before anything else begins, so its doubts come one after another in each
+  // tube. This is how many doubts each tube had before them.
+  pub readonly earlier_doubts: [Size; tube_count],
+}
+  claim @to_release.cents() + (@falling?.cents else 0) + @paid + @doubted.cents() == @owed
+
+pub fn Payout.new(number: Size, plan: Coins, tubes: Tubes) -> Payout {
+  var earlier_doubts: [Size; tube_count] = [0; tube_count]
+  for i, tube in tubes { earlier_doubts[i] = tube.doubt_count() }
+  Payout { number, owed: plan.cents(), to_release: plan, earlier_doubts }
+}
+
+// The largest coins go first, so that a customer who's interrupted has most of the money already.
+pub fn Payout.next_coin(self) -> Coin? {
+  claim (result is none) == (@to_release.size() == 0)
+  claim if result is some(coin) { @to_release.of(coin) > 0 }
+
+  Coin.all.first_where(coin => @to_release.of(coin) > 0)
+}
+
+pub fn Payout.start_release(edit self, coin: Coin) {
+  require @falling is none, @to_release.of(coin) > 0
+
+  @to_release.counts[Int(coin)] -= 1
+  @falling = coin
+}
+
+pub fn Payout.confirm_release(edit self) {
+  coin = @falling.take() else panic("no coin is falling")
+  @paid += coin.cents
+}
+
+pub fn Payout.doubt_release(edit self) {
+  coin = @falling.take() else panic("no coin is falling")
+  @doubted.counts[Int(coin)] += 1
+}
+
+// What the customer really has, if each tube's doubts went as its story says.
+spec fn Payout.received(self, stories: [List<Int>; tube_count], falling_has_fallen: Bool) -> Int {
+  fallen = Coin.all.sum(coin => {
+    (story, from) = (stories[Int(coin)], @earlier_doubts[Int(coin)])
+    stayed = (story.get(from + @doubted.of(coin)) else 0) - (story.get(from) else 0)
+    coin.cents * (@doubted.of(coin) - stayed)
+  })
+
+  @paid + fallen + if falling_has_fallen { @falling?.cents else 0 } else { 0 }
+}
+
+// The books, by all that's now known of the tubes. A doubted coin counts as confirmed once it's
+// known to have fallen, and as debt once it's known to have stayed.
+pub fn Payout.account(self, tubes: Tubes) -> Account {
+  claim result.confirmed + result.doubtful + result.debt == result.owed == @owed
+  claim result.doubtful >= 0 and result.debt >= 0
+
+  // Nobody is told that they've had money which they haven't, or is owed money which they've had.
+  claim every stories: [List<Int>; tube_count], has_fallen: Bool {
+    if every i in 0..tube_count { tubes[i].allows(stories[i]) } {
+      result.confirmed <= @received(stories, has_fallen) <= @owed - result.debt
+    }
+  }
+
+  stayed = arrays.map(Coin.all, coin => {
+    from = @earlier_doubts[Int(coin)]
+    tubes[Int(coin)].spare_between(from, from + @doubted.of(coin))
+  })
+
+  least_stayed = Coin.all.sum(coin => coin.cents * stayed[Int(coin)].low)
+  most_stayed = Coin.all.sum(coin => coin.cents * stayed[Int(coin)].high)
+  Account {
+    owed: @owed,
+    confirmed: @paid + @doubted.cents() - most_stayed,
+    doubtful: most_stayed - least_stayed + (@falling?.cents else 0),
+    debt: @to_release.cents() + least_stayed,
+  }
+}
