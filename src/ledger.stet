@@ -1,0 +1,125 @@
+// Everything that the controller remembers. It changes only by events, so replaying the journal's
+// events rebuilds it.
+import arrays
+import ./change
+import ./coins { Coin, Coins, Count, tube_count }
+import ./payout { Account, Payout, Tubes }
+import ./tube { Design, Tube }
+
+pub type Event =
+  | promised(plan: Coins)  // A payout begins.
+  | releasing(Coin)        // The coin may fall at any time from now.
+  | released               // It has fallen.
+  | interrupted            // The power failed in between, so it's doubtful.
+  | closed                 // The payout is over, and its receipt or slip has been printed.
+
+// The event can't happen in this state.
+pub data OutOfTurn {}
+
+pub type Ledger {
+  pub readonly tubes: Tubes,
+  pub readonly current: Payout? = none,
+  pub readonly claims: Map<Int, Payout> = Map(),  // The payouts that got a slip, by number.
+  pub readonly payout_count: Size = 0,
+}
+  // Whatever is still to be released is certainly in the tubes.
+  claim if @current is some(payout) {
+    every i in 0..tube_count {
+      falling = if payout.falling is some(coin) and Int(coin) == i { 1 } else { 0 }
+      payout.to_release.counts[i] + falling <= @tubes[i].range().low
+    }
+  }
+
+  // The current payout's doubts are the latest in each tube.
+  claim if @current is some(payout) {
+    every i in 0..tube_count {
+      payout.earlier_doubts[i] + payout.doubted.counts[i] == @tubes[i].doubt_count()
+    }
+  }
+
+pub fn Ledger.new(design: Design, count: Count) -> Ledger {
+  require count <= design.capacity
+
+  Ledger { tubes: [Tube(design, count); tube_count] }
+}
+
+pub fn Ledger.tube(self, coin: Coin) -> read Tube { @tubes[Int(coin)] }
+
+// The coins that are certainly in the tubes.
+pub fn Ledger.lowest(self) -> Coins {
+  claim every i in 0..tube_count { result.counts[i] == @tubes[i].range().low }
+
+  Coins { counts: arrays.map(@tubes, tube => Count(tube.range().low)) }
+}
+
+// Returns the coins for an amount, if it can certainly be paid.
+pub fn Ledger.plan(self, cents: Size) -> Coins? {
+  claim if result is some(plan) { change.pays(plan, cents, @lowest()) }
+  claim every other: Coins {
+    if change.pays(other, cents, @lowest()) { result is not none }
+  }
+
+  change.exact(cents, @lowest())
+}
+
+// Whether coins may be on the move.
+pub fn Ledger.is_moving(self) -> Bool { @current is some(payout) and payout.falling is not none }
+
+// The books of each payout that got a slip, by its number.
+pub fn Ledger.claim_accounts(self) -> Map<Int, Account> {
+  Map.of_pairs(@claims.map((number, payout) => (number, payout.account(@tubes))))
+}
+
+pub fn Ledger.apply(edit self, event: Event) {
+  // A release uses up one coin of the plan for good, so it's never repeated, however it ends.
+  claim if succeeds and event is :releasing(coin) {
+    old @current is some(before)
+      and @current is some(after)
+      and after.to_release.of(coin) == before.to_release.of(coin) - 1
+  }
+
+  claim if old @current is some(before) and @current is some(after) {
+    after.number == before.number
+      and after.owed == before.owed
+      and after.to_release.fits_in(before.to_release)
+  }
+
+  // A payout ends only when its whole plan has been released, and is forgotten only if it's paid.
+  claim if old @current is some(before) and @current is none {
+    event is :closed
+      and before.to_release.size() == 0
+      and before.falling is none
+      and (before.account(@tubes).is_paid() or @claims.get(before.number) == before)
+  }
+
+  match event {
+    :promised(plan) => {
+      if @current is not none or not plan.fits_in(@lowest()) { fail OutOfTurn {} }
+      @payout_count += 1
+      @current = Payout(@payout_count, plan, @tubes)
+    }
+    :releasing(coin) => {
+      edit payout = @current else fail OutOfTurn {}
+      if payout.falling is not none or payout.to_release.of(coin) == 0 { fail OutOfTurn {} }
+      payout.start_release(coin)
+    }
+    :released => {
+      edit payout = @current else fail OutOfTurn {}
+      coin = payout.falling else fail OutOfTurn {}
+      payout.confirm_release()
+      @tubes[Int(coin)].release()
+    }
+    :interrupted => {
+      edit payout = @current else fail OutOfTurn {}
+      coin = payout.falling else fail OutOfTurn {}
+      payout.doubt_release()
+      @tubes[Int(coin)].doubt_release()
+    }
+    :closed => {
+      payout = @current else fail OutOfTurn {}
+      if payout.falling is not none or payout.next_coin() is not none { fail OutOfTurn {} }
+      if not payout.account(@tubes).is_paid() { @claims[payout.number] = payout }
+      @current = none
+    }
+  }
+}

@@ -1,0 +1,57 @@
+import ./tube { Range }
+
+fn after(events: [Event]) -> Ledger {
+  var ledger = Ledger(Design { capacity: 9, low_mark: 0 }, 2)
+  for event in events { ledger.apply(event) }
+  ledger
+}
+
+const three_euros: Event = :promised(Coins { counts: [1, 1, 0, 0, 0, 0] })
+
+const one_doubtful_coin: List<Event> = [
+  three_euros,
+  :releasing(:two_euros),
+  :interrupted,
+  :releasing(:one_euro),
+  :released,
+  :closed,
+]
+
+test "a payout without a power cut leaves no claim" {
+  ledger = after([
+    three_euros,
+    :releasing(:two_euros),
+    :released,
+    :releasing(:one_euro),
+    :released,
+    :closed,
+  ])
+  expect ledger.claims.is_empty() and ledger.lowest().counts == [1, 1, 2, 2, 2, 2]
+}
+
+test "an interrupted release widens the range, and becomes a claim" {
+  ledger = after(one_doubtful_coin)
+  expect ledger.tube(:two_euros).range() == Range { low: 1, high: 2 }
+  expect ledger.claim_accounts()[1] == Account { owed: 300, confirmed: 100, doubtful: 200, debt: 0 }
+}
+
+test "a coin that may be in the tube isn't promised" {
+  ledger = after(one_doubtful_coin)
+  expect ledger.plan(400) == Coins { counts: [1, 1, 2, 0, 0, 0] }
+  expect ledger.plan(470) is not none and ledger.plan(475) is none
+
+  both: Event = :promised(Coins { counts: [2, 0, 0, 0, 0, 0] })
+  expect after(one_doubtful_coin + [both]) fails OutOfTurn {}
+}
+
+test "a doubtful release can't be repeated, and a payout can't be abandoned" {
+  expect after([
+    three_euros,
+    :releasing(:two_euros),
+    :interrupted,
+    :releasing(:two_euros),
+  ]) fails OutOfTurn {}
+  expect after([three_euros, :releasing(:two_euros), :releasing(:one_euro)]) fails OutOfTurn {}
+  expect after([three_euros, :closed]) fails OutOfTurn {}
+  expect after([three_euros, three_euros]) fails OutOfTurn {}
+}
