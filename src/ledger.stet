@@ -1,6 +1,7 @@
 // Everything that the controller remembers. It changes only by events, so replaying the journal's
 // events rebuilds it.
 import arrays
+import bytes { Bytes }
 import ./change
 import ./coins { Coin, Coins, Count, tube_count }
 import ./payout { Account, Payout, Tubes }
@@ -36,6 +37,8 @@ pub type Ledger {
       payout.earlier_doubts[i] + payout.doubted.counts[i] == @tubes[i].doubt_count()
     }
   }
+
+pub Ledger is Bytes
 
 pub fn Ledger.new(design: Design, count: Count) -> Ledger {
   require count <= design.capacity

@@ -1,5 +1,6 @@
 // One customer's change, and the books for it.
 import arrays
+import bytes { Bytes }
 import ./coins { Coin, Coins, tube_count }
 import ./tube { Tube }
 
@@ -24,6 +25,8 @@ pub type Payout {
   pub readonly earlier_doubts: [Size; tube_count],
 }
   claim @to_release.cents() + (@falling?.cents else 0) + @paid + @doubted.cents() == @owed
+
+pub Payout is Bytes
 
 pub fn Payout.new(number: Size, plan: Coins, tubes: Tubes) -> Payout {
   var earlier_doubts: [Size; tube_count] = [0; tube_count]

@@ -7,6 +7,7 @@
 // Evidence is about the whole tube, so it limits the total of the spare coins, and not any one
 // doubt's share. The tube therefore keeps a running total after each doubt. What a run of doubts
 // left behind is the difference of two totals.
+import bytes { Bytes }
 import ./coins { Count }
 
 // The numbers from `low` to `high`, both included.
@@ -47,6 +48,8 @@ pub type Tube { pub readonly design: Design, floor: Int, totals: List<Total> }
 
   claim 0 <= @floor + @totals[@totals.size - 1].low
   claim @floor + @totals[@totals.size - 1].high <= @design.capacity
+
+pub Tube is Bytes
 
 // A *story* is one way that the doubts may really have gone: the true total of spare coins after
 // each. The claims below say that a tube allows exactly the stories that fit all its evidence.

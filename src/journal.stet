@@ -1,0 +1,73 @@
+// Keeps the ledger on disk, as a snapshot and the events since then.
+import bytes { Bytes }
+import error
+import server/wal
+import ./ledger { Event, Ledger }
+
+const log_name = "journal"
+
+// Every start replays the log, so it's kept short.
+const checkpoint_bytes = 64 * 1024
+
+type Record = snapshot(Ledger) | event(Event)
+
+Record is Bytes { is_saved = true }
+
+pub unique type Journal { log: wal.BlockingLog, pub readonly ledger: Ledger }
+
+// Returns false if the record can't be read, or can't follow the earlier ones.
+fn replay(edit ledger: Ledger?, saved: [u8]) -> Bool {
+  match bytes.try_decode<Record>(saved) else return false {
+    :snapshot(snapshot) => ledger = snapshot
+    :event(event) => {
+      edit so_far = ledger else return false
+      so_far.apply(event) catch _ { return false }
+    }
+  }
+
+  true
+}
+
+fn never_set_up() -> error.Error { error.other("the machine hasn't been set up: run init") }
+
+// Starts a journal with the ledger that `set_up` returns. That's only called if there's no journal
+// yet, apart from an empty one that a crash left.
+pub fn create<E>(folder: Path, set_up: fn() -> Ledger fails E) {
+  var ledger: Ledger? = none
+  var log = wal.open_blocking(folder, log_name, saved => replay(edit ledger, saved))
+  if ledger is not none { fail error.other("the machine has already been set up") }
+  log.append(bytes.encode(Record.snapshot(set_up())))
+}
+
+pub fn open(folder: Path) -> Journal {
+  var ledger: Ledger? = none
+  var log = wal.open_blocking(folder, log_name, saved => replay(edit ledger, saved))
+  log.set_checkpoint_size(checkpoint_bytes)
+
+  // Otherwise a power cut might take back records that this run has acted on.
+  if not log.is_ok() {
+    fail error.other("the disk has no room to repair the journal")
+  }
+
+  Journal { log, ledger: ledger else fail never_set_up() }
+}
+
+// Reads the ledger, and changes nothing on disk.
+pub fn read(folder: Path) -> Ledger {
+  var ledger: Ledger? = none
+  wal.read(folder, log_name, saved => replay(edit ledger, saved))
+  ledger else fail never_set_up()
+}
+
+// Applies the event, and returns once it's on disk. After a failure the ledger may be ahead of the
+// disk, so the run has to end.
+pub fn Journal.record(edit self, event: Event) {
+  claim if succeeds { wal.BlockingLog.append returned _ }
+  claim before wal.BlockingLog.append(_, saved) {
+    saved == bytes.encode(Record.event(event)) and Ledger.apply(_, event) returned _
+  }
+
+  @ledger.apply(event)
+  @log.append(bytes.encode(Record.event(event)))
+  @log.checkpoint_if_due(put => put(bytes.encode(Record.snapshot(@ledger))))
+}
