@@ -28,7 +28,7 @@ fn replay(edit ledger: Ledger?, saved: [u8]) -> Bool {
   true
 }
 
-fn never_set_up() -> error.Error { error.other("the machine hasn't been set up: run init") }
+pub fn never_set_up() -> error.Error { error.other("the machine hasn't been set up: run init") }
 
 // Starts a journal with the ledger that `set_up` returns. That's only called if there's no journal
 // yet, apart from an empty one that a crash left.
