@@ -4,23 +4,38 @@
 import cli
 import io
 import system
-import ./coins { Coins, Count, tube_count }
-import ./journal
+import ./coins { Coins, Count, Euros, euros, tube_count }
+import ./controller { Fault, Refusal }
+import ./journal { Journal }
 import ./ledger { Ledger }
+import ./mechanism { Mechanism }
 import ./report
-import ./simulator { World }
+import ./simulator { Conditions, Ordinal, Simulator, World }
 import ./tube { Design }
+
+// Coins leave the tubes only by the function that saves its intention first.
+claim never uses Mechanism.release except [controller.release_coin]
 
 // Pays change from simulated coin tubes, and keeps its books through power cuts.
 data Options {
-  machine: cli.File?,  // the machine's folder (./machine if it's left out)
+  machine: cli.File?,        // the machine's folder (./machine if it's left out)
+  cut_before: Ordinal?,      // cut the power just before this run's Nth movement of coins
+  cut_after: Ordinal?,       // cut the power just after it
+  move_time: Duration = 0s,  // how long each movement takes
   command: Command,
 }
 
+// The upper limit is far above what any tubes can hold, and only keeps the arithmetic in range.
+type Amount = Euros where 0 <= it <= 1_000_000_000_000
+
 type Command =
-  | init(Setup)  // set up a new machine
-  | status       // print what the controller knows of each tube
-  | peek         // print what's really in the simulated tubes
+  | init(Setup)            // set up a new machine
+  | quote(amount: Amount)  // say whether an amount in euros can certainly be paid
+  | pay(amount: Amount)    // pay an amount in euros
+  | start                  // only finish what the last run left unfinished
+  | claims                 // list the claim slips
+  | status                 // print what the controller knows of each tube
+  | peek                   // print what's really in the simulated tubes
 
 data Setup {
   capacity: Count = 100,  // how many coins a tube can hold
@@ -33,6 +48,7 @@ data Setup {
 Options is cli.Cli { machine as "-m --machine FOLDER", command as "COMMAND" }
 Setup is cli.Cli
 
+const refusal_exit_code: u8 = 1
 const fault_exit_code: u8 = 3
 
 fn init(folder: Path, setup: Setup) {
@@ -59,10 +75,27 @@ fn inspect<E>(folder: Path, describe: fn() -> Text fails E) {
   io.write_stdout(text)
 }
 
+// Switches the machine on for a command that uses the mechanism.
+fn operate(folder: Path, options: Options) {
+  _lock = take_turn(folder)
+  var journal = journal.open(folder)
+  Options { cut_before, cut_after, move_time, .. } = options
+  with Mechanism = Simulator.open(folder, Conditions { cut_before, cut_after, move_time }) {
+    controller.start_up(edit journal)
+    match options.command {
+      :quote(amount) => io.write_stdout(report.quote(controller.quote(journal, amount.units)))
+      :pay(amount) => controller.pay(edit journal, amount.units)
+      else => {}
+    }
+  }
+}
+
 fn run(options: Options) {
   folder: Path = if options.machine is some(named) { named.path() } else { "machine" }
   match options.command {
     :init(setup) => init(folder, setup)
+    :quote(_) | :pay(_) | :start => operate(folder, options)
+    :claims => inspect(folder, () => report.claims(journal.read(folder)))
     :status => inspect(folder, () => report.status(journal.read(folder)))
     :peek => inspect(folder, () => report.world(simulator.load(folder)))
   }
@@ -70,6 +103,12 @@ fn run(options: Options) {
 
 fn main() -> u8 {
   options = cli.read<Options>("payout") catch e { return cli.report(e) }
-  run(options) catch e { return io.report(fault_exit_code, "payout: {e}") }
+  run(options) catch e {
+    return match e {
+      Refusal(refusal) => io.report(refusal_exit_code, "payout: {refusal}")
+      else => io.report(fault_exit_code, "payout: {e}")
+    }
+  }
+
   0
 }

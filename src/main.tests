@@ -54,3 +54,73 @@ test "whatever fails during init, the tubes and the journal end up agreeing" wit
     expect output_of("peek").starts_with("tube 2.00: holds {count},")
   })
 }
+
+fn cut(command: Str) {
+  expect run_command(command)
+    == CommandResult { exit_code: 4, stderr: "payout: the power has been cut\n" }
+}
+
+fn refusal(message: Str) -> CommandResult {
+  CommandResult { exit_code: 1, stderr: "payout: {message}\n" }
+}
+
+fn tray() -> Text { output_of("peek").lines()[6].trim_prefix("tray: ") }
+
+// Restarts after a power cut, when the journal may have something to say on standard error.
+fn restart() -> Text {
+  result = run_command("start")
+  expect result.exit_code == 0
+  result.stdout
+}
+
+test "change is quoted and paid" with scenarios {
+  with_machine(7, () => {
+    expect output_of("quote 4.20") == "can pay 4.20\n  2 x 2.00\n  1 x 0.20\n"
+    expect output_of("pay 4.20") == "payout 1: paid 4.20\n"
+    expect output_of("pay 0") == "payout 2: paid 0.00\n"
+    expect tray() == "4.20" and output_of("status").starts_with("tube 2.00: 5\ntube 1.00: 7\n")
+  })
+}
+
+test "an amount that can't be paid exactly moves no coin" with scenarios {
+  with_machine(1, () => {
+    for amount in ["0.03", "0.40", "3.90", "1000000000000.00"] {
+      expect run_command("pay {amount}") == refusal("can't promise exact change for {amount}")
+    }
+
+    for amount in ["-1", "1.005", "two", "99999999999999999999"] {
+      expect run_command("pay {amount}").exit_code == 2
+    }
+
+    expect tray() == "0.00"
+  })
+}
+
+test "after a cut, the certain part is paid and the rest gets a slip" (fell: Bool) with scenarios {
+  with_machine(7, () => {
+    cut(if fell { "--cut-after 2 pay 3.70" } else { "--cut-before 2 pay 3.70" })
+    expect output_of("status").lines()[1] == "tube 1.00: 6 to 7"
+    expect output_of("status").lines()[6]
+      == "payout 1 is unfinished: owed 3.70 = confirmed 2.00 + doubtful 1.00 + debt 0.70"
+
+    expect restart().lines() == [
+      "======== CLAIM SLIP 1 ========",
+      "Change owed               3.70",
+      "Confirmed paid            2.70",
+      "Doubtful                  1.00",
+      "Still due                 0.00",
+      "Your change was interrupted.",
+      "Please keep this slip.",
+    ]
+    expect restart() == ""
+    expect tray() == if fell { "3.70" } else { "2.70" }
+  })
+}
+
+test "a doubtful coin isn't promised to the next customer" with scenarios {
+  with_machine(1, () => {
+    cut("--cut-before 1 pay 2")
+    _ = restart()
+    expect run_command("pay 2") == refusal("can't promise exact change for 2.00")
+  })
+}

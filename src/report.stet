@@ -1,6 +1,7 @@
 // The text that the program prints.
-import ./coins { Coin, euros }
+import ./coins { Coin, Coins, euros }
 import ./ledger { Ledger }
+import ./payout { Account }
 import ./simulator { World }
 import ./tube { Range }
 
@@ -8,10 +9,55 @@ fn range(counts: Range) -> Text {
   if counts.low == counts.high { "{counts.low}" } else { "{counts.low} to {counts.high}" }
 }
 
-pub fn status(ledger: Ledger) -> Text {
+fn books(account: Account) -> Text {
+  "owed {euros(account.owed)} = confirmed {euros(account.confirmed)}"
+    + " + doubtful {euros(account.doubtful)} + debt {euros(account.debt)}"
+}
+
+pub fn quote(plan: Coins) -> Text {
+  var text = "can pay {euros(plan.cents())}\n"
+  for coin in Coin.all {
+    if plan.of(coin) > 0 { text.add("  {plan.of(coin)} x {euros(coin.cents)}\n") }
+  }
+
+  text
+}
+
+// What the customer is given at the end of a payout: a receipt, or else a claim slip.
+pub fn outcome(number: Int, account: Account) -> Text {
+  if account.is_paid() { return "payout {number}: paid {euros(account.owed)}\n" }
+
+  """
+    ======== CLAIM SLIP {number} ========
+    Change owed     {euros(account.owed).pad_start(14)}
+    Confirmed paid  {euros(account.confirmed).pad_start(14)}
+    Doubtful        {euros(account.doubtful).pad_start(14)}
+    Still due       {euros(account.debt).pad_start(14)}
+    Your change was interrupted.
+    Please keep this slip.
+
+    """
+}
+
+pub fn claims(ledger: Ledger) -> Text {
+  var text = ""
+  for number, account in ledger.claim_accounts() { text.add("claim {number}: {books(account)}\n") }
+  text
+}
+
+// Describes the machine as its next start will find it, with any movement in doubt.
+pub fn status(take ledger: Ledger) -> Text {
+  if ledger.is_moving() {
+    ledger.apply(:interrupted) catch _ { panic("coins are moving") }
+  }
+
   var text = ""
   for coin in Coin.all {
     text.add("tube {euros(coin.cents)}: {range(ledger.tube(coin).range())}\n")
+  }
+
+  if ledger.current is some(payout) {
+    text.add("payout {payout.number} is unfinished: {books(payout.account(ledger.tubes))}\n")
   }
 
   text

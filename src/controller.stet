@@ -1,0 +1,84 @@
+// Drives the mechanism, and saves its intention before each movement.
+import io
+import system
+import ./coins { Coin, Coins, euros }
+import ./journal { Journal }
+import ./mechanism { Mechanism }
+import ./report
+
+// A request that the machine turns down, with nothing done.
+pub type Refusal = no_exact_change(cents: Size)
+
+pub Refusal is Shown {
+  fn text(self) -> LogLine {
+    match self {
+      :no_exact_change(cents) => "can't promise exact change for {euros(cents)}"
+    }
+  }
+}
+
+// The mechanism didn't confirm a movement. The next start treats that as it does a power cut.
+pub data Fault { coin: Coin, reason: Text }
+
+pub Fault is Shown {
+  fn text(self) -> LogLine { "tube {euros(@coin.cents)}: {system.unquoted_line(@reason)}" }
+}
+
+// Deals with whatever the last run left unfinished. It has to come before any other work.
+pub fn start_up(edit journal: Journal) {
+  claim if succeeds { journal.ledger.current is none }
+
+  if journal.ledger.is_moving() { journal.record(:interrupted) }
+  finish_payout(edit journal)
+}
+
+// Returns the coins that would pay the amount.
+pub fn quote(journal: Journal, cents: Size) -> Coins {
+  journal.ledger.plan(cents) else fail Refusal.no_exact_change(cents)
+}
+
+pub fn pay(edit journal: Journal, cents: Size) {
+  claim before Journal.record(_, event) {
+    if event is :promised(plan) { plan.cents() == cents }
+  }
+
+  claim if succeeds { journal.ledger.current is none }
+
+  journal.record(:promised(quote(journal, cents)))
+  finish_payout(edit journal)
+}
+
+// Releases the rest of the current payout, if there is one, and prints its receipt or its slip.
+fn finish_payout(edit journal: Journal) {
+  // The printing comes first, so a power cut may repeat a slip, but can't lose it.
+  claim before Journal.record(_, event) {
+    if event is :closed { io.write_stdout returned _ }
+  }
+
+  while journal.ledger.current?.next_coin() is some(coin) { release_coin(edit journal, coin) }
+
+  payout = journal.ledger.current else return
+  io.write_stdout(report.outcome(payout.number, payout.account(journal.ledger.tubes)))
+  journal.record(:closed)
+}
+
+pub fn release_coin(edit journal: Journal, coin: Coin) {
+  // One saved intention allows one release, of that coin.
+  claim before Mechanism.release(released) {
+    last Journal.record(_, event) returned _ and event == :releasing(released)
+  }
+
+  claim Mechanism.release.calls.size <= 1
+
+  // A coin is confirmed only if the mechanism says that it fell.
+  claim before Journal.record(_, event) {
+    if event is :released { Mechanism.release returned :fell }
+  }
+
+  journal.record(:releasing(coin))
+  match Mechanism.release(coin) {
+    :fell => journal.record(:released)
+    :fault(reason) => fail Fault { coin, reason }
+    :timed_out | :canceled | :malformed => fail Fault { coin, reason: "there was no answer" }
+  }
+}
