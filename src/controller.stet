@@ -3,8 +3,10 @@ import io
 import system
 import ./coins { Coin, Coins, euros }
 import ./journal { Journal }
+import ./ledger { Event }
 import ./mechanism { Mechanism }
 import ./report
+import ./tube { Contradiction }
 
 // A request that the machine turns down, with nothing done.
 pub type Refusal = no_exact_change(cents: Size)
@@ -17,7 +19,8 @@ pub Refusal is Shown {
   }
 }
 
-// The mechanism didn't confirm a movement. The next start treats that as it does a power cut.
+// The mechanism didn't confirm a movement, which the next start treats as it does a power cut. Or
+// it reported something that can't be true.
 pub data Fault { coin: Coin, reason: Text }
 
 pub Fault is Shown {
@@ -29,6 +32,7 @@ pub fn start_up(edit journal: Journal) {
   claim if succeeds { journal.ledger.current is none }
 
   if journal.ledger.is_moving() { journal.record(:interrupted) }
+  for coin in Coin.all { read_sensor(edit journal, coin) }
   finish_payout(edit journal)
 }
 
@@ -55,7 +59,12 @@ fn finish_payout(edit journal: Journal) {
     if event is :closed { io.write_stdout returned _ }
   }
 
-  while journal.ledger.current?.next_coin() is some(coin) { release_coin(edit journal, coin) }
+  while journal.ledger.current?.next_coin() is some(coin) {
+    release_coin(edit journal, coin)
+
+    // The coin that makes the sensor change gives the tube's exact count, so no reading is skipped.
+    read_sensor(edit journal, coin)
+  }
 
   payout = journal.ledger.current else return
   io.write_stdout(report.outcome(payout.number, payout.account(journal.ledger.tubes)))
@@ -80,5 +89,22 @@ pub fn release_coin(edit journal: Journal, coin: Coin) {
     :fell => journal.record(:released)
     :fault(reason) => fail Fault { coin, reason }
     :timed_out | :canceled | :malformed => fail Fault { coin, reason: "there was no answer" }
+  }
+}
+
+fn read_sensor(edit journal: Journal, coin: Coin) {
+  is_low = Mechanism.is_low(coin)
+  if journal.ledger.is_news(coin, is_low) { learn(edit journal, coin, :sensed(coin, is_low)) }
+}
+
+// Records evidence about a tube, and prints the claims that it changes.
+fn learn(edit journal: Journal, coin: Coin, evidence: Event) {
+  before = journal.ledger.claim_accounts()
+  journal.record(evidence) catch Contradiction(_) {
+    fail Fault { coin, reason: "it doesn't hold what the journal says" }
+  }
+
+  for number, account in journal.ledger.claim_accounts() {
+    if before.get(number) != account { io.write_stdout(report.claim_line(number, account)) }
   }
 }

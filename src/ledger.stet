@@ -13,6 +13,7 @@ pub type Event =
   | released               // It has fallen.
   | interrupted            // The power failed in between, so it's doubtful.
   | closed                 // The payout is over, and its receipt or slip has been printed.
+  | sensed(Coin, is_low: Bool)
 
 // The event can't happen in this state.
 pub data OutOfTurn {}
@@ -67,6 +68,13 @@ pub fn Ledger.plan(self, cents: Size) -> Coins? {
 
 // Whether coins may be on the move.
 pub fn Ledger.is_moving(self) -> Bool { @current is some(payout) and payout.falling is not none }
+
+// Whether a reading of the sensor would say anything that isn't known.
+pub fn Ledger.is_news(self, coin: Coin, is_low: Bool) -> Bool {
+  known = @tube(coin).range()
+  seen = @tube(coin).design.counts_if(is_low)
+  not (seen.has(known.low) and seen.has(known.high))
+}
 
 // The books of each payout that got a slip, by its number.
 pub fn Ledger.claim_accounts(self) -> Map<Int, Account> {
@@ -123,6 +131,11 @@ pub fn Ledger.apply(edit self, event: Event) {
       if payout.falling is not none or payout.next_coin() is not none { fail OutOfTurn {} }
       if not payout.account(@tubes).is_paid() { @claims[payout.number] = payout }
       @current = none
+    }
+    :sensed(coin, is_low) => {
+      if @is_moving() { fail OutOfTurn {} }
+      edit tube = @tubes[Int(coin)]
+      tube.narrow(tube.design.counts_if(is_low))
     }
   }
 }

@@ -1,5 +1,5 @@
 // These tests run the real main on a simulated computer.
-import server/scenarios { CommandResult, run_command }
+import server/scenarios { CommandResult, read_file, run_command, write_file }
 
 fn with_computer(scene: fn()) { scenarios.run(main, autostart: false, scene) }
 
@@ -122,5 +122,51 @@ test "a doubtful coin isn't promised to the next customer" with scenarios {
     cut("--cut-before 1 pay 2")
     _ = restart()
     expect run_command("pay 2") == refusal("can't promise exact change for 2.00")
+  })
+}
+
+const settled_as_paid =
+  "claim 1 is settled: owed 2.00 = confirmed 2.00 + doubtful 0.00 + debt 0.00\n"
+
+const settled_as_debt =
+  "claim 1 is settled: owed 2.00 = confirmed 0.00 + doubtful 0.00 + debt 2.00\n"
+
+// Leaves claim 1 open, for one coin of 2.00.
+fn leave_a_doubt(fell: Bool) {
+  cut(if fell { "--cut-after 1 pay 2" } else { "--cut-before 1 pay 2" })
+  expect restart().contains("CLAIM SLIP 1")
+  expect output_of("claims")
+    == "claim 1 is open: owed 2.00 = confirmed 0.00 + doubtful 2.00 + debt 0.00\n"
+}
+
+test "the sensor settles a claim as a later payout passes its mark" with scenarios {
+  fell = each(true, false)
+  with_machine(7, () => {
+    leave_a_doubt(fell)
+    expect output_of("pay 2") == "payout 2: paid 2.00\n"
+    settled = if fell { settled_as_paid } else { settled_as_debt }
+    expect output_of("pay 10") == "{settled}payout 3: paid 10.00\n"
+    expect output_of("claims") == settled
+    expect output_of("status").lines()[0] == if fell { "tube 2.00: 0" } else { "tube 2.00: 1" }
+  })
+}
+
+test "there's no slip if the sensor shows at once that the coin fell" with scenarios {
+  with_machine(3, () => {
+    cut("--cut-after 1 pay 2")
+    expect restart() == "payout 1: paid 2.00\n" and output_of("claims") == ""
+  })
+}
+
+test "a tube that someone has emptied stops the machine" with scenarios {
+  with_machine(7, () => {
+    tubes = read_file("machine/tubes.json") else panic("there are no tubes")
+    write_file("machine/tubes.json", tubes.replace("[7,7,", "[7,0,"))
+    expect run_command("pay 2") == CommandResult {
+      exit_code: 3,
+      stderr: "payout: tube 1.00: it doesn't hold what the journal says\n",
+    }
+
+    expect tray() == "0.00"
   })
 }

@@ -39,9 +39,14 @@ pub fn outcome(number: Int, account: Account) -> Text {
     """
 }
 
+pub fn claim_line(number: Int, account: Account) -> Text {
+  state = if account.doubtful > 0 { "open" } else { "settled" }
+  "claim {number} is {state}: {books(account)}\n"
+}
+
 pub fn claims(ledger: Ledger) -> Text {
   var text = ""
-  for number, account in ledger.claim_accounts() { text.add("claim {number}: {books(account)}\n") }
+  for number, account in ledger.claim_accounts() { text.add(claim_line(number, account)) }
   text
 }
 

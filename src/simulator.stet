@@ -63,4 +63,6 @@ pub Simulator is Mechanism {
     @move_to(world) catch e { return :fault("{e}") }
     :fell
   }
+
+  fn is_low(self, coin: Coin) -> Bool { @world.tubes.of(coin) <= @world.design.low_mark }
 }
