@@ -17,6 +17,10 @@ pub table Coin | cents: Int {
 
 pub const tube_count = 6
 
+pub fn Coin.worth(amount: Euros) -> Coin? {
+  Coin.all.first_where(coin => coin.cents == amount.units)
+}
+
 // No real tube comes near this limit. It only keeps the arithmetic in range.
 pub const max_count = 1_000_000_000
 

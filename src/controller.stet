@@ -1,9 +1,9 @@
 // Drives the mechanism, and saves its intention before each movement.
 import io
 import system
-import ./coins { Coin, Coins, euros }
+import ./coins { Coin, Coins, Count, euros }
 import ./journal { Journal }
-import ./ledger { Event }
+import ./ledger { Event, Refill }
 import ./mechanism { Mechanism }
 import ./report
 import ./tube { Contradiction }
@@ -29,7 +29,7 @@ pub Fault is Shown {
 
 // Deals with whatever the last run left unfinished. It has to come before any other work.
 pub fn start_up(edit journal: Journal) {
-  claim if succeeds { journal.ledger.current is none }
+  claim if succeeds { journal.ledger.is_idle() }
 
   if journal.ledger.is_moving() { journal.record(:interrupted) }
   for coin in Coin.all { read_sensor(edit journal, coin) }
@@ -46,7 +46,7 @@ pub fn pay(edit journal: Journal, cents: Size) {
     if event is :promised(plan) { plan.cents() == cents }
   }
 
-  claim if succeeds { journal.ledger.current is none }
+  claim if succeeds { journal.ledger.is_idle() }
 
   journal.record(:promised(quote(journal, cents)))
   finish_payout(edit journal)
@@ -54,6 +54,8 @@ pub fn pay(edit journal: Journal, cents: Size) {
 
 // Releases the rest of the current payout, if there is one, and prints its receipt or its slip.
 fn finish_payout(edit journal: Journal) {
+  claim if succeeds and old journal.ledger.refill is none { journal.ledger.is_idle() }
+
   // The printing comes first, so a power cut may repeat a slip, but can't lose it.
   claim before Journal.record(_, event) {
     if event is :closed { io.write_stdout returned _ }
@@ -90,6 +92,27 @@ pub fn release_coin(edit journal: Journal, coin: Coin) {
     :fault(reason) => fail Fault { coin, reason }
     :timed_out | :canceled | :malformed => fail Fault { coin, reason: "there was no answer" }
   }
+}
+
+pub fn refill(edit journal: Journal, coin: Coin, offered: Count) {
+  // If coins went in unrecorded, they'd be taken for doubtful coins that never fell.
+  claim before Mechanism.load(loaded, count) {
+    last Journal.record(_, event) returned _
+      and event == :refilling(Refill { coin: loaded, offered: count })
+  }
+
+  claim Mechanism.load.calls.size <= 1
+
+  journal.record(:refilling(Refill { coin, offered }))
+  (added, is_full) = match Mechanism.load(coin, offered) {
+    :loaded(added, is_full) => (added, is_full)
+    :fault(reason) => fail Fault { coin, reason }
+    :timed_out | :canceled | :malformed => fail Fault { coin, reason: "there was no answer" }
+  }
+
+  learn(edit journal, coin, :refilled(added, is_full))
+  read_sensor(edit journal, coin)
+  io.write_stdout(report.refill(journal.ledger, coin, added))
 }
 
 fn read_sensor(edit journal: Journal, coin: Coin) {

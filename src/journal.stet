@@ -67,6 +67,10 @@ pub fn Journal.record(edit self, event: Event) {
     saved == bytes.encode(Record.event(event)) and Ledger.apply(_, event) returned _
   }
 
+  // These tell the controller when it's free for another job.
+  claim if succeeds and event is :closed { @ledger.is_idle() }
+  claim if succeeds and event is not :refilling(_) { @ledger.refill is none }
+
   @ledger.apply(event)
   @log.append(bytes.encode(Record.event(event)))
   @log.checkpoint_if_due(put => put(bytes.encode(Record.snapshot(@ledger))))

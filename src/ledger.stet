@@ -11,9 +11,13 @@ pub type Event =
   | promised(plan: Coins)  // A payout begins.
   | releasing(Coin)        // The coin may fall at any time from now.
   | released               // It has fallen.
-  | interrupted            // The power failed in between, so it's doubtful.
+  | interrupted            // The power failed during a release or a refill.
   | closed                 // The payout is over, and its receipt or slip has been printed.
   | sensed(Coin, is_low: Bool)
+  | refilling(Refill)  // The coins may go in at any time from now.
+  | refilled(added: Count, is_full: Bool)
+
+pub data Refill { coin: Coin, offered: Count }
 
 // The event can't happen in this state.
 pub data OutOfTurn {}
@@ -21,9 +25,13 @@ pub data OutOfTurn {}
 pub type Ledger {
   pub readonly tubes: Tubes,
   pub readonly current: Payout? = none,
+  pub readonly refill: Refill? = none,
   pub readonly claims: Map<Int, Payout> = Map(),  // The payouts that got a slip, by number.
   pub readonly payout_count: Size = 0,
 }
+  // The machine does one thing at a time.
+  claim @current is none or @refill is none
+
   // Whatever is still to be released is certainly in the tubes.
   claim if @current is some(payout) {
     every i in 0..tube_count {
@@ -67,7 +75,11 @@ pub fn Ledger.plan(self, cents: Size) -> Coins? {
 }
 
 // Whether coins may be on the move.
-pub fn Ledger.is_moving(self) -> Bool { @current is some(payout) and payout.falling is not none }
+pub fn Ledger.is_moving(self) -> Bool {
+  @refill is not none or (@current is some(payout) and payout.falling is not none)
+}
+
+pub fn Ledger.is_idle(self) -> Bool { @current is none and @refill is none }
 
 // Whether a reading of the sensor would say anything that isn't known.
 pub fn Ledger.is_news(self, coin: Coin, is_low: Bool) -> Bool {
@@ -105,7 +117,7 @@ pub fn Ledger.apply(edit self, event: Event) {
 
   match event {
     :promised(plan) => {
-      if @current is not none or not plan.fits_in(@lowest()) { fail OutOfTurn {} }
+      if not @is_idle() or not plan.fits_in(@lowest()) { fail OutOfTurn {} }
       @payout_count += 1
       @current = Payout(@payout_count, plan, @tubes)
     }
@@ -121,6 +133,10 @@ pub fn Ledger.apply(edit self, event: Event) {
       @tubes[Int(coin)].release()
     }
     :interrupted => {
+      if @refill.take() is some(refill) {
+        return @tubes[Int(refill.coin)].doubt_refill(refill.offered)
+      }
+
       edit payout = @current else fail OutOfTurn {}
       coin = payout.falling else fail OutOfTurn {}
       payout.doubt_release()
@@ -136,6 +152,15 @@ pub fn Ledger.apply(edit self, event: Event) {
       if @is_moving() { fail OutOfTurn {} }
       edit tube = @tubes[Int(coin)]
       tube.narrow(tube.design.counts_if(is_low))
+    }
+    :refilling(refill) => {
+      if not @is_idle() { fail OutOfTurn {} }
+      @refill = refill
+    }
+    :refilled(added, is_full) => {
+      refill = @refill else fail OutOfTurn {}
+      @tubes[Int(refill.coin)].refill(added, is_full)
+      @refill = none
     }
   }
 }

@@ -4,7 +4,7 @@
 import cli
 import io
 import system
-import ./coins { Coins, Count, Euros, euros, tube_count }
+import ./coins { Coin, Coins, Count, Euros, euros, tube_count }
 import ./controller { Fault, Refusal }
 import ./journal { Journal }
 import ./ledger { Ledger }
@@ -13,8 +13,9 @@ import ./report
 import ./simulator { Conditions, Ordinal, Simulator, World }
 import ./tube { Design }
 
-// Coins leave the tubes only by the function that saves its intention first.
+// Coins move only by the functions that save their intention first.
 claim never uses Mechanism.release except [controller.release_coin]
+claim never uses Mechanism.load except [controller.refill]
 
 // Pays change from simulated coin tubes, and keeps its books through power cuts.
 data Options {
@@ -28,14 +29,17 @@ data Options {
 // The upper limit is far above what any tubes can hold, and only keeps the arithmetic in range.
 type Amount = Euros where 0 <= it <= 1_000_000_000_000
 
+type FaceValue = Euros where Coin.worth(it) is not none, "must be 2, 1, 0.50, 0.20, 0.10 or 0.05"
+
 type Command =
-  | init(Setup)            // set up a new machine
-  | quote(amount: Amount)  // say whether an amount in euros can certainly be paid
-  | pay(amount: Amount)    // pay an amount in euros
-  | start                  // only finish what the last run left unfinished
-  | claims                 // list the claim slips
-  | status                 // print what the controller knows of each tube
-  | peek                   // print what's really in the simulated tubes
+  | init(Setup)                             // set up a new machine
+  | quote(amount: Amount)                   // say whether an amount in euros can certainly be paid
+  | pay(amount: Amount)                     // pay an amount in euros
+  | refill(coin: FaceValue, count: Count?)  // load a tube with this many coins, or until it's full
+  | start                                   // only finish what the last run left unfinished
+  | claims                                  // list the claim slips
+  | status                                  // print what the controller knows of each tube
+  | peek                                    // print what's really in the simulated tubes
 
 data Setup {
   capacity: Count = 100,  // how many coins a tube can hold
@@ -85,6 +89,10 @@ fn operate(folder: Path, options: Options) {
     match options.command {
       :quote(amount) => io.write_stdout(report.quote(controller.quote(journal, amount.units)))
       :pay(amount) => controller.pay(edit journal, amount.units)
+      :refill(value, count) => {
+        coin = Coin.worth(value) else panic("a face value is a coin's")
+        controller.refill(edit journal, coin, count else journal.ledger.tube(coin).design.capacity)
+      }
       else => {}
     }
   }
@@ -94,7 +102,7 @@ fn run(options: Options) {
   folder: Path = if options.machine is some(named) { named.path() } else { "machine" }
   match options.command {
     :init(setup) => init(folder, setup)
-    :quote(_) | :pay(_) | :start => operate(folder, options)
+    :quote(_) | :pay(_) | :refill(_, _) | :start => operate(folder, options)
     :claims => inspect(folder, () => report.claims(journal.read(folder)))
     :status => inspect(folder, () => report.status(journal.read(folder)))
     :peek => inspect(folder, () => report.world(simulator.load(folder)))

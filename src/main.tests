@@ -170,3 +170,37 @@ test "a tube that someone has emptied stops the machine" with scenarios {
     expect tray() == "0.00"
   })
 }
+
+test "filling a tube to the top counts it, and settles its claim" with scenarios {
+  fell = each(true, false)
+  with_machine(7, () => {
+    leave_a_doubt(fell)
+    expect output_of("refill 2 1") == "tube 2.00: added 1, now 7 to 8\n"
+    expect output_of("refill 2")
+      == if fell {
+        "{settled_as_paid}tube 2.00: added 3, now 10\n"
+      } else {
+        "{settled_as_debt}tube 2.00: added 2, now 10\n"
+      }
+
+    expect run_command("refill 0.30").exit_code == 2
+  })
+}
+
+test "a refill that leaves room shows that the coin fell" with scenarios {
+  with_machine(7, () => {
+    leave_a_doubt(true)
+    expect output_of("refill 2 3") == "{settled_as_paid}tube 2.00: added 3, now 9\n"
+  })
+}
+
+test "coins from an interrupted refill aren't taken for a coin that stayed" with scenarios {
+  with_machine(7, () => {
+    leave_a_doubt(true)
+    cut("--cut-after 1 refill 2 1")
+    _ = restart()
+    expect output_of("status").lines()[0] == "tube 2.00: 6 to 8"
+    expect output_of("refill 2") == "tube 2.00: added 3, now 10\n"
+    expect output_of("claims").starts_with("claim 1 is open")
+  })
+}

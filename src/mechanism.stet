@@ -1,9 +1,14 @@
 // All that the controller can do to the coin tubes, and all that it can learn of them.
-import ./coins { Coin }
+import ./coins { Coin, Count }
 
 pub port Mechanism {
   // Drops one coin into the tray. Unless this returns :fell, the coin may or may not have fallen.
   release(coin: Coin) within forever -> fell | fault(Text)
+
+  // Loads as many of the offered coins as fit. Unless this returns :loaded, any number of them may
+  // have gone in.
+  load(coin: Coin, offered: Count) within forever
+    -> loaded(added: Count, is_full: Bool) | fault(Text)
 
   // Reads the tube's low-level sensor.
   is_low(coin: Coin) readonly -> Bool

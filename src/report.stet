@@ -9,6 +9,10 @@ fn range(counts: Range) -> Text {
   if counts.low == counts.high { "{counts.low}" } else { "{counts.low} to {counts.high}" }
 }
 
+pub fn refill(ledger: Ledger, coin: Coin, added: Int) -> Text {
+  "tube {euros(coin.cents)}: added {added}, now {range(ledger.tube(coin).range())}\n"
+}
+
 fn books(account: Account) -> Text {
   "owed {euros(account.owed)} = confirmed {euros(account.confirmed)}"
     + " + doubtful {euros(account.doubtful)} + debt {euros(account.debt)}"

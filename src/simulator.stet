@@ -3,7 +3,7 @@
 import io
 import json { Json }
 import tasks
-import ./coins { Coin, Coins, tube_count }
+import ./coins { Coin, Coins, Count, tube_count }
 import ./mechanism { Mechanism }
 import ./tube { Design }
 
@@ -62,6 +62,15 @@ pub Simulator is Mechanism {
     world.tray[Int(coin)] += 1
     @move_to(world) catch e { return :fault("{e}") }
     :fell
+  }
+
+  fn load(edit self, coin: Coin, offered: Count) -> Mechanism.load {
+    room = @world.design.capacity - @world.tubes.of(coin)
+    added = min(offered, room)
+    var world = copy @world
+    world.tubes.counts[Int(coin)] += added
+    @move_to(world) catch e { return :fault("{e}") }
+    :loaded(added, added == room)
   }
 
   fn is_low(self, coin: Coin) -> Bool { @world.tubes.of(coin) <= @world.design.low_mark }
