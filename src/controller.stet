@@ -9,12 +9,19 @@ import ./report
 import ./tube { Contradiction }
 
 // A request that the machine turns down, with nothing done.
-pub type Refusal = no_exact_change(cents: Size)
+pub type Refusal =
+  | no_exact_change(cents: Size)
+  | no_claim(Int)
+  | claim_is_open(Int)
+  | nothing_due(Int)
 
 pub Refusal is Shown {
   fn text(self) -> LogLine {
     match self {
       :no_exact_change(cents) => "can't promise exact change for {euros(cents)}"
+      :no_claim(number) => "there's no claim {number}"
+      :claim_is_open(number) => "claim {number} is still in doubt"
+      :nothing_due(number) => "nothing is due on claim {number}"
     }
   }
 }
@@ -49,6 +56,17 @@ pub fn pay(edit journal: Journal, cents: Size) {
   claim if succeeds { journal.ledger.is_idle() }
 
   journal.record(:promised(quote(journal, cents)))
+  finish_payout(edit journal)
+}
+
+// Pays the debt on a claim that has been settled.
+pub fn redeem(edit journal: Journal, number: Size) {
+  claim if succeeds { journal.ledger.is_idle() }
+
+  account = journal.ledger.claim_account(number) else fail Refusal.no_claim(number)
+  if account.doubtful > 0 { fail Refusal.claim_is_open(number) }
+  if account.debt == 0 { fail Refusal.nothing_due(number) }
+  journal.record(:redeemed(number, quote(journal, account.debt)))
   finish_payout(edit journal)
 }
 

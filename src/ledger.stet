@@ -16,6 +16,7 @@ pub type Event =
   | sensed(Coin, is_low: Bool)
   | refilling(Refill)  // The coins may go in at any time from now.
   | refilled(added: Count, is_full: Bool)
+  | redeemed(number: Size, plan: Coins)  // A settled claim's payout goes on, to pay its debt.
 
 pub data Refill { coin: Coin, offered: Count }
 
@@ -29,6 +30,8 @@ pub type Ledger {
   pub readonly claims: Map<Int, Payout> = Map(),  // The payouts that got a slip, by number.
   pub readonly payout_count: Size = 0,
 }
+  claim every number, payout in @claims { payout.number == number }
+
   // The machine does one thing at a time.
   claim @current is none or @refill is none
 
@@ -88,9 +91,16 @@ pub fn Ledger.is_news(self, coin: Coin, is_low: Bool) -> Bool {
   not (seen.has(known.low) and seen.has(known.high))
 }
 
+// The books of the payout that got this slip. While it's being redeemed, they're the current ones.
+pub fn Ledger.claim_account(self, number: Int) -> Account? {
+  closed = try @claims.get(number)
+  payout = if @current is some(open) and open.number == number { open } else { closed }
+  payout.account(@tubes)
+}
+
 // The books of each payout that got a slip, by its number.
 pub fn Ledger.claim_accounts(self) -> Map<Int, Account> {
-  Map.of_pairs(@claims.map((number, payout) => (number, payout.account(@tubes))))
+  Map.of_pairs(@claims.filter_map((number, _) => (number, try @claim_account(number))))
 }
 
 pub fn Ledger.apply(edit self, event: Event) {
@@ -113,6 +123,21 @@ pub fn Ledger.apply(edit self, event: Event) {
       and before.to_release.size() == 0
       and before.falling is none
       and (before.account(@tubes).is_paid() or @claims.get(before.number) == before)
+  }
+
+  // A slip is redeemed for just what its customer certainly hasn't had.
+  claim if succeeds and event is :redeemed(number, plan) {
+    (old self).claim_account(number) is some(account)
+      and account.doubtful == 0
+      and plan.cents() == account.debt
+      and @current is some(payout)
+      and payout.number == number
+      and payout.paid == account.confirmed
+  }
+
+  // What it's paid is then kept under its number, so it can't be redeemed for that again.
+  claim if old @current is some(before) and @current is none and (old @claims).has(before.number) {
+    @claims.get(before.number) == before
   }
 
   match event {
@@ -145,7 +170,8 @@ pub fn Ledger.apply(edit self, event: Event) {
     :closed => {
       payout = @current else fail OutOfTurn {}
       if payout.falling is not none or payout.next_coin() is not none { fail OutOfTurn {} }
-      if not payout.account(@tubes).is_paid() { @claims[payout.number] = payout }
+      has_slip = @claims.has(payout.number) or not payout.account(@tubes).is_paid()
+      if has_slip { @claims[payout.number] = payout }
       @current = none
     }
     :sensed(coin, is_low) => {
@@ -161,6 +187,13 @@ pub fn Ledger.apply(edit self, event: Event) {
       refill = @refill else fail OutOfTurn {}
       @tubes[Int(refill.coin)].refill(added, is_full)
       @refill = none
+    }
+    :redeemed(number, plan) => {
+      if not @is_idle() or not plan.fits_in(@lowest()) { fail OutOfTurn {} }
+      payout = @claims.get(number) else fail OutOfTurn {}
+      account = payout.account(@tubes)
+      if account.doubtful > 0 or plan.cents() != account.debt { fail OutOfTurn {} }
+      @current = payout.reopened(plan, @tubes)
     }
   }
 }

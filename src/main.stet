@@ -36,6 +36,7 @@ type Command =
   | quote(amount: Amount)                   // say whether an amount in euros can certainly be paid
   | pay(amount: Amount)                     // pay an amount in euros
   | refill(coin: FaceValue, count: Count?)  // load a tube with this many coins, or until it's full
+  | redeem(slip: Size)                      // pay what's due on a settled claim
   | start                                   // only finish what the last run left unfinished
   | claims                                  // list the claim slips
   | status                                  // print what the controller knows of each tube
@@ -93,6 +94,7 @@ fn operate(folder: Path, options: Options) {
         coin = Coin.worth(value) else panic("a face value is a coin's")
         controller.refill(edit journal, coin, count else journal.ledger.tube(coin).design.capacity)
       }
+      :redeem(slip) => controller.redeem(edit journal, slip)
       else => {}
     }
   }
@@ -102,7 +104,7 @@ fn run(options: Options) {
   folder: Path = if options.machine is some(named) { named.path() } else { "machine" }
   match options.command {
     :init(setup) => init(folder, setup)
-    :quote(_) | :pay(_) | :refill(_, _) | :start => operate(folder, options)
+    :quote(_) | :pay(_) | :refill(_, _) | :redeem(_) | :start => operate(folder, options)
     :claims => inspect(folder, () => report.claims(journal.read(folder)))
     :status => inspect(folder, () => report.status(journal.read(folder)))
     :peek => inspect(folder, () => report.world(simulator.load(folder)))

@@ -76,8 +76,8 @@ fn restart() -> Text {
 test "change is quoted and paid" with scenarios {
   with_machine(7, () => {
     expect output_of("quote 4.20") == "can pay 4.20\n  2 x 2.00\n  1 x 0.20\n"
-    expect output_of("pay 4.20") == "payout 1: paid 4.20\n"
-    expect output_of("pay 0") == "payout 2: paid 0.00\n"
+    expect output_of("pay 4.20") == "payout 1: 4.20 paid in full\n"
+    expect output_of("pay 0") == "payout 2: 0.00 paid in full\n"
     expect tray() == "4.20" and output_of("status").starts_with("tube 2.00: 5\ntube 1.00: 7\n")
   })
 }
@@ -143,9 +143,9 @@ test "the sensor settles a claim as a later payout passes its mark" with scenari
   fell = each(true, false)
   with_machine(7, () => {
     leave_a_doubt(fell)
-    expect output_of("pay 2") == "payout 2: paid 2.00\n"
+    expect output_of("pay 2") == "payout 2: 2.00 paid in full\n"
     settled = if fell { settled_as_paid } else { settled_as_debt }
-    expect output_of("pay 10") == "{settled}payout 3: paid 10.00\n"
+    expect output_of("pay 10") == "{settled}payout 3: 10.00 paid in full\n"
     expect output_of("claims") == settled
     expect output_of("status").lines()[0] == if fell { "tube 2.00: 0" } else { "tube 2.00: 1" }
   })
@@ -154,7 +154,7 @@ test "the sensor settles a claim as a later payout passes its mark" with scenari
 test "there's no slip if the sensor shows at once that the coin fell" with scenarios {
   with_machine(3, () => {
     cut("--cut-after 1 pay 2")
-    expect restart() == "payout 1: paid 2.00\n" and output_of("claims") == ""
+    expect restart() == "payout 1: 2.00 paid in full\n" and output_of("claims") == ""
   })
 }
 
@@ -202,5 +202,33 @@ test "coins from an interrupted refill aren't taken for a coin that stayed" with
     expect output_of("status").lines()[0] == "tube 2.00: 6 to 8"
     expect output_of("refill 2") == "tube 2.00: added 3, now 10\n"
     expect output_of("claims").starts_with("claim 1 is open")
+  })
+}
+
+test "a slip is redeemed once, and only for a coin that stayed" with scenarios {
+  fell = each(true, false)
+  with_machine(7, () => {
+    leave_a_doubt(fell)
+    expect run_command("redeem 1") == refusal("claim 1 is still in doubt")
+    expect run_command("redeem 2") == refusal("there's no claim 2")
+    _ = output_of("refill 2")
+    if not fell {
+      expect output_of("redeem 1") == "payout 1: 2.00 paid in full\n"
+    }
+
+    expect run_command("redeem 1") == refusal("nothing is due on claim 1")
+    expect output_of("claims") == settled_as_paid and tray() == "2.00"
+  })
+}
+
+test "a cut while a slip is redeemed opens its claim again" with scenarios {
+  with_machine(7, () => {
+    leave_a_doubt(false)
+    _ = output_of("refill 2")
+    cut("--cut-after 1 redeem 1")
+    expect output_of("claims").starts_with("claim 1 is open")
+    expect restart().contains("CLAIM SLIP 1")
+    expect run_command("redeem 1") == refusal("claim 1 is still in doubt")
+    expect output_of("refill 2").starts_with(settled_as_paid) and tray() == "2.00"
   })
 }

@@ -34,6 +34,13 @@ pub fn Payout.new(number: Size, plan: Coins, tubes: Tubes) -> Payout {
   Payout { number, owed: plan.cents(), to_release: plan, earlier_doubts }
 }
 
+// Takes up a payout whose doubts have all been settled, to pay its debt with `plan`.
+pub fn Payout.reopened(self, plan: Coins, tubes: Tubes) -> Payout {
+  require plan.cents() <= @owed
+
+  Payout { ..Payout(@number, plan, tubes), owed: @owed, paid: @owed - plan.cents() }
+}
+
 // The largest coins go first, so that a customer who's interrupted has most of the money already.
 pub fn Payout.next_coin(self) -> Coin? {
   claim (result is none) == (@to_release.size() == 0)

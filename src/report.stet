@@ -29,7 +29,9 @@ pub fn quote(plan: Coins) -> Text {
 
 // What the customer is given at the end of a payout: a receipt, or else a claim slip.
 pub fn outcome(number: Int, account: Account) -> Text {
-  if account.is_paid() { return "payout {number}: paid {euros(account.owed)}\n" }
+  if account.is_paid() {
+    return "payout {number}: {euros(account.owed)} paid in full\n"
+  }
 
   """
     ======== CLAIM SLIP {number} ========
