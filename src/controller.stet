@@ -14,6 +14,7 @@ pub type Refusal =
   | no_claim(Int)
   | claim_is_open(Int)
   | nothing_due(Int)
+  | old_sale(last: Int)
 
 pub Refusal is Shown {
   fn text(self) -> LogLine {
@@ -22,6 +23,7 @@ pub Refusal is Shown {
       :no_claim(number) => "there's no claim {number}"
       :claim_is_open(number) => "claim {number} is still in doubt"
       :nothing_due(number) => "nothing is due on claim {number}"
+      :old_sale(last) => "a new sale needs a number above {last}"
     }
   }
 }
@@ -48,14 +50,20 @@ pub fn quote(journal: Journal, cents: Size) -> Coins {
   journal.ledger.plan(cents) else fail Refusal.no_exact_change(cents)
 }
 
-pub fn pay(edit journal: Journal, cents: Size) {
+// Pays the amount, unless this is the latest sale over again.
+pub fn pay(edit journal: Journal, cents: Size, sale: Size?) {
   claim before Journal.record(_, event) {
-    if event is :promised(plan) { plan.cents() == cents }
+    if event is :promised(plan, promised_sale) { plan.cents() == cents and promised_sale == sale }
   }
 
-  claim if succeeds { journal.ledger.is_idle() }
+  claim if succeeds and old journal.ledger.is_idle() { journal.ledger.is_idle() }
 
-  journal.record(:promised(quote(journal, cents)))
+  if sale is some(number) and journal.ledger.last_sale is some(last) and number <= last.number {
+    if (number, cents) != (last.number, last.cents) { fail Refusal.old_sale(last.number) }
+    return io.write_stdout(report.repeated_sale(last))
+  }
+
+  journal.record(:promised(quote(journal, cents), sale))
   finish_payout(edit journal)
 }
 

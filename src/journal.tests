@@ -15,7 +15,7 @@ fn new_journal() -> Journal {
 
 // Pays one coin, which is left in doubt if `is_interrupted`.
 fn Journal.pay_a_coin(edit self, is_interrupted: Bool) {
-  @record(:promised(Coins { counts: [0, 1, 0, 0, 0, 0] }))
+  @record(:promised(Coins { counts: [0, 1, 0, 0, 0, 0] }, none))
   @record(:releasing(:one_euro))
   @record(if is_interrupted { :interrupted } else { :released })
   @record(:closed)

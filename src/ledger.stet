@@ -8,15 +8,18 @@ import ./payout { Account, Payout, Tubes }
 import ./tube { Design, Tube }
 
 pub type Event =
-  | promised(plan: Coins)  // A payout begins.
-  | releasing(Coin)        // The coin may fall at any time from now.
-  | released               // It has fallen.
-  | interrupted            // The power failed during a release or a refill.
-  | closed                 // The payout is over, and its receipt or slip has been printed.
+  | promised(plan: Coins, sale: Size?)  // A payout begins.
+  | releasing(Coin)  // The coin may fall at any time from now.
+  | released  // It has fallen.
+  | interrupted  // The power failed during a release or a refill.
+  | closed  // The payout is over, and its receipt or slip has been printed.
   | sensed(Coin, is_low: Bool)
   | refilling(Refill)  // The coins may go in at any time from now.
   | refilled(added: Count, is_full: Bool)
   | redeemed(number: Size, plan: Coins)  // A settled claim's payout goes on, to pay its debt.
+
+// The caller's own number for a payout, by which it can safely ask again after a power cut.
+pub data Sale { number: Size, cents: Size, payout: Size }
 
 pub data Refill { coin: Coin, offered: Count }
 
@@ -29,6 +32,7 @@ pub type Ledger {
   pub readonly refill: Refill? = none,
   pub readonly claims: Map<Int, Payout> = Map(),  // The payouts that got a slip, by number.
   pub readonly payout_count: Size = 0,
+  pub readonly last_sale: Sale? = none,
 }
   claim every number, payout in @claims { payout.number == number }
 
@@ -83,6 +87,10 @@ pub fn Ledger.is_moving(self) -> Bool {
 }
 
 pub fn Ledger.is_idle(self) -> Bool { @current is none and @refill is none }
+
+pub fn Ledger.is_new_sale(self, number: Size) -> Bool {
+  if @last_sale is some(last) { number > last.number } else { true }
+}
 
 // Whether a reading of the sensor would say anything that isn't known.
 pub fn Ledger.is_news(self, coin: Coin, is_low: Bool) -> Bool {
@@ -140,9 +148,23 @@ pub fn Ledger.apply(edit self, event: Event) {
     @claims.get(before.number) == before
   }
 
+  // No sale gets two payouts.
+  claim if succeeds and event is :promised(_, some(sale)) {
+    (old self).is_new_sale(sale) and not @is_new_sale(sale)
+  }
+
+  claim every sale: Size {
+    if @is_new_sale(sale) { (old self).is_new_sale(sale) }
+  }
+
   match event {
-    :promised(plan) => {
+    :promised(plan, sale) => {
       if not @is_idle() or not plan.fits_in(@lowest()) { fail OutOfTurn {} }
+      if sale is some(number) {
+        if not @is_new_sale(number) { fail OutOfTurn {} }
+        @last_sale = Sale { number, cents: plan.cents(), payout: @payout_count + 1 }
+      }
+
       @payout_count += 1
       @current = Payout(@payout_count, plan, @tubes)
     }

@@ -6,7 +6,7 @@ fn after(events: [Event]) -> Ledger {
   ledger
 }
 
-const three_euros: Event = :promised(Coins { counts: [1, 1, 0, 0, 0, 0] })
+const three_euros: Event = :promised(Coins { counts: [1, 1, 0, 0, 0, 0] }, none)
 
 const one_doubtful_coin: List<Event> = [
   three_euros,
@@ -40,7 +40,7 @@ test "a coin that may be in the tube isn't promised" {
   expect ledger.plan(400) == Coins { counts: [1, 1, 2, 0, 0, 0] }
   expect ledger.plan(470) is not none and ledger.plan(475) is none
 
-  both: Event = :promised(Coins { counts: [2, 0, 0, 0, 0, 0] })
+  both: Event = :promised(Coins { counts: [2, 0, 0, 0, 0, 0] }, none)
   expect after(one_doubtful_coin + [both]) fails OutOfTurn {}
 }
 

@@ -34,13 +34,17 @@ type FaceValue = Euros where Coin.worth(it) is not none, "must be 2, 1, 0.50, 0.
 type Command =
   | init(Setup)                             // set up a new machine
   | quote(amount: Amount)                   // say whether an amount in euros can certainly be paid
-  | pay(amount: Amount)                     // pay an amount in euros
+  | pay(amount: Amount, Payment)            // pay an amount in euros
   | refill(coin: FaceValue, count: Count?)  // load a tube with this many coins, or until it's full
   | redeem(slip: Size)                      // pay what's due on a settled claim
   | start                                   // only finish what the last run left unfinished
   | claims                                  // list the claim slips
   | status                                  // print what the controller knows of each tube
   | peek                                    // print what's really in the simulated tubes
+
+data Payment {
+  sale: Size?,  // a rising number for the sale, which makes it safe to repeat the command
+}
 
 data Setup {
   capacity: Count = 100,  // how many coins a tube can hold
@@ -51,6 +55,7 @@ data Setup {
     coins <= capacity, "--coins is above --capacity"
 
 Options is cli.Cli { machine as "-m --machine FOLDER", command as "COMMAND" }
+Payment is cli.Cli
 Setup is cli.Cli
 
 const refusal_exit_code: u8 = 1
@@ -89,7 +94,7 @@ fn operate(folder: Path, options: Options) {
     controller.start_up(edit journal)
     match options.command {
       :quote(amount) => io.write_stdout(report.quote(controller.quote(journal, amount.units)))
-      :pay(amount) => controller.pay(edit journal, amount.units)
+      :pay(amount, payment) => controller.pay(edit journal, amount.units, payment.sale)
       :refill(value, count) => {
         coin = Coin.worth(value) else panic("a face value is a coin's")
         controller.refill(edit journal, coin, count else journal.ledger.tube(coin).design.capacity)
@@ -104,7 +109,7 @@ fn run(options: Options) {
   folder: Path = if options.machine is some(named) { named.path() } else { "machine" }
   match options.command {
     :init(setup) => init(folder, setup)
-    :quote(_) | :pay(_) | :refill(_, _) | :redeem(_) | :start => operate(folder, options)
+    :quote(_) | :pay(_, _) | :refill(_, _) | :redeem(_) | :start => operate(folder, options)
     :claims => inspect(folder, () => report.claims(journal.read(folder)))
     :status => inspect(folder, () => report.status(journal.read(folder)))
     :peek => inspect(folder, () => report.world(simulator.load(folder)))

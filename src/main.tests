@@ -232,3 +232,16 @@ test "a cut while a slip is redeemed opens its claim again" with scenarios {
     expect output_of("refill 2").starts_with(settled_as_paid) and tray() == "2.00"
   })
 }
+
+test "a sale that's asked for again after a cut isn't paid again" with scenarios {
+  with_machine(7, () => {
+    cut("--cut-after 1 pay 3 --sale 41")
+    again = run_command("pay 3 --sale 41")
+    expect again.exit_code == 0 and again.stdout.contains("CLAIM SLIP 1")
+    expect again.stdout.ends_with("sale 41 was payout 1, so nothing more is paid\n")
+    expect run_command("pay 2 --sale 41") == refusal("a new sale needs a number above 41")
+    expect run_command("pay 3 --sale 40") == refusal("a new sale needs a number above 41")
+    expect tray() == "3.00"
+    expect output_of("pay 3 --sale 42") == "payout 2: 3.00 paid in full\n"
+  })
+}

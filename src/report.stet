@@ -1,6 +1,6 @@
 // The text that the program prints.
 import ./coins { Coin, Coins, euros }
-import ./ledger { Ledger }
+import ./ledger { Ledger, Sale }
 import ./payout { Account }
 import ./simulator { World }
 import ./tube { Range }
@@ -25,6 +25,10 @@ pub fn quote(plan: Coins) -> Text {
   }
 
   text
+}
+
+pub fn repeated_sale(sale: Sale) -> Text {
+  "sale {sale.number} was payout {sale.payout}, so nothing more is paid\n"
 }
 
 // What the customer is given at the end of a payout: a receipt, or else a claim slip.
