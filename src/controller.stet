@@ -6,6 +6,7 @@ import ./journal { Journal }
 import ./ledger { Event, Refill }
 import ./mechanism { Mechanism }
 import ./report
+import ./shutdown
 import ./tube { Contradiction }
 
 // A request that the machine turns down, with nothing done.
@@ -88,6 +89,7 @@ fn finish_payout(edit journal: Journal) {
   }
 
   while journal.ledger.current?.next_coin() is some(coin) {
+    shutdown.stop_if_asked()
     release_coin(edit journal, coin)
 
     // The coin that makes the sensor change gives the tube's exact count, so no reading is skipped.

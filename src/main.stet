@@ -3,13 +3,14 @@
 // Each run is the machine being switched on for one job. Runs take turns, by a lock on the folder.
 import cli
 import io
-import system
+import sockets
 import ./coins { Coin, Coins, Count, Euros, euros, tube_count }
 import ./controller { Fault, Refusal }
 import ./journal { Journal }
 import ./ledger { Ledger }
 import ./mechanism { Mechanism }
 import ./report
+import ./shutdown { Shutdown, Stopped }
 import ./simulator { Conditions, Ordinal, Simulator, World }
 import ./tube { Design }
 
@@ -90,18 +91,27 @@ fn operate(folder: Path, options: Options) {
   _lock = take_turn(folder)
   var journal = journal.open(folder)
   Options { cut_before, cut_after, move_time, .. } = options
-  with Mechanism = Simulator.open(folder, Conditions { cut_before, cut_after, move_time }) {
-    controller.start_up(edit journal)
-    match options.command {
-      :quote(amount) => io.write_stdout(report.quote(controller.quote(journal, amount.units)))
-      :pay(amount, payment) => controller.pay(edit journal, amount.units, payment.sale)
-      :refill(value, count) => {
-        coin = Coin.worth(value) else panic("a face value is a coin's")
-        controller.refill(edit journal, coin, count else journal.ledger.tube(coin).design.capacity)
-      }
-      :redeem(slip) => controller.redeem(edit journal, slip)
-      else => {}
+  var mechanism = Simulator.open(folder, Conditions { cut_before, cut_after, move_time })
+  sockets.receive_signals(shutdown.signals, queue => {
+    with Mechanism = edit mechanism, Shutdown = shutdown.Watch { queue } {
+      controller.start_up(edit journal)
+      shutdown.stop_if_asked()
+      do_job(edit journal, options.command)
     }
+  })
+}
+
+fn do_job(edit journal: Journal, command: Command) {
+  match command {
+    :quote(amount) => io.write_stdout(report.quote(controller.quote(journal, amount.units)))
+    :pay(amount, payment) => controller.pay(edit journal, amount.units, payment.sale)
+    :refill(value, count) => {
+      coin = Coin.worth(value) else panic("a face value is a coin's")
+      controller.refill(edit journal, coin, count else journal.ledger.tube(coin).design.capacity)
+    }
+    :redeem(slip) => controller.redeem(edit journal, slip)
+    :start => {}
+    :init(_) | :claims | :status | :peek => panic("these don't switch the machine on")
   }
 }
 
@@ -121,6 +131,10 @@ fn main() -> u8 {
   run(options) catch e {
     return match e {
       Refusal(refusal) => io.report(refusal_exit_code, "payout: {refusal}")
+      Stopped(stop) => {
+        Signals.exit_with_signal(stop.signal)
+        io.report(fault_exit_code, "payout: stopped; the next start pays what has been promised")
+      }
       else => io.report(fault_exit_code, "payout: {e}")
     }
   }

@@ -1,5 +1,5 @@
 // These tests run the real main on a simulated computer.
-import server/scenarios { CommandResult, read_file, run_command, write_file }
+import server/scenarios { CommandResult, read_file, run_command, start_command, wait, write_file }
 
 fn with_computer(scene: fn()) { scenarios.run(main, autostart: false, scene) }
 
@@ -243,5 +243,17 @@ test "a sale that's asked for again after a cut isn't paid again" with scenarios
     expect run_command("pay 3 --sale 40") == refusal("a new sale needs a number above 41")
     expect tray() == "3.00"
     expect output_of("pay 3 --sale 42") == "payout 2: 3.00 paid in full\n"
+  })
+}
+
+test "a signal stops a payout between coins, so none is in doubt" with scenarios {
+  with_machine(7, () => {
+    process = start_command("--move-time 1s pay 3.70")
+    wait(each(1250ms, 1750ms))
+    process.signal(:term)
+    expect process.wait_for_exit(1m) == 143
+    expect output_of("status").lines()[6]
+      == "payout 1 is unfinished: owed 3.70 = confirmed 3.00 + doubtful 0.00 + debt 0.70"
+    expect restart() == "payout 1: 3.70 paid in full\n" and tray() == "3.70"
   })
 }
