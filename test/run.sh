@@ -1,6 +1,51 @@
 #!/bin/sh
-# Tries the built program, $PROGRAM, on a real disk. It runs in an empty folder.
+# Tries the built program, $PROGRAM, with real processes, locks and signals. It runs in an empty
+# folder.
 set -eu
 
-"$PROGRAM" init --coins 20
-"$PROGRAM" status | grep -qx 'tube 0.50: 20'
+same() {
+  [ "$1" = "$2" ] || { echo "expected '$2', but got '$1'"; exit 1; }
+}
+
+on() { "$PROGRAM" --machine "$@"; }
+tray() { on "$1" peek | sed -n 's/^tray: //p'; }
+
+# Eight customers come at once, and there's enough for five.
+on crowd init --coins 5
+for _ in 1 2 3 4 5 6 7 8; do on crowd pay 3.85 >> receipts 2>> refusals & done
+wait
+same "$(grep -c 'paid in full' receipts) $(grep -c "can't promise" refusals)" "5 3"
+same "$(tray crowd)" 19.25
+
+# SIGTERM waits for the falling coin, so it leaves no doubt.
+on term init --coins 20
+"$PROGRAM" --machine term --move-time 500ms pay 40 &
+until grep -q '"tray":\[[1-9]' term/tubes.json; do sleep 0.02; done
+kill -TERM $!
+code=0
+wait $! || code=$?
+same "$code" 143
+same "$(on term start)" "payout 1: 40.00 paid in full"
+same "$(tray term)" 40.00
+
+# A slip that couldn't be printed is printed at the next start.
+on paper init --coins 20
+on paper --cut-before 1 pay 2 || true
+code=0
+on paper start > /dev/full || code=$?
+same "$code" 3
+on paper start | grep -q 'CLAIM SLIP 1'
+
+# SIGKILL comes at all sorts of moments. Counting the tubes then settles the claim, and the customer
+# has had exactly the change.
+on kill init --coins 20
+for sale in $(seq 1 40); do
+  timeout -s KILL "0.$(printf %03d $((sale * 3)))" \
+    "$PROGRAM" --machine kill --move-time 20ms pay 3.50 --sale "$sale" > /dev/null || true
+  on kill pay 3.50 --sale "$sale" > /dev/null
+  for coin in 2 1 0.50; do on kill refill "$coin" > /dev/null; done
+  on kill redeem "$sale" > /dev/null 2>&1 || true
+  same "$(tray kill)" "$((sale * 350 / 100)).$(printf %02d $((sale * 350 % 100)))"
+done
+
+same "$(on kill claims | grep -vc 'doubtful 0.00 + debt 0.00' || true)" 0
