@@ -85,14 +85,18 @@ fn finish_payout(edit journal: Journal) {
 
   // The printing comes first, so a power cut may repeat a slip, but can't lose it.
   claim before Journal.record(_, event) {
-    if event is :closed { io.write_stdout returned _ }
+    if event is :closed {
+      last report.outcome returned slip
+        and last io.write_stdout(printed) returned _
+        and printed == slip.bytes
+    }
   }
 
   while journal.ledger.current?.next_coin() is some(coin) {
     shutdown.stop_if_asked()
     release_coin(edit journal, coin)
 
-    // The coin that makes the sensor change gives the tube's exact count, so no reading is skipped.
+    // Read after every coin, since the one that makes the sensor change gives the exact count.
     read_sensor(edit journal, coin)
   }
 
@@ -101,7 +105,7 @@ fn finish_payout(edit journal: Journal) {
   journal.record(:closed)
 }
 
-pub fn release_coin(edit journal: Journal, coin: Coin) {
+fn release_coin(edit journal: Journal, coin: Coin) {
   // One saved intention allows one release, of that coin.
   claim before Mechanism.release(released) {
     last Journal.record(_, event) returned _ and event == :releasing(released)

@@ -125,6 +125,18 @@ pub fn Ledger.apply(edit self, event: Event) {
       and after.to_release.fits_in(before.to_release)
   }
 
+  // The ledger never stands in the way of change that can be paid, before a power cut or after it.
+  claim if event is :promised(plan, none)
+      and (old self).is_idle()
+      and plan.fits_in((old self).lowest()) {
+    succeeds
+  }
+
+  claim if event is :interrupted and (old self).is_moving() { succeeds and not @is_moving() }
+  claim if event is :releasing(coin) and old @current is some(payout) {
+    succeeds == (payout.falling is none and payout.to_release.of(coin) > 0)
+  }
+
   // A payout ends only when its whole plan has been released, and is forgotten only if it's paid.
   claim if old @current is some(before) and @current is none {
     event is :closed
