@@ -113,6 +113,8 @@ proof fn no_plan_is_missed(plan: Coins, cents: Int, stock: Coins) {
 
   if pays(plan, cents, stock) {
     small = 20 * plan.counts[3] + 10 * plan.counts[4] + 5 * plan.counts[5]
+
+    // Add the plan's larger coins to its small change, one kind at a time.
     with_fifties(small, plan.counts[2], stock)
     with_ones(small + 50 * plan.counts[2], plan.counts[1], stock)
     with_twos(small + 50 * plan.counts[2] + 100 * plan.counts[1], plan.counts[0], stock)
