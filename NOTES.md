@@ -13,3 +13,14 @@
 5. **The ranges tell the truth.** What a tube really holds is always inside its range.
 6. **A claim is settled by evidence alone,** never wrongly, and as soon as the evidence allows.
 7. **Nobody is left short without a slip.**
+
+## Other rules
+- Coins are released one at a time, largest first, so one power cut puts at most one coin in doubt.
+- A release or a refill that the mechanism doesn't confirm, or whose confirmation can't be saved, is treated as a power cut.
+- An interrupted refill may have added anything from none to all of the offered coins. It widens the range, and may leave earlier claims on that tube open for good.
+- There's no slip if, by the end of the payout, a sensor has shown that every doubtful coin fell.
+- A slip or a receipt may be printed twice after a power cut. It has the same number, and is good only once.
+- A slip can be redeemed only when none of it is in doubt. If that payout is interrupted too, it gets a new slip with the same number.
+- Only the latest `--sale` can be repeated. A lower number, or the same one with another amount, is refused.
+- If a sensor or a refill contradicts a tube's range, as after someone has taken coins out, the run stops with a fault, and that evidence is not recorded.
+- A tube holds at most a billion coins, and an amount is at most a trillion euros. These only keep the arithmetic in range.
