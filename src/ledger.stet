@@ -1,6 +1,5 @@
 // Everything that the controller remembers. It changes only by events, so replaying the journal's
 // events rebuilds it.
-import arrays
 import bytes { Bytes }
 import ./change
 import ./coins { Coin, Coins, Count, tube_count }
@@ -68,7 +67,9 @@ pub fn Ledger.tube(self, coin: Coin) -> read Tube { @tubes[Int(coin)] }
 pub fn Ledger.lowest(self) -> Coins {
   claim every i in 0..tube_count { result.counts[i] == @tubes[i].range().low }
 
-  Coins { counts: arrays.map(@tubes, tube => Count(tube.range().low)) }
+  var lowest = Coins {}
+  for i, tube in @tubes { lowest.counts[i] = tube.range().low }
+  lowest
 }
 
 // Returns the coins for an amount, if it can certainly be paid.

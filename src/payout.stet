@@ -1,5 +1,4 @@
 // One customer's change, and the books for it.
-import arrays
 import bytes { Bytes }
 import ./coins { Coin, Coins, tube_count }
 import ./tube { Tube }
@@ -90,7 +89,7 @@ pub fn Payout.account(self, tubes: Tubes) -> Account {
     }
   }
 
-  stayed = arrays.map(Coin.all, coin => {
+  stayed = Coin.all.map(coin => {
     from = @earlier_doubts[Int(coin)]
     tubes[Int(coin)].spare_between(from, from + @doubted.of(coin))
   })
