@@ -1,0 +1,368 @@
+// Compares the whole program with a model that lists every history which fits the evidence. The
+// model is written from the rules alone, and mustn't use the program's ledger, tubes or planner.
+import server/scenarios { run_command }
+import ./coins { Coin, euros }
+import ./main as program
+
+const capacity = 6
+const low_mark = 2
+
+// One way that things may have gone in a tube. `fallen_for` has a payout's number for each coin.
+data History { count: Int, fallen_for: List<Int> = [] }
+
+fn History.after_fall(self, payout: Int) -> History {
+  History { count: @count - 1, fallen_for: (@fallen_for + [payout]).sorted() }
+}
+
+data Tube { real: Int, dropped: Int = 0, histories: List<History> }
+
+fn bounds(numbers: [Int]) -> (Int, Int) {
+  (numbers.min() else panic("no history fits"), numbers.max() else panic("no history fits"))
+}
+
+fn Tube.counts(self) -> (Int, Int) { bounds(@histories.map(history => history.count)) }
+
+fn Tube.read_sensor(edit self) {
+  is_low = @real <= low_mark
+  @histories.retain(history => (history.count <= low_mark) == is_low)
+}
+
+fn Tube.drop_coin(edit self) {
+  @real -= 1
+  @dropped += 1
+}
+
+data Books { owed: Int, confirmed: Int, doubtful: Int, debt: Int }
+
+fn Books.text(self) -> Text {
+  "owed {euros(@owed)} = confirmed {euros(@confirmed)} + doubtful {euros(@doubtful)}"
+    + " + debt {euros(@debt)}"
+}
+
+type Few = Int where 1 <= it <= 3
+data Cut { is_after: Bool, movement: Few }
+
+// Ends a run of the model.
+data Exit { code: Int }
+
+const refused = Exit { code: 1 }
+const power_cut = Exit { code: 4 }
+
+data Model {
+  tubes: List<Tube>,
+  owed: List<Int> = [],  // For each payout.
+  slips: List<Int> = [],
+  last_sale: (Int, Int, Int)? = none,  // Its number, its cents and its payout.
+  current: Int? = none,
+  to_release: Deque<Coin> = Deque(),
+  // These are about the latest run.
+  cut: Cut? = none,
+  movements: Int = 0,
+  printed: List<Text> = [],
+}
+
+fn Model.books(self, payout: Int) -> Books {
+  var least = 0, most = 0
+  for coin in Coin.all {
+    histories = @tubes[Int(coin)].histories
+    (low, high) = bounds(histories.map(history => history.fallen_for.count(n => n == payout)))
+    least += low * coin.cents
+    most += high * coin.cents
+  }
+
+  owed = @owed[payout - 1]
+  Books { owed, confirmed: least, doubtful: most - least, debt: owed - most }
+}
+
+// Tries every number of each coin that's certainly there, from the most down.
+fn Model.search(self, cents: Int, coins: [Coin]) -> List<Coin>? {
+  coin = coins.first() else return if cents == 0 { List<Coin>() } else { none }
+  for count in reverse 0..=min(@tubes[Int(coin)].counts().0, cents / coin.cents) {
+    if @search(cents - count * coin.cents, coins[1..]) is some(rest) {
+      return List.filled(count, coin) + rest
+    }
+  }
+
+  none
+}
+
+fn Model.plan(self, cents: Int) -> List<Coin> { @search(cents, Coin.all) else fail refused }
+
+// Returns the cut that comes at this movement, if one does.
+fn Model.next_movement(edit self) -> Cut? {
+  @movements += 1
+  if @cut?.movement == @movements { @cut } else { none }
+}
+
+fn Model.finish_payout(edit self) {
+  payout = @current else return
+  while @to_release.pop_front() is some(coin) {
+    cut = @next_movement()
+    edit tube = @tubes[Int(coin)]
+    if cut?.is_after else true { tube.drop_coin() }
+    if_it_fell = tube.histories.map(history => history.after_fall(payout))
+    if cut is not none {
+      tube.histories = Set.of(tube.histories + if_it_fell).keys()
+      fail power_cut
+    }
+
+    tube.histories = if_it_fell
+    tube.read_sensor()
+  }
+
+  @current = none
+  Books { owed, confirmed, doubtful, debt } = @books(payout)
+  if confirmed == owed {
+    return @printed.push("payout {payout}: {euros(owed)} paid in full")
+  }
+
+  @slips.push_unique(payout)
+  @printed.append([
+    "======== CLAIM SLIP {payout} ========",
+    "Change owed {euros(owed)}",
+    "Confirmed paid {euros(confirmed)}",
+    "Doubtful {euros(doubtful)}",
+    "Still due {euros(debt)}",
+    "Your change was interrupted.",
+    "Please keep this slip.",
+  ])
+}
+
+fn Model.pay_out(edit self, payout: Int, plan: [Coin]) {
+  @current = payout
+  for coin in plan { @to_release.push_back(coin) }
+  @finish_payout()
+}
+
+fn Model.pay(edit self, cents: Int, sale: Int?) {
+  if sale is some(number) and @last_sale is some((last, last_cents, payout)) and number <= last {
+    if number != last or cents != last_cents { fail refused }
+    return @printed.push("sale {number} was payout {payout}, so nothing more is paid")
+  }
+
+  plan = @plan(cents)
+  @owed.push(cents)
+  if sale is some(number) { @last_sale = (number, cents, @owed.size) }
+  @pay_out(@owed.size, plan)
+}
+
+fn Model.redeem(edit self, slip: Int) {
+  if not @slips.has(slip) { fail refused }
+  books = @books(slip)
+  if books.doubtful > 0 or books.debt == 0 { fail refused }
+  @pay_out(slip, @plan(books.debt))
+}
+
+fn Model.refill(edit self, coin: Coin, offered: Int) {
+  cut = @next_movement()
+  edit tube = @tubes[Int(coin)]
+  added = min(offered, capacity - tube.real)
+  if cut?.is_after else true { tube.real += added }
+  if cut is not none {
+    var histories = Set<History>()
+    for history in tube.histories {
+      for count in history.count..=min(history.count + offered, capacity) {
+        _ = histories.add(History { ..history, count })
+      }
+    }
+
+    tube.histories = histories.keys()
+    fail power_cut
+  }
+
+  is_full = tube.real == capacity
+  for edit history in tube.histories { history.count += added }
+  tube.histories.retain(history => {
+    if is_full { history.count == capacity } else { history.count < capacity }
+  })
+
+  tube.read_sensor()
+}
+
+type Job =
+  | start
+  | quote(cents: Int)
+  | pay(cents: Int, sale: Int?)
+  | redeem(Int)
+  | refill(Coin, Int?)
+
+// Returns the exit code.
+fn Model.run(edit self, job: Job, cut: Cut?) -> Int {
+  (@cut, @movements, @printed) = (cut, 0, [])
+  for edit tube in @tubes { tube.read_sensor() }
+  {
+    @finish_payout()
+    match job {
+      :start => {}
+      :quote(cents) => {
+        plan = @plan(cents)
+        @printed.push("can pay {euros(cents)}")
+        for coin in Coin.all {
+          count = plan.count(each => each == coin)
+          if count > 0 { @printed.push("{count} x {euros(coin.cents)}") }
+        }
+      }
+      :pay(cents, sale) => @pay(cents, sale)
+      :redeem(slip) => @redeem(slip)
+      :refill(coin, offered) => @refill(coin, offered else capacity)
+    }
+  } catch exit {
+    return exit.code
+  }
+
+  0
+}
+
+fn Model.status(self) -> List<Text> {
+  var lines = Coin.all.map(coin => {
+    (low, high) = @tubes[Int(coin)].counts()
+    "tube {euros(coin.cents)}: " + if low == high { "{low}" } else { "{low} to {high}" }
+  })
+
+  if @current is some(payout) {
+    lines.push("payout {payout} is unfinished: {@books(payout).text()}")
+  }
+
+  lines
+}
+
+fn Model.claims(self) -> List<Text> {
+  @slips.map(slip => {
+    books = @books(slip)
+    "claim {slip} is {if books.doubtful == 0 { "settled" } else { "open" }}: {books.text()}"
+  })
+}
+
+fn Model.peek(self) -> List<Text> {
+  tray = Coin.all.sum(coin => coin.cents * @tubes[Int(coin)].dropped)
+  Coin.all.map(coin => {
+    tube = @tubes[Int(coin)]
+    "tube {euros(coin.cents)}: holds {tube.real}, dropped {tube.dropped}"
+  }) + ["tray: {euros(tray)}"]
+}
+
+fn command_line(job: Job, cut: Cut?) -> Text {
+  command = match job {
+    :start => "start"
+    :quote(cents) => "quote {euros(cents)}"
+    :pay(cents, none) => "pay {euros(cents)}"
+    :pay(cents, some(sale)) => "pay {euros(cents)} --sale {sale}"
+    :redeem(slip) => "redeem {slip}"
+    :refill(coin, none) => "refill {euros(coin.cents)}"
+    :refill(coin, some(count)) => "refill {euros(coin.cents)} {count}"
+  }
+
+  Cut { is_after, movement } = cut else return command
+  "{command} --cut-{if is_after { "after" } else { "before" }} {movement}"
+}
+
+fn output_of(command: Str) -> List<Text> { run_command(command).stdout.lines().map(line => line) }
+
+// Runs the job on the program and on the model, which have to agree.
+fn Model.check(edit self, job: Job, cut: Cut? = none) {
+  result = run_command(command_line(job, cut))
+  expect Int(result.exit_code) == @run(job, cut)
+
+  // News of claims and tubes is left out here, since `claims` and `status` show where it leads.
+  for_customer = result.stdout.lines()
+    .filter(line => not line.starts_with("claim ") and not line.starts_with("tube "))
+  expect for_customer.map(line => line.words().list().join(" ")) == @printed
+  expect output_of("claims") == @claims()
+  expect output_of("status") == @status()
+  expect output_of("peek") == @peek()
+}
+
+fn with_model(coins: Int, scene: fn(edit Model)) {
+  scenarios.run(program.main, autostart: false, () => {
+    setup = "init --capacity {capacity} --low-mark {low_mark} --coins {coins}"
+    expect run_command(setup).exit_code == 0
+    tube = Tube { real: coins, histories: [History { count: coins }] }
+    var model = Model { tubes: List.filled(Coin.all.size, tube) }
+    scene(edit model)
+  })
+}
+
+fn before(movement: Few) -> Cut { Cut { is_after: false, movement } }
+fn after(movement: Few) -> Cut { Cut { is_after: true, movement } }
+
+test "the sensor settles a claim as a partial refill passes its mark" with scenarios {
+  cut = each(before(1), after(1))
+  with_model(2, (edit model) => {
+    model.check(:pay(200, none), cut)
+    model.check(:start)
+    expect model.books(1).doubtful == 200
+    model.check(:refill(:two_euros, 1))
+    expect model.books(1).doubtful == 0
+  })
+}
+
+test "with a claim on every tube, change is still paid and each debt is redeemed" with scenarios {
+  with_model(5, (edit model) => {
+    for coin in Coin.all { model.check(:pay(coin.cents, none), before(1)) }
+    model.check(:pay(385, 1))
+    for coin in Coin.all { model.check(:refill(coin, none)) }
+    for slip in 1..=6 { model.check(:redeem(slip)) }
+    expect model.peek().last() == "tray: 7.70"
+  })
+}
+
+const steps_on_one_tube: List<(Job, Cut?)> = [
+  (:pay(200, none), none),
+  (:pay(200, none), before(1)),
+  (:pay(400, none), after(1)),
+  (:refill(:two_euros, 1), none),
+  (:refill(:two_euros, none), none),
+  (:refill(:two_euros, 2), before(1)),
+  (:refill(:two_euros, 1), after(1)),
+  (:redeem(1), after(1)),
+]
+
+test "the program agrees with the model on every three steps on one tube" with scenarios {
+  set_time_limit(300s)
+  coins = each(2, 4)
+  picks = List.filled_by(3, _ => each(0..steps_on_one_tube.size))
+  with_model(coins, (edit model) => {
+    for pick in picks {
+      model.check(steps_on_one_tube[pick].0, steps_on_one_tube[pick].1)
+    }
+
+    model.check(:start)
+  })
+}
+
+type Stock = Int where 0 <= it <= capacity
+type Fives = Int where 0 <= it <= 120
+
+// Half of these are about one tube, so that doubts and evidence meet.
+type Choice =
+  | quote(Fives)
+  | pay(Fives, sale: Few?)
+  | refill(Coin, Stock?)
+  | pay_twos(Few, sale: Few?)
+  | refill_twos(Stock?)
+  | redeem(Few)
+
+fn Model.job_for(self, choice: Choice) -> Job {
+  match choice {
+    :quote(fives) => :quote(5 * fives)
+    :pay(fives, sale) => :pay(5 * fives, sale.map(n => Int(n)))
+    :refill(coin, count) => :refill(coin, count.map(n => Int(n)))
+    :pay_twos(count, sale) => :pay(200 * count, sale.map(n => Int(n)))
+    :refill_twos(count) => :refill(:two_euros, count.map(n => Int(n)))
+    :redeem(nth) => :redeem(@slips.get(nth - 1) else nth)
+  }
+}
+
+test "the program agrees with the model through any jobs and cuts" (
+  coins: Stock,
+  steps: [(Choice, Cut?); 12],
+) with scenarios {
+  set_time_limit(300s)
+  with_model(coins, (edit model) => {
+    for (choice, cut) in steps { model.check(model.job_for(choice), cut) }
+
+    // Counting the tubes settles all that can be settled.
+    for coin in Coin.all { model.check(:refill(coin, none)) }
+    for slip in copy model.slips { model.check(:redeem(slip)) }
+  })
+}
