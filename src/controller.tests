@@ -1,6 +1,7 @@
 // These tests put the whole program through failures, and compare its books with what really fell.
 import tasks
-import server/scenarios { check_concurrent, main_host, power_loss, run_command }
+import server/scenarios { check_concurrent, main_host, power_loss, read_file_bytes, run_command }
+import server/wal
 import ./coins { Coin, euros }
 import ./ledger { Ledger }
 import ./main as program
@@ -89,6 +90,98 @@ test "whatever fails in a refill or a redemption, the books stay true" with scen
     _ = run_command("redeem 1")
     _ = must("start")
     expect_true_books([Customer { owed: 200, received: tray() }])
+  })
+}
+
+fn journal_file(index: Int) -> List<u8> {
+  read_file_bytes("machine/journal.{index}") else panic("the journal is two files")
+}
+
+// The bytes of a journal's file that are in use. The rest are zeros.
+fn used_size(file: [u8]) -> Int { (file.find_last_where(byte => byte != 0) else -1) + 1 }
+
+fn journal_size() -> Int { max(used_size(journal_file(0)), used_size(journal_file(1))) }
+
+// Makes a new machine's journal long, by repeating the snapshot that's its only record.
+fn repeat_first_record(times: Int) {
+  var first = List<u8>()
+  var log = wal.open_blocking("machine", "journal", record => {
+    first = copy record
+    true
+  })
+
+  for _ in 0..times { log.append(first) }
+}
+
+// Adds readings of a sensor that say nothing new.
+fn add_readings(count: Int) {
+  var journal = journal.open("machine")
+  for _ in 0..count { journal.record(:sensed(:five_cents, false)) }
+}
+
+const checkpoint_size = 64 * 1024
+const record_size = 29  // Roughly.
+
+// Leaves claim 1 open, claim 2 settled with a debt and 41 as the latest sale. The next checkpoint
+// is then a record or two away.
+fn approach_checkpoint() {
+  main_host().run_function(() => repeat_first_record(330) catch e { panic("{e}") })
+  expect run_command("--cut-after 1 pay 1").exit_code == 4
+  expect run_command("--cut-before 1 pay 0.20 --sale 41").exit_code == 4
+  _ = must("refill 0.20")
+  loop {
+    readings = (checkpoint_size - journal_size()) / record_size
+    if readings <= 0 { return }
+    main_host().run_function(() => add_readings(readings) catch e { panic("{e}") })
+  }
+}
+
+// Runs a command that comes to a checkpoint, with any fault, and then cuts the power.
+fn run_through_checkpoint(command: Str) -> Text {
+  claims = must("claims")
+  expect claims.contains("claim 1 is open") and claims.contains("claim 2 is settled")
+  printed = simulate(() => run_command(command)).stdout
+  power_loss()
+  finished = must("start")
+  expect must("claims").starts_with(claims)
+  printed + finished
+}
+
+test "the commands of the next two tests do come to a checkpoint" with scenarios {
+  command = each("pay 2 --sale 42", "refill 2 2")
+  with_machine(() => {
+    approach_checkpoint()
+    expect journal_size() > 65_000
+    _ = must(command)
+    expect journal_size() < 1000
+  })
+}
+
+const earlier_customers = [
+  Customer { owed: 100, received: 100 },
+  Customer { owed: 20, received: 0 },
+]
+
+test "whatever fails in a checkpoint, it loses no claim, sale or payout" with scenarios {
+  set_time_limit(300s)
+  with_machine(() => {
+    approach_checkpoint()
+    printed = run_through_checkpoint("pay 2 --sale 42")
+    expect run_command("pay 0.05 --sale 41").stderr.contains("a new sale needs a number above")
+    again = must("pay 2 --sale 42")
+    received = tray() - 100
+    expect received == 200 or (printed + again).contains("CLAIM SLIP 3")
+    expect_true_books(earlier_customers + [Customer { owed: 200, received }])
+  })
+}
+
+test "whatever fails in a checkpoint during a refill, the books stay true" with scenarios {
+  set_time_limit(300s)
+  with_machine(() => {
+    approach_checkpoint()
+    _ = run_through_checkpoint("refill 2 2")
+    expect must("pay 0.20 --sale 41") == "sale 41 was payout 2, so nothing more is paid\n"
+    expect_true_books(earlier_customers)
   })
 }
 

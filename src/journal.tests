@@ -2,6 +2,7 @@ import clock { FakeRandom }
 import io
 import system { FakeDisk, FakeLog }
 import ./coins { Coins }
+import ./ledger { Refill }
 import ./tube { Design }
 
 with Fs, Disk, FileInfo, FileControl = FakeDisk.new(),
@@ -27,6 +28,78 @@ test "what's recorded survives a power cut, and checkpoints keep the log short" 
   Disk.restart(0)
   expect read("m") == journal.ledger and journal.ledger.claims.size == 30
   expect io.list("m").sum(entry => entry.stat.size) < 3 * checkpoint_bytes
+}
+
+const one_euro = Coins { counts: [0, 1, 0, 0, 0, 0] }
+
+// These take the ledger through each kind of state that a snapshot has to hold.
+const eventful_day: List<Event> = [
+  :promised(one_euro, 41),
+  :releasing(:one_euro),
+  :interrupted,
+  :closed,
+  :refilling(Refill { coin: :one_euro, offered: 9000 }),
+  :refilled(20, true),
+  :redeemed(21, one_euro),
+  :releasing(:one_euro),
+  :released,
+  :closed,
+  :sensed(:one_euro, false),
+]
+
+// Returns a journal whose next record, which is this event of the day, brings a checkpoint.
+fn journal_due_at(position: Int) -> Journal {
+  var journal = new_journal()
+  for _ in 0..20 { journal.pay_a_coin(false) }
+  for event in eventful_day[..position] { journal.record(event) }
+  journal.log.set_checkpoint_size(1)
+  journal
+}
+
+fn count_records() -> Int {
+  var count = 0
+  wal.read("m", log_name, _ => {
+    count += 1
+    true
+  })
+
+  count
+}
+
+// The most changes to the disk that a record and its checkpoint make.
+const checkpoint_changes = 18
+
+test "a checkpoint at any event holds the whole ledger" {
+  position = each(0..eventful_day.size)
+  var journal = journal_due_at(position)
+  changes = Fs.changes_tried
+  journal.record(eventful_day[position])
+  expect Fs.changes_tried - changes <= checkpoint_changes
+  Disk.restart(0)
+  expect count_records() == 1 and read("m") == journal.ledger
+}
+
+test "a power cut or a disk fault anywhere in a checkpoint loses nothing that was recorded" {
+  set_time_limit(120s)
+  position = each(0..eventful_day.size - 1)
+  var journal = journal_due_at(position)
+  changes = each(0..=checkpoint_changes)
+  if each(true, false) { Disk.power_loss_after = changes } else { Fs.failing_changes = [changes] }
+
+  // The next event shows that the log which is in use afterward is the one that a start finds.
+  var recorded = copy journal.ledger
+  for event in eventful_day[position..position + 2] {
+    journal.record(event) catch _ { break }
+    recorded = journal.ledger
+  }
+
+  (Disk.power_loss_after, Fs.failing_changes) = (-1, [])
+  wal.ended(journal.log)
+  Disk.restart(each(0..6))
+
+  // An event whose record failed may or may not have been saved.
+  found = open("m")
+  expect found.ledger == recorded or found.ledger == journal.ledger
 }
 
 test "an event that's refused isn't saved" {
