@@ -1,6 +1,8 @@
 // These tests put the whole program through failures, and compare its books with what really fell.
 import tasks
-import server/scenarios { check_concurrent, main_host, power_loss, read_file_bytes, run_command }
+import server/scenarios {
+  check_concurrent, main_host, power_loss, read_file_bytes, remove_file, run_command, write_file,
+}
 import server/wal
 import ./coins { Coin, euros }
 import ./ledger { Ledger }
@@ -182,6 +184,73 @@ test "whatever fails in a checkpoint during a refill, the books stay true" with 
     _ = run_through_checkpoint("refill 2 2")
     expect must("pay 0.20 --sale 41") == "sale 41 was payout 2, so nothing more is paid\n"
     expect_true_books(earlier_customers)
+  })
+}
+
+// Runs the scene with the name and the contents of the journal's file, which has claim 1 open and a
+// payout cut short. Once the file is put back, the machine has to carry on from there.
+fn with_journal_to_damage(scene: fn(Str, [u8])) {
+  with_machine(() => {
+    expect run_command("--cut-after 1 pay 2").exit_code == 4
+    expect run_command("--cut-after 1 pay 1.50").exit_code == 4
+    index = if used_size(journal_file(0)) == journal_size() { 0 } else { 1 }
+    (name, contents) = ("machine/journal.{index}", journal_file(index))
+    scene(name, contents)
+    expect tray() == 300
+
+    write_file(name, contents)
+    expect must("start").contains("CLAIM SLIP 2")
+    expect_true_books([
+      Customer { owed: 200, received: 200 },
+      Customer { owed: 150, received: 150 },
+    ])
+  })
+}
+
+fn expect_fault(command: Str, message: Str) {
+  result = run_command(command)
+  expect (result.exit_code, result.stdout) == (3, "")
+  expect result.stderr.contains(message)
+}
+
+test "a changed byte before the journal's last record stops the machine" with scenarios {
+  with_journal_to_damage((name, contents) => {
+    // The last record, and the mark that may follow it, can't be told from a torn write.
+    for at in 0..used_size(contents) - 2 * record_size {
+      var damaged = copy contents
+      damaged[at] ^= 0x10
+      write_file(name, damaged)
+      expect_fault("pay 2", "the journal is damaged")
+      expect read_file_bytes(name) == damaged
+    }
+  })
+}
+
+table Damage  | message: Str {
+  removed     | "the journal is damaged"
+  emptied     | "the journal is damaged"
+  zeroed      | "the journal is damaged"
+  junk_record | "can't replay its record"
+}
+
+test "no command acts on a ruined journal, or starts it over" with scenarios {
+  damage = each(Damage.all)
+  with_journal_to_damage((name, contents) => {
+    match damage {
+      :removed => remove_file(name)
+      :emptied => write_file(name, "")
+      :zeroed => write_file(name, List.filled(contents.size, u8(0)))
+      :junk_record => main_host().run_function(() => {
+        var log = wal.open_blocking("machine", "journal", _ => true) catch e { panic("{e}") }
+        log.append("junk") catch e { panic("{e}") }
+      })
+    }
+
+    for command in [
+      "start", "quote 2", "pay 2", "refill 2", "redeem 1", "status", "claims", "init",
+    ] {
+      expect_fault(command, damage.message)
+    }
   })
 }
 

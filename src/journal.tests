@@ -117,4 +117,8 @@ test "a record that makes no sense stops the replay" {
   var ledger: Ledger? = none
   expect not replay(edit ledger, bytes.encode(Record.event(:closed)))
   expect not replay(edit ledger, "junk")
+
+  snapshot = Record.snapshot(Ledger(Design { capacity: 9, low_mark: 5 }, 9))
+  expect replay(edit ledger, bytes.encode(snapshot))
+  expect not replay(edit ledger, bytes.encode(Record.event(:released)))
 }

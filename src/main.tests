@@ -158,15 +158,41 @@ test "there's no slip if the sensor shows at once that the coin fell" with scena
   })
 }
 
+// Changes the simulated tubes' counts behind the controller's back.
+fn tamper(counts: Str, changed: Str) {
+  tubes = read_file("machine/tubes.json") else panic("there are no tubes")
+  expect tubes.contains(counts)
+  write_file("machine/tubes.json", tubes.replace(counts, changed))
+}
+
 test "a tube that someone has emptied stops the machine" with scenarios {
   with_machine(7, () => {
-    tubes = read_file("machine/tubes.json") else panic("there are no tubes")
-    write_file("machine/tubes.json", tubes.replace("[7,7,", "[7,0,"))
+    tamper("[7,7,", "[7,0,")
     expect run_command("pay 2") == CommandResult {
       exit_code: 3,
       stderr: "payout: tube 1.00: it doesn't hold what the journal says\n",
     }
 
+    expect tray() == "0.00"
+  })
+}
+
+test "a refill that contradicts a tube's range settles nothing" with scenarios {
+  // The sensor notices neither coins that were taken out, nor ones that were put in.
+  real = each(4, 9)
+  with_machine(7, () => {
+    leave_a_doubt(false)
+    tamper("[7,7,", "[{real},7,")
+    expect run_command("refill 2") == CommandResult {
+      exit_code: 3,
+      stderr: "payout: tube 2.00: it doesn't hold what the journal says\n",
+    }
+
+    // The coins have gone in, so it counts as an interrupted refill, and the next one is exact.
+    expect output_of("status").lines()[0] == "tube 2.00: 6 to 10"
+    expect output_of("refill 2") == "tube 2.00: added 0, now 10\n"
+    expect output_of("claims")
+      == "claim 1 is open: owed 2.00 = confirmed 0.00 + doubtful 2.00 + debt 0.00\n"
     expect tray() == "0.00"
   })
 }
