@@ -118,9 +118,19 @@ fn release_coin(edit journal: Journal, coin: Coin) {
     if event is :released { Mechanism.release returned :fell }
   }
 
+  // It becomes debt only if the mechanism says that there was none.
+  claim before Journal.record(_, event) {
+    if event is :missed { Mechanism.release returned :empty }
+  }
+
   journal.record(:releasing(coin))
   match Mechanism.release(coin) {
     :fell => journal.record(:released)
+    :empty => {
+      // Left in doubt, the coin would be confirmed by the next refill, which finds it gone.
+      journal.record(:missed)
+      fail Fault { coin, reason: "the tube is empty" }
+    }
     :fault(reason) => fail Fault { coin, reason }
     :timed_out | :canceled | :malformed => fail Fault { coin, reason: "there was no answer" }
   }

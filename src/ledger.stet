@@ -16,6 +16,7 @@ pub type Event =
   | refilling(Refill)  // The coins may go in at any time from now.
   | refilled(added: Count, is_full: Bool)
   | redeemed(number: Size, plan: Coins)  // A settled claim's payout goes on, to pay its debt.
+  | missed  // The coin didn't fall, because someone had taken it from the tube.
 
 // The caller's own number for a payout, by which it can safely ask again after a power cut.
 pub data Sale { number: Size, cents: Size, payout: Size }
@@ -186,10 +187,10 @@ pub fn Ledger.apply(edit self, event: Event) {
       if payout.falling is not none or payout.to_release.of(coin) == 0 { fail OutOfTurn {} }
       payout.start_release(coin)
     }
-    :released => {
+    :released | :missed => {
       edit payout = @current else fail OutOfTurn {}
       coin = payout.falling else fail OutOfTurn {}
-      payout.confirm_release()
+      if event is :released { payout.confirm_release() } else { payout.miss_release() }
       @tubes[Int(coin)].release()
     }
     :interrupted => {

@@ -177,6 +177,21 @@ test "a tube that someone has emptied stops the machine" with scenarios {
   })
 }
 
+test "a coin that an empty tube couldn't release is owed, and never confirmed" with scenarios {
+  // The sensor reads low either way, so only the release shows that the coin has been taken.
+  with_machine(1, () => {
+    tamper("[1,1,", "[0,1,")
+    expect run_command("pay 3")
+      == CommandResult { exit_code: 3, stderr: "payout: tube 2.00: the tube is empty\n" }
+    expect restart().contains("CLAIM SLIP 1") and tray() == "1.00"
+    expect output_of("status").lines()[0] == "tube 2.00: 0"
+    expect output_of("refill 2") == "tube 2.00: added 10, now 10\n"
+    expect output_of("claims")
+      == "claim 1 is settled: owed 3.00 = confirmed 1.00 + doubtful 0.00 + debt 2.00\n"
+    expect output_of("redeem 1") == "payout 1: 3.00 paid in full\n" and tray() == "3.00"
+  })
+}
+
 test "a refill that contradicts a tube's range settles nothing" with scenarios {
   // The sensor notices neither coins that were taken out, nor ones that were put in.
   real = each(4, 9)

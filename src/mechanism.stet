@@ -2,8 +2,9 @@
 import ./coins { Coin, Count }
 
 pub port Mechanism {
-  // Drops one coin into the tray. Unless this returns :fell, the coin may or may not have fallen.
-  release(coin: Coin) within forever -> fell | fault(Text)
+  // Drops one coin into the tray. If this returns :empty, the tube had none to drop. After any
+  // other answer but :fell, the coin may or may not have fallen.
+  release(coin: Coin) within forever -> fell | empty | fault(Text)
 
   // Loads as many of the offered coins as fit. Unless this returns :loaded, any number of them may
   // have gone in.

@@ -10,8 +10,8 @@ pub data Account { owed: Int, confirmed: Int, doubtful: Int, debt: Int }
 
 pub fn Account.is_paid(self) -> Bool { @confirmed == @owed }
 
-// Each coin of the plan begins in `to_release`, is `falling` for a moment, and ends in `paid` or in
-// `doubted`. It never goes back.
+// Each coin of the plan begins in `to_release`, is `falling` for a moment, and ends in `paid`, in
+// `doubted` or, if its tube had been emptied by hand, in `missed`. It never goes back.
 pub type Payout {
   pub readonly number: Size,
   pub readonly owed: Size,
@@ -22,8 +22,9 @@ pub type Payout {
   // One payout ends before anything else begins, so its doubts come one after another in each
   // tube. This is how many doubts each tube had before them.
   pub readonly earlier_doubts: [Size; tube_count],
+  pub readonly missed: Size = 0,
 }
-  claim @to_release.cents() + (@falling?.cents else 0) + @paid + @doubted.cents() == @owed
+  claim @to_release.cents() + (@falling?.cents else 0) + @paid + @doubted.cents() + @missed == @owed
 
 pub Payout is Bytes
 
@@ -58,6 +59,11 @@ pub fn Payout.start_release(edit self, coin: Coin) {
 pub fn Payout.confirm_release(edit self) {
   coin = @falling.take() else panic("no coin is falling")
   @paid += coin.cents
+}
+
+pub fn Payout.miss_release(edit self) {
+  coin = @falling.take() else panic("no coin is falling")
+  @missed += coin.cents
 }
 
 pub fn Payout.doubt_release(edit self) {
@@ -100,6 +106,6 @@ pub fn Payout.account(self, tubes: Tubes) -> Account {
     owed: @owed,
     confirmed: @paid + @doubted.cents() - most_stayed,
     doubtful: most_stayed - least_stayed + (@falling?.cents else 0),
-    debt: @to_release.cents() + least_stayed,
+    debt: @to_release.cents() + @missed + least_stayed,
   }
 }

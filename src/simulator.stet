@@ -56,7 +56,7 @@ fn Simulator.move_to(edit self, take world: World) {
 
 pub Simulator is Mechanism {
   fn release(edit self, coin: Coin) -> Mechanism.release {
-    if @world.tubes.of(coin) == 0 { return :fault("the tube is empty") }
+    if @world.tubes.of(coin) == 0 { return :empty }
     var world = copy @world
     world.tubes.counts[Int(coin)] -= 1
     world.tray[Int(coin)] += 1
