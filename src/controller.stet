@@ -37,8 +37,23 @@ pub Fault is Shown {
   fn text(self) -> LogLine { "tube {euros(@coin.cents)}: {system.unquoted_line(@reason)}" }
 }
 
+// Whether what the event says of the tubes, if anything, is the mechanism's latest answer.
+pub spec fn is_from_mechanism(event: Event) -> Bool {
+  match event {
+    :released => last Mechanism.release returned :fell
+    :missed => last Mechanism.release returned :empty
+    :refilled(added, is_full) =>
+      last Mechanism.load returned answer and answer == :loaded(added, is_full)
+    :sensed(coin, is_low) =>
+      last Mechanism.is_low(asked) returned answer and asked == coin and answer == is_low
+    :promised(_, _) | :releasing(_) | :interrupted | :closed | :refilling(_) | :redeemed(_, _) =>
+      true
+  }
+}
+
 // Deals with whatever the last run left unfinished. It has to come before any other work.
 pub fn start_up(edit journal: Journal) {
+  claim before Journal.record(_, event) { is_from_mechanism(event) }
   claim if succeeds { journal.ledger.is_idle() }
 
   if journal.ledger.is_moving() { journal.record(:interrupted) }
@@ -158,6 +173,11 @@ pub fn refill(edit journal: Journal, coin: Coin, offered: Count) {
 }
 
 fn read_sensor(edit journal: Journal, coin: Coin) {
+  // The reading that's recorded is a fresh one, of that tube's sensor.
+  claim before Journal.record(_, event) {
+    last Mechanism.is_low(asked) returned is_low and event == :sensed(asked, is_low)
+  }
+
   is_low = Mechanism.is_low(coin)
   if journal.ledger.is_news(coin, is_low) { learn(edit journal, coin, :sensed(coin, is_low)) }
 }

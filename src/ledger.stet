@@ -4,7 +4,7 @@ import bytes { Bytes }
 import ./change
 import ./coins { Coin, Coins, Count, tube_count }
 import ./payout { Account, Payout, Tubes }
-import ./tube { Design, Tube }
+import ./tube { Contradiction, Design, Tube, continued }
 
 pub type Event =
   | promised(plan: Coins, sale: Size?)  // A payout begins.
@@ -113,6 +113,34 @@ pub fn Ledger.claim_accounts(self) -> Map<Int, Account> {
   Map.of_pairs(@claims.filter_map((number, _) => (number, try @claim_account(number))))
 }
 
+// Whether the event is a true report of this tube, if it held `was` coins and now holds `now`. This
+// describes the real tubes, and takes nothing from the ledger but the movement that's under way.
+spec fn Ledger.is_true_report(self, event: Event, coin: Coin, was: Int, now: Int) -> Bool {
+  Design { capacity, low_mark } = @tube(coin).design
+  is_falling = @current?.falling == coin
+  is_loading = @refill?.coin == coin
+  match event {
+    :released if is_falling => now == was - 1
+    :missed if is_falling => now == was and was == 0
+    :interrupted if is_falling => now == was - 1 or now == was
+    :interrupted if is_loading => was <= now <= min(was + (@refill?.offered else 0), capacity)
+    :refilled(added, is_full) if is_loading =>
+      now == was + added and now <= capacity and is_full == (now == capacity)
+    :sensed(read, is_low) if read == coin => now == was and is_low == (was <= low_mark)
+    else => now == was
+  }
+}
+
+// A tube's story after the event, if that leaves it with `now` coins.
+spec fn Ledger.story_after(self, event: Event, coin: Coin, story: [Int], now: Int) -> [Int] {
+  gained = now - @tube(coin).count_in(story)
+  match event {
+    :interrupted if @current?.falling == coin => continued(story, gained + 1)
+    :interrupted if @refill?.coin == coin => continued(story, gained)
+    else => story
+  }
+}
+
 pub fn Ledger.apply(edit self, event: Event) {
   // A release uses up one coin of the plan for good, so it's never repeated, however it ends.
   claim if succeeds and event is :releasing(coin) {
@@ -169,6 +197,64 @@ pub fn Ledger.apply(edit self, event: Event) {
 
   claim every sale: Size {
     if @is_new_sale(sale) { (old self).is_new_sale(sale) }
+  }
+
+  // If a tube's range held its real count, it still does after any true report.
+  claim every coin: Coin, was: Int, now: Int {
+    if succeeds
+        and (old self).tube(coin).range().has(was)
+        and (old self).is_true_report(event, coin, was, now) {
+      @tube(coin).range().has(now)
+    }
+  }
+
+  // Each tube is told just what happened. It keeps the stories in which the report is true, and
+  // gains no others. Only a coin that was taken by hand, and so is missed, fits no story.
+  claim every coin: Coin, story: List<Int>, now: Int {
+    if succeeds and event is not :missed and (old self).tube(coin).allows(story) {
+      was = (old self).tube(coin).count_in(story)
+      next = (old self).story_after(event, coin, story, now)
+      (@tube(coin).allows(next) and @tube(coin).count_in(next) == now)
+        == (old self).is_true_report(event, coin, was, now)
+    }
+  }
+
+  claim every coin: Coin, story: List<Int> {
+    if @tube(coin).allows(story) {
+      earlier = (old self).tube(coin)
+      earlier.doubt_count() < story.size and earlier.allows(story[..=earlier.doubt_count()])
+    }
+  }
+
+  // True reports are never taken for a contradiction, and a refused event changes nothing.
+  claim every was: Coins, now: Coins {
+    if every coin in Coin.all {
+      (old self).tube(coin).range().has(was.of(coin))
+        and (old self).is_true_report(event, coin, was.of(coin), now.of(coin))
+    } {
+      never fails Contradiction
+    }
+  }
+
+  claim if fails { identical(self, old self) }
+  claim every coin: Coin { @tube(coin).design == (old self).tube(coin).design }
+
+  // A coin goes in the books of the payout that it was released for, as what the report calls it.
+  claim if succeeds and old @current is some(before) and @current is some(after) {
+    cents = before.falling?.cents else 0
+    after.paid == before.paid + (if event is :released { cents } else { 0 })
+      and after.missed == before.missed + (if event is :missed { cents } else { 0 })
+      and after.earlier_doubts == before.earlier_doubts
+      and every coin in Coin.all {
+        is_doubted = event is :interrupted and before.falling == coin
+        after.doubted.of(coin) == before.doubted.of(coin) + (if is_doubted { 1 } else { 0 })
+      }
+  }
+
+  // The ledger knows which movement is under way, from its intention until its report.
+  claim if succeeds {
+    @current?.falling == (if event is :releasing(coin) { coin } else { none })
+      and @refill == (if event is :refilling(refill) { refill } else { none })
   }
 
   match event {

@@ -18,6 +18,9 @@ import ./tube { Design }
 claim never uses Mechanism.release except [controller.release_coin]
 claim never uses Mechanism.load except [controller.refill]
 
+// Only these two add to the journal, and each claims that it makes up no evidence.
+claim never uses Journal.record except [controller.start_up, do_job]
+
 // Pays change from simulated coin tubes, and keeps its books through power cuts.
 data Options {
   machine: cli.File?,        // the machine's folder (./machine if it's left out)
@@ -102,6 +105,8 @@ fn operate(folder: Path, options: Options) {
 }
 
 fn do_job(edit journal: Journal, command: Command) {
+  claim before Journal.record(_, event) { controller.is_from_mechanism(event) }
+
   match command {
     :quote(amount) => io.write_stdout(report.quote(controller.quote(journal, amount.units)))
     :pay(amount, payment) => controller.pay(edit journal, amount.units, payment.sale)
