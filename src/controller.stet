@@ -1,12 +1,14 @@
 // Drives the mechanism, and saves its intention before each movement.
 import io
 import system
+import server/wal
+import ./change
 import ./coins { Coin, Coins, Count, euros }
 import ./journal { Journal }
-import ./ledger { Event, Refill }
+import ./ledger { Event, Ledger, Refill }
 import ./mechanism { Mechanism }
 import ./report
-import ./shutdown
+import ./shutdown { Shutdown }
 import ./tube { Contradiction }
 
 // A request that the machine turns down, with nothing done.
@@ -51,10 +53,27 @@ pub spec fn is_from_mechanism(event: Event) -> Bool {
   }
 }
 
+// Whether something outside the controller has stopped the job: the disk, the output, a signal, a
+// release that didn't end with a fallen coin, or evidence that contradicts a tube's range.
+spec fn was_hindered() -> Bool {
+  wal.BlockingLog.append failed _
+    or io.write_stdout failed _
+    or Shutdown.request returned :asked(_)
+    or (any Mechanism.release(_) returned answer { answer is not :fell })
+    or Ledger.apply failed Contradiction
+}
+
+// What the mechanism has been asked to drop.
+spec fn cents_released() -> Int { Mechanism.release.calls.sum(call => call.args.coin.cents) }
+
 // Deals with whatever the last run left unfinished. It has to come before any other work.
 pub fn start_up(edit journal: Journal) {
   claim before Journal.record(_, event) { is_from_mechanism(event) }
   claim if succeeds { journal.ledger.is_idle() }
+
+  // A power cut doesn't stop the certain part from being paid, and nothing more is.
+  claim succeeds or was_hindered()
+  claim if succeeds { cents_released() == (old journal.ledger).cents_to_release() }
 
   if journal.ledger.is_moving() { journal.record(:interrupted) }
   for coin in Coin.all { read_sensor(edit journal, coin) }
@@ -63,6 +82,9 @@ pub fn start_up(edit journal: Journal) {
 
 // Returns the coins that would pay the amount.
 pub fn quote(journal: Journal, cents: Size) -> Coins {
+  claim succeeds == journal.ledger.can_pay(cents)
+  claim if succeeds { change.pays(result, cents, journal.ledger.lowest()) }
+
   journal.ledger.plan(cents) else fail Refusal.no_exact_change(cents)
 }
 
@@ -73,6 +95,17 @@ pub fn pay(edit journal: Journal, cents: Size, sale: Size?) {
   }
 
   claim if succeeds and old journal.ledger.is_idle() { journal.ledger.is_idle() }
+
+  // A new sale that the lowest counts permit is paid in full, unless something outside stops it.
+  spec was = old journal.ledger
+  claim if was.is_idle() and was.accepts_sale(sale) and was.can_pay(cents) {
+    if succeeds { cents_released() == cents } else { was_hindered() }
+  }
+
+  // Anything else moves no coin, and promises none.
+  claim if not (was.accepts_sale(sale) and was.can_pay(cents)) {
+    Journal.record never called and Mechanism.release never called
+  }
 
   if sale is some(number) and journal.ledger.last_sale is some(last) and number <= last.number {
     if (number, cents) != (last.number, last.cents) { fail Refusal.old_sale(last.number) }
@@ -87,6 +120,22 @@ pub fn pay(edit journal: Journal, cents: Size, sale: Size?) {
 pub fn redeem(edit journal: Journal, number: Size) {
   claim if succeeds { journal.ledger.is_idle() }
 
+  // A settled debt that the lowest counts permit is paid in full, unless something outside stops
+  // it.
+  spec was = old journal.ledger
+  claim if was.is_idle()
+      and was.claim_account(number) is some(books)
+      and books.doubtful == 0
+      and books.debt > 0
+      and was.can_pay(books.debt) {
+    if succeeds { cents_released() == books.debt } else { was_hindered() }
+  }
+
+  // A refusal moves no coin, and promises none.
+  claim if fails Refusal {
+    Journal.record never called and Mechanism.release never called
+  }
+
   account = journal.ledger.claim_account(number) else fail Refusal.no_claim(number)
   if account.doubtful > 0 { fail Refusal.claim_is_open(number) }
   if account.debt == 0 { fail Refusal.nothing_due(number) }
@@ -97,6 +146,8 @@ pub fn redeem(edit journal: Journal, number: Size) {
 // Releases the rest of the current payout, if there is one, and prints its receipt or its slip.
 fn finish_payout(edit journal: Journal) {
   claim if succeeds and old journal.ledger.refill is none { journal.ledger.is_idle() }
+  claim if not (old journal.ledger).is_moving() { succeeds or was_hindered() }
+  claim if succeeds { cents_released() == (old journal.ledger).cents_to_release() }
 
   // The printing comes first, so a power cut may repeat a slip, but can't lose it.
   claim before Journal.record(_, event) {
@@ -108,6 +159,10 @@ fn finish_payout(edit journal: Journal) {
   }
 
   while journal.ledger.current?.next_coin() is some(coin) {
+    invariant cents_released() + journal.ledger.cents_to_release()
+      == (old journal.ledger).cents_to_release()
+    invariant (old journal.ledger).is_moving() or not journal.ledger.is_moving()
+
     shutdown.stop_if_asked()
     release_coin(edit journal, coin)
 
@@ -127,6 +182,17 @@ fn release_coin(edit journal: Journal, coin: Coin) {
   }
 
   claim Mechanism.release.calls.size <= 1
+  claim if succeeds {
+    cents_released() == coin.cents
+      and journal.ledger.cents_to_release() == (old journal.ledger).cents_to_release() - coin.cents
+      and not journal.ledger.is_moving()
+  }
+
+  claim if old journal.ledger.current is some(payout)
+      and payout.falling is none
+      and payout.to_release.of(coin) > 0 {
+    succeeds or was_hindered()
+  }
 
   // A coin is confirmed only if the mechanism says that it fell.
   claim before Journal.record(_, event) {
@@ -176,6 +242,14 @@ fn read_sensor(edit journal: Journal, coin: Coin) {
   // The reading that's recorded is a fresh one, of that tube's sensor.
   claim before Journal.record(_, event) {
     last Mechanism.is_low(asked) returned is_low and event == :sensed(asked, is_low)
+  }
+
+  claim if not (old journal.ledger).is_moving() {
+    (succeeds and not journal.ledger.is_moving()) or was_hindered()
+  }
+
+  claim if succeeds {
+    journal.ledger.cents_to_release() == (old journal.ledger).cents_to_release()
   }
 
   is_low = Mechanism.is_low(coin)

@@ -94,6 +94,19 @@ pub fn Ledger.is_new_sale(self, number: Size) -> Bool {
   if @last_sale is some(last) { number > last.number } else { true }
 }
 
+// Whether a payout with this sale number, if it has one, is a new one.
+pub spec fn Ledger.accepts_sale(self, sale: Size?) -> Bool {
+  if sale is some(number) { @is_new_sale(number) } else { true }
+}
+
+// What has been promised, and has yet to be released.
+pub spec fn Ledger.cents_to_release(self) -> Int { @current?.to_release.cents() else 0 }
+
+// Whether some coins that are certainly in the tubes add up to the amount.
+pub spec fn Ledger.can_pay(self, cents: Int) -> Bool {
+  any plan: Coins { change.pays(plan, cents, @lowest()) }
+}
+
 // Whether a reading of the sensor would say anything that isn't known.
 pub fn Ledger.is_news(self, coin: Coin, is_low: Bool) -> Bool {
   known = @tube(coin).range()
@@ -156,15 +169,44 @@ pub fn Ledger.apply(edit self, event: Event) {
   }
 
   // The ledger never stands in the way of change that can be paid, before a power cut or after it.
-  claim if event is :promised(plan, none)
+  claim if event is :promised(plan, sale) {
+    succeeds
+      == ((old self).is_idle()
+        and plan.fits_in((old self).lowest())
+        and (old self).accepts_sale(sale))
+  }
+
+  claim if event is :redeemed(number, plan)
       and (old self).is_idle()
-      and plan.fits_in((old self).lowest()) {
+      and plan.fits_in((old self).lowest())
+      and (old self).claim_account(number) is some(account)
+      and account.doubtful == 0
+      and account.debt == plan.cents() {
     succeeds
   }
+
+  claim if event is :released | :missed { succeeds == (old @current?.falling is not none) }
+  claim if event is :closed and old @current is some(payout) {
+    succeeds == (payout.falling is none and payout.to_release.size() == 0)
+  }
+
+  claim if event is :refilling(_) { succeeds == (old self).is_idle() }
+  claim if event is :refilled(_, _) and old @refill is not none { never fails OutOfTurn }
+  claim if event is :sensed(_, _) and not (old self).is_moving() { never fails OutOfTurn }
 
   claim if event is :interrupted and (old self).is_moving() { succeeds and not @is_moving() }
   claim if event is :releasing(coin) and old @current is some(payout) {
     succeeds == (payout.falling is none and payout.to_release.of(coin) > 0)
+  }
+
+  // A payout begins with its whole plan still to be released, and only a release takes from that.
+  claim if succeeds and event is :promised(plan, _) | :redeemed(_, plan) {
+    @current is some(payout) and payout.to_release == plan
+  }
+
+  claim if succeeds and event is not :promised(_, _) | :redeemed(_, _) {
+    @cents_to_release()
+      == (old self).cents_to_release() - (if event is :releasing(coin) { coin.cents } else { 0 })
   }
 
   // A payout ends only when its whole plan has been released, and is forgotten only if it's paid.

@@ -105,7 +105,20 @@ fn operate(folder: Path, options: Options) {
 }
 
 fn do_job(edit journal: Journal, command: Command) {
+  proved require journal.ledger.is_idle()
   claim before Journal.record(_, event) { controller.is_from_mechanism(event) }
+
+  // A request reaches the controller once, as it was made, and nothing else turns it down.
+  claim before controller.pay(_, cents, sale) {
+    command is :pay(amount, payment) and cents == amount.units and sale == payment.sale
+  }
+
+  claim before controller.redeem(_, slip) { command == :redeem(slip) }
+  claim controller.pay.calls.size <= 1 and controller.redeem.calls.size <= 1
+  claim if command is :pay(_, _) { controller.pay called and fails == (controller.pay failed _) }
+  claim if command is :redeem(_) {
+    controller.redeem called and fails == (controller.redeem failed _)
+  }
 
   match command {
     :quote(amount) => io.write_stdout(report.quote(controller.quote(journal, amount.units)))
