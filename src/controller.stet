@@ -71,12 +71,21 @@ pub fn start_up(edit journal: Journal) {
   claim before Journal.record(_, event) { is_from_mechanism(event) }
   claim if succeeds { journal.ledger.is_idle() }
 
+  // Every sensor has then said all that it can. Each job keeps that true, by reading a tube's
+  // sensor after moving its coins, so no evidence is passed over.
+  claim if succeeds { journal.ledger.knows_sensors() }
+
   // A power cut doesn't stop the certain part from being paid, and nothing more is.
   claim succeeds or was_hindered()
   claim if succeeds { cents_released() == (old journal.ledger).cents_to_release() }
 
   if journal.ledger.is_moving() { journal.record(:interrupted) }
-  for coin in Coin.all { read_sensor(edit journal, coin) }
+  for done, coin in Coin.all {
+    invariant every earlier in Coin.all[..done] { journal.ledger.knows_sensor(earlier) }
+
+    read_sensor(edit journal, coin)
+  }
+
   finish_payout(edit journal)
 }
 
@@ -90,6 +99,9 @@ pub fn quote(journal: Journal, cents: Size) -> Coins {
 
 // Pays the amount, unless this is the latest sale over again.
 pub fn pay(edit journal: Journal, cents: Size, sale: Size?) {
+  proved require journal.ledger.knows_sensors()
+  claim if succeeds { journal.ledger.knows_sensors() }
+
   claim before Journal.record(_, event) {
     if event is :promised(plan, promised_sale) { plan.cents() == cents and promised_sale == sale }
   }
@@ -118,6 +130,9 @@ pub fn pay(edit journal: Journal, cents: Size, sale: Size?) {
 
 // Pays the debt on a claim that has been settled.
 pub fn redeem(edit journal: Journal, number: Size) {
+  proved require journal.ledger.knows_sensors()
+  claim if succeeds { journal.ledger.knows_sensors() }
+
   claim if succeeds { journal.ledger.is_idle() }
 
   // A settled debt that the lowest counts permit is paid in full, unless something outside stops
@@ -145,6 +160,9 @@ pub fn redeem(edit journal: Journal, number: Size) {
 
 // Releases the rest of the current payout, if there is one, and prints its receipt or its slip.
 fn finish_payout(edit journal: Journal) {
+  proved require journal.ledger.knows_sensors()
+  claim if succeeds { journal.ledger.knows_sensors() }
+
   claim if succeeds and old journal.ledger.refill is none { journal.ledger.is_idle() }
   claim if not (old journal.ledger).is_moving() { succeeds or was_hindered() }
   claim if succeeds { cents_released() == (old journal.ledger).cents_to_release() }
@@ -161,6 +179,7 @@ fn finish_payout(edit journal: Journal) {
   while journal.ledger.current?.next_coin() is some(coin) {
     invariant cents_released() + journal.ledger.cents_to_release()
       == (old journal.ledger).cents_to_release()
+    invariant journal.ledger.knows_sensors()
     invariant (old journal.ledger).is_moving() or not journal.ledger.is_moving()
 
     shutdown.stop_if_asked()
@@ -176,6 +195,11 @@ fn finish_payout(edit journal: Journal) {
 }
 
 fn release_coin(edit journal: Journal, coin: Coin) {
+  proved require journal.ledger.knows_sensors()
+  claim if succeeds {
+    every other in Coin.all { other == coin or journal.ledger.knows_sensor(other) }
+  }
+
   // One saved intention allows one release, of that coin.
   claim before Mechanism.release(released) {
     last Journal.record(_, event) returned _ and event == :releasing(released)
@@ -218,6 +242,9 @@ fn release_coin(edit journal: Journal, coin: Coin) {
 }
 
 pub fn refill(edit journal: Journal, coin: Coin, offered: Count) {
+  proved require journal.ledger.knows_sensors()
+  claim if succeeds { journal.ledger.is_idle() and journal.ledger.knows_sensors() }
+
   // If coins went in unrecorded, they'd be taken for doubtful coins that never fell.
   claim before Mechanism.load(loaded, count) {
     last Journal.record(_, event) returned _
@@ -244,13 +271,17 @@ fn read_sensor(edit journal: Journal, coin: Coin) {
     last Mechanism.is_low(asked) returned is_low and event == :sensed(asked, is_low)
   }
 
+  claim if succeeds {
+    journal.ledger.knows_sensor(coin) and every other in Coin.all {
+      if (old journal.ledger).knows_sensor(other) { journal.ledger.knows_sensor(other) }
+    }
+  }
+
   claim if not (old journal.ledger).is_moving() {
     (succeeds and not journal.ledger.is_moving()) or was_hindered()
   }
 
-  claim if succeeds {
-    journal.ledger.cents_to_release() == (old journal.ledger).cents_to_release()
-  }
+  claim if succeeds { journal.ledger.current == old journal.ledger.current }
 
   is_low = Mechanism.is_low(coin)
   if journal.ledger.is_news(coin, is_low) { learn(edit journal, coin, :sensed(coin, is_low)) }
@@ -258,6 +289,11 @@ fn read_sensor(edit journal: Journal, coin: Coin) {
 
 // Records evidence about a tube, and prints the claims that it changes.
 fn learn(edit journal: Journal, coin: Coin, evidence: Event) {
+  proved require evidence is :sensed(_, _) | :refilled(_, _)
+  claim if succeeds {
+    not journal.ledger.is_moving() and journal.ledger.current == old journal.ledger.current
+  }
+
   before = journal.ledger.claim_accounts()
   journal.record(evidence) catch Contradiction(_) {
     fail Fault { coin, reason: "it doesn't hold what the journal says" }

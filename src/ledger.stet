@@ -107,8 +107,25 @@ pub spec fn Ledger.can_pay(self, cents: Int) -> Bool {
   any plan: Coins { change.pays(plan, cents, @lowest()) }
 }
 
+// Whether the tube's range is all on one side of its low mark, so its sensor has no more to say.
+pub spec fn Ledger.knows_sensor(self, coin: Coin) -> Bool {
+  opaque
+  (known, mark) = (@tube(coin).range(), @tube(coin).design.low_mark)
+  known.high <= mark or known.low > mark
+}
+
+pub spec fn Ledger.is_moving_coins_of(self, coin: Coin) -> Bool {
+  @current?.falling == coin or @refill?.coin == coin
+}
+
+pub spec fn Ledger.knows_sensors(self) -> Bool {
+  every coin in Coin.all { @knows_sensor(coin) }
+}
+
 // Whether a reading of the sensor would say anything that isn't known.
 pub fn Ledger.is_news(self, coin: Coin, is_low: Bool) -> Bool {
+  claim result or @knows_sensor(coin)
+
   known = @tube(coin).range()
   seen = @tube(coin).design.counts_if(is_low)
   not (seen.has(known.low) and seen.has(known.high))
@@ -291,6 +308,14 @@ pub fn Ledger.apply(edit self, event: Event) {
         is_doubted = event is :interrupted and before.falling == coin
         after.doubted.of(coin) == before.doubted.of(coin) + (if is_doubted { 1 } else { 0 })
       }
+  }
+
+  claim if event is :sensed(_, _) | :refilled(_, _) { @current == old @current }
+
+  // A reading leaves its sensor with no more to say, and only a movement of its tube undoes that.
+  claim if succeeds and event is :sensed(coin, _) { @knows_sensor(coin) }
+  claim every coin in Coin.all {
+    (old self).is_moving_coins_of(coin) or not (old self).knows_sensor(coin) or @knows_sensor(coin)
   }
 
   // The ledger knows which movement is under way, from its intention until its report.

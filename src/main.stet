@@ -105,8 +105,13 @@ fn operate(folder: Path, options: Options) {
 }
 
 fn do_job(edit journal: Journal, command: Command) {
-  proved require journal.ledger.is_idle()
-  claim before Journal.record(_, event) { controller.is_from_mechanism(event) }
+  proved require journal.ledger.is_idle() and journal.ledger.knows_sensors()
+  claim if succeeds { journal.ledger.is_idle() and journal.ledger.knows_sensors() }
+
+  // A job makes up no evidence, and throws none away by calling its own movement interrupted.
+  claim before Journal.record(_, event) {
+    controller.is_from_mechanism(event) and event is not :interrupted
+  }
 
   // A request reaches the controller once, as it was made, and nothing else turns it down.
   claim before controller.pay(_, cents, sale) {
