@@ -1,7 +1,7 @@
 // One customer's change, and the books for it.
 import bytes { Bytes }
 import ./coins { Coin, Coins, tube_count }
-import ./tube { Tube }
+import ./tube { Tube, ranges_are_tight }
 
 pub type Tubes = [Tube; tube_count]
 
@@ -107,5 +107,31 @@ pub fn Payout.account(self, tubes: Tubes) -> Account {
     confirmed: @paid + @doubted.cents() - most_stayed,
     doubtful: most_stayed - least_stayed + (@falling?.cents else 0),
     debt: @to_release.cents() + @missed + least_stayed,
+  }
+}
+
+// Whether the tubes have been told of all of this payout's doubts.
+pub spec fn Payout.is_known_to(self, tubes: Tubes) -> Bool {
+  every i in 0..tube_count {
+    @earlier_doubts[i] + @doubted.counts[i] <= tubes[i].doubt_count()
+  }
+}
+
+// A claim is settled as soon as the evidence allows. Money is called doubtful only if the tubes
+// allow stories in which the customer has had all of it, and others in which they've had none.
+pub proof fn doubt_is_real(payout: Payout, tubes: Tubes, books: Account) {
+  require payout.is_known_to(tubes), books == payout.account(tubes)
+
+  spec from = payout.earlier_doubts
+  spec leanest = Coin.all.map(coin => tubes[Int(coin)].leanest_story(from[Int(coin)]))
+  spec richest = Coin.all.map(coin => tubes[Int(coin)].richest_story(from[Int(coin)]))
+  claim every i in 0..tube_count { tubes[i].allows(leanest[i]) and tubes[i].allows(richest[i]) }
+  claim payout.received(richest, false) == books.confirmed
+  claim payout.received(leanest, true) == books.confirmed + books.doubtful
+
+  prove every i in 0..tube_count {
+    tubes[i].has_tight_range(from[i], from[i] + payout.doubted.counts[i])
+  } by {
+    ranges_are_tight(tubes[i], from[i], from[i] + payout.doubted.counts[i])
   }
 }

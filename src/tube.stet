@@ -66,6 +66,20 @@ pub spec fn Tube.count_in(self, story: [Int]) -> Int { @floor + (story.last() el
 // The story goes on with one more doubt, which left `spare` coins.
 pub spec fn continued(story: [Int], spare: Int) -> [Int] { story + [(story.last() else 0) + spare] }
 
+// The story in which the doubts after the first `from` left the fewest coins: the total gets as
+// high as it can before them, and then rises only when it must.
+pub spec fn Tube.leanest_story(self, from: Size) -> [Int] {
+  start = @totals.get(from)?.high else 0
+  @totals.map(total => max(total.low, min(total.high, start)))
+}
+
+// The story in which they left the most: the total stays as low as it can before them, and then
+// rises whenever it may.
+pub spec fn Tube.richest_story(self, from: Size) -> [Int] {
+  start = @totals.get(from) else Total { limit: 0, low: 0, high: 0 }
+  @totals.map(total => max(total.low, min(total.high, start.low + total.limit - start.limit)))
+}
+
 pub fn Tube.new(design: Design, count: Count) -> Tube {
   require count <= design.capacity
   claim result.range() == Range { low: count, high: count }
@@ -189,4 +203,35 @@ pub fn Tube.narrow(edit self, seen: Range) {
     low: max(total.low, fewest - (limit - total.limit)),
     high: min(total.high, most),
   })
+}
+
+// Whether each end of the range for this run of doubts is reached by an allowed story.
+pub spec fn Tube.has_tight_range(self, from: Size, to: Size) -> Bool {
+  (leanest, richest) = (@leanest_story(from), @richest_story(from))
+  from <= to <= @doubt_count()
+    and @allows(leanest)
+    and @allows(richest)
+    and leanest[to] - leanest[from] == @spare_between(from, to).low
+    and richest[to] - richest[from] == @spare_between(from, to).high
+}
+
+// No range is wider than it has to be, whether it's for some doubts or for the tube's count.
+pub proof fn ranges_are_tight(tube: Tube, from: Size, to: Size) {
+  require from <= to <= tube.doubt_count()
+  claim tube.has_tight_range(from, to)
+  claim tube.count_in(tube.leanest_story(0)) == tube.range().low
+  claim tube.count_in(tube.richest_story(0)) == tube.range().high
+
+  totals_rise(tube, from, to)
+  totals_rise(tube, 0, tube.doubt_count())
+}
+
+proof fn totals_rise(tube: Tube, from: Size, to: Size) {
+  require from <= to <= tube.doubt_count()
+
+  spec room = tube.totals[to].limit - tube.totals[from].limit
+  claim 0 <= tube.totals[to].low - tube.totals[from].low <= room
+  claim 0 <= tube.totals[to].high - tube.totals[from].high <= room
+
+  if from < to { totals_rise(tube, from, to - 1) }
 }
