@@ -176,10 +176,24 @@ fn finish_payout(edit journal: Journal) {
     }
   }
 
+  // What's printed is this payout's number, with the books that are kept under it. If none are
+  // kept, it has been paid in full.
+  claim if succeeds and old journal.ledger.current is some(payout) {
+    last report.outcome(number, printed) returned _
+      and number == payout.number
+      and if journal.ledger.claim_account(number) is some(kept) {
+        printed == kept
+      } else {
+        printed.confirmed == payout.owed
+      }
+  }
+
   while journal.ledger.current?.next_coin() is some(coin) {
     invariant cents_released() + journal.ledger.cents_to_release()
       == (old journal.ledger).cents_to_release()
     invariant journal.ledger.knows_sensors()
+    invariant journal.ledger.current?.number == (old journal.ledger.current)?.number
+    invariant journal.ledger.current?.owed == (old journal.ledger.current)?.owed
     invariant (old journal.ledger).is_moving() or not journal.ledger.is_moving()
 
     shutdown.stop_if_asked()
@@ -190,8 +204,17 @@ fn finish_payout(edit journal: Journal) {
   }
 
   payout = journal.ledger.current else return
-  io.write_stdout(report.outcome(payout.number, payout.account(journal.ledger.tubes)))
+  books = payout.account(journal.ledger.tubes)
+  spec closing = payout
+  io.write_stdout(report.outcome(payout.number, books))
   journal.record(:closed)
+
+  // Without this step, the proof takes most of a minute.
+  prove if journal.ledger.claim_account(closing.number) is some(kept) {
+    kept == books
+  } else {
+    books.confirmed == closing.owed
+  }
 }
 
 fn release_coin(edit journal: Journal, coin: Coin) {
@@ -210,6 +233,13 @@ fn release_coin(edit journal: Journal, coin: Coin) {
     cents_released() == coin.cents
       and journal.ledger.cents_to_release() == (old journal.ledger).cents_to_release() - coin.cents
       and not journal.ledger.is_moving()
+  }
+
+  claim if succeeds {
+    old journal.ledger.current is some(before)
+      and journal.ledger.current is some(after)
+      and after.number == before.number
+      and after.owed == before.owed
   }
 
   claim if old journal.ledger.current is some(payout)

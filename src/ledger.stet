@@ -35,6 +35,11 @@ pub type Ledger {
   pub readonly last_sale: Sale? = none,
 }
   claim every number, payout in @claims { payout.number == number }
+  claim every _, payout in @claims { payout.is_known_to(@tubes) }
+
+  // The next payout's number is a new one, so its slip can't take the place of another.
+  claim every number, _ in @claims { number <= @payout_count }
+  claim if @current is some(payout) { payout.number <= @payout_count }
 
   // The machine does one thing at a time.
   claim @current is none or @refill is none
@@ -247,6 +252,25 @@ pub fn Ledger.apply(edit self, event: Event) {
   // What it's paid is then kept under its number, so it can't be redeemed for that again.
   claim if old @current is some(before) and @current is none and (old @claims).has(before.number) {
     @claims.get(before.number) == before
+  }
+
+  // No slip is ever forgotten, and its books change only by evidence or by its own redemption.
+  claim every number, payout in old @claims {
+    @claims.get(number) == payout
+      or (event is :closed and (old @current)?.number == number and @claims.has(number))
+  }
+
+  claim if succeeds and event is :closed and old @current is some(payout) {
+    books = payout.account(old @tubes)
+    if @claim_account(payout.number) is some(kept) {
+      kept == books
+    } else {
+      books.confirmed == payout.owed
+    }
+  }
+
+  claim if succeeds and event is :promised(plan, _) {
+    @current is some(payout) and not @claims.has(payout.number) and payout.owed == plan.cents()
   }
 
   // No sale gets two payouts.

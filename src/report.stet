@@ -33,6 +33,8 @@ pub fn repeated_sale(sale: Sale) -> Text {
 
 // What the customer is given at the end of a payout: a receipt, or else a claim slip.
 pub fn outcome(number: Int, account: Account) -> Text {
+  claim if account.confirmed < account.owed { result.starts_with("======== CLAIM SLIP {number} ") }
+
   if account.is_paid() {
     return "payout {number}: {euros(account.owed)} paid in full\n"
   }
