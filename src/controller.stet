@@ -82,6 +82,8 @@ pub fn start_up(edit journal: Journal) {
   if journal.ledger.is_moving() { journal.record(:interrupted) }
   for done, coin in Coin.all {
     invariant every earlier in Coin.all[..done] { journal.ledger.knows_sensor(earlier) }
+    invariant journal.ledger.cents_to_release() == (old journal.ledger).cents_to_release()
+    invariant not journal.ledger.is_moving()
 
     read_sensor(edit journal, coin)
   }

@@ -70,6 +70,9 @@ pub fn Journal.record(edit self, event: Event) {
   // These tell the controller when it's free for another job.
   claim if succeeds and event is :closed { @ledger.is_idle() }
   claim if succeeds and event is not :refilling(_) { @ledger.refill is none }
+  claim if succeeds and event is :closed and (old @ledger).knows_sensors() {
+    @ledger.knows_sensors()
+  }
 
   @ledger.apply(event)
   @log.append(bytes.encode(Record.event(event)))
