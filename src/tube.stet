@@ -223,7 +223,6 @@ pub proof fn ranges_are_tight(tube: Tube, from: Size, to: Size) {
   claim tube.count_in(tube.richest_story(0)) == tube.range().high
 
   totals_rise(tube, from, to)
-  totals_rise(tube, 0, tube.doubt_count())
 }
 
 proof fn totals_rise(tube: Tube, from: Size, to: Size) {
