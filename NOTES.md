@@ -3,6 +3,7 @@
 ## Open questions about the spec
 - **Who gets the benefit of a doubt that no evidence can settle?** If two customers each have a doubtful coin from one tube, and a refill shows that just one of the two fell, nothing can say whose it was. Both claims stay open, for the ticket office to decide.
 - **What does settling a claim pay?** The spec doesn't say. A coin that's shown to have fallen becomes confirmed, and one that's shown to have stayed becomes debt. The machine never drops that debt by itself, since the customer has left. It pays when the slip is redeemed.
+- **What if coins are taken from a tube by hand?** The spec doesn't say, and rules 3, 5 and 6 rely on it not happening. The machine reports a fault when it notices, but has no recount, and still trusts that tube's later evidence. So a doubtful coin that stayed and was then taken can be confirmed as paid.
 - **Which coins are there?** Belgium rounds cash to 5 cents, so there's one tube for each coin from 0.05 to 2.00. Any other amount is refused, and not rounded.
 
 ## Rules that must always hold
@@ -24,5 +25,5 @@
 - A slip can be redeemed only when none of it is in doubt. If that payout is interrupted too, it gets a new slip with the same number.
 - Only the latest `--sale` can be repeated. A lower number, or the same one with another amount, is refused.
 - If a sensor or a refill contradicts a tube's range, as after someone has taken coins out, the run stops with a fault, and that evidence is not recorded. Such a refill then counts as an interrupted one.
-- Damage to the journal stops every command that reads it, and `init` won't start it over. But a journal that has lost its end, or whose last record is damaged, can't be told from a torn write, and the machine goes on from what's left.
+- Damage to the journal's records stops every command that reads it, and `init` won't start it over. But a journal that has lost its end, or whose last record is damaged, can't be told from a torn write, and the machine goes on from what's left.
 - A tube holds at most a billion coins, and an amount is at most a trillion euros. These only keep the arithmetic in range.
