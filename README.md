@@ -63,7 +63,7 @@ To be *hindered* is for a write to the journal or the output to fail, a signal t
 - The whole program refuses, pays, and prints ranges, claims and slips just as a model that lists every possible history does, through drawn jobs and cuts (src/model.tests).
 - Change takes the fewest coins.
 - The books match the simulated tray after kills, power losses and disk faults, and when several runs come at once. No claim or sale number is lost to one of those faults inside a checkpoint.
-- A damaged journal, an empty tube, or evidence that contradicts a range stops the run with a fault.
+- Damage before the journal's last record, an empty tube, or evidence that contradicts a range stops the run with a fault.
 - The simulated tubes, signals and the command line.
 
 NOTES.md has the open questions and the finer rules.
