@@ -177,6 +177,24 @@ test "a tube that someone has emptied stops the machine" with scenarios {
   })
 }
 
+test "after a sensor's contradiction, the customer gets a slip and can redeem it" with scenarios {
+  with_machine(7, () => {
+    // The sensor reads low after one coin, when the journal has six left.
+    tamper("[7,7,", "[3,7,")
+    expect run_command("pay 5") == CommandResult {
+      exit_code: 3,
+      stderr: "payout: tube 2.00: it doesn't hold what the journal says\n",
+    }
+
+    expect restart().contains("CLAIM SLIP 1") and tray() == "3.00"
+    expect output_of("status").lines()[0] == "tube 2.00: 0 to 2"
+    expect output_of("claims")
+      == "claim 1 is settled: owed 5.00 = confirmed 3.00 + doubtful 0.00 + debt 2.00\n"
+    expect output_of("refill 2") == "tube 2.00: added 8, now 10\n"
+    expect output_of("redeem 1") == "payout 1: 5.00 paid in full\n" and tray() == "5.00"
+  })
+}
+
 test "a coin that an empty tube couldn't release is owed, and never confirmed" with scenarios {
   // The sensor reads low either way, so only the release shows that the coin has been taken.
   with_machine(1, () => {
