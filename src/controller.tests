@@ -327,6 +327,65 @@ test "through any jobs and cuts, the books match the tray" (steps: [Step; 8]) wi
   })
 }
 
+// Someone leaves this many coins in a tube, behind the controller's back.
+type Stock = Int where 0 <= it <= 8
+type Meddling = with_any(Coin, Stock) | with_twos(Stock) | empty_twos
+
+fn meddle(meddling: Meddling) {
+  (coin, count) = match meddling {
+    :with_any(coin, count) => (coin, count)
+    :with_twos(count) => (Coin.two_euros, count)
+    :empty_twos => (Coin.two_euros, 0)
+  }
+
+  var world = real_world()
+  world.tubes.counts[Int(coin)] = count
+  main_host().run_function(() => simulator.save("machine", world) catch e { panic("{e}") })
+}
+
+// Starts the machine until it's ready, and returns what it printed. Six tubes hold 48 coins, so
+// that's enough for a fault at every coin and every sensor.
+fn start_until_ready() -> Text {
+  var printed = ""
+  for _ in 0..48 + 6 {
+    result = run_command("start")
+    printed.add(result.stdout)
+    if result.exit_code == 0 { return printed }
+  }
+
+  printed + must("start")
+}
+
+test "whatever is done by hand, nobody is short without a slip, and the machine goes on" (
+  steps: [(Meddling?, Job, Cut?); 8],
+) with scenarios {
+  set_time_limit(300s)
+  with_machine(() => {
+    for (meddling, job, cut) in steps {
+      if meddling is some(done) { meddle(done) }
+      (before, payouts) = (tray(), saved_ledger().payout_count)
+      printed = run_command("{cut_option(cut)} {job.command()}").stdout + start_until_ready()
+      if saved_ledger().payout_count > payouts {
+        owed = match job {
+          :pay(fives) => 5 * fives
+          :pay_twos(count) => 200 * count
+          else => panic("only a payment begins a payout")
+        }
+
+        expect tray() - before == owed or printed.contains("CLAIM SLIP {payouts + 1}")
+      }
+    }
+
+    // Refills put it right. The first may find what was done, and the second then counts the tube.
+    for coin in Coin.all {
+      _ = run_command("refill {euros(coin.cents)}")
+      expect must("refill {euros(coin.cents)}").ends_with("added 0, now 8\n")
+    }
+
+    expect must("pay 30.80").ends_with("30.80 paid in full\n")
+  })
+}
+
 fn new_journal() -> Journal {
   journal.create("m", () => Ledger(Design { capacity: 8, low_mark: 2 }, 5))
   journal.open("m")
