@@ -9,7 +9,7 @@ import ./ledger { Event, Ledger, Refill }
 import ./mechanism { Mechanism }
 import ./report
 import ./shutdown { Shutdown }
-import ./tube { Contradiction }
+import ./tube { Contradiction, Finding }
 
 // A request that the machine turns down, with nothing done.
 pub type Refusal =
@@ -32,7 +32,7 @@ pub Refusal is Shown {
 }
 
 // The mechanism didn't confirm a movement, which the next start treats as it does a power cut. Or
-// it reported something that can't be true.
+// it reported something that the tube's range ruled out.
 pub data Fault { coin: Coin, reason: Text }
 
 pub Fault is Shown {
@@ -44,9 +44,9 @@ pub spec fn is_from_mechanism(event: Event) -> Bool {
   match event {
     :released => last Mechanism.release returned :fell
     :missed => last Mechanism.release returned :empty
-    :refilled(added, is_full) =>
+    :refilled(added, is_full) | :disturbed(_, :refilled(added, is_full)) =>
       last Mechanism.load returned answer and answer == :loaded(added, is_full)
-    :sensed(coin, is_low) =>
+    :sensed(coin, is_low) | :disturbed(coin, :sensed(is_low)) =>
       last Mechanism.is_low(asked) returned answer and asked == coin and answer == is_low
     :promised(_, _) | :releasing(_) | :interrupted | :closed | :refilling(_) | :redeemed(_, _) =>
       true
@@ -292,7 +292,10 @@ pub fn refill(edit journal: Journal, coin: Coin, offered: Count) {
     :timed_out | :canceled | :malformed => fail Fault { coin, reason: "there was no answer" }
   }
 
-  learn(edit journal, coin, :refilled(added, is_full))
+  learn(edit journal, :refilled(added, is_full)) catch Contradiction(_) {
+    stop_at_disturbance(edit journal, coin, :refilled(added, is_full))
+  }
+
   read_sensor(edit journal, coin)
   io.write_stdout(report.refill(journal.ledger, coin, added))
 }
@@ -300,7 +303,8 @@ pub fn refill(edit journal: Journal, coin: Coin, offered: Count) {
 fn read_sensor(edit journal: Journal, coin: Coin) {
   // The reading that's recorded is a fresh one, of that tube's sensor.
   claim before Journal.record(_, event) {
-    last Mechanism.is_low(asked) returned is_low and event == :sensed(asked, is_low)
+    last Mechanism.is_low(asked) returned is_low
+      and (event == :sensed(asked, is_low) or event == :disturbed(asked, :sensed(is_low)))
   }
 
   claim if succeeds {
@@ -316,21 +320,30 @@ fn read_sensor(edit journal: Journal, coin: Coin) {
   claim if succeeds { journal.ledger.current == old journal.ledger.current }
 
   is_low = Mechanism.is_low(coin)
-  if journal.ledger.is_news(coin, is_low) { learn(edit journal, coin, :sensed(coin, is_low)) }
+  if not journal.ledger.is_news(coin, is_low) { return }
+  learn(edit journal, :sensed(coin, is_low)) catch Contradiction(_) {
+    stop_at_disturbance(edit journal, coin, :sensed(is_low))
+  }
+}
+
+// Ends the run with a fault. The finding is recorded first, so that the next run can go on from it.
+fn stop_at_disturbance(edit journal: Journal, coin: Coin, finding: Finding) {
+  claim fails
+
+  // No count fits a refill of more than the tube can hold, so that one is left in doubt.
+  journal.record(:disturbed(coin, finding)) catch Contradiction(_) {}
+  fail Fault { coin, reason: "it doesn't hold what the journal says" }
 }
 
 // Records evidence about a tube, and prints the claims that it changes.
-fn learn(edit journal: Journal, coin: Coin, evidence: Event) {
+fn learn(edit journal: Journal, evidence: Event) {
   proved require evidence is :sensed(_, _) | :refilled(_, _)
   claim if succeeds {
     not journal.ledger.is_moving() and journal.ledger.current == old journal.ledger.current
   }
 
   before = journal.ledger.claim_accounts()
-  journal.record(evidence) catch Contradiction(_) {
-    fail Fault { coin, reason: "it doesn't hold what the journal says" }
-  }
-
+  journal.record(evidence)
   for number, account in journal.ledger.claim_accounts() {
     if before.get(number) != account { io.write_stdout(report.claim_line(number, account)) }
   }

@@ -59,8 +59,8 @@ pub fn read(folder: Path) -> Ledger {
   ledger else fail never_set_up()
 }
 
-// Applies the event, and returns once it's on disk. After a failure the ledger may be ahead of the
-// disk, so the run has to end.
+// Applies the event, and returns once it's on disk. An event that the ledger refuses changes
+// nothing. After any other failure the ledger may be ahead of the disk, so the run has to end.
 pub fn Journal.record(edit self, event: Event) {
   claim if succeeds { wal.BlockingLog.append returned _ }
   claim before wal.BlockingLog.append(_, saved) {

@@ -4,7 +4,7 @@ import bytes { Bytes }
 import ./change
 import ./coins { Coin, Coins, Count, tube_count }
 import ./payout { Account, Payout, Tubes }
-import ./tube { Contradiction, Design, Tube, continued }
+import ./tube { Contradiction, Design, Finding, Tube, continued }
 
 pub type Event =
   | promised(plan: Coins, sale: Size?)  // A payout begins.
@@ -17,6 +17,7 @@ pub type Event =
   | refilled(added: Count, is_full: Bool)
   | redeemed(number: Size, plan: Coins)  // A settled claim's payout goes on, to pay its debt.
   | missed  // The coin didn't fall, because someone had taken it from the tube.
+  | disturbed(Coin, Finding)  // Someone has changed the tube's count, so its range starts over.
 
 // The caller's own number for a payout, by which it can safely ask again after a power cut.
 pub data Sale { number: Size, cents: Size, payout: Size }
@@ -52,10 +53,14 @@ pub type Ledger {
     }
   }
 
-  // The current payout's doubts are the latest in each tube.
+  // The current payout's doubts are the latest in each tube that it has yet to finish with.
+  claim if @current is some(payout) { payout.is_known_to(@tubes) }
   claim if @current is some(payout) {
-    every i in 0..tube_count {
-      payout.earlier_doubts[i] + payout.doubted.counts[i] == @tubes[i].doubt_count()
+    every coin in Coin.all {
+      if payout.to_release.of(coin) > 0 or payout.falling == coin {
+        payout.earlier_doubts[Int(coin)] + payout.doubted.of(coin)
+          == @tubes[Int(coin)].doubt_count()
+      }
     }
   }
 
@@ -407,6 +412,19 @@ pub fn Ledger.apply(edit self, event: Event) {
       account = payout.account(@tubes)
       if account.doubtful > 0 or plan.cents() != account.debt { fail OutOfTurn {} }
       @current = payout.reopened(plan, @tubes)
+    }
+    :disturbed(coin, finding) => {
+      is_in_turn = match finding {
+        :sensed(_) => not @is_moving()
+        :refilled(_, _) => @refill?.coin == coin
+      }
+
+      if not is_in_turn { fail OutOfTurn {} }
+      seen = @tube(coin).design.counts_after(finding)
+      if seen.low > seen.high { fail Contradiction {} }
+      @tubes[Int(coin)].start_over(seen)
+      @refill = none
+      if edit @current is some(payout) { payout.give_up(coin) }
     }
   }
 }

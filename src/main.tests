@@ -165,7 +165,7 @@ fn tamper(counts: Str, changed: Str) {
   write_file("machine/tubes.json", tubes.replace(counts, changed))
 }
 
-test "a tube that someone has emptied stops the machine" with scenarios {
+test "a tube that someone has emptied stops the run" with scenarios {
   with_machine(7, () => {
     tamper("[7,7,", "[7,0,")
     expect run_command("pay 2") == CommandResult {
@@ -221,12 +221,24 @@ test "a refill that contradicts a tube's range settles nothing" with scenarios {
       stderr: "payout: tube 2.00: it doesn't hold what the journal says\n",
     }
 
-    // The coins have gone in, so it counts as an interrupted refill, and the next one is exact.
-    expect output_of("status").lines()[0] == "tube 2.00: 6 to 10"
+    // The tube is full, whatever it held before.
+    expect output_of("status").lines()[0] == "tube 2.00: 10"
     expect output_of("refill 2") == "tube 2.00: added 0, now 10\n"
     expect output_of("claims")
       == "claim 1 is open: owed 2.00 = confirmed 0.00 + doubtful 2.00 + debt 0.00\n"
     expect tray() == "0.00"
+  })
+}
+
+test "a refill of more than the tube should hold is left in doubt" with scenarios {
+  with_machine(7, () => {
+    tamper(`"capacity":10`, `"capacity":30`)
+    expect run_command("refill 2 12") == CommandResult {
+      exit_code: 3,
+      stderr: "payout: tube 2.00: it doesn't hold what the journal says\n",
+    }
+
+    expect restart() == "" and output_of("status").lines()[0] == "tube 2.00: 7 to 10"
   })
 }
 

@@ -11,7 +11,7 @@ pub data Account { owed: Int, confirmed: Int, doubtful: Int, debt: Int }
 pub fn Account.is_paid(self) -> Bool { @confirmed == @owed }
 
 // Each coin of the plan begins in `to_release`, is `falling` for a moment, and ends in `paid`, in
-// `doubted` or, if its tube had been emptied by hand, in `missed`. It never goes back.
+// `doubted` or, if its tube had been disturbed by hand, in `missed`. It never goes back.
 pub type Payout {
   pub readonly number: Size,
   pub readonly owed: Size,
@@ -64,6 +64,12 @@ pub fn Payout.confirm_release(edit self) {
 pub fn Payout.miss_release(edit self) {
   coin = @falling.take() else panic("no coin is falling")
   @missed += coin.cents
+}
+
+// Owes the customer whatever was still to come from this tube.
+pub fn Payout.give_up(edit self, coin: Coin) {
+  @missed += coin.cents * @to_release.of(coin)
+  @to_release.counts[Int(coin)] = 0
 }
 
 pub fn Payout.doubt_release(edit self) {

@@ -1,8 +1,9 @@
 // What the controller knows about the contents of one tube.
 //
-// A doubt is a release or a refill that a power cut interrupted. The controller assumes the worst
-// of each: that the coin fell, or that no coins went in. That gives the tube's `floor`, and the
-// tube really holds the floor plus some *spare* coins, which the doubts left in it.
+// A doubt is a release or a refill that a power cut interrupted, or a change that someone made by
+// hand. The controller assumes the worst of each: that the coin fell, that no coins went in, or
+// that a whole tubeful was taken. That gives the tube's `floor`, and the tube really holds the
+// floor plus some *spare* coins, which the doubts left in it.
 //
 // Evidence is about the whole tube, so it limits the total of the spare coins, and not any one
 // doubt's share. The tube therefore keeps a running total after each doubt. What a run of doubts
@@ -27,6 +28,18 @@ pub fn Design.counts_if(self, is_low: Bool) -> Range {
     Range { low: 0, high: @low_mark }
   } else {
     Range { low: @low_mark + 1, high: @capacity }
+  }
+}
+
+// A report of the mechanism that showed a tube's range to be false.
+pub type Finding = sensed(is_low: Bool) | refilled(added: Count, is_full: Bool)
+
+// The counts that agree with the finding, if nothing else is known.
+pub fn Design.counts_after(self, finding: Finding) -> Range {
+  match finding {
+    :sensed(is_low) => @counts_if(is_low)
+    :refilled(_, true) => Range { low: @capacity, high: @capacity }
+    :refilled(added, false) => Range { low: added, high: @capacity - 1 }
   }
 }
 
@@ -175,6 +188,26 @@ pub fn Tube.doubt_refill(edit self, offered: Count) {
     low,
     high: min(high + offered, @design.capacity - @floor),
   })
+}
+
+// Notes that someone has taken or added any number of coins, and that the count is now in `seen`.
+pub fn Tube.start_over(edit self, seen: Range) {
+  require 0 <= seen.low <= seen.high <= @design.capacity
+
+  // Every earlier story goes with every such count, so nothing that's learned of the count from now
+  // on says anything about an earlier doubt.
+  claim every story: List<Int>, count: Int {
+    if (old self).allows(story) {
+      next = continued(story, count - (old self).count_in(story) + @design.capacity)
+      @allows(next) == seen.has(count) and @count_in(next) == count
+    }
+  }
+
+  claim @range() == seen
+
+  limit = @latest().limit + 2 * @design.capacity
+  @floor -= @design.capacity
+  @totals.push(Total { limit, low: seen.low - @floor, high: seen.high - @floor })
 }
 
 // Notes that the tube's count is in `seen`, and works out what that says about each earlier doubt.
