@@ -210,6 +210,27 @@ test "a coin that an empty tube couldn't release is owed, and never confirmed" w
   })
 }
 
+test "nothing more is promised from a tube that has been found empty" with scenarios {
+  with_machine(2, () => {
+    tamper("[2,2,", "[0,2,")
+    expect run_command("pay 2").stderr == "payout: tube 2.00: the tube is empty\n"
+    _ = restart()
+    expect output_of("status").lines()[0] == "tube 2.00: 0"
+    expect output_of("pay 2") == "payout 2: 2.00 paid in full\n"
+  })
+}
+
+test "a tube that has been found empty doesn't show that a doubtful coin fell" with scenarios {
+  with_machine(2, () => {
+    leave_a_doubt(false)
+    tamper("[2,2,", "[0,2,")
+    expect run_command("pay 2").stderr == "payout: tube 2.00: the tube is empty\n"
+    _ = restart()
+    expect output_of("refill 2") == "tube 2.00: added 10, now 10\n"
+    expect output_of("claims").starts_with("claim 1 is open") and tray() == "0.00"
+  })
+}
+
 test "a refill that contradicts a tube's range settles nothing" with scenarios {
   // The sensor notices neither coins that were taken out, nor ones that were put in.
   real = each(4, 9)
