@@ -331,7 +331,10 @@ test "through any jobs and cuts, the books match the tray" (steps: [Step; 8]) wi
 type Stock = Int where 0 <= it <= 8
 type Meddling = with_any(Coin, Stock) | with_twos(Stock) | empty_twos
 
-fn meddle(meddling: Meddling) {
+// The tubes that have been meddled with, and that no run has reported since.
+data Unnoticed { tubes: Set<Coin> = Set() }
+
+fn Unnoticed.meddle(edit self, meddling: Meddling) {
   (coin, count) = match meddling {
     :with_any(coin, count) => (coin, count)
     :with_twos(count) => (Coin.two_euros, count)
@@ -341,48 +344,93 @@ fn meddle(meddling: Meddling) {
   var world = real_world()
   world.tubes.counts[Int(coin)] = count
   main_host().run_function(() => simulator.save("machine", world) catch e { panic("{e}") })
+  _ = @tubes.add(coin)
 }
 
-// Starts the machine until it's ready, and returns what it printed. Six tubes hold 48 coins, so
-// that's enough for a fault at every coin and every sensor.
-fn start_until_ready() -> Text {
-  var printed = ""
-  for _ in 0..48 + 6 {
-    result = run_command("start")
+// Runs the command, and then starts the machine until it's ready. Returns what they print. Each
+// fault has to be news, and every other tube's range has to be true.
+fn Unnoticed.run(edit self, command: Str) -> Text {
+  var result = run_command(command), printed = ""
+  loop {
     printed.add(result.stdout)
-    if result.exit_code == 0 { return printed }
+    if result.exit_code is 0 | 1 { break }
+    if result.exit_code != 4 {
+      reported = Coin.all.first_where(coin => result.stderr.contains("tube {euros(coin.cents)}:"))
+      expect result.exit_code == 3 and reported is some(coin) and @tubes.has(coin)
+      @tubes.retain(coin => reported != coin)
+    }
+
+    result = run_command("start")
   }
 
-  printed + must("start")
+  (ledger, world) = (saved_ledger(), real_world())
+  expect ledger.is_idle()
+  for coin in Coin.all {
+    expect @tubes.has(coin) or ledger.tube(coin).range().has(world.tubes.of(coin))
+  }
+
+  printed
 }
 
-test "whatever is done by hand, nobody is short without a slip, and the machine goes on" (
+// The slips whose books are wrong about what their customers have had.
+fn false_slips(received: Map<Int, Int>) -> List<Int> {
+  saved_ledger().claim_accounts().filter_map((number, books) => {
+    is_true = books.confirmed <= received[number] <= books.confirmed + books.doubtful
+    if is_true { none } else { number }
+  })
+}
+
+// Whatever is done by hand, nobody is short without a slip, and the machine goes on. Once it has
+// reported the tube, it says nothing false because of it.
+fn check_meddling(steps: [(Meddling?, Job, Cut?)]) {
+  var unnoticed = Unnoticed {}, received = Map<Int, Int>()
+  for (meddling, job, cut) in steps {
+    if meddling is some(done) { unnoticed.meddle(done) }
+    (before, next) = (tray(), saved_ledger().payout_count + 1)
+    (is_misled, were_false) = (not unnoticed.tubes.is_empty(), false_slips(received))
+    printed = unnoticed.run("{cut_option(cut)} {job.command()}")
+    fell = tray() - before
+    received.get_or_insert(if job is :redeem(slip) { slip } else { next }, 0) += fell
+    expect is_misled or false_slips(received).all(slip => were_false.has(slip))
+    if saved_ledger().payout_count == next {
+      owed = match job {
+        :pay(fives) => 5 * fives
+        :pay_twos(count) => 200 * count
+        else => panic("only a payment begins a payout")
+      }
+
+      expect fell == owed or printed.contains("CLAIM SLIP {next}")
+    }
+  }
+
+  // Refills put it right. The first may find what was done, and the second then counts the tube.
+  for coin in Coin.all {
+    _ = unnoticed.run("refill {euros(coin.cents)}")
+    expect must("refill {euros(coin.cents)}").ends_with("added 0, now 8\n")
+  }
+
+  expect must("pay 30.80").ends_with("30.80 paid in full\n")
+}
+
+test "the machine outlives any meddling, jobs and cuts" (
+  starts_low: Bool,
   steps: [(Meddling?, Job, Cut?); 8],
 ) with scenarios {
   set_time_limit(300s)
   with_machine(() => {
-    for (meddling, job, cut) in steps {
-      if meddling is some(done) { meddle(done) }
-      (before, payouts) = (tray(), saved_ledger().payout_count)
-      printed = run_command("{cut_option(cut)} {job.command()}").stdout + start_until_ready()
-      if saved_ledger().payout_count > payouts {
-        owed = match job {
-          :pay(fives) => 5 * fives
-          :pay_twos(count) => 200 * count
-          else => panic("only a payment begins a payout")
-        }
+    // Only a tube that's already low can be emptied without its sensor noticing.
+    if starts_low { _ = must("pay 6") }
+    check_meddling(steps)
+  })
+}
 
-        expect tray() - before == owed or printed.contains("CLAIM SLIP {payouts + 1}")
-      }
-    }
-
-    // Refills put it right. The first may find what was done, and the second then counts the tube.
-    for coin in Coin.all {
-      _ = run_command("refill {euros(coin.cents)}")
-      expect must("refill {euros(coin.cents)}").ends_with("added 0, now 8\n")
-    }
-
-    expect must("pay 30.80").ends_with("30.80 paid in full\n")
+test "a doubt isn't settled by a tube that has been reported, whatever it held" with scenarios {
+  set_time_limit(300s)
+  cut = Cut { is_after: each(true, false), movement: each(1, 3) }
+  meddling = Meddling.with_twos(each(0..=8))
+  job: Job = each(:pay_twos(1), :refill(:two_euros, 1), :refill_twos)
+  with_machine(() => {
+    check_meddling([(none, :pay_twos(3), cut), (meddling, job, none), (none, :refill_twos, none)])
   })
 }
 
