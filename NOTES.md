@@ -18,12 +18,11 @@
 ## Other rules
 - Coins are released one at a time, largest first, so one power cut puts at most one coin in doubt.
 - A release or a refill that the mechanism gives no certain answer for, or whose answer can't be saved, is treated as a power cut.
-- If the mechanism finds a tube empty, as after someone has taken coins out, the run stops with a fault. That coin becomes debt, and comes off the tube's range. The next start pays the rest and prints a slip.
 - An interrupted refill may have added anything from none to all of the offered coins. It widens the range, and may leave earlier claims on that tube open for good.
 - There's no slip if, by the end of the payout, a sensor has shown that every doubtful coin fell.
 - A slip or a receipt may be printed twice after a power cut. It has the same number, and is good only once.
 - A slip can be redeemed only when none of it is in doubt. If that payout is interrupted too, it gets a new slip with the same number.
 - Only the latest `--sale` can be repeated. A lower number, or the same one with another amount, is refused.
-- If a sensor or a refill contradicts a tube's range, as after someone has taken coins out, the run stops with a fault, and the next one goes on. The tube's range starts over from that evidence alone. Whatever a payout had yet to take from the tube becomes debt, and coins that were in doubt there stay in doubt for good.
+- If a tube turns out to be empty, or a sensor or a refill contradicts its range, as after someone has taken coins out, the run stops with a fault, and the next one goes on. The tube's range starts over from that evidence alone. Whatever a payout had yet to take from the tube becomes debt, and coins that were in doubt there stay in doubt for good.
 - Damage to the journal's records stops every command that reads it, and `init` won't start it over. But a journal that has lost its end, or whose last record is damaged, can't be told from a torn write, and the machine goes on from what's left.
 - A tube holds at most a billion coins, and an amount is at most a trillion euros. These only keep the arithmetic in range.

@@ -43,7 +43,8 @@ pub Fault is Shown {
 pub spec fn is_from_mechanism(event: Event) -> Bool {
   match event {
     :released => last Mechanism.release returned :fell
-    :missed => last Mechanism.release returned :empty
+    :disturbed(_, :empty) => last Mechanism.release returned :empty
+    :missed => false
     :refilled(added, is_full) | :disturbed(_, :refilled(added, is_full)) =>
       last Mechanism.load returned answer and answer == :loaded(added, is_full)
     :sensed(coin, is_low) | :disturbed(coin, :sensed(is_low)) =>
@@ -257,15 +258,14 @@ fn release_coin(edit journal: Journal, coin: Coin) {
 
   // It becomes debt only if the mechanism says that there was none.
   claim before Journal.record(_, event) {
-    if event is :missed { Mechanism.release returned :empty }
+    if event is :missed | :disturbed(_, _) { Mechanism.release returned :empty }
   }
 
   journal.record(:releasing(coin))
   match Mechanism.release(coin) {
     :fell => journal.record(:released)
     :empty => {
-      // Left in doubt, the coin would be confirmed by the next refill, which finds it gone.
-      journal.record(:missed)
+      journal.record(:disturbed(coin, :empty))
       fail Fault { coin, reason: "the tube is empty" }
     }
     :fault(reason) => fail Fault { coin, reason }

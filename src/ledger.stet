@@ -16,7 +16,7 @@ pub type Event =
   | refilling(Refill)  // The coins may go in at any time from now.
   | refilled(added: Count, is_full: Bool)
   | redeemed(number: Size, plan: Coins)  // A settled claim's payout goes on, to pay its debt.
-  | missed  // The coin didn't fall, because someone had taken it from the tube.
+  | missed  // Only in old journals: the coin didn't fall, and just that one came off the range.
   | disturbed(Coin, Finding)  // Someone has changed the tube's count, so its range starts over.
 
 // The caller's own number for a payout, by which it can safely ask again after a power cut.
@@ -417,6 +417,7 @@ pub fn Ledger.apply(edit self, event: Event) {
       is_in_turn = match finding {
         :sensed(_) => not @is_moving()
         :refilled(_, _) => @refill?.coin == coin
+        :empty => @current?.falling == coin
       }
 
       if not is_in_turn { fail OutOfTurn {} }

@@ -55,3 +55,10 @@ test "a doubtful release can't be repeated, and a payout can't be abandoned" {
   expect after([three_euros, :closed]) fails OutOfTurn {}
   expect after([three_euros, three_euros]) fails OutOfTurn {}
 }
+
+test "an old journal's missed coin is replayed as it was written" {
+  ledger = after([three_euros, :releasing(:two_euros), :missed])
+  expect ledger.tube(:two_euros).range() == Range { low: 1, high: 1 }
+  expect ledger.current?.account(ledger.tubes)
+    == Account { owed: 300, confirmed: 0, doubtful: 0, debt: 300 }
+}

@@ -68,6 +68,7 @@ pub fn Payout.miss_release(edit self) {
 
 // Owes the customer whatever was still to come from this tube.
 pub fn Payout.give_up(edit self, coin: Coin) {
+  if @falling == coin { @miss_release() }
   @missed += coin.cents * @to_release.of(coin)
   @to_release.counts[Int(coin)] = 0
 }

@@ -32,7 +32,7 @@ pub fn Design.counts_if(self, is_low: Bool) -> Range {
 }
 
 // A report of the mechanism that showed a tube's range to be false.
-pub type Finding = sensed(is_low: Bool) | refilled(added: Count, is_full: Bool)
+pub type Finding = sensed(is_low: Bool) | refilled(added: Count, is_full: Bool) | empty
 
 // The counts that agree with the finding, if nothing else is known.
 pub fn Design.counts_after(self, finding: Finding) -> Range {
@@ -40,6 +40,7 @@ pub fn Design.counts_after(self, finding: Finding) -> Range {
     :sensed(is_low) => @counts_if(is_low)
     :refilled(_, true) => Range { low: @capacity, high: @capacity }
     :refilled(added, false) => Range { low: added, high: @capacity - 1 }
+    :empty => Range { low: 0, high: 0 }
   }
 }
 
