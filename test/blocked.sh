@@ -1,0 +1,22 @@
+#!/bin/sh
+# Signals the built program, $PROGRAM, while nobody reads its output.
+set -eu
+
+# Descriptor 3 is a pipe that's full.
+mkfifo pipe
+exec 3<> pipe
+dd if=/dev/zero of=pipe bs=1 oflag=nonblock 2> /dev/null || true
+
+# Runs a command whose output is blocked. SIGTERM comes after a second, and has to end it.
+stopped() {
+  code=0
+  timeout --preserve-status --kill-after 15 1 "$PROGRAM" "$@" >&3 || code=$?
+  [ "$code" = 143 ] || { echo "'$*' exited with $code"; exit 1; }
+}
+
+"$PROGRAM" init --coins 20
+
+# The slip that couldn't be printed is printed at the next start.
+"$PROGRAM" --cut-before 1 pay 2 --sale 1 || true
+stopped start
+"$PROGRAM" start | grep -q 'CLAIM SLIP 1'
