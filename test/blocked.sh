@@ -20,3 +20,23 @@ stopped() {
 "$PROGRAM" --cut-before 1 pay 2 --sale 1 || true
 stopped start
 "$PROGRAM" start | grep -q 'CLAIM SLIP 1'
+
+# Each other thing that the program prints.
+stopped pay 2 --sale 1
+stopped quote 2
+stopped refill 1
+stopped refill 2
+"$PROGRAM" refill 2
+stopped redeem 1
+stopped status
+stopped claims
+stopped peek
+
+# This signal comes before the printing, while the last coin falls.
+"$PROGRAM" start
+stopped --move-time 2s pay 1 --sale 2
+
+# Nothing was lost or paid twice.
+"$PROGRAM" pay 1 --sale 2
+"$PROGRAM" redeem 1 || true
+"$PROGRAM" peek | grep -qx 'tray: 3.00'
