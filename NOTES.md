@@ -21,6 +21,7 @@
 - An interrupted refill may have added anything from none to all of the offered coins. It widens the range, and may leave earlier claims on that tube open for good.
 - There's no slip if, by the end of the payout, a sensor has shown that every doubtful coin fell.
 - A slip or a receipt may be printed twice after a power cut. It has the same number, and is good only once.
+- A run whose output is blocked keeps its turn, and other runs wait. A signal ends it within a few seconds, and the next start prints any slip or receipt that it couldn't.
 - A slip can be redeemed only when none of it is in doubt. If that payout is interrupted too, it gets a new slip with the same number.
 - Only the latest `--sale` can be repeated. A lower number, or the same one with another amount, is refused.
 - If a tube turns out to be empty, or a sensor or a refill contradicts its range, as after someone has taken coins out, the run stops with a fault, and the next one goes on. The tube's range starts over from that evidence alone. Whatever a payout had yet to take from the tube becomes debt, and coins that were in doubt there stay in doubt for good.

@@ -124,7 +124,7 @@ pub fn pay(edit journal: Journal, cents: Size, sale: Size?) {
 
   if sale is some(number) and journal.ledger.last_sale is some(last) and number <= last.number {
     if (number, cents) != (last.number, last.cents) { fail Refusal.old_sale(last.number) }
-    return io.write_stdout(report.repeated_sale(last))
+    return shutdown.print(report.repeated_sale(last))
   }
 
   journal.record(:promised(quote(journal, cents), sale))
@@ -209,7 +209,7 @@ fn finish_payout(edit journal: Journal) {
   payout = journal.ledger.current else return
   books = payout.account(journal.ledger.tubes)
   spec closing = payout
-  io.write_stdout(report.outcome(payout.number, books))
+  shutdown.print(report.outcome(payout.number, books))
   journal.record(:closed)
 
   // Without this step, the proof takes most of a minute.
@@ -297,7 +297,7 @@ pub fn refill(edit journal: Journal, coin: Coin, offered: Count) {
   }
 
   read_sensor(edit journal, coin)
-  io.write_stdout(report.refill(journal.ledger, coin, added))
+  shutdown.print(report.refill(journal.ledger, coin, added))
 }
 
 fn read_sensor(edit journal: Journal, coin: Coin) {
@@ -345,6 +345,6 @@ fn learn(edit journal: Journal, evidence: Event) {
   before = journal.ledger.claim_accounts()
   journal.record(evidence)
   for number, account in journal.ledger.claim_accounts() {
-    if before.get(number) != account { io.write_stdout(report.claim_line(number, account)) }
+    if before.get(number) != account { shutdown.print(report.claim_line(number, account)) }
   }
 }

@@ -18,6 +18,9 @@ import ./tube { Design }
 claim never uses Mechanism.release except [controller.release_coin]
 claim never uses Mechanism.load except [controller.refill]
 
+// While signals are being queued, any other way to print could block for good.
+claim never uses io.write_stdout except [shutdown.print, inspect]
+
 // Only these two add to the journal, and each claims that it makes up no evidence.
 claim never uses Journal.record except [controller.start_up, do_job]
 
@@ -126,7 +129,7 @@ fn do_job(edit journal: Journal, command: Command) {
   }
 
   match command {
-    :quote(amount) => io.write_stdout(report.quote(controller.quote(journal, amount.units)))
+    :quote(amount) => shutdown.print(report.quote(controller.quote(journal, amount.units)))
     :pay(amount, payment) => controller.pay(edit journal, amount.units, payment.sale)
     :refill(value, count) => {
       coin = Coin.worth(value) else panic("a face value is a coin's")
