@@ -257,6 +257,18 @@ test "no command acts on a ruined journal, or starts it over" with scenarios {
   })
 }
 
+test "a machine that has lost its journal isn't taken for a new one" with scenarios {
+  with_machine(() => {
+    _ = must("pay 2 --sale 1")
+    for index in 0..2 { remove_file("machine/journal.{index}") }
+    for command in ["pay 2 --sale 1", "init --coins 50", "status"] {
+      expect_fault(command, "the machine's journal has been lost")
+    }
+
+    expect tray() == 200
+  })
+}
+
 test "customers who come at once don't get the same coins" with scenarios {
   set_time_limit(300s)
   with_machine(() => {
