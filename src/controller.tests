@@ -269,6 +269,45 @@ test "a machine that has lost its journal isn't taken for a new one" with scenar
   })
 }
 
+// The only payout has dropped no coin, so the tubes are just as they were when they were new.
+fn leave_a_slip() {
+  expect run_command("--cut-before 1 pay 2").exit_code == 4
+  expect must("start").contains("CLAIM SLIP 1")
+}
+
+fn expect_no_new_start() {
+  tubes = read_file_bytes("machine/tubes.json")
+  expect run_command("init --coins 50").exit_code == 3
+  expect read_file_bytes("machine/tubes.json") == tubes
+}
+
+test "init starts nothing over while any of a used machine's files is left" with scenarios {
+  lost = ["journal.0", "journal.1", "tubes.json"].filter(_ => each(false, true))
+
+  // With just the journal's unused file left, there's nothing to keep.
+  if lost.has("journal.0") and lost.has("tubes.json") { return }
+  with_machine(() => {
+    leave_a_slip()
+    for name in lost { remove_file("machine/{name}") }
+    if each(false, true) { _ = run_command("start") }
+    expect_no_new_start()
+  })
+}
+
+test "init starts nothing over, wherever the journal is cut short" with scenarios {
+  with_machine(() => {
+    leave_a_slip()
+    files = [journal_file(0), journal_file(1)]
+    for size in 0..journal_size() {
+      for index, file in files {
+        write_file("machine/journal.{index}", file.first_items(size))
+      }
+
+      expect_no_new_start()
+    }
+  })
+}
+
 test "customers who come at once don't get the same coins" with scenarios {
   set_time_limit(300s)
   with_machine(() => {
