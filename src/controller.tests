@@ -486,7 +486,7 @@ test "a doubt isn't settled by a tube that has been reported, whatever it held" 
 }
 
 fn new_journal() -> Journal {
-  journal.create("m", () => Ledger(Design { capacity: 8, low_mark: 2 }, 5))
+  journal.create("m", Ledger(Design { capacity: 8, low_mark: 2 }, 5))
   journal.open("m")
 }
 

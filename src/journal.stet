@@ -28,15 +28,18 @@ fn replay(edit ledger: Ledger?, saved: [u8]) -> Bool {
   true
 }
 
-pub fn never_set_up() -> error.Error { error.other("the machine hasn't been set up: run init") }
+fn lost() -> error.Error { error.other("the machine's journal has been lost") }
 
-// Starts a journal with the ledger that `set_up` returns. That's only called if there's no journal
-// yet, apart from an empty one that a crash left.
-pub fn create<E>(folder: Path, set_up: fn() -> Ledger fails E) {
+// Starts a journal with this ledger. It may take the place of one that has had no payout, such as
+// an interrupted `init` leaves.
+pub fn create(folder: Path, first: Ledger) {
   var ledger: Ledger? = none
   var log = wal.open_blocking(folder, log_name, saved => replay(edit ledger, saved))
-  if ledger is not none { fail error.other("the machine has already been set up") }
-  log.append(bytes.encode(Record.snapshot(set_up())))
+  if ledger is some(earlier) and earlier.payout_count > 0 {
+    fail error.other("the journal has payouts in it, so it can't be started over")
+  }
+
+  log.append(bytes.encode(Record.snapshot(first)))
 }
 
 pub fn open(folder: Path) -> Journal {
@@ -49,14 +52,17 @@ pub fn open(folder: Path) -> Journal {
     fail error.other("the disk has no room to repair the journal")
   }
 
-  Journal { log, ledger: ledger else fail never_set_up() }
+  Journal { log, ledger: ledger else fail lost() }
 }
 
 // Reads the ledger, and changes nothing on disk.
 pub fn read(folder: Path) -> Ledger {
   var ledger: Ledger? = none
-  wal.read(folder, log_name, saved => replay(edit ledger, saved))
-  ledger else fail never_set_up()
+  wal.read(folder, log_name, saved => replay(edit ledger, saved)) catch e {
+    fail if e.cause is :missing { lost() } else { e }
+  }
+
+  ledger else fail lost()
 }
 
 // Applies the event, and returns once it's on disk. An event that the ledger refuses changes

@@ -10,7 +10,7 @@ with Fs, Disk, FileInfo, FileControl = FakeDisk.new(),
   Log = FakeLog.new()
 
 fn new_journal() -> Journal {
-  create("m", () => Ledger(Design { capacity: 9000, low_mark: 5 }, 9000))
+  create("m", Ledger(Design { capacity: 9000, low_mark: 5 }, 9000))
   open("m")
 }
 
@@ -108,9 +108,12 @@ test "an event that's refused isn't saved" {
   expect read("m") == journal.ledger
 }
 
-test "a journal is never started over" {
-  _ = new_journal()
+test "a journal that has a payout is never started over" {
+  var journal = new_journal()
+  journal.record(:promised(one_euro, none))
+  wal.ended(journal.log)
   expect new_journal() fails error.Error { .. }
+  expect read("m") == journal.ledger
 }
 
 test "a record that makes no sense stops the replay" {

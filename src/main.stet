@@ -2,6 +2,7 @@
 //
 // Each run is the machine being switched on for one job. Runs take turns, by a lock on the folder.
 import cli
+import error
 import io
 import sockets
 import ./coins { Coin, Coins, Count, Euros, euros, tube_count }
@@ -71,16 +72,24 @@ const fault_exit_code: u8 = 3
 fn init(folder: Path, setup: Setup) {
   io.make_folders(folder)
   _lock = io.lock("{folder}/")
+  if simulator.is_installed(folder) {
+    simulator.sync(folder)
+    _ = journal.read(folder)  // If it's damaged or lost, that's the thing to report.
+    fail error.other("the machine has already been set up")
+  }
+
+  // The tubes come last, so a machine that has them has had a journal.
   design = Design { capacity: setup.capacity, low_mark: setup.low_mark }
-  journal.create(folder, () => {
-    simulator.save(folder, World { design, tubes: Coins { counts: [setup.coins; tube_count] } })
-    Ledger(design, setup.coins)
-  })
+  journal.create(folder, Ledger(design, setup.coins))
+  simulator.save(folder, World { design, tubes: Coins { counts: [setup.coins; tube_count] } })
 }
 
 // Waits for other runs on this machine to end. The system releases the lock however a run ends.
 fn take_turn(folder: Path) -> io.Lock {
-  if not simulator.is_installed(folder) { fail journal.never_set_up() }
+  if not simulator.is_installed(folder) {
+    fail error.other("the machine hasn't been set up: run init")
+  }
+
   io.lock("{folder}/")
 }
 

@@ -30,9 +30,12 @@ pub fn save(folder: Path, world: World) { io.save(file_in(folder), "{json.encode
 
 pub fn load(folder: Path) -> World { json.decode_saved<World>(io.read(file_in(folder))) }
 
+// A run may have been killed just before it synced. Tubes that have been installed have to stay,
+// and a coin that has fallen has to stay fallen.
+pub fn sync(folder: Path) { io.sync_parent(file_in(folder)) }
+
 pub fn Simulator.open(folder: Path, conditions: Conditions) -> Simulator {
-  // A run may have been killed just before it synced. A coin that has fallen has to stay fallen.
-  io.sync_parent(file_in(folder))
+  sync(folder)
   Simulator { folder, conditions, world: load(folder) }
 }
 
