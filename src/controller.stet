@@ -43,7 +43,8 @@ pub Fault is Shown {
 pub spec fn is_from_mechanism(event: Event) -> Bool {
   match event {
     :released => last Mechanism.release returned :fell
-    :disturbed(_, :empty) => last Mechanism.release returned :empty
+    :disturbed(coin, :empty) =>
+      last Mechanism.release(asked) returned answer and asked == coin and answer is :empty
     :missed => false
     :refilled(added, is_full) | :disturbed(_, :refilled(added, is_full)) =>
       last Mechanism.load returned answer and answer == :loaded(added, is_full)
@@ -284,6 +285,7 @@ pub fn refill(edit journal: Journal, coin: Coin, offered: Count) {
   }
 
   claim Mechanism.load.calls.size <= 1
+  claim (stop_at_disturbance called) == (Ledger.apply failed Contradiction)
 
   journal.record(:refilling(Refill { coin, offered }))
   (added, is_full) = match Mechanism.load(coin, offered) {
@@ -319,6 +321,9 @@ fn read_sensor(edit journal: Journal, coin: Coin) {
 
   claim if succeeds { journal.ledger.current == old journal.ledger.current }
 
+  // The tube's range starts over just when the reading contradicts it.
+  claim (stop_at_disturbance called) == (Ledger.apply failed Contradiction)
+
   is_low = Mechanism.is_low(coin)
   if not journal.ledger.is_news(coin, is_low) { return }
   learn(edit journal, :sensed(coin, is_low)) catch Contradiction(_) {
@@ -328,7 +333,7 @@ fn read_sensor(edit journal: Journal, coin: Coin) {
 
 // Ends the run with a fault. The finding is recorded first, so that the next run can go on from it.
 fn stop_at_disturbance(edit journal: Journal, coin: Coin, finding: Finding) {
-  claim fails
+  claim fails and Journal.record(event: :disturbed(coin, finding)) called
 
   // No count fits a refill of more than the tube can hold, so that one is left in doubt.
   journal.record(:disturbed(coin, finding)) catch Contradiction(_) {}

@@ -167,6 +167,7 @@ spec fn Ledger.is_true_report(self, event: Event, coin: Coin, was: Int, now: Int
     :refilled(added, is_full) if is_loading =>
       now == was + added and now <= capacity and is_full == (now == capacity)
     :sensed(read, is_low) if read == coin => now == was and is_low == (was <= low_mark)
+    :disturbed(found, _) if found == coin => false  // These tubes are never touched by hand.
     else => now == was
   }
 }
@@ -231,7 +232,7 @@ pub fn Ledger.apply(edit self, event: Event) {
     @current is some(payout) and payout.to_release == plan
   }
 
-  claim if succeeds and event is not :promised(_, _) | :redeemed(_, _) {
+  claim if succeeds and event is not :promised(_, _) | :redeemed(_, _) | :disturbed(_, _) {
     @cents_to_release()
       == (old self).cents_to_release() - (if event is :releasing(coin) { coin.cents } else { 0 })
   }
@@ -328,7 +329,10 @@ pub fn Ledger.apply(edit self, event: Event) {
   claim every coin: Coin { @tube(coin).design == (old self).tube(coin).design }
 
   // A coin goes in the books of the payout that it was released for, as what the report calls it.
-  claim if succeeds and old @current is some(before) and @current is some(after) {
+  claim if succeeds
+      and event is not :disturbed(_, _)
+      and old @current is some(before)
+      and @current is some(after) {
     cents = before.falling?.cents else 0
     after.paid == before.paid + (if event is :released { cents } else { 0 })
       and after.missed == before.missed + (if event is :missed { cents } else { 0 })
@@ -340,6 +344,38 @@ pub fn Ledger.apply(edit self, event: Event) {
   }
 
   claim if event is :sensed(_, _) | :refilled(_, _) { @current == old @current }
+
+  // An empty tube or a sensor's contradiction can always be recorded, so neither stops the machine
+  // for good.
+  claim if event is :disturbed(coin, :empty) { succeeds == ((old @current)?.falling == coin) }
+  claim if event is :disturbed(_, :sensed(_)) { succeeds == not (old self).is_moving() }
+
+  // The tube's range is then just what was found. Each count in it goes with each earlier story, so
+  // no later evidence about the count can settle an earlier doubt.
+  claim if succeeds and event is :disturbed(coin, finding) {
+    @tube(coin).range() == @tube(coin).design.counts_after(finding)
+  }
+
+  claim every story: List<Int>, count: Int {
+    if succeeds and event is :disturbed(coin, _) and (old self).tube(coin).allows(story) {
+      spare = count - (old self).tube(coin).count_in(story) + @tube(coin).design.capacity
+      @tube(coin).allows(continued(story, spare)) == @tube(coin).range().has(count)
+        and @tube(coin).count_in(continued(story, spare)) == count
+    }
+  }
+
+  // What was still to come from that tube becomes debt, and the rest of the payout is as it was.
+  claim if succeeds
+      and event is :disturbed(found, _)
+      and old @current is some(before)
+      and @current is some(after) {
+    after.paid == before.paid
+      and after.doubted == before.doubted
+      and after.earlier_doubts == before.earlier_doubts
+      and every coin in Coin.all {
+        after.to_release.of(coin) == if coin == found { 0 } else { before.to_release.of(coin) }
+      }
+  }
 
   // A reading leaves its sensor with no more to say, and only a movement of its tube undoes that.
   claim if succeeds and event is :sensed(coin, _) { @knows_sensor(coin) }

@@ -36,6 +36,19 @@ pub type Finding = sensed(is_low: Bool) | refilled(added: Count, is_full: Bool) 
 
 // The counts that agree with the finding, if nothing else is known.
 pub fn Design.counts_after(self, finding: Finding) -> Range {
+  claim every count: Int {
+    result.has(count)
+      == (0 <= count <= @capacity and match finding {
+        :sensed(is_low) => is_low == (count <= @low_mark)
+        :refilled(added, is_full) => if is_full {
+          count == @capacity
+        } else {
+          added <= count < @capacity
+        }
+        :empty => count == 0
+      })
+  }
+
   match finding {
     :sensed(is_low) => @counts_if(is_low)
     :refilled(_, true) => Range { low: @capacity, high: @capacity }
