@@ -118,6 +118,12 @@ pub fn pay(edit journal: Journal, cents: Size, sale: Size?) {
     if succeeds { cents_released() == cents } else { was_hindered() }
   }
 
+  // The caller is told that it's done only if it has been, now or as the latest sale.
+  claim if succeeds {
+    cents_released() == cents
+      or (was.last_sale is some(last) and sale == last.number and cents == last.cents)
+  }
+
   // Anything else moves no coin, and promises none.
   claim if not (was.accepts_sale(sale) and was.can_pay(cents)) {
     Journal.record never called and Mechanism.release never called
@@ -148,6 +154,13 @@ pub fn redeem(edit journal: Journal, number: Size) {
       and books.debt > 0
       and was.can_pay(books.debt) {
     if succeeds { cents_released() == books.debt } else { was_hindered() }
+  }
+
+  // The caller is told that it's done only if the slip's whole debt has been released.
+  claim if succeeds {
+    was.claim_account(number) is some(books)
+      and books.doubtful == 0
+      and cents_released() == books.debt
   }
 
   // A refusal moves no coin, and promises none.

@@ -252,6 +252,7 @@ pub fn Ledger.apply(edit self, event: Event) {
       and plan.cents() == account.debt
       and @current is some(payout)
       and payout.number == number
+      and payout.owed == account.owed
       and payout.paid == account.confirmed
   }
 
@@ -286,6 +287,14 @@ pub fn Ledger.apply(edit self, event: Event) {
 
   claim every sale: Size {
     if @is_new_sale(sale) { (old self).is_new_sale(sale) }
+  }
+
+  // The latest sale is remembered as it was made, so no other is taken for it or turned away by it.
+  claim if succeeds and event is :promised(plan, some(number)) {
+    @current is some(payout)
+      and @last_sale == Sale { number, cents: plan.cents(), payout: payout.number }
+  } else {
+    @last_sale == old @last_sale
   }
 
   // If a tube's range held its real count, it still does after any true report.

@@ -20,7 +20,7 @@ claim never uses Mechanism.release except [controller.release_coin]
 claim never uses Mechanism.load except [controller.refill]
 
 // While signals are being queued, any other way to print could block for good.
-claim never uses io.write_stdout except [shutdown.print, inspect]
+claim never uses Console except [shutdown.print, inspect, cli.read, cli.report]
 
 // Only these two add to the journal, and each claims that it makes up no evidence.
 claim never uses Journal.record except [controller.start_up, do_job]
@@ -103,6 +103,11 @@ fn inspect<E>(folder: Path, describe: fn() -> Text fails E) {
 
 // Switches the machine on for a command that uses the mechanism.
 fn operate(folder: Path, options: Options) {
+  // The job that was asked for is done once, or else the run fails.
+  claim do_job.calls.size <= 1
+  claim before do_job(_, command) { command == options.command }
+  claim if succeeds { do_job returned _ }
+
   _lock = take_turn(folder)
   var journal = journal.open(folder)
   Options { cut_before, cut_after, move_time, .. } = options
