@@ -45,6 +45,10 @@ const eventful_day: List<Event> = [
   :released,
   :closed,
   :sensed(:one_euro, false),
+  :promised(one_euro, none),
+  :releasing(:one_euro),
+  :disturbed(:one_euro, :empty),
+  :closed,
 ]
 
 // Returns a journal whose next record, which is this event of the day, brings a checkpoint.
