@@ -275,6 +275,11 @@ fn release_coin(edit journal: Journal, coin: Coin) {
     if event is :missed | :disturbed(_, _) { Mechanism.release returned :empty }
   }
 
+  // An empty tube is never passed over, or more would be promised from it.
+  claim after Mechanism.release(_) returned :empty {
+    Journal.record(event: :disturbed(coin, :empty)) called
+  }
+
   journal.record(:releasing(coin))
   match Mechanism.release(coin) {
     :fell => journal.record(:released)

@@ -354,10 +354,12 @@ pub fn Ledger.apply(edit self, event: Event) {
 
   claim if event is :sensed(_, _) | :refilled(_, _) { @current == old @current }
 
-  // An empty tube or a sensor's contradiction can always be recorded, so neither stops the machine
-  // for good.
+  // Any finding that some count fits can be recorded, so it doesn't stop the machine for good.
   claim if event is :disturbed(coin, :empty) { succeeds == ((old @current)?.falling == coin) }
   claim if event is :disturbed(_, :sensed(_)) { succeeds == not (old self).is_moving() }
+  claim if event is :disturbed(coin, :refilled(added, is_full)) {
+    succeeds == ((old @refill)?.coin == coin and (is_full or added < @tube(coin).design.capacity))
+  }
 
   // The tube's range is then just what was found. Each count in it goes with each earlier story, so
   // no later evidence about the count can settle an earlier doubt.
