@@ -3,7 +3,10 @@
 ## Open questions about the spec
 - **Who gets the benefit of a doubt that no evidence can settle?** If two customers each have a doubtful coin from one tube, and a refill shows that just one of the two fell, nothing can say whose it was. Both claims stay open, for the ticket office to decide.
 - **What does settling a claim pay?** The spec doesn't say. A coin that's shown to have fallen becomes confirmed, and one that's shown to have stayed becomes debt. The machine never drops that debt by itself, since the customer has left. It pays when the slip is redeemed.
-- **What if coins are taken from a tube by hand?** The spec doesn't say, and rules 3, 5 and 6 rely on it not happening. The machine reports a fault when it notices, but has no recount, and still trusts that tube's later evidence. So a doubtful coin that stayed and was then taken can be confirmed as paid.
+- **What if coins are taken from a tube by hand, or put in?** The spec doesn't say, and rules 3, 5 and 6 rely on it not happening. Until the machine notices, it may promise coins that aren't there, or confirm a doubtful coin that stayed and was then taken. If the count still fits the range, it never notices. A door switch, or a command to declare the change, would close that gap. When it does notice, it reports one fault and goes back into service. It could instead wait for staff.
+- **Does the disk keep what it has synced?** Rule 2 relies on it. A journal that loses its end, or is put back from a backup, can repeat coins and sales, sometimes with no warning. A count of releases kept on a second device would catch that, for one more sync per coin.
+- **Should the certain debt on a slip be paid while the rest is in doubt?** It isn't. So a doubt of 0.05 that can never be settled holds back a debt of 2.00 on the same slip, and only the ticket office can pay it.
+- **Who may redeem a slip?** Anyone who gives its number, and the numbers count up from 1. The caller has to check the paper, or else each slip needs a secret code.
 - **Which coins are there?** Belgium rounds cash to 5 cents, so there's one tube for each coin from 0.05 to 2.00. Any other amount is refused, and not rounded.
 
 ## Rules that must always hold
@@ -23,7 +26,7 @@
 - A slip or a receipt may be printed twice after a power cut. It has the same number, and is good only once.
 - A run whose output is blocked keeps its turn, and other runs wait. A signal ends it within a few seconds, and the next start prints any slip or receipt that it couldn't.
 - A slip can be redeemed only when none of it is in doubt. If that payout is interrupted too, it gets a new slip with the same number.
-- Only the latest `--sale` can be repeated. A lower number, or the same one with another amount, is refused.
+- Only the latest `--sale` can be repeated. A lower number, or the same one with another amount, is refused. So a number that's too high by mistake rules out all those below it, for good.
 - If a tube turns out to be empty, or a sensor or a refill contradicts its range, as after someone has taken coins out, the run stops with a fault, and the next one goes on. The tube's range starts over from that evidence alone. Whatever a payout had yet to take from the tube becomes debt, and coins that were in doubt there stay in doubt for good.
 - A journal that's damaged or gone stops every command that reads it. `init` never replaces a machine's tubes, or a journal that has a payout. But a journal that has lost its end, or whose last record is damaged, can't be told from a torn write, and the machine goes on from what's left.
 - A tube holds at most a billion coins, and an amount is at most a trillion euros. These only keep the arithmetic in range.
