@@ -45,6 +45,9 @@ type Step =
   | doubt_refill(Few, went_in: Few)
   | sense
 
+// Every span of doubts is added up after every step, which is too slow for hundreds of them.
+type Steps = List<Step> where it.size <= 80
+
 // One way that things may have gone, with the coins that each doubt left in the tube.
 data World { count: Int, spare: List<Int> = [] }
 
@@ -56,10 +59,7 @@ fn span_of(numbers: [Int]) -> Range {
   Range { low: numbers.min() else panic("no worlds"), high: numbers.max() else panic("no worlds") }
 }
 
-test "each range is just what the worlds that fit the evidence give" (
-  start: Few,
-  steps: List<Step>,
-) {
+test "each range is just what the worlds that fit the evidence give" (start: Few, steps: Steps) {
   var real = start + 3, tube = Tube(design, start + 3)
   var worlds: List<World> = [World { count: real }]
   for step in steps {
