@@ -1,13 +1,8 @@
 # Notes
 
 ## Open questions about the spec
-- **Who gets the benefit of a doubt that no evidence can settle?** If two customers each have a doubtful coin from one tube, and a refill shows that just one of the two fell, nothing can say whose it was. Both claims stay open, for the ticket office to decide.
-- **What does settling a claim pay?** The spec doesn't say. A coin that's shown to have fallen becomes confirmed, and one that's shown to have stayed becomes debt. The machine never drops that debt by itself, since the customer has left. It pays when the slip is redeemed.
-- **What if coins are taken from a tube by hand, or put in?** The spec doesn't say, and rules 3, 5 and 6 rely on it not happening. Until the machine notices, it may promise coins that aren't there, or confirm a doubtful coin that stayed and was then taken. If the count still fits the range, it never notices. A door switch, or a command to declare the change, would close that gap. When it does notice, it reports one fault and goes back into service. It could instead wait for staff.
-- **Does the disk keep what it has synced?** Rule 2 relies on it. A journal that loses its end, or is put back from a backup, can repeat coins and sales, sometimes with no warning. A count of releases kept on a second device would catch that, for one more sync per coin.
+- **What if coins are taken from a tube by hand, or put in?** The spec doesn't say, and rules 3, 5 and 6 rely on it not happening. Until the machine notices, it may promise coins that aren't there, or confirm a doubtful coin that stayed and was then taken. If the count still fits the range, it never notices. A door switch, or a command to declare the change, would close that gap.
 - **Should the certain debt on a slip be paid while the rest is in doubt?** It isn't. So a doubt of 0.05 that can never be settled holds back a debt of 2.00 on the same slip, and only the ticket office can pay it.
-- **Who may redeem a slip?** Anyone who gives its number, and the numbers count up from 1. The caller has to check the paper, or else each slip needs a secret code.
-- **Which coins are there?** Belgium rounds cash to 5 cents, so there's one tube for each coin from 0.05 to 2.00. Any other amount is refused, and not rounded.
 
 ## Rules that must always hold
 1. **The books add up.** Confirmed coins, doubtful coins and the remaining debt always add up to the change owed.
@@ -19,6 +14,15 @@
 7. **Nobody is left short without a slip.**
 
 ## Other rules
+The owner has decided these:
+- The machine goes back into service after it has reported a disturbed tube. It doesn't wait for staff.
+- It relies on the disk keeping what it has synced. A journal that loses its end, or is put back from a backup, can repeat coins and sales, sometimes with no warning.
+- A doubt that no evidence can settle stays open. If two customers each have a doubtful coin from one tube, and a refill shows that just one of the two fell, nothing can say whose it was.
+- A coin that's shown to have fallen becomes confirmed, and one that's shown to have stayed becomes debt. Debt is paid only by `redeem`.
+- Anyone who gives a slip's number can redeem it, so the caller checks the paper slip. The caller also answers for its sale numbers.
+- There are six coins, from 0.05 to 2.00. An amount that they can't make is refused, and not rounded.
+
+These are the program's own:
 - Coins are released one at a time, largest first, so one power cut puts at most one coin in doubt.
 - A release or a refill that the mechanism gives no certain answer for, or whose answer can't be saved, is treated as a power cut.
 - An interrupted refill may have added anything from none to all of the offered coins. It widens the range, and may leave earlier claims on that tube open for good.
