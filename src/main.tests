@@ -349,3 +349,17 @@ test "a signal stops a payout between coins, so none is in doubt" with scenarios
     expect restart() == "payout 1: 3.70 paid in full\n" and tray() == "3.70"
   })
 }
+
+test "a coin that staff take out and declare doesn't cancel a claim" with scenarios {
+  with_computer(() => {
+    expect run_command("init --coins 20").exit_code == 0
+    leave_a_doubt(false)
+    tamper("[20,20,", "[19,20,")
+    declared = run_command("declare 2 19")
+    refilled = output_of("refill 2")
+    expect output_of("claims")
+      == "claim 1 is open: owed 2.00 = confirmed 0.00 + doubtful 2.00 + debt 0.00\n"
+    expect declared == CommandResult { stdout: "tube 2.00: declared, now 19\n" }
+    expect refilled == "tube 2.00: added 81, now 100\n" and tray() == "0.00"
+  })
+}
