@@ -1,6 +1,6 @@
 // Compares the whole program with a model that lists every history which fits the evidence. The
 // model is written from the rules alone, and mustn't use the program's ledger, tubes or planner.
-import server/scenarios { run_command }
+import server/scenarios { run_command, write_file }
 import ./coins { Coin, euros }
 import ./main as program
 
@@ -179,19 +179,46 @@ fn Model.refill(edit self, coin: Coin, offered: Int) {
   tube.read_sensor()
 }
 
+// Staff may have taken or added any number of coins, so every history goes on with this count.
+fn Model.declare(edit self, coin: Coin, count: Int) {
+  if count > capacity { fail refused }
+  edit tube = @tubes[Int(coin)]
+  tube.histories = Set.of(tube.histories.map(history => History { ..history, count })).keys()
+  @to_release.retain(planned => planned != coin)
+}
+
+// Leaves this many coins in the tube, both in the model and in the program's simulated tubes.
+fn Model.change_by_hand(edit self, coin: Coin, count: Int) {
+  @tubes[Int(coin)].real = count
+  write_file(
+    "machine/tubes.json",
+    """
+      \{
+        "design": \{ "capacity": {capacity}, "low_mark": {low_mark} },
+        "tubes": \{ "counts": {@tubes.map(tube => tube.real)} },
+        "tray": {@tubes.map(tube => tube.dropped)}
+      }
+      """,
+  )
+}
+
 type Job =
   | start
   | quote(cents: Int)
   | pay(cents: Int, sale: Int?)
   | redeem(Int)
   | refill(Coin, Int?)
+  | declare(Coin, Int)
 
 // Returns the exit code.
 fn Model.run(edit self, job: Job, cut: Cut?) -> Int {
   (@cut, @movements, @printed) = (cut, 0, [])
-  for edit tube in @tubes { tube.read_sensor() }
   {
-    @finish_payout()
+    if job is not :declare(_, _) {
+      for edit tube in @tubes { tube.read_sensor() }
+      @finish_payout()
+    }
+
     match job {
       :start => {}
       :quote(cents) => {
@@ -205,6 +232,7 @@ fn Model.run(edit self, job: Job, cut: Cut?) -> Int {
       :pay(cents, sale) => @pay(cents, sale)
       :redeem(slip) => @redeem(slip)
       :refill(coin, offered) => @refill(coin, offered else capacity)
+      :declare(coin, count) => @declare(coin, count)
     }
   } catch exit {
     return exit.code
@@ -250,6 +278,7 @@ fn command_line(job: Job, cut: Cut?) -> Text {
     :redeem(slip) => "redeem {slip}"
     :refill(coin, none) => "refill {euros(coin.cents)}"
     :refill(coin, some(count)) => "refill {euros(coin.cents)} {count}"
+    :declare(coin, count) => "declare {euros(coin.cents)} {count}"
   }
 
   Cut { is_after, movement } = cut else return command
@@ -260,6 +289,7 @@ fn output_of(command: Str) -> List<Text> { run_command(command).stdout.lines().m
 
 // Runs the job on the program and on the model, which have to agree.
 fn Model.check(edit self, job: Job, cut: Cut? = none) {
+  if job is :declare(coin, count) and count <= capacity { @change_by_hand(coin, count) }
   result = run_command(command_line(job, cut))
   expect Int(result.exit_code) == @run(job, cut)
 
@@ -315,6 +345,7 @@ const steps_on_one_tube: List<(Job, Cut?)> = [
   (:refill(:two_euros, 2), before(1)),
   (:refill(:two_euros, 1), after(1)),
   (:redeem(1), after(1)),
+  (:declare(:two_euros, 3), none),
 ]
 
 test "the program agrees with the model on every three steps on one tube" with scenarios {
@@ -330,6 +361,21 @@ test "the program agrees with the model on every three steps on one tube" with s
   })
 }
 
+test "no declared count settles a claim, then or later" with scenarios {
+  set_time_limit(300s)
+  (coins, count) = (each(2, 3, 6), each(0..=capacity + 1))
+  (cut, has_restarted) = (each(before(1), after(1)), each(false, true))
+  with_model(coins, (edit model) => {
+    model.check(:pay(400, none), cut)
+    if has_restarted { model.check(:start) }
+    books = model.books(1)
+    model.check(:declare(:two_euros, count))
+    model.check(:pay(200, none))
+    model.check(:refill(:two_euros, none))
+    expect count > capacity or model.books(1) == books
+  })
+}
+
 type Stock = Int where 0 <= it <= capacity
 type Fives = Int where 0 <= it <= 120
 
@@ -340,6 +386,8 @@ type Choice =
   | refill(Coin, Stock?)
   | pay_twos(Few, sale: Few?)
   | refill_twos(Stock?)
+  | declare(Coin, Stock)
+  | declare_twos(Stock)
   | redeem(Few)
 
 fn Model.job_for(self, choice: Choice) -> Job {
@@ -349,6 +397,8 @@ fn Model.job_for(self, choice: Choice) -> Job {
     :refill(coin, count) => :refill(coin, count.map(n => Int(n)))
     :pay_twos(count, sale) => :pay(200 * count, sale.map(n => Int(n)))
     :refill_twos(count) => :refill(:two_euros, count.map(n => Int(n)))
+    :declare(coin, count) => :declare(coin, count)
+    :declare_twos(count) => :declare(:two_euros, count)
     :redeem(nth) => :redeem(@slips.get(nth - 1) else nth)
   }
 }
