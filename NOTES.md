@@ -1,7 +1,6 @@
 # Notes
 
 ## Open questions about the spec
-- **What if coins are taken from a tube by hand, or put in?** The spec doesn't say, and rules 3, 5 and 6 rely on it not happening. Until the machine notices, it may promise coins that aren't there, or confirm a doubtful coin that stayed and was then taken. If the count still fits the range, it never notices. A door switch, or a command to declare the change, would close that gap.
 - **Should the certain debt on a slip be paid while the rest is in doubt?** It isn't. So a doubt of 0.05 that can never be settled holds back a debt of 2.00 on the same slip, and only the ticket office can pay it.
 
 ## Rules that must always hold
@@ -10,7 +9,7 @@
 3. **A promise is kept.** Change is promised only if each tube's lowest possible count covers it, and a power cut doesn't stop the certain part from being paid.
 4. **Nobody is turned away needlessly.** Exact change is found whenever the lowest counts permit it.
 5. **The ranges tell the truth.** What a tube really holds is always inside its range.
-6. **A claim is settled by evidence alone,** never wrongly, and as soon as the evidence allows.
+6. **A claim is settled by evidence alone,** never wrongly, and as soon as the evidence allows. A declared change never settles one, then or later.
 7. **Nobody is left short without a slip.**
 
 ## Other rules
@@ -32,5 +31,7 @@ These are the program's own:
 - A slip can be redeemed only when none of it is in doubt. If that payout is interrupted too, it gets a new slip with the same number.
 - Only the latest `--sale` can be repeated. A lower number, or the same one with another amount, is refused. So a number that's too high by mistake rules out all those below it, for good.
 - If a tube turns out to be empty, or a sensor or a refill contradicts its range, as after someone has taken coins out, the run stops with a fault, and the next one goes on. The tube's range starts over from that evidence alone. Whatever a payout had yet to take from the tube becomes debt, and coins that were in doubt there stay in doubt for good.
+- `declare` starts a tube's range over in the same way, as just COUNT, and is no fault. That holds even if COUNT fits the old range, and for a coin that the last cut left in doubt. If the sensor contradicts COUNT, the next start reports a disturbed tube.
+- A COUNT that doesn't fit in 64 bits is a wrong command line, and any other that's above the capacity is a refusal.
 - A journal that's damaged or gone stops every command that reads it. `init` never replaces a machine's tubes, or a journal that has a payout. But a journal that has lost its end, or whose last record is damaged, can't be told from a torn write, and the machine goes on from what's left.
 - A tube holds at most a billion coins, and an amount is at most a trillion euros. These only keep the arithmetic in range.

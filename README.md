@@ -32,12 +32,22 @@ Build it with `stet build -o tmp/payout`, and put that on your PATH. Then cut th
 | `refill COIN [COUNT]` | Loads as many of the coins as fit. Filling a tube to the top counts it exactly |
 | `redeem SLIP` | Pays the debt on a settled claim |
 | `start` | Reads the sensors and finishes an interrupted payout. The four above do this first |
+| `declare COIN COUNT` | Says that a tube was changed by hand, and now holds COUNT coins. It moves no coin, reads no sensor and finishes no payout |
 | `status`, `claims` | Print the ranges and the claims, and move no coin |
 | `peek` | Prints what's really in the tubes and the tray, which the controller can't see |
 
 The machine is the folder ./machine, or `--machine FOLDER`. Runs on one machine take turns. `--cut-before N` and `--cut-after N` cut the power at a run's Nth release or refill, and `kill -9` works too: slow the coins with `--move-time 1s`. SIGTERM, SIGHUP and Ctrl-C wait for the falling coin, so they leave no doubt.
 
 It exits with 0 when it's done, 1 for a refusal, 2 for a wrong command line, 3 for a fault in the disk, the output or the tubes, and 4 at a simulated cut. After 3 or 4 a payout may be under way, and the next start finishes it, unless that meets a fault too.
+
+## Changing a tube by hand
+1. Before you take coins out, fill the tube to the top with `refill COIN`. That settles what can be settled.
+2. Take or add the coins, and count what the tube now holds.
+3. Run `declare COIN COUNT` for each tube that you've changed, before the machine next starts. If you're not sure that it was recorded, run it again.
+
+Coins that are still in doubt in a declared tube stay in doubt for good. What an unfinished payout had yet to take from it becomes debt.
+
+**An undeclared change or a wrong COUNT can still mislead the machine.** It may then promise coins that aren't there, or settle a claim wrongly, and it may never notice.
 
 ## What's proved
 The numbers are those of the rules in NOTES.md.

@@ -18,6 +18,7 @@ pub type Refusal =
   | claim_is_open(Int)
   | nothing_due(Int)
   | old_sale(last: Int)
+  | over_capacity(capacity: Count)
 
 pub Refusal is Shown {
   fn text(self) -> LogLine {
@@ -27,6 +28,7 @@ pub Refusal is Shown {
       :claim_is_open(number) => "claim {number} is still in doubt"
       :nothing_due(number) => "nothing is due on claim {number}"
       :old_sale(last) => "a new sale needs a number above {last}"
+      :over_capacity(capacity) => "a tube can't hold more than {capacity}"
     }
   }
 }
@@ -45,7 +47,7 @@ pub spec fn is_from_mechanism(event: Event) -> Bool {
     :released => last Mechanism.release returned :fell
     :disturbed(coin, :empty) =>
       last Mechanism.release(asked) returned answer and asked == coin and answer is :empty
-    :missed => false
+    :missed | :disturbed(_, :declared(_)) => false
     :refilled(added, is_full) | :disturbed(_, :refilled(added, is_full)) =>
       last Mechanism.load returned answer and answer == :loaded(added, is_full)
     :sensed(coin, is_low) | :disturbed(coin, :sensed(is_low)) =>
@@ -68,7 +70,8 @@ spec fn was_hindered() -> Bool {
 // What the mechanism has been asked to drop.
 spec fn cents_released() -> Int { Mechanism.release.calls.sum(call => call.args.coin.cents) }
 
-// Deals with whatever the last run left unfinished. It has to come before any other work.
+// Deals with whatever the last run left unfinished. It has to come before any other use of the
+// mechanism.
 pub fn start_up(edit journal: Journal) {
   claim before Journal.record(_, event) { is_from_mechanism(event) }
   claim if succeeds { journal.ledger.is_idle() }
@@ -318,6 +321,18 @@ pub fn refill(edit journal: Journal, coin: Coin, offered: Count) {
 
   read_sensor(edit journal, coin)
   shutdown.print(report.refill(journal.ledger, coin, added))
+}
+
+// Takes the word of staff that they've changed a tube by hand, and left `count` coins in it.
+pub fn declare(edit journal: Journal, coin: Coin, count: Int) {
+  require count >= 0
+
+  capacity = journal.ledger.tube(coin).design.capacity
+  if count > capacity { fail Refusal.over_capacity(capacity) }
+
+  // A movement that the last run left came before the change, so its doubt has to come first.
+  if journal.ledger.is_moving() { journal.record(:interrupted) }
+  journal.record(:disturbed(coin, :declared(count)))
 }
 
 fn read_sensor(edit journal: Journal, coin: Coin) {

@@ -3,7 +3,8 @@ import clock { FakeRandom }
 import system { FakeDisk, FakeLog }
 import tasks
 import server/scenarios {
-  check_concurrent, main_host, power_loss, read_file_bytes, remove_file, run_command, write_file,
+  check_all_or_nothing, check_concurrent, main_host, power_loss, read_file_bytes, remove_file,
+  run_command, write_file,
 }
 import server/wal
 import ./coins { Coin, euros }
@@ -95,6 +96,17 @@ test "whatever fails in a refill or a redemption, the books stay true" with scen
     _ = run_command("redeem 1")
     _ = must("start")
     expect_true_books([Customer { owed: 200, received: tray() }])
+  })
+}
+
+test "whatever fails in a declaration, it's recorded whole or not at all" with scenarios {
+  set_time_limit(300s)
+  interrupted = each("pay 4.50", "pay 1.50", "refill 2")
+  with_machine(() => {
+    expect run_command("--cut-before 1 {interrupted}").exit_code == 4
+    check_all_or_nothing("declare 2 5", reads: ["status", "claims", "peek"], ignored_files: [
+      "machine/journal.0", "machine/journal.1",
+    ])
   })
 }
 
@@ -250,7 +262,8 @@ test "no command acts on a ruined journal, or starts it over" with scenarios {
     }
 
     for command in [
-      "start", "quote 2", "pay 2", "refill 2", "redeem 1", "status", "claims", "init",
+      "start", "quote 2", "pay 2", "refill 2", "redeem 1", "declare 2 4", "status", "claims",
+      "init",
     ] {
       expect_fault(command, damage.message)
     }
@@ -321,7 +334,7 @@ test "customers who come at once don't get the same coins" with scenarios {
 
 test "two commands at once act as if one ran after the other" with scenarios {
   set_time_limit(300s)
-  other = each("refill 2", "status")
+  other = each("refill 2", "declare 2 5", "status")
   with_machine(() => check_concurrent("pay 2", other, reads: ["status", "peek"]))
 }
 

@@ -48,6 +48,7 @@ const eventful_day: List<Event> = [
   :promised(one_euro, none),
   :releasing(:one_euro),
   :disturbed(:one_euro, :empty),
+  :disturbed(:one_euro, :declared(7)),
   :closed,
 ]
 

@@ -361,6 +361,10 @@ pub fn Ledger.apply(edit self, event: Event) {
     succeeds == ((old @refill)?.coin == coin and (is_full or added < @tube(coin).design.capacity))
   }
 
+  claim if event is :disturbed(coin, :declared(count)) {
+    succeeds == (not (old self).is_moving() and count <= @tube(coin).design.capacity)
+  }
+
   // The tube's range is then just what was found. Each count in it goes with each earlier story, so
   // no later evidence about the count can settle an earlier doubt.
   claim if succeeds and event is :disturbed(coin, finding) {
@@ -462,7 +466,7 @@ pub fn Ledger.apply(edit self, event: Event) {
     }
     :disturbed(coin, finding) => {
       is_in_turn = match finding {
-        :sensed(_) => not @is_moving()
+        :sensed(_) | :declared(_) => not @is_moving()
         :refilled(_, _) => @refill?.coin == coin
         :empty => @current?.falling == coin
       }

@@ -20,10 +20,10 @@ claim never uses Mechanism.release except [controller.release_coin]
 claim never uses Mechanism.load except [controller.refill]
 
 // While signals are being queued, any other way to print could block for good.
-claim never uses Console except [shutdown.print, inspect, cli.read, cli.report]
+claim never uses Console except [shutdown.print, while_off, cli.read, cli.report]
 
-// Only these two add to the journal, and each claims that it makes up no evidence.
-claim never uses Journal.record except [controller.start_up, do_job]
+// Only these add to the journal, and each claims that it makes up no evidence.
+claim never uses Journal.record except [controller.start_up, do_job, controller.declare]
 
 // Pays change from simulated coin tubes, and keeps its books through power cuts.
 data Options {
@@ -39,11 +39,17 @@ type Amount = Euros where 0 <= it <= 1_000_000_000_000
 
 type FaceValue = Euros where Coin.worth(it) is not none, "must be 2, 1, 0.50, 0.20, 0.10 or 0.05"
 
+fn coin_worth(value: FaceValue) -> Coin { Coin.worth(value) else panic("a face value is a coin's") }
+
+// This has no upper limit, since a count that's too high is a refusal and not a wrong command line.
+type Tally = Int where it >= 0
+
 type Command =
   | init(Setup)                             // set up a new machine
   | quote(amount: Amount)                   // say whether an amount in euros can certainly be paid
   | pay(amount: Amount, Payment)            // pay an amount in euros
   | refill(coin: FaceValue, count: Count?)  // load a tube with this many coins, or until it's full
+  | declare(coin: FaceValue, count: Tally)  // say what a tube holds after it was changed by hand
   | redeem(slip: Size)                      // pay what's due on a settled claim
   | start                                   // only finish what the last run left unfinished
   | claims                                  // list the claim slips
@@ -93,12 +99,19 @@ fn take_turn(folder: Path) -> io.Lock {
   io.lock("{folder}/")
 }
 
-// Prints something about the machine without switching it on, so no coin moves.
-fn inspect<E>(folder: Path, describe: fn() -> Text fails E) {
+// Does a job without switching the machine on, so no coin moves, and prints what the job returns.
+fn while_off<E>(folder: Path, job: fn() -> Text fails E) {
   lock = take_turn(folder)
-  text = describe()
+  text = job()
   _ = take lock  // A slow reader mustn't hold up a customer.
   io.write_stdout(text)
+}
+
+fn declare(folder: Path, coin: Coin, count: Tally) -> Text {
+  simulator.sync(folder)  // A power cut mustn't bring back a coin that staff saw was gone.
+  var journal = journal.open(folder)
+  controller.declare(edit journal, coin, count)
+  report.declaration(journal.ledger, coin)
 }
 
 // Switches the machine on for a command that uses the mechanism.
@@ -146,12 +159,13 @@ fn do_job(edit journal: Journal, command: Command) {
     :quote(amount) => shutdown.print(report.quote(controller.quote(journal, amount.units)))
     :pay(amount, payment) => controller.pay(edit journal, amount.units, payment.sale)
     :refill(value, count) => {
-      coin = Coin.worth(value) else panic("a face value is a coin's")
+      coin = coin_worth(value)
       controller.refill(edit journal, coin, count else journal.ledger.tube(coin).design.capacity)
     }
     :redeem(slip) => controller.redeem(edit journal, slip)
     :start => {}
-    :init(_) | :claims | :status | :peek => panic("these don't switch the machine on")
+    :init(_) | :declare(_, _) | :claims | :status | :peek =>
+      panic("these don't switch the machine on")
   }
 }
 
@@ -160,9 +174,10 @@ fn run(options: Options) {
   match options.command {
     :init(setup) => init(folder, setup)
     :quote(_) | :pay(_, _) | :refill(_, _) | :redeem(_) | :start => operate(folder, options)
-    :claims => inspect(folder, () => report.claims(journal.read(folder)))
-    :status => inspect(folder, () => report.status(journal.read(folder)))
-    :peek => inspect(folder, () => report.world(simulator.load(folder)))
+    :declare(value, count) => while_off(folder, () => declare(folder, coin_worth(value), count))
+    :claims => while_off(folder, () => report.claims(journal.read(folder)))
+    :status => while_off(folder, () => report.status(journal.read(folder)))
+    :peek => while_off(folder, () => report.world(simulator.load(folder)))
   }
 }
 

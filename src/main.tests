@@ -1,5 +1,7 @@
 // These tests run the real main on a simulated computer.
-import server/scenarios { CommandResult, read_file, run_command, start_command, wait, write_file }
+import server/scenarios {
+  CommandResult, read_file, read_file_bytes, run_command, start_command, wait, write_file,
+}
 
 fn with_computer(scene: fn()) { scenarios.run(main, autostart: false, scene) }
 
@@ -361,5 +363,56 @@ test "a coin that staff take out and declare doesn't cancel a claim" with scenar
       == "claim 1 is open: owed 2.00 = confirmed 0.00 + doubtful 2.00 + debt 0.00\n"
     expect declared == CommandResult { stdout: "tube 2.00: declared, now 19\n" }
     expect refilled == "tube 2.00: added 81, now 100\n" and tray() == "0.00"
+  })
+}
+
+test "several tubes are declared before the next start, and their part of a payout becomes debt"
+    with scenarios {
+  with_machine(7, () => {
+    cut("--cut-before 1 pay 5.70")
+    tamper("[7,7,", "[6,9,")
+    expect output_of("declare 2 6") == "tube 2.00: declared, now 6\n"
+    expect output_of("declare 1 9") == "tube 1.00: declared, now 9\n"
+    expect tray() == "0.00" and output_of("status").contains("payout 1 is unfinished")
+
+    expect restart().contains("CLAIM SLIP 1") and tray() == "0.70"
+    expect output_of("quote 21") == "can pay 21.00\n  6 x 2.00\n  9 x 1.00\n"
+    expect output_of("refill 2") == "tube 2.00: added 4, now 10\n"
+    expect output_of("claims")
+      == "claim 1 is open: owed 5.70 = confirmed 0.70 + doubtful 2.00 + debt 3.00\n"
+  })
+}
+
+fn files() -> List<List<u8>?> {
+  ["journal.0", "journal.1", "tubes.json"].map(name => read_file_bytes("machine/{name}"))
+}
+
+test "a declaration that's refused changes nothing" with scenarios {
+  with_machine(7, () => {
+    cut("--cut-before 1 pay 2")
+    before = files()
+    for count in [11, 1_000_000_001, Int.max_value()] {
+      expect run_command("declare 2 {count}") == refusal("a tube can't hold more than 10")
+    }
+
+    for operands in ["", "2", "2 -1", "2 1.5", "0.30 5"] {
+      expect run_command("declare {operands}").exit_code == 2
+    }
+
+    expect files() == before
+  })
+}
+
+test "a declaration reads no sensor, so a wrong count is found at the next start" with scenarios {
+  with_machine(7, () => {
+    leave_a_doubt(false)
+    expect output_of("declare 2 1") == "tube 2.00: declared, now 1\n"
+    expect run_command("start") == CommandResult {
+      exit_code: 3,
+      stderr: "payout: tube 2.00: it doesn't hold what the journal says\n",
+    }
+
+    expect output_of("refill 2") == "tube 2.00: added 3, now 10\n"
+    expect output_of("claims").starts_with("claim 1 is open")
   })
 }

@@ -13,6 +13,10 @@ pub fn refill(ledger: Ledger, coin: Coin, added: Int) -> Text {
   "tube {euros(coin.cents)}: added {added}, now {range(ledger.tube(coin).range())}\n"
 }
 
+pub fn declaration(ledger: Ledger, coin: Coin) -> Text {
+  "tube {euros(coin.cents)}: declared, now {range(ledger.tube(coin).range())}\n"
+}
+
 fn books(account: Account) -> Text {
   "owed {euros(account.owed)} = confirmed {euros(account.confirmed)}"
     + " + doubtful {euros(account.doubtful)} + debt {euros(account.debt)}"

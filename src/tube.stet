@@ -31,8 +31,13 @@ pub fn Design.counts_if(self, is_low: Bool) -> Range {
   }
 }
 
-// A report of the mechanism that showed a tube's range to be false.
-pub type Finding = sensed(is_low: Bool) | refilled(added: Count, is_full: Bool) | empty
+// How a change by hand came to light. All but the last are reports of the mechanism that showed the
+// tube's range to be false.
+pub type Finding =
+  | sensed(is_low: Bool)
+  | refilled(added: Count, is_full: Bool)
+  | empty
+  | declared(Count)  // Staff say that they've left this many coins.
 
 // The counts that agree with the finding, if nothing else is known.
 pub fn Design.counts_after(self, finding: Finding) -> Range {
@@ -46,6 +51,7 @@ pub fn Design.counts_after(self, finding: Finding) -> Range {
           added <= count < @capacity
         }
         :empty => count == 0
+        :declared(declared) => count == declared
       })
   }
 
@@ -54,6 +60,7 @@ pub fn Design.counts_after(self, finding: Finding) -> Range {
     :refilled(_, true) => Range { low: @capacity, high: @capacity }
     :refilled(added, false) => Range { low: added, high: @capacity - 1 }
     :empty => Range { low: 0, high: 0 }
+    :declared(count) => Range { low: count, high: min(count, @capacity) }
   }
 }
 

@@ -28,6 +28,7 @@ stopped refill 1
 stopped refill 2
 "$PROGRAM" refill 2
 stopped redeem 1
+stopped declare 0.05 20
 stopped status
 stopped claims
 stopped peek
