@@ -9,7 +9,7 @@ import ./ledger { Event, Ledger, Refill }
 import ./mechanism { Mechanism }
 import ./report
 import ./shutdown { Shutdown }
-import ./tube { Contradiction, Finding }
+import ./tube { Contradiction, Finding, Range }
 
 // A request that the machine turns down, with nothing done.
 pub type Refusal =
@@ -326,6 +326,27 @@ pub fn refill(edit journal: Journal, coin: Coin, offered: Count) {
 // Takes the word of staff that they've changed a tube by hand, and left `count` coins in it.
 pub fn declare(edit journal: Journal, coin: Coin, count: Int) {
   require count >= 0
+  claim never uses Mechanism
+
+  // It records the count that it was given, and no evidence.
+  claim before Journal.record(_, event) {
+    event is :interrupted
+      or (event is :disturbed(changed, :declared(declared))
+        and changed == coin
+        and declared == count)
+  }
+
+  // A count that the tube can hold becomes its range, whatever the last run left unfinished.
+  spec was = old journal.ledger
+  claim if count > was.tube(coin).design.capacity {
+    fails Refusal and Journal.record never called
+  } else {
+    succeeds or wal.BlockingLog.append failed _
+  }
+
+  claim if succeeds {
+    journal.ledger.tube(coin).range() == Range { low: count, high: count }
+  }
 
   capacity = journal.ledger.tube(coin).design.capacity
   if count > capacity { fail Refusal.over_capacity(capacity) }

@@ -379,6 +379,22 @@ pub fn Ledger.apply(edit self, event: Event) {
     }
   }
 
+  // The change teaches nothing about the tube's earlier doubts, and no later event ever does.
+  claim if succeeds and event is :disturbed(coin, _) {
+    doubts = (old self).tube(coin).doubt_count()
+    @tube(coin).is_sealed(doubts) and @tube(coin).agrees_with((old self).tube(coin), doubts)
+  }
+
+  claim every coin: Coin, doubts: Size {
+    if (old self).tube(coin).is_sealed(doubts) {
+      @tube(coin).is_sealed(doubts) and @tube(coin).agrees_with((old self).tube(coin), doubts)
+    }
+  }
+
+  claim every other: Coin {
+    if event is :disturbed(coin, _) and other != coin { @tube(other) == (old self).tube(other) }
+  }
+
   // What was still to come from that tube becomes debt, and the rest of the payout is as it was.
   claim if succeeds
       and event is :disturbed(found, _)

@@ -108,6 +108,9 @@ fn while_off<E>(folder: Path, job: fn() -> Text fails E) {
 }
 
 fn declare(folder: Path, coin: Coin, count: Tally) -> Text {
+  claim before controller.declare(_, changed, declared) { changed == coin and declared == count }
+  claim if succeeds { controller.declare returned _ }
+
   simulator.sync(folder)  // A power cut mustn't bring back a coin that staff saw was gone.
   var journal = journal.open(folder)
   controller.declare(edit journal, coin, count)

@@ -114,6 +114,21 @@ pub spec fn Tube.richest_story(self, from: Size) -> [Int] {
   @totals.map(total => max(total.low, min(total.high, start.low + total.limit - start.limit)))
 }
 
+// Whether nothing that's learned of the count can bear on the first `doubts`, because the next one
+// could have led from any total before it to any total after it.
+pub spec fn Tube.is_sealed(self, doubts: Size) -> Bool {
+  doubts < @doubt_count()
+    and @totals[doubts].high <= @totals[doubts + 1].low
+    and @totals[doubts + 1].high - @totals[doubts].low
+      <= @totals[doubts + 1].limit - @totals[doubts].limit
+}
+
+// Whether the two know just the same of their first `doubts`.
+pub spec fn Tube.agrees_with(self, other: Tube, doubts: Size) -> Bool {
+  doubts <= min(@doubt_count(), other.doubt_count())
+    and every i in 0..=doubts { @totals[i] == other.totals[i] }
+}
+
 pub fn Tube.new(design: Design, count: Count) -> Tube {
   require count <= design.capacity
   claim result.range() == Range { low: count, high: count }
@@ -225,6 +240,7 @@ pub fn Tube.start_over(edit self, seen: Range) {
   }
 
   claim @range() == seen
+  claim @is_sealed((old self).doubt_count())
 
   limit = @latest().limit + 2 * @design.capacity
   @floor -= @design.capacity
@@ -237,6 +253,21 @@ pub fn Tube.narrow(edit self, seen: Range) {
   claim every story: List<Int> {
     fits = (old self).allows(story) and seen.has((old self).count_in(story))
     if fails { not fits } else { @allows(story) == fits }
+  }
+
+  claim every doubts: Size {
+    if (old self).is_sealed(doubts) { @is_sealed(doubts) and @agrees_with(old self, doubts) }
+  } by {
+    if (old self).is_sealed(doubts) {
+      totals_rise(old self, doubts + 1, (old self).doubt_count())
+      prove every i in 0..=doubts {
+        (old @totals)[i].high <= (old @totals)[doubts].high
+          and (old @totals)[doubts].low - (old @totals)[i].low
+            <= (old @totals)[doubts].limit - (old @totals)[i].limit
+      } by {
+        totals_rise(old self, i, doubts)
+      }
+    }
   }
 
   claim @floor == old @floor
