@@ -1,8 +1,10 @@
 import clock { FakeRandom }
+import codec
 import io
 import system { FakeDisk, FakeLog }
 import ./coins { Coins }
-import ./ledger { Refill }
+import ./ledger { Refill, Sale }
+import ./report
 import ./tube { Design }
 
 with Fs, Disk, FileInfo, FileControl = FakeDisk.new(),
@@ -129,4 +131,47 @@ test "a record that makes no sense stops the replay" {
   snapshot = Record.snapshot(Ledger(Design { capacity: 9, low_mark: 5 }, 9))
   expect replay(edit ledger, bytes.encode(snapshot))
   expect not replay(edit ledger, bytes.encode(Record.event(:released)))
+}
+
+// These were written by the build that kept one run of doubts for each payout. The snapshot has a
+// settled slip, an open one and an unfinished sale. The events finish that, and redeem the first
+// slip with a cut.
+const old_snapshot =
+  "c12ea1869a009c45bf621a89f0dc1dfd640188ca3f4f6a766bbc7317b3facc43f9b3fce04600000000000001"
+    + "817ae24601000000000000817ae2460000000000000018c80288ca3f4f6a766bbc7317b3facc43f9b3fce046"
+    + "01000000000002817ae24602000000000000817ae246000000000000186419f401a603fe3edc97fab4820a2c"
+    + "91a50109a403d0252084eeeb00000001010101020201030306820a2c91a50109a203d0252084eeeb00000000"
+    + "010105820a2c91a50109a103d0252084eeeb00000007820a2c91a50109a103d0252084eeeb00000007820a2c"
+    + "91a50109a103d0252084eeeb00000007820a2c91a50109a103d0252084eeeb0000000788ca3f4f6a766bbc73"
+    + "17b3facc43f9b3fcc0be444603000000000003817ae24600010000000000817ae2460000000000000018c8e0"
+    + "836463766bfeba18c818290303"
+
+const old_events: List<Text> = [
+  "c1af2ec0fab2",
+  "c1af2ec02bbb",
+  "c1af2ec2cbdc01817ae246010000000000",
+  "c1af2ec19757c0d51c",
+  "c1af2ec07001",
+  "c1af2ec02bbb",
+]
+
+test "an old journal keeps its ranges, slips and sale numbers" {
+  var replayed: Ledger? = none
+  for record in [old_snapshot] + old_events {
+    expect replay(edit replayed, codec.from_hex(record) else panic("it's hex"))
+  }
+
+  var ledger = replayed else panic("there was a snapshot")
+  expect ledger.last_sale == Sale { number: 41, cents: 200, payout: 3 }
+  expect report.status(ledger).starts_with("tube 2.00: 6 to 9\ntube 1.00: 4 to 5\ntube 0.50: 7\n")
+  expect report.claims(ledger).lines() == [
+    "claim 1 is open: owed 2.00 = confirmed 0.00 + doubtful 2.00 + debt 0.00",
+    "claim 2 is open: owed 5.00 = confirmed 1.00 + doubtful 4.00 + debt 0.00",
+    "claim 3 is open: owed 2.00 = confirmed 1.00 + doubtful 1.00 + debt 0.00",
+  ]
+
+  // Each slip still has its own doubts, so evidence settles it.
+  ledger.apply(:refilling(Refill { coin: :two_euros, offered: 9 }))
+  ledger.apply(:refilled(3, true))
+  expect ledger.claim_accounts().values().map(books => books.confirmed) == [200, 500, 100]
 }
