@@ -166,6 +166,37 @@ pub fn Tube.spare_between(self, from: Size, to: Size) -> Range {
   }
 }
 
+// Whether these are the positions of some of the tube's doubts, in order.
+pub fn Tube.has_doubts(self, doubts: [Int]) -> Bool {
+  (doubts.all(doubt => 0 <= doubt < @doubt_count()))
+    and every i in 1..doubts.size { doubts[i - 1] < doubts[i] }
+}
+
+// How many spare coins these doubts left between them. That can be known when no one doubt's share
+// is, so it isn't the sum of their own ranges.
+pub fn Tube.spare_from(self, doubts: [Int]) -> Range {
+  require @has_doubts(doubts)
+
+  // Each total is made up of two shares: these doubts', and all the others'.
+  var these = Range { low: 0, high: 0 }, others = Range { low: 0, high: 0 }, from = 0
+  for doubt in doubts {
+    others = grown(others, these, @totals[from], @totals[doubt])
+    these = grown(these, others, @totals[doubt], @totals[doubt + 1])
+    from = doubt + 1
+  }
+
+  these
+}
+
+// The range of one share of the spare coins, after a run of doubts that add to it alone. They take
+// the total from `before` to `after`, while the `rest` of it stays as it is.
+fn grown(share: Range, rest: Range, before: Total, after: Total) -> Range {
+  Range {
+    low: max(share.low, after.low - rest.high),
+    high: min(share.high + after.limit - before.limit, after.high - rest.low),
+  }
+}
+
 // Notes that one coin has certainly left.
 pub fn Tube.release(edit self) {
   require @range().low >= 1

@@ -28,6 +28,15 @@ test "one of two coins fell, and nothing says which" {
   expect tube.spare_between(1, 2) == Range { low: 0, high: 1 }
 }
 
+test "doubts are judged together, even with another between them" {
+  var tube = with_doubts(6, 3)
+  tube.narrow(exactly(5))
+  expect tube.spare_from([0]) == Range { low: 0, high: 1 }
+  expect tube.spare_from([2]) == Range { low: 0, high: 1 }
+  expect tube.spare_from([0, 2]) == Range { low: 1, high: 2 }
+  expect tube.spare_from([0, 1, 2]) == exactly(2) and tube.spare_from([]) == exactly(0)
+}
+
 test "evidence that can't be true is refused" {
   var tube = with_doubts(5, 1)
   expect tube.narrow(design.counts_if(true)) fails Contradiction {}
@@ -59,7 +68,11 @@ fn span_of(numbers: [Int]) -> Range {
   Range { low: numbers.min() else panic("no worlds"), high: numbers.max() else panic("no worlds") }
 }
 
-test "each range is just what the worlds that fit the evidence give" (start: Few, steps: Steps) {
+test "each range is just what the worlds that fit the evidence give" (
+  start: Few,
+  steps: Steps,
+  picks: [Bool; 7],
+) {
   var real = start + 3, tube = Tube(design, start + 3)
   var worlds: List<World> = [World { count: real }]
   for step in steps {
@@ -105,5 +118,9 @@ test "each range is just what the worlds that fit the evidence give" (start: Few
         expect tube.spare_between(from, to) == span_of(worlds.map(w => w.spare[from..to].sum()))
       }
     }
+
+    picked =
+      List.filled_by(tube.doubt_count(), doubt => doubt).filter(doubt => picks[doubt % picks.size])
+    expect tube.spare_from(picked) == span_of(worlds.map(w => picked.sum(doubt => w.spare[doubt])))
   }
 }
