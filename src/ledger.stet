@@ -53,18 +53,9 @@ pub type Ledger {
     }
   }
 
-  // The current payout's doubts are the latest in each tube that it has yet to finish with.
   claim if @current is some(payout) { payout.is_known_to(@tubes) }
-  claim if @current is some(payout) {
-    every coin in Coin.all {
-      if payout.to_release.of(coin) > 0 or payout.falling == coin {
-        payout.earlier_doubts[Int(coin)] + payout.doubted.of(coin)
-          == @tubes[Int(coin)].doubt_count()
-      }
-    }
-  }
 
-pub Ledger is Bytes
+pub Ledger is Bytes { is_saved = true }
 
 pub fn Ledger.new(design: Design, count: Count) -> Ledger {
   require count <= design.capacity
@@ -345,10 +336,13 @@ pub fn Ledger.apply(edit self, event: Event) {
     cents = before.falling?.cents else 0
     after.paid == before.paid + (if event is :released { cents } else { 0 })
       and after.missed == before.missed + (if event is :missed { cents } else { 0 })
-      and after.earlier_doubts == before.earlier_doubts
       and every coin in Coin.all {
-        is_doubted = event is :interrupted and before.falling == coin
-        after.doubted.of(coin) == before.doubted.of(coin) + (if is_doubted { 1 } else { 0 })
+        doubts = before.doubts[Int(coin)]
+        if event is :interrupted and before.falling == coin {
+          after.doubts[Int(coin)] == doubts + [(old self).tube(coin).doubt_count()]
+        } else {
+          after.doubts[Int(coin)] == doubts
+        }
       }
   }
 
@@ -400,12 +394,9 @@ pub fn Ledger.apply(edit self, event: Event) {
       and event is :disturbed(found, _)
       and old @current is some(before)
       and @current is some(after) {
-    after.paid == before.paid
-      and after.doubted == before.doubted
-      and after.earlier_doubts == before.earlier_doubts
-      and every coin in Coin.all {
-        after.to_release.of(coin) == if coin == found { 0 } else { before.to_release.of(coin) }
-      }
+    after.paid == before.paid and after.doubts == before.doubts and every coin in Coin.all {
+      after.to_release.of(coin) == if coin == found { 0 } else { before.to_release.of(coin) }
+    }
   }
 
   // A reading leaves its sensor with no more to say, and only a movement of its tube undoes that.
@@ -429,7 +420,7 @@ pub fn Ledger.apply(edit self, event: Event) {
       }
 
       @payout_count += 1
-      @current = Payout(@payout_count, plan, @tubes)
+      @current = Payout(@payout_count, plan)
     }
     :releasing(coin) => {
       edit payout = @current else fail OutOfTurn {}
@@ -449,7 +440,7 @@ pub fn Ledger.apply(edit self, event: Event) {
 
       edit payout = @current else fail OutOfTurn {}
       coin = payout.falling else fail OutOfTurn {}
-      payout.doubt_release()
+      payout.doubt_release(@tubes[Int(coin)].doubt_count())
       @tubes[Int(coin)].doubt_release()
     }
     :closed => {
@@ -478,7 +469,7 @@ pub fn Ledger.apply(edit self, event: Event) {
       payout = @claims.get(number) else fail OutOfTurn {}
       account = payout.account(@tubes)
       if account.doubtful > 0 or plan.cents() != account.debt { fail OutOfTurn {} }
-      @current = payout.reopened(plan, @tubes)
+      @current = payout.reopened(plan)
     }
     :disturbed(coin, finding) => {
       is_in_turn = match finding {

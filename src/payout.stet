@@ -1,7 +1,7 @@
 // One customer's change, and the books for it.
 import bytes { Bytes }
 import ./coins { Coin, Coins, tube_count }
-import ./tube { Tube, ranges_are_tight }
+import ./tube { Tube, spare_in }
 
 pub type Tubes = [Tube; tube_count]
 
@@ -10,35 +10,64 @@ pub data Account { owed: Int, confirmed: Int, doubtful: Int, debt: Int }
 
 pub fn Account.is_paid(self) -> Bool { @confirmed == @owed }
 
+// For each tube, the positions of some of its doubts.
+pub type Doubts = [List<Int>; tube_count]
+
+// What those doubts are worth, at a coin each.
+pub fn worth(doubts: Doubts) -> Int { Coin.all.sum(coin => coin.cents * doubts[Int(coin)].size) }
+
 // Each coin of the plan begins in `to_release`, is `falling` for a moment, and ends in `paid`, in
-// `doubted` or, if its tube had been disturbed by hand, in `missed`. It never goes back.
+// `doubts` or, if its tube had been disturbed by hand, in `missed`. It never goes back.
 pub type Payout {
   pub readonly number: Size,
   pub readonly owed: Size,
   pub readonly to_release: Coins,
   pub readonly falling: Coin? = none,
   pub readonly paid: Size = 0,
-  pub readonly doubted: Coins = Coins {},
-  // One payout ends before anything else begins, so its doubts come one after another in each
-  // tube. This is how many doubts each tube had before them.
-  pub readonly earlier_doubts: [Size; tube_count],
+  pub readonly doubts: Doubts = [[], [], [], [], [], []],
   pub readonly missed: Size = 0,
 }
-  claim @to_release.cents() + (@falling?.cents else 0) + @paid + @doubted.cents() + @missed == @owed
+  claim @to_release.cents() + (@falling?.cents else 0) + @paid + worth(@doubts) + @missed == @owed
 
-pub Payout is Bytes
+pub Payout is Bytes {
+  is_saved = true
+  version = 2
 
-pub fn Payout.new(number: Size, plan: Coins, tubes: Tubes) -> Payout {
-  var earlier_doubts: [Size; tube_count] = [0; tube_count]
-  for i, tube in tubes { earlier_doubts[i] = tube.doubt_count() }
-  Payout { number, owed: plan.cents(), to_release: plan, earlier_doubts }
+  fn upgrade(take old: PayoutV1) -> Payout {
+    PayoutV1 { number, owed, to_release, falling, paid, doubted, earlier_doubts, missed } = old
+    var doubts: Doubts = [[], [], [], [], [], []]
+    for i, first in earlier_doubts {
+      doubts[i] = List.filled_by(doubted.counts[i], n => first + n)
+    }
+
+    Payout { number, owed, to_release, falling, paid, doubts, missed }
+  }
+}
+
+// A payout as old journals have it. Its doubts in each tube came one after another, and followed
+// the `earlier_doubts`.
+type PayoutV1 {
+  number: Size,
+  owed: Size,
+  to_release: Coins,
+  falling: Coin? = none,
+  paid: Size = 0,
+  doubted: Coins = Coins {},
+  earlier_doubts: [Size; tube_count],
+  missed: Size = 0,
+} where to_release.cents() + (falling?.cents else 0) + paid + doubted.cents() + missed == owed
+
+pub PayoutV1 is Bytes
+
+pub fn Payout.new(number: Size, plan: Coins) -> Payout {
+  Payout { number, owed: plan.cents(), to_release: plan }
 }
 
 // Takes up a payout whose doubts have all been settled, to pay its debt with `plan`.
-pub fn Payout.reopened(self, plan: Coins, tubes: Tubes) -> Payout {
+pub fn Payout.reopened(self, plan: Coins) -> Payout {
   require plan.cents() <= @owed
 
-  Payout { ..Payout(@number, plan, tubes), owed: @owed, paid: @owed - plan.cents() }
+  Payout { ..Payout(@number, plan), owed: @owed, paid: @owed - plan.cents() }
 }
 
 // The largest coins go first, so that a customer who's interrupted has most of the money already.
@@ -73,17 +102,17 @@ pub fn Payout.give_up(edit self, coin: Coin) {
   @to_release.counts[Int(coin)] = 0
 }
 
-pub fn Payout.doubt_release(edit self) {
+// `position` is that of the new doubt, among its tube's.
+pub fn Payout.doubt_release(edit self, position: Size) {
   coin = @falling.take() else panic("no coin is falling")
-  @doubted.counts[Int(coin)] += 1
+  @doubts[Int(coin)].push(position)
 }
 
 // What the customer really has, if each tube's doubts went as its story says.
 spec fn Payout.received(self, stories: [List<Int>; tube_count], falling_has_fallen: Bool) -> Int {
   fallen = Coin.all.sum(coin => {
-    (story, from) = (stories[Int(coin)], @earlier_doubts[Int(coin)])
-    stayed = (story.get(from + @doubted.of(coin)) else 0) - (story.get(from) else 0)
-    coin.cents * (@doubted.of(coin) - stayed)
+    doubts = @doubts[Int(coin)]
+    coin.cents * (doubts.size - spare_in(stories[Int(coin)], doubts))
   })
 
   @paid + fallen + if falling_has_fallen { @falling?.cents else 0 } else { 0 }
@@ -102,16 +131,12 @@ pub fn Payout.account(self, tubes: Tubes) -> Account {
     }
   }
 
-  stayed = Coin.all.map(coin => {
-    from = @earlier_doubts[Int(coin)]
-    tubes[Int(coin)].spare_between(from, from + @doubted.of(coin))
-  })
-
+  stayed = Coin.all.map(coin => tubes[Int(coin)].spare_from(@doubts[Int(coin)]))
   least_stayed = Coin.all.sum(coin => coin.cents * stayed[Int(coin)].low)
   most_stayed = Coin.all.sum(coin => coin.cents * stayed[Int(coin)].high)
   Account {
     owed: @owed,
-    confirmed: @paid + @doubted.cents() - most_stayed,
+    confirmed: @paid + worth(@doubts) - most_stayed,
     doubtful: most_stayed - least_stayed + (@falling?.cents else 0),
     debt: @to_release.cents() + @missed + least_stayed,
   }
@@ -119,9 +144,7 @@ pub fn Payout.account(self, tubes: Tubes) -> Account {
 
 // Whether the tubes have been told of all of this payout's doubts.
 pub spec fn Payout.is_known_to(self, tubes: Tubes) -> Bool {
-  every i in 0..tube_count {
-    @earlier_doubts[i] + @doubted.counts[i] <= tubes[i].doubt_count()
-  }
+  every i in 0..tube_count { tubes[i].has_doubts(@doubts[i]) }
 }
 
 // A claim is settled as soon as the evidence allows. Money is called doubtful only if the tubes
@@ -129,16 +152,9 @@ pub spec fn Payout.is_known_to(self, tubes: Tubes) -> Bool {
 pub proof fn doubt_is_real(payout: Payout, tubes: Tubes, books: Account) {
   require payout.is_known_to(tubes), books == payout.account(tubes)
 
-  spec from = payout.earlier_doubts
-  spec leanest = Coin.all.map(coin => tubes[Int(coin)].leanest_story(from[Int(coin)]))
-  spec richest = Coin.all.map(coin => tubes[Int(coin)].richest_story(from[Int(coin)]))
+  spec leanest = Coin.all.map(coin => tubes[Int(coin)].leanest_story(payout.doubts[Int(coin)]))
+  spec richest = Coin.all.map(coin => tubes[Int(coin)].richest_story(payout.doubts[Int(coin)]))
   claim every i in 0..tube_count { tubes[i].allows(leanest[i]) and tubes[i].allows(richest[i]) }
   claim payout.received(richest, false) == books.confirmed
   claim payout.received(leanest, true) == books.confirmed + books.doubtful
-
-  prove every i in 0..tube_count {
-    tubes[i].has_tight_range(from[i], from[i] + payout.doubted.counts[i])
-  } by {
-    ranges_are_tight(tubes[i], from[i], from[i] + payout.doubted.counts[i])
-  }
 }

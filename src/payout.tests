@@ -6,13 +6,13 @@ fn books(confirmed: Int, doubtful: Int, debt: Int) -> Account {
 
 test "two doubtful coins are settled together, though nothing says which of them fell" {
   var tubes: Tubes = [Tube(Design { capacity: 9, low_mark: 2 }, 5); 6]
-  var payout = Payout(1, Coins { counts: [2, 1, 0, 0, 0, 0] }, tubes)
+  var payout = Payout(1, Coins { counts: [2, 1, 0, 0, 0, 0] })
   expect payout.account(tubes) == books(0, 0, 500)
 
   for _ in 0..2 {
     expect payout.next_coin() == :two_euros
     payout.start_release(:two_euros)
-    payout.doubt_release()
+    payout.doubt_release(tubes[0].doubt_count())
     tubes[0].doubt_release()
   }
 

@@ -6,8 +6,8 @@
 // floor plus some *spare* coins, which the doubts left in it.
 //
 // Evidence is about the whole tube, so it limits the total of the spare coins, and not any one
-// doubt's share. The tube therefore keeps a running total after each doubt. What a run of doubts
-// left behind is the difference of two totals.
+// doubt's share. The tube therefore keeps a running total after each doubt. What a doubt
+// left behind is the difference of two totals. Doubts are known by their positions, from 0.
 import bytes { Bytes }
 import ./coins { Count }
 
@@ -100,18 +100,37 @@ pub spec fn Tube.count_in(self, story: [Int]) -> Int { @floor + (story.last() el
 // The story goes on with one more doubt, which left `spare` coins.
 pub spec fn continued(story: [Int], spare: Int) -> [Int] { story + [(story.last() else 0) + spare] }
 
-// The story in which the doubts after the first `from` left the fewest coins: the total gets as
-// high as it can before them, and then rises only when it must.
-pub spec fn Tube.leanest_story(self, from: Size) -> [Int] {
-  start = @totals.get(from)?.high else 0
-  @totals.map(total => max(total.low, min(total.high, start)))
+// The spare coins that these doubts left, in the story.
+pub spec fn spare_in(story: [Int], doubts: [Int]) -> Int {
+  doubts.sum(doubt => (story.get(doubt + 1) else 0) - (story.get(doubt) else 0))
 }
 
-// The story in which they left the most: the total stays as low as it can before them, and then
-// rises whenever it may.
-pub spec fn Tube.richest_story(self, from: Size) -> [Int] {
-  start = @totals.get(from) else Total { limit: 0, low: 0, high: 0 }
-  @totals.map(total => max(total.low, min(total.high, start.low + total.limit - start.limit)))
+// The story as far as the first `doubts`, after which the total rises only when it must.
+spec fn Tube.slowest_after(self, story: [Int], doubts: Int) -> [Int] {
+  start = story.get(doubts) else 0
+  range_list(0, @totals.size).map(i => {
+    if i <= doubts { story.get(i) else 0 } else { max(@totals[i].low, start) }
+  })
+}
+
+// The same, but the total then rises whenever it may.
+spec fn Tube.fastest_after(self, story: [Int], doubts: Int) -> [Int] {
+  start = (story.get(doubts) else 0) - (@totals.get(doubts)?.limit else 0)
+  range_list(0, @totals.size).map(i => {
+    if i <= doubts { story.get(i) else 0 } else { min(@totals[i].high, start + @totals[i].limit) }
+  })
+}
+
+// The story in which these doubts left the fewest coins, and the others as many as they then could.
+pub spec fn Tube.leanest_story(self, doubts: [Int]) -> [Int] {
+  last = doubts.last() else return @totals.map(total => Int(total.high))
+  @fastest_after(@slowest_after(@leanest_story(doubts[..doubts.size - 1]), last), last + 1)
+}
+
+// The story in which they left the most, and the others as few as they then could.
+pub spec fn Tube.richest_story(self, doubts: [Int]) -> [Int] {
+  last = doubts.last() else return @totals.map(total => Int(total.low))
+  @slowest_after(@fastest_after(@richest_story(doubts[..doubts.size - 1]), last), last + 1)
 }
 
 // Whether nothing that's learned of the count can bear on the first `doubts`, because the next one
@@ -151,21 +170,6 @@ pub fn Tube.range(self) -> Range {
   Range { low: @floor + @latest().low, high: @floor + @latest().high }
 }
 
-// How many spare coins were left by the doubts after the first `from`, up to the first `to`.
-pub fn Tube.spare_between(self, from: Size, to: Size) -> Range {
-  require from <= to <= @doubt_count()
-  claim 0 <= result.low <= result.high
-  claim every story: List<Int> {
-    if @allows(story) { result.has(story[to] - story[from]) }
-  }
-
-  (before, after) = (@totals[from], @totals[to])
-  Range {
-    low: max(after.low - before.high, 0),
-    high: min(after.high - before.low, after.limit - before.limit),
-  }
-}
-
 // Whether these are the positions of some of the tube's doubts, in order.
 pub fn Tube.has_doubts(self, doubts: [Int]) -> Bool {
   (doubts.all(doubt => 0 <= doubt < @doubt_count()))
@@ -176,6 +180,14 @@ pub fn Tube.has_doubts(self, doubts: [Int]) -> Bool {
 // is, so it isn't the sum of their own ranges.
 pub fn Tube.spare_from(self, doubts: [Int]) -> Range {
   require @has_doubts(doubts)
+  claim 0 <= result.low <= result.high
+  claim every story: List<Int> {
+    if @allows(story) { result.has(spare_in(story, doubts)) }
+  }
+
+  // It's no wider than it has to be, since an allowed story reaches each end.
+  claim @allows(@leanest_story(doubts)) and spare_in(@leanest_story(doubts), doubts) == result.low
+  claim @allows(@richest_story(doubts)) and spare_in(@richest_story(doubts), doubts) == result.high
 
   // Each total is made up of two shares: these doubts', and all the others'.
   var these = Range { low: 0, high: 0 }, others = Range { low: 0, high: 0 }, from = 0
@@ -321,24 +333,11 @@ pub fn Tube.narrow(edit self, seen: Range) {
   })
 }
 
-// Whether each end of the range for this run of doubts is reached by an allowed story.
-pub spec fn Tube.has_tight_range(self, from: Size, to: Size) -> Bool {
-  (leanest, richest) = (@leanest_story(from), @richest_story(from))
-  from <= to <= @doubt_count()
-    and @allows(leanest)
-    and @allows(richest)
-    and leanest[to] - leanest[from] == @spare_between(from, to).low
-    and richest[to] - richest[from] == @spare_between(from, to).high
-}
-
-// No range is wider than it has to be, whether it's for some doubts or for the tube's count.
-pub proof fn ranges_are_tight(tube: Tube, from: Size, to: Size) {
-  require from <= to <= tube.doubt_count()
-  claim tube.has_tight_range(from, to)
-  claim tube.count_in(tube.leanest_story(0)) == tube.range().low
-  claim tube.count_in(tube.richest_story(0)) == tube.range().high
-
-  totals_rise(tube, from, to)
+// A tube's range is no wider than it has to be, since an allowed story reaches each end.
+pub proof fn range_is_tight(tube: Tube) {
+  spec (lowest, highest) = (tube.richest_story([]), tube.leanest_story([]))
+  claim tube.allows(lowest) and tube.count_in(lowest) == tube.range().low
+  claim tube.allows(highest) and tube.count_in(highest) == tube.range().high
 }
 
 proof fn totals_rise(tube: Tube, from: Size, to: Size) {

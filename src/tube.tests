@@ -17,15 +17,15 @@ test "the sensor settles a doubt once the range straddles its mark" (is_low: Boo
   tube.release()
   tube.narrow(design.counts_if(is_low))
   expect tube.range() == exactly(if is_low { 2 } else { 3 })
-  expect tube.spare_between(0, 1) == exactly(if is_low { 0 } else { 1 })
+  expect tube.spare_from([0]) == exactly(if is_low { 0 } else { 1 })
 }
 
 test "one of two coins fell, and nothing says which" {
   var tube = with_doubts(5, 2)
   tube.refill(2, true)
-  expect tube.range() == exactly(6) and tube.spare_between(0, 2) == exactly(1)
-  expect tube.spare_between(0, 1) == Range { low: 0, high: 1 }
-  expect tube.spare_between(1, 2) == Range { low: 0, high: 1 }
+  expect tube.range() == exactly(6) and tube.spare_from([0, 1]) == exactly(1)
+  expect tube.spare_from([0]) == Range { low: 0, high: 1 }
+  expect tube.spare_from([1]) == Range { low: 0, high: 1 }
 }
 
 test "doubts are judged together, even with another between them" {
@@ -115,7 +115,8 @@ test "each range is just what the worlds that fit the evidence give" (
     expect tube.range() == span_of(worlds.map(world => world.count))
     for to in 0..=tube.doubt_count() {
       for from in 0..=to {
-        expect tube.spare_between(from, to) == span_of(worlds.map(w => w.spare[from..to].sum()))
+        span = List.filled_by(to - from, n => from + n)
+        expect tube.spare_from(span) == span_of(worlds.map(w => w.spare[from..to].sum()))
       }
     }
 
