@@ -416,3 +416,39 @@ test "a declaration reads no sensor, so a wrong count is found at the next start
     expect output_of("claims").starts_with("claim 1 is open")
   })
 }
+
+test "a doubt of 0.05 doesn't hold back a debt of 2.00" with scenarios {
+  with_computer(() => {
+    expect run_command("init --coins 20").exit_code == 0
+    cut("pay 2.05 --cut-before 1")
+    cut("start --cut-before 1")
+    expect output_of("refill 2") == """
+      ======== CLAIM SLIP 1 ========
+      Change owed               2.05
+      Confirmed paid            0.00
+      Doubtful                  2.05
+      Still due                 0.00
+      Your change was interrupted.
+      Please keep this slip.
+      claim 1 is open: owed 2.05 = confirmed 0.00 + doubtful 0.05 + debt 2.00
+      tube 2.00: added 80, now 100
+
+      """
+    expect output_of("redeem 1") == """
+      ======== CLAIM SLIP 1 ========
+      Change owed               2.05
+      Confirmed paid            2.00
+      Doubtful                  0.05
+      Still due                 0.00
+      Your change was interrupted.
+      Please keep this slip.
+
+      """
+
+    tamper("[99,20,20,20,20,20]", "[99,20,20,20,20,19]")
+    expect output_of("declare 0.05 19") == "tube 0.05: declared, now 19\n"
+    expect output_of("refill 0.05") == "tube 0.05: added 81, now 100\n"
+    expect run_command("redeem 1") == refusal("claim 1 is still in doubt")
+    expect tray() == "2.00"
+  })
+}
