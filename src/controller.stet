@@ -148,12 +148,11 @@ pub fn redeem(edit journal: Journal, number: Size) {
 
   claim if succeeds { journal.ledger.is_idle() }
 
-  // A settled debt that the lowest counts permit is paid in full, unless something outside stops
-  // it.
+  // A debt that the lowest counts permit is paid in full, whatever else is in doubt, unless
+  // something outside stops it.
   spec was = old journal.ledger
   claim if was.is_idle()
       and was.claim_account(number) is some(books)
-      and books.doubtful == 0
       and books.debt > 0
       and was.can_pay(books.debt) {
     if succeeds { cents_released() == books.debt } else { was_hindered() }

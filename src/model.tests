@@ -149,7 +149,7 @@ fn Model.pay(edit self, cents: Int, sale: Int?) {
 fn Model.redeem(edit self, slip: Int) {
   if not @slips.has(slip) { fail refused }
   books = @books(slip)
-  if books.doubtful > 0 or books.debt == 0 { fail refused }
+  if books.debt == 0 { fail refused }
   @pay_out(slip, @plan(books.debt))
 }
 
@@ -373,6 +373,27 @@ test "no declared count settles a claim, then or later" with scenarios {
     model.check(:pay(200, none))
     model.check(:refill(:two_euros, none))
     expect count > capacity or model.books(1) == books
+  })
+}
+
+test "a slip's doubts are judged together, however often it's cut and redeemed" with scenarios {
+  set_time_limit(300s)
+  with_model(1, (edit model) => {
+    // This leaves a doubtful coin of 2.00, and a debt of 2.00 for the two coins of 1.00.
+    model.check(:refill(:one_euro, 1))
+    model.check(:pay(400, none), each(before(1), after(1)))
+    model.check(:declare(:one_euro, 0))
+    model.check(:refill(:two_euros, each(1, 3, 4)))
+    for _ in 0..2 {
+      (job, cut) = steps_on_one_tube[each(0..steps_on_one_tube.size)]
+      model.check(job, cut)
+      model.check(:redeem(1), each(before(1), after(1)))
+    }
+
+    model.check(:refill(:two_euros, none))
+    model.check(:redeem(1))
+    books = model.books(1)
+    expect books.debt == 0 and books.confirmed + books.doubtful == 400
   })
 }
 
