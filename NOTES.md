@@ -1,11 +1,11 @@
 # Notes
 
 ## Open questions about the spec
-- **Should the certain debt on a slip be paid while the rest is in doubt?** It isn't. So a doubt of 0.05 that can never be settled holds back a debt of 2.00 on the same slip, and only the ticket office can pay it.
+None.
 
 ## Rules that must always hold
 1. **The books add up.** Confirmed coins, doubtful coins and the remaining debt always add up to the change owed.
-2. **Nobody is paid twice.** No coin is released before the intention to release it is on disk, and a doubtful release is never repeated.
+2. **Nobody is paid twice.** No coin is released before the intention to release it is on disk, and a doubtful release is never repeated. However often a slip is redeemed or cut, its customer never gets more than the change owed.
 3. **A promise is kept.** Change is promised only if each tube's lowest possible count covers it, and a power cut doesn't stop the certain part from being paid.
 4. **Nobody is turned away needlessly.** Exact change is found whenever the lowest counts permit it.
 5. **The ranges tell the truth.** What a tube really holds is always inside its range.
@@ -28,7 +28,8 @@ These are the program's own:
 - There's no slip if, by the end of the payout, a sensor has shown that every doubtful coin fell.
 - A slip or a receipt may be printed twice after a power cut. It has the same number, and is good only once.
 - A run whose output is blocked keeps its turn, and other runs wait. A signal ends it within a few seconds, and the next start prints any slip or receipt that it couldn't.
-- A slip can be redeemed only when none of it is in doubt. If that payout is interrupted too, it gets a new slip with the same number.
+- `redeem` pays a slip's whole debt, as it stands when the payout begins, or else nothing. Any doubt stays on the slip, and what becomes debt later is redeemed in its turn. If anything is then unconfirmed, the slip is printed again, with the same number.
+- All of a slip's doubts are judged together, including those from its redemptions. If just one of its two doubtful coins of 2.00 fell, then 2.00 is confirmed and 2.00 is debt, though nobody knows which fell.
 - Only the latest `--sale` can be repeated. A lower number, or the same one with another amount, is refused. So a number that's too high by mistake rules out all those below it, for good.
 - If a tube turns out to be empty, or a sensor or a refill contradicts its range, as after someone has taken coins out, the run stops with a fault, and the next one goes on. The tube's range starts over from that evidence alone. Whatever a payout had yet to take from the tube becomes debt, and coins that were in doubt there stay in doubt for good.
 - `declare` starts a tube's range over in the same way, as just COUNT, and is no fault. That holds even if COUNT fits the old range, and for a coin that the last cut left in doubt. If the sensor contradicts COUNT, the next start reports a disturbed tube.

@@ -30,7 +30,7 @@ Build it with `stet build -o tmp/payout`, and put that on your PATH. Then cut th
 | `quote AMOUNT` | Says whether the amount can certainly be paid, and with which coins |
 | `pay AMOUNT` | Pays it. With a rising `--sale N`, it's safe to run again after a cut |
 | `refill COIN [COUNT]` | Loads as many of the coins as fit. Filling a tube to the top counts it exactly |
-| `redeem SLIP` | Pays the debt on a settled claim |
+| `redeem SLIP` | Pays the slip's whole debt, even if the rest is in doubt. If anything is then unconfirmed, it prints the slip again |
 | `start` | Reads the sensors and finishes an interrupted payout. The four above do this first |
 | `declare COIN COUNT` | Says that a tube was changed by hand, and now holds COUNT coins. It moves no coin, reads no sensor and finishes no payout |
 | `status`, `claims` | Print the ranges and the claims, and move no coin |

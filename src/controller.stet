@@ -141,7 +141,7 @@ pub fn pay(edit journal: Journal, cents: Size, sale: Size?) {
   finish_payout(edit journal)
 }
 
-// Pays the debt on a claim that has been settled.
+// Pays the debt on a slip, and leaves any doubt on it.
 pub fn redeem(edit journal: Journal, number: Size) {
   proved require journal.ledger.knows_sensors()
   claim if succeeds { journal.ledger.knows_sensors() }
@@ -160,9 +160,7 @@ pub fn redeem(edit journal: Journal, number: Size) {
 
   // The caller is told that it's done only if the slip's whole debt has been released.
   claim if succeeds {
-    was.claim_account(number) is some(books)
-      and books.doubtful == 0
-      and cents_released() == books.debt
+    was.claim_account(number) is some(books) and cents_released() == books.debt
   }
 
   // A refusal moves no coin, and promises none.
@@ -171,8 +169,14 @@ pub fn redeem(edit journal: Journal, number: Size) {
   }
 
   account = journal.ledger.claim_account(number) else fail Refusal.no_claim(number)
-  if account.doubtful > 0 { fail Refusal.claim_is_open(number) }
-  if account.debt == 0 { fail Refusal.nothing_due(number) }
+  if account.debt == 0 {
+    fail if account.doubtful > 0 {
+      Refusal.claim_is_open(number)
+    } else {
+      Refusal.nothing_due(number)
+    }
+  }
+
   journal.record(:redeemed(number, quote(journal, account.debt)))
   finish_payout(edit journal)
 }

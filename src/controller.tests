@@ -99,6 +99,24 @@ test "whatever fails in a refill or a redemption, the books stay true" with scen
   })
 }
 
+test "whatever fails while a slip in doubt is redeemed, its customer gets just the change"
+    with scenarios {
+  set_time_limit(300s)
+  with_machine(() => {
+    expect run_command("--cut-before 1 pay 2.05").exit_code == 4
+    expect run_command("--cut-after 1 start").exit_code == 4
+    _ = must("refill 2")
+    _ = simulate(() => run_command("redeem 1"))
+    _ = run_command("redeem 1")
+    expect_true_books([Customer { owed: 205, received: tray() }])
+
+    for coin in ["2", "0.05"] { _ = must("refill {coin}") }
+    _ = run_command("redeem 1")
+    expect tray() == 205
+    expect_true_books([Customer { owed: 205, received: 205 }])
+  })
+}
+
 test "whatever fails in a declaration, it's recorded whole or not at all" with scenarios {
   set_time_limit(300s)
   interrupted = each("pay 4.50", "pay 1.50", "refill 2")

@@ -15,7 +15,7 @@ pub type Event =
   | sensed(Coin, is_low: Bool)
   | refilling(Refill)  // The coins may go in at any time from now.
   | refilled(added: Count, is_full: Bool)
-  | redeemed(number: Size, plan: Coins)  // A settled claim's payout goes on, to pay its debt.
+  | redeemed(number: Size, plan: Coins)  // A slip's payout goes on, to pay its debt.
   | missed  // Only in old journals: the coin didn't fall, and just that one came off the range.
   | disturbed(Coin, Finding)  // Someone has changed the tube's count, so its range starts over.
 
@@ -199,7 +199,6 @@ pub fn Ledger.apply(edit self, event: Event) {
       and (old self).is_idle()
       and plan.fits_in((old self).lowest())
       and (old self).claim_account(number) is some(account)
-      and account.doubtful == 0
       and account.debt == plan.cents() {
     succeeds
   }
@@ -239,12 +238,10 @@ pub fn Ledger.apply(edit self, event: Event) {
   // A slip is redeemed for just what its customer certainly hasn't had.
   claim if succeeds and event is :redeemed(number, plan) {
     (old self).claim_account(number) is some(account)
-      and account.doubtful == 0
       and plan.cents() == account.debt
       and @current is some(payout)
       and payout.number == number
-      and payout.owed == account.owed
-      and payout.paid == account.confirmed
+      and payout.account(@tubes) == account
   }
 
   // What it's paid is then kept under its number, so it can't be redeemed for that again.
@@ -467,9 +464,8 @@ pub fn Ledger.apply(edit self, event: Event) {
     :redeemed(number, plan) => {
       if not @is_idle() or not plan.fits_in(@lowest()) { fail OutOfTurn {} }
       payout = @claims.get(number) else fail OutOfTurn {}
-      account = payout.account(@tubes)
-      if account.doubtful > 0 or plan.cents() != account.debt { fail OutOfTurn {} }
-      @current = payout.reopened(plan)
+      if plan.cents() != payout.account(@tubes).debt { fail OutOfTurn {} }
+      @current = payout.reopened(plan, @tubes)
     }
     :disturbed(coin, finding) => {
       is_in_turn = match finding {

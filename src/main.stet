@@ -50,7 +50,7 @@ type Command =
   | pay(amount: Amount, Payment)            // pay an amount in euros
   | refill(coin: FaceValue, count: Count?)  // load a tube with this many coins, or until it's full
   | declare(coin: FaceValue, count: Tally)  // say what a tube holds after it was changed by hand
-  | redeem(slip: Size)                      // pay what's due on a settled claim
+  | redeem(slip: Size)                      // pay what's certainly due on a slip
   | start                                   // only finish what the last run left unfinished
   | claims                                  // list the claim slips
   | status                                  // print what the controller knows of each tube

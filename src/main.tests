@@ -452,3 +452,39 @@ test "a doubt of 0.05 doesn't hold back a debt of 2.00" with scenarios {
     expect tray() == "2.00"
   })
 }
+
+test "if one of a slip's old and new doubts fell, one coin is confirmed and one is due"
+    with scenarios {
+  first_fell = each(true, false)
+  with_machine(1, () => {
+    _ = output_of("refill 1 1")
+    cut(if first_fell { "--cut-after 1 pay 4" } else { "--cut-before 1 pay 4" })
+    _ = output_of("declare 1 2")
+    _ = output_of("refill 2 5")
+    cut(if first_fell { "--cut-before 1 redeem 1" } else { "--cut-after 1 redeem 1" })
+    expect restart().contains("Doubtful                  4.00")
+    expect run_command("redeem 1") == refusal("claim 1 is still in doubt")
+
+    expect output_of("refill 2")
+      .starts_with("claim 1 is settled: owed 4.00 = confirmed 2.00 + doubtful 0.00 + debt 2.00\n")
+    expect output_of("redeem 1") == "payout 1: 4.00 paid in full\n" and tray() == "4.00"
+    expect run_command("redeem 1") == refusal("nothing is due on claim 1")
+  })
+}
+
+test "a debt is paid whole or not at all, and a later debt in its turn" with scenarios {
+  with_machine(1, () => {
+    cut("--cut-before 1 pay 3")
+    tamper("[1,1,", "[1,0,")
+    _ = output_of("declare 1 0")
+    _ = restart()
+    expect run_command("redeem 1") == refusal("can't promise exact change for 1.00")
+    expect tray() == "0.00"
+
+    _ = output_of("refill 1")
+    expect output_of("redeem 1").contains("CLAIM SLIP 1") and tray() == "1.00"
+    expect output_of("refill 2")
+      .starts_with("claim 1 is settled: owed 3.00 = confirmed 1.00 + doubtful 0.00 + debt 2.00\n")
+    expect output_of("redeem 1") == "payout 1: 3.00 paid in full\n" and tray() == "3.00"
+  })
+}

@@ -1,7 +1,7 @@
 // One customer's change, and the books for it.
 import bytes { Bytes }
 import ./coins { Coin, Coins, tube_count }
-import ./tube { Tube, spare_in }
+import ./tube { Range, Tube, spare_in }
 
 pub type Tubes = [Tube; tube_count]
 
@@ -18,6 +18,8 @@ pub fn worth(doubts: Doubts) -> Int { Coin.all.sum(coin => coin.cents * doubts[I
 
 // Each coin of the plan begins in `to_release`, is `falling` for a moment, and ends in `paid`, in
 // `doubts` or, if its tube had been disturbed by hand, in `missed`. It never goes back.
+// A redemption adds a new plan, which makes up for the missed coins and for doubted ones that are
+// known to have stayed. Those stay in `doubts`, since it may never be known which ones they were.
 pub type Payout {
   pub readonly number: Size,
   pub readonly owed: Size,
@@ -26,8 +28,10 @@ pub type Payout {
   pub readonly paid: Size = 0,
   pub readonly doubts: Doubts = [[], [], [], [], [], []],
   pub readonly missed: Size = 0,
+  pub readonly replaced: Size = 0,  // The part of `doubts` that redemptions have made up for.
 }
-  claim @to_release.cents() + (@falling?.cents else 0) + @paid + worth(@doubts) + @missed == @owed
+  claim @to_release.cents() + (@falling?.cents else 0) + @paid + worth(@doubts) + @missed
+    == @owed + @replaced
 
 pub Payout is Bytes {
   is_saved = true
@@ -63,11 +67,11 @@ pub fn Payout.new(number: Size, plan: Coins) -> Payout {
   Payout { number, owed: plan.cents(), to_release: plan }
 }
 
-// Takes up a payout whose doubts have all been settled, to pay its debt with `plan`.
-pub fn Payout.reopened(self, plan: Coins) -> Payout {
-  require plan.cents() <= @owed
+// Takes up a payout again, to pay its whole debt with `plan`.
+pub fn Payout.reopened(self, plan: Coins, tubes: Tubes) -> Payout {
+  require plan.cents() == @account(tubes).debt
 
-  Payout { ..Payout(@number, plan), owed: @owed, paid: @owed - plan.cents() }
+  Payout { ..self, to_release: plan, missed: 0, replaced: @stayed(tubes).low }
 }
 
 // The largest coins go first, so that a customer who's interrupted has most of the money already.
@@ -118,6 +122,15 @@ spec fn Payout.received(self, stories: [List<Int>; tube_count], falling_has_fall
   @paid + fallen + if falling_has_fallen { @falling?.cents else 0 } else { 0 }
 }
 
+// How many cents' worth of the doubted coins never fell.
+fn Payout.stayed(self, tubes: Tubes) -> Range {
+  spare = Coin.all.map(coin => tubes[Int(coin)].spare_from(@doubts[Int(coin)]))
+  Range {
+    low: Coin.all.sum(coin => coin.cents * spare[Int(coin)].low),
+    high: Coin.all.sum(coin => coin.cents * spare[Int(coin)].high),
+  }
+}
+
 // The books, by all that's now known of the tubes. A doubted coin counts as confirmed once it's
 // known to have fallen, and as debt once it's known to have stayed.
 pub fn Payout.account(self, tubes: Tubes) -> Account {
@@ -131,14 +144,12 @@ pub fn Payout.account(self, tubes: Tubes) -> Account {
     }
   }
 
-  stayed = Coin.all.map(coin => tubes[Int(coin)].spare_from(@doubts[Int(coin)]))
-  least_stayed = Coin.all.sum(coin => coin.cents * stayed[Int(coin)].low)
-  most_stayed = Coin.all.sum(coin => coin.cents * stayed[Int(coin)].high)
+  stayed = @stayed(tubes)
   Account {
     owed: @owed,
-    confirmed: @paid + worth(@doubts) - most_stayed,
-    doubtful: most_stayed - least_stayed + (@falling?.cents else 0),
-    debt: @to_release.cents() + @missed + least_stayed,
+    confirmed: @paid + worth(@doubts) - stayed.high,
+    doubtful: stayed.high - stayed.low + (@falling?.cents else 0),
+    debt: @to_release.cents() + @missed + stayed.low - @replaced,
   }
 }
 
