@@ -191,7 +191,43 @@ pub fn Tube.spare_from(self, doubts: [Int]) -> Range {
 
   // Each total is made up of two shares: these doubts', and all the others'.
   var these = Range { low: 0, high: 0 }, others = Range { low: 0, high: 0 }, from = 0
-  for doubt in doubts {
+  for done, doubt in doubts {
+    invariant from == (if done == 0 { 0 } else { doubts[done - 1] + 1 })
+    invariant 0 <= these.low <= these.high
+    invariant every story: List<Int> {
+      if @allows(story) {
+        these.has(spare_in(story, doubts[..done]))
+          and others.has(story[from] - spare_in(story, doubts[..done]))
+      }
+    }
+
+    invariant @is_leanest(
+      @leanest_story(doubts[..done]),
+      doubts[..done],
+      from,
+      these.low,
+      others.high,
+    )
+    invariant @is_richest(
+      @richest_story(doubts[..done]),
+      doubts[..done],
+      from,
+      these.high,
+      others.low,
+    )
+
+    proof totals_rise(self, from, doubt)
+    prove every story: List<Int> {
+      if @allows(story) {
+        0 <= story[doubt] - story[from] <= @totals[doubt].limit - @totals[from].limit
+      }
+    } by {
+      if @allows(story) { story_rises(self, story, from, doubt) }
+    }
+
+    prove doubts[..done + 1] == doubts[..done] + [doubt]
+    proof leanest_step(self, doubts[..done + 1], from, these.low, others.high)
+    proof richest_step(self, doubts[..done + 1], from, these.high, others.low)
     others = grown(others, these, @totals[from], @totals[doubt])
     these = grown(these, others, @totals[doubt], @totals[doubt + 1])
     from = doubt + 1
@@ -348,4 +384,135 @@ proof fn totals_rise(tube: Tube, from: Size, to: Size) {
   claim 0 <= tube.totals[to].high - tube.totals[from].high <= room
 
   if from < to { totals_rise(tube, from, to - 1) }
+}
+
+proof fn story_rises(tube: Tube, story: [Int], from: Size, to: Size) {
+  require tube.allows(story), from <= to <= tube.doubt_count()
+  claim 0 <= story[to] - story[from] <= tube.totals[to].limit - tube.totals[from].limit
+
+  if from < to { story_rises(tube, story, from, to - 1) }
+}
+
+spec fn Tube.is_leanest(
+  self,
+  story: [Int],
+  doubts: [Int],
+  from: Int,
+  these: Int,
+  others: Int,
+) -> Bool {
+  @allows(story)
+    and 0 <= from < story.size
+    and spare_in(story, doubts) == these
+    and story[from] == these + others
+    and every i in from..story.size {
+      story[i] == min(@totals[i].high, these + others + @totals[i].limit - @totals[from].limit)
+    }
+}
+
+spec fn Tube.is_richest(
+  self,
+  story: [Int],
+  doubts: [Int],
+  from: Int,
+  these: Int,
+  others: Int,
+) -> Bool {
+  @allows(story)
+    and 0 <= from < story.size
+    and spare_in(story, doubts) == these
+    and story[from] == these + others
+    and every i in from..story.size { story[i] == max(@totals[i].low, these + others) }
+}
+
+proof fn leanest_step(tube: Tube, doubts: [Int], from: Int, these: Int, others: Int) {
+  require doubts.size > 0
+
+  spec (earlier, doubt) = (doubts[..doubts.size - 1], doubts[doubts.size - 1])
+
+  require from <= doubt < tube.doubt_count(), every each in earlier { 0 <= each < from }
+  require tube.is_leanest(tube.leanest_story(earlier), earlier, from, these, others)
+
+  spec rest = min(
+    others + tube.totals[doubt].limit - tube.totals[from].limit,
+    tube.totals[doubt].high - these,
+  )
+  claim tube.is_leanest(
+    tube.leanest_story(doubts),
+    doubts,
+    doubt + 1,
+    max(these, tube.totals[doubt + 1].low - rest),
+    rest,
+  )
+
+  story = tube.leanest_story(earlier)
+  slow = tube.slowest_after(story, doubt)
+  slowest_is_allowed(tube, story, doubt)
+  fastest_is_allowed(tube, slow, doubt + 1)
+  same_spare(story, tube.fastest_after(slow, doubt + 1), earlier)
+}
+
+proof fn richest_step(tube: Tube, doubts: [Int], from: Int, these: Int, others: Int) {
+  require doubts.size > 0
+
+  spec (earlier, doubt) = (doubts[..doubts.size - 1], doubts[doubts.size - 1])
+
+  require from <= doubt < tube.doubt_count(), every each in earlier { 0 <= each < from }
+  require tube.is_richest(tube.richest_story(earlier), earlier, from, these, others)
+
+  spec rest = max(others, tube.totals[doubt].low - these)
+  spec room = tube.totals[doubt + 1].limit - tube.totals[doubt].limit
+  claim tube.is_richest(
+    tube.richest_story(doubts),
+    doubts,
+    doubt + 1,
+    min(these + room, tube.totals[doubt + 1].high - rest),
+    rest,
+  )
+
+  story = tube.richest_story(earlier)
+  fast = tube.fastest_after(story, doubt)
+  fastest_is_allowed(tube, story, doubt)
+  slowest_is_allowed(tube, fast, doubt + 1)
+  same_spare(story, tube.slowest_after(fast, doubt + 1), earlier)
+}
+
+proof fn slowest_is_allowed(tube: Tube, story: [Int], from: Int) {
+  require tube.allows(story), 0 <= from < story.size
+
+  spec next = tube.slowest_after(story, from)
+  claim next.size == story.size
+  claim every i in 0..=from { next[i] == story[i] }
+  claim every i in from..story.size { next[i] == max(tube.totals[i].low, story[from]) }
+  claim tube.allows(next)
+
+  prove every i in from..story.size { story[from] <= story[i] } by {
+    story_rises(tube, story, from, i)
+  }
+}
+
+proof fn fastest_is_allowed(tube: Tube, story: [Int], from: Int) {
+  require tube.allows(story), 0 <= from < story.size
+
+  spec next = tube.fastest_after(story, from)
+  spec start = story[from] - tube.totals[from].limit
+  claim next.size == story.size
+  claim every i in 0..=from { next[i] == story[i] }
+  claim every i in from..story.size {
+    next[i] == min(tube.totals[i].high, start + tube.totals[i].limit)
+  }
+
+  claim tube.allows(next)
+
+  prove every i in from..story.size { story[i] <= start + tube.totals[i].limit } by {
+    story_rises(tube, story, from, i)
+  }
+}
+
+proof fn same_spare(one: [Int], other: [Int], doubts: [Int]) {
+  require every doubt in doubts {
+    one.get(doubt) == other.get(doubt) and one.get(doubt + 1) == other.get(doubt + 1)
+  }
+
+  claim spare_in(one, doubts) == spare_in(other, doubts)
 }
