@@ -3,7 +3,7 @@
 import bytes { Bytes }
 import ./change
 import ./coins { Coin, Coins, Count, tube_count }
-import ./payout { Account, Payout, Tubes }
+import ./payout { Account, Payout, Tubes, stays_backed }
 import ./tube { Contradiction, Design, Finding, Tube, continued }
 
 pub type Event =
@@ -36,7 +36,11 @@ pub type Ledger {
   pub readonly last_sale: Sale? = none,
 }
   claim every number, payout in @claims { payout.number == number }
-  claim every _, payout in @claims { payout.is_known_to(@tubes) }
+  claim every _, payout in @claims { payout.falling is none }
+
+  // A doubted coin is made up for only once it's known to have stayed.
+  claim every _, payout in @claims { payout.is_backed_by(@tubes) }
+  claim if @current is some(payout) { payout.is_backed_by(@tubes) }
 
   // The next payout's number is a new one, so its slip can't take the place of another.
   claim every number, _ in @claims { number <= @payout_count }
@@ -52,8 +56,6 @@ pub type Ledger {
       payout.to_release.counts[i] + falling <= @tubes[i].range().low
     }
   }
-
-  claim if @current is some(payout) { payout.is_known_to(@tubes) }
 
 pub Ledger is Bytes { is_saved = true }
 
@@ -134,6 +136,8 @@ pub fn Ledger.is_news(self, coin: Coin, is_low: Bool) -> Bool {
 
 // The books of the payout that got this slip. While it's being redeemed, they're the current ones.
 pub fn Ledger.claim_account(self, number: Int) -> Account? {
+  claim if result is some(books) { books.doubtful >= 0 and books.debt >= 0 }
+
   closed = try @claims.get(number)
   payout = if @current is some(open) and open.number == number { open } else { closed }
   payout.account(@tubes)
@@ -242,6 +246,9 @@ pub fn Ledger.apply(edit self, event: Event) {
       and @current is some(payout)
       and payout.number == number
       and payout.account(@tubes) == account
+      and @claims.get(number) is some(slip)
+      and payout.paid == slip.paid
+      and payout.doubts == slip.doubts
   }
 
   // What it's paid is then kept under its number, so it can't be redeemed for that again.
@@ -432,13 +439,13 @@ pub fn Ledger.apply(edit self, event: Event) {
     }
     :interrupted => {
       if @refill.take() is some(refill) {
-        return @tubes[Int(refill.coin)].doubt_refill(refill.offered)
+        @tubes[Int(refill.coin)].doubt_refill(refill.offered)
+      } else {
+        edit payout = @current else fail OutOfTurn {}
+        coin = payout.falling else fail OutOfTurn {}
+        payout.doubt_release(@tubes[Int(coin)].doubt_count())
+        @tubes[Int(coin)].doubt_release()
       }
-
-      edit payout = @current else fail OutOfTurn {}
-      coin = payout.falling else fail OutOfTurn {}
-      payout.doubt_release(@tubes[Int(coin)].doubt_count())
-      @tubes[Int(coin)].doubt_release()
     }
     :closed => {
       payout = @current else fail OutOfTurn {}
@@ -482,4 +489,34 @@ pub fn Ledger.apply(edit self, event: Event) {
       if edit @current is some(payout) { payout.give_up(coin) }
     }
   }
+
+  prove every i in 0..tube_count { @tubes[i].refines((old @tubes)[i]) }
+  prove every _, payout in @claims { payout.is_backed_by(@tubes) } by {
+    stays_backed(payout, old @tubes, payout, @tubes)
+  }
+
+  prove @current?.is_backed_by(@tubes) else true by {
+    if old @current is some(before) and @current is some(after) {
+      prove before.is_known_to(old @tubes)
+      prove after.is_known_to(@tubes)
+      prove every i in 0..tube_count { before.doubts[i].is_prefix_of(after.doubts[i]) }
+      stays_backed(before, old @tubes, after, @tubes)
+    }
+  }
+}
+
+// However often a payout has been cut and redeemed, and however its doubts really went, what its
+// customer has had and is yet to be given is no more than the change.
+pub proof fn nobody_is_overpaid(
+  ledger: Ledger,
+  payout: Payout,
+  stories: [List<Int>; tube_count],
+  books: Account,
+) {
+  require ledger.current == payout or ledger.claims.get(payout.number) == payout
+  require books == payout.account(ledger.tubes)
+  require every i in 0..tube_count { ledger.tubes[i].allows(stories[i]) }
+  claim payout.received(stories, true) + payout.to_release.cents() <= payout.owed
+
+  prove books.debt >= payout.to_release.cents()
 }

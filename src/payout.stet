@@ -1,7 +1,7 @@
 // One customer's change, and the books for it.
 import bytes { Bytes }
 import ./coins { Coin, Coins, tube_count }
-import ./tube { Range, Tube, spare_in }
+import ./tube { Range, Tube, spare_in, spare_is_kept }
 
 pub type Tubes = [Tube; tube_count]
 
@@ -64,12 +64,15 @@ type PayoutV1 {
 pub PayoutV1 is Bytes
 
 pub fn Payout.new(number: Size, plan: Coins) -> Payout {
+  claim every tubes: Tubes { result.is_backed_by(tubes) }
+
   Payout { number, owed: plan.cents(), to_release: plan }
 }
 
 // Takes up a payout again, to pay its whole debt with `plan`.
 pub fn Payout.reopened(self, plan: Coins, tubes: Tubes) -> Payout {
-  require plan.cents() == @account(tubes).debt
+  require @falling is none, plan.cents() == @account(tubes).debt
+  claim result.is_backed_by(tubes)
 
   Payout { ..self, to_release: plan, missed: 0, replaced: @stayed(tubes).low }
 }
@@ -113,7 +116,11 @@ pub fn Payout.doubt_release(edit self, position: Size) {
 }
 
 // What the customer really has, if each tube's doubts went as its story says.
-spec fn Payout.received(self, stories: [List<Int>; tube_count], falling_has_fallen: Bool) -> Int {
+pub spec fn Payout.received(
+  self,
+  stories: [List<Int>; tube_count],
+  falling_has_fallen: Bool,
+) -> Int {
   fallen = Coin.all.sum(coin => {
     doubts = @doubts[Int(coin)]
     coin.cents * (doubts.size - spare_in(stories[Int(coin)], doubts))
@@ -135,7 +142,8 @@ fn Payout.stayed(self, tubes: Tubes) -> Range {
 // known to have fallen, and as debt once it's known to have stayed.
 pub fn Payout.account(self, tubes: Tubes) -> Account {
   claim result.confirmed + result.doubtful + result.debt == result.owed == @owed
-  claim result.doubtful >= 0 and result.debt >= 0
+  claim result.doubtful >= 0
+  claim if @is_backed_by(tubes) { result.debt >= @to_release.cents() }
 
   // Nobody is told that they've had money which they haven't, or is owed money which they've had.
   claim every stories: [List<Int>; tube_count], has_fallen: Bool {
@@ -156,6 +164,38 @@ pub fn Payout.account(self, tubes: Tubes) -> Account {
 // Whether the tubes have been told of all of this payout's doubts.
 pub spec fn Payout.is_known_to(self, tubes: Tubes) -> Bool {
   every i in 0..tube_count { tubes[i].has_doubts(@doubts[i]) }
+}
+
+// Whether the tubes also show that the coins which it has replaced never fell. The sum is written
+// out, since the prover can't see that calls inside a `sum` return.
+pub spec fn Payout.is_backed_by(self, tubes: Tubes) -> Bool {
+  opaque
+  @is_known_to(tubes)
+    and @replaced
+      <= 200 * tubes[0].spare_from(@doubts[0]).low
+        + 100 * tubes[1].spare_from(@doubts[1]).low
+        + 50 * tubes[2].spare_from(@doubts[2]).low
+        + 20 * tubes[3].spare_from(@doubts[3]).low
+        + 10 * tubes[4].spare_from(@doubts[4]).low
+        + 5 * tubes[5].spare_from(@doubts[5]).low
+}
+
+// More evidence and more doubts don't take that back.
+pub proof fn stays_backed(payout: Payout, tubes: Tubes, later: Payout, later_tubes: Tubes) {
+  require payout.is_backed_by(tubes),
+    later.is_known_to(later_tubes),
+    later.replaced == payout.replaced
+  require every i in 0..tube_count {
+    later_tubes[i].refines(tubes[i]) and payout.doubts[i].is_prefix_of(later.doubts[i])
+  }
+
+  claim later.is_backed_by(later_tubes)
+
+  prove every i in 0..tube_count {
+    tubes[i].spare_from(payout.doubts[i]).low <= later_tubes[i].spare_from(later.doubts[i]).low
+  } by {
+    spare_is_kept(tubes[i], payout.doubts[i], later_tubes[i], later.doubts[i])
+  }
 }
 
 // A claim is settled as soon as the evidence allows. Money is called doubtful only if the tubes

@@ -8,6 +8,8 @@
 // Evidence is about the whole tube, so it limits the total of the spare coins, and not any one
 // doubt's share. The tube therefore keeps a running total after each doubt. What a doubt
 // left behind is the difference of two totals. Doubts are known by their positions, from 0.
+part proofs/tube
+
 import bytes { Bytes }
 import ./coins { Count }
 
@@ -142,6 +144,15 @@ pub spec fn Tube.is_sealed(self, doubts: Size) -> Bool {
       <= @totals[doubts + 1].limit - @totals[doubts].limit
 }
 
+// Whether it has all the doubts that `earlier` has, and knows at least as much about each.
+pub spec fn Tube.refines(self, earlier: Tube) -> Bool {
+  earlier.totals.size <= @totals.size and every i, total in earlier.totals {
+    @totals[i].limit == total.limit
+      and total.low <= @totals[i].low
+      and @totals[i].high <= total.high
+  }
+}
+
 // Whether the two know just the same of their first `doubts`.
 pub spec fn Tube.agrees_with(self, other: Tube, doubts: Size) -> Bool {
   doubts <= min(@doubt_count(), other.doubt_count())
@@ -172,7 +183,7 @@ pub fn Tube.range(self) -> Range {
 
 // Whether these are the positions of some of the tube's doubts, in order.
 pub fn Tube.has_doubts(self, doubts: [Int]) -> Bool {
-  (doubts.all(doubt => 0 <= doubt < @doubt_count()))
+  doubts.all(doubt => 0 <= doubt < @doubt_count())
     and every i in 1..doubts.size { doubts[i - 1] < doubts[i] }
 }
 
@@ -180,6 +191,8 @@ pub fn Tube.has_doubts(self, doubts: [Int]) -> Bool {
 // is, so it isn't the sum of their own ranges.
 pub fn Tube.spare_from(self, doubts: [Int]) -> Range {
   require @has_doubts(doubts)
+  claim never panics
+  claim terminates
   claim 0 <= result.low <= result.high
   claim every story: List<Int> {
     if @allows(story) { result.has(spare_in(story, doubts)) }
@@ -193,41 +206,11 @@ pub fn Tube.spare_from(self, doubts: [Int]) -> Range {
   var these = Range { low: 0, high: 0 }, others = Range { low: 0, high: 0 }, from = 0
   for done, doubt in doubts {
     invariant from == (if done == 0 { 0 } else { doubts[done - 1] + 1 })
-    invariant 0 <= these.low <= these.high
-    invariant every story: List<Int> {
-      if @allows(story) {
-        these.has(spare_in(story, doubts[..done]))
-          and others.has(story[from] - spare_in(story, doubts[..done]))
-      }
-    }
+    invariant 0 <= these.low <= these.high <= @totals[from].high
+    invariant 0 <= others.low <= others.high <= @totals[from].high
+    invariant @has_shares(doubts[..done], from, these, others)
 
-    invariant @is_leanest(
-      @leanest_story(doubts[..done]),
-      doubts[..done],
-      from,
-      these.low,
-      others.high,
-    )
-    invariant @is_richest(
-      @richest_story(doubts[..done]),
-      doubts[..done],
-      from,
-      these.high,
-      others.low,
-    )
-
-    proof totals_rise(self, from, doubt)
-    prove every story: List<Int> {
-      if @allows(story) {
-        0 <= story[doubt] - story[from] <= @totals[doubt].limit - @totals[from].limit
-      }
-    } by {
-      if @allows(story) { story_rises(self, story, from, doubt) }
-    }
-
-    prove doubts[..done + 1] == doubts[..done] + [doubt]
-    proof leanest_step(self, doubts[..done + 1], from, these.low, others.high)
-    proof richest_step(self, doubts[..done + 1], from, these.high, others.low)
+    proof shares_grow(self, doubts[..done + 1], from, these, others)
     others = grown(others, these, @totals[from], @totals[doubt])
     these = grown(these, others, @totals[doubt], @totals[doubt + 1])
     from = doubt + 1
@@ -367,152 +350,4 @@ pub fn Tube.narrow(edit self, seen: Range) {
     low: max(total.low, fewest - (limit - total.limit)),
     high: min(total.high, most),
   })
-}
-
-// A tube's range is no wider than it has to be, since an allowed story reaches each end.
-pub proof fn range_is_tight(tube: Tube) {
-  spec (lowest, highest) = (tube.richest_story([]), tube.leanest_story([]))
-  claim tube.allows(lowest) and tube.count_in(lowest) == tube.range().low
-  claim tube.allows(highest) and tube.count_in(highest) == tube.range().high
-}
-
-proof fn totals_rise(tube: Tube, from: Size, to: Size) {
-  require from <= to <= tube.doubt_count()
-
-  spec room = tube.totals[to].limit - tube.totals[from].limit
-  claim 0 <= tube.totals[to].low - tube.totals[from].low <= room
-  claim 0 <= tube.totals[to].high - tube.totals[from].high <= room
-
-  if from < to { totals_rise(tube, from, to - 1) }
-}
-
-proof fn story_rises(tube: Tube, story: [Int], from: Size, to: Size) {
-  require tube.allows(story), from <= to <= tube.doubt_count()
-  claim 0 <= story[to] - story[from] <= tube.totals[to].limit - tube.totals[from].limit
-
-  if from < to { story_rises(tube, story, from, to - 1) }
-}
-
-spec fn Tube.is_leanest(
-  self,
-  story: [Int],
-  doubts: [Int],
-  from: Int,
-  these: Int,
-  others: Int,
-) -> Bool {
-  @allows(story)
-    and 0 <= from < story.size
-    and spare_in(story, doubts) == these
-    and story[from] == these + others
-    and every i in from..story.size {
-      story[i] == min(@totals[i].high, these + others + @totals[i].limit - @totals[from].limit)
-    }
-}
-
-spec fn Tube.is_richest(
-  self,
-  story: [Int],
-  doubts: [Int],
-  from: Int,
-  these: Int,
-  others: Int,
-) -> Bool {
-  @allows(story)
-    and 0 <= from < story.size
-    and spare_in(story, doubts) == these
-    and story[from] == these + others
-    and every i in from..story.size { story[i] == max(@totals[i].low, these + others) }
-}
-
-proof fn leanest_step(tube: Tube, doubts: [Int], from: Int, these: Int, others: Int) {
-  require doubts.size > 0
-
-  spec (earlier, doubt) = (doubts[..doubts.size - 1], doubts[doubts.size - 1])
-
-  require from <= doubt < tube.doubt_count(), every each in earlier { 0 <= each < from }
-  require tube.is_leanest(tube.leanest_story(earlier), earlier, from, these, others)
-
-  spec rest = min(
-    others + tube.totals[doubt].limit - tube.totals[from].limit,
-    tube.totals[doubt].high - these,
-  )
-  claim tube.is_leanest(
-    tube.leanest_story(doubts),
-    doubts,
-    doubt + 1,
-    max(these, tube.totals[doubt + 1].low - rest),
-    rest,
-  )
-
-  story = tube.leanest_story(earlier)
-  slow = tube.slowest_after(story, doubt)
-  slowest_is_allowed(tube, story, doubt)
-  fastest_is_allowed(tube, slow, doubt + 1)
-  same_spare(story, tube.fastest_after(slow, doubt + 1), earlier)
-}
-
-proof fn richest_step(tube: Tube, doubts: [Int], from: Int, these: Int, others: Int) {
-  require doubts.size > 0
-
-  spec (earlier, doubt) = (doubts[..doubts.size - 1], doubts[doubts.size - 1])
-
-  require from <= doubt < tube.doubt_count(), every each in earlier { 0 <= each < from }
-  require tube.is_richest(tube.richest_story(earlier), earlier, from, these, others)
-
-  spec rest = max(others, tube.totals[doubt].low - these)
-  spec room = tube.totals[doubt + 1].limit - tube.totals[doubt].limit
-  claim tube.is_richest(
-    tube.richest_story(doubts),
-    doubts,
-    doubt + 1,
-    min(these + room, tube.totals[doubt + 1].high - rest),
-    rest,
-  )
-
-  story = tube.richest_story(earlier)
-  fast = tube.fastest_after(story, doubt)
-  fastest_is_allowed(tube, story, doubt)
-  slowest_is_allowed(tube, fast, doubt + 1)
-  same_spare(story, tube.slowest_after(fast, doubt + 1), earlier)
-}
-
-proof fn slowest_is_allowed(tube: Tube, story: [Int], from: Int) {
-  require tube.allows(story), 0 <= from < story.size
-
-  spec next = tube.slowest_after(story, from)
-  claim next.size == story.size
-  claim every i in 0..=from { next[i] == story[i] }
-  claim every i in from..story.size { next[i] == max(tube.totals[i].low, story[from]) }
-  claim tube.allows(next)
-
-  prove every i in from..story.size { story[from] <= story[i] } by {
-    story_rises(tube, story, from, i)
-  }
-}
-
-proof fn fastest_is_allowed(tube: Tube, story: [Int], from: Int) {
-  require tube.allows(story), 0 <= from < story.size
-
-  spec next = tube.fastest_after(story, from)
-  spec start = story[from] - tube.totals[from].limit
-  claim next.size == story.size
-  claim every i in 0..=from { next[i] == story[i] }
-  claim every i in from..story.size {
-    next[i] == min(tube.totals[i].high, start + tube.totals[i].limit)
-  }
-
-  claim tube.allows(next)
-
-  prove every i in from..story.size { story[i] <= start + tube.totals[i].limit } by {
-    story_rises(tube, story, from, i)
-  }
-}
-
-proof fn same_spare(one: [Int], other: [Int], doubts: [Int]) {
-  require every doubt in doubts {
-    one.get(doubt) == other.get(doubt) and one.get(doubt + 1) == other.get(doubt + 1)
-  }
-
-  claim spare_in(one, doubts) == spare_in(other, doubts)
 }
