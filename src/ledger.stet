@@ -517,6 +517,4 @@ pub proof fn nobody_is_overpaid(
   require books == payout.account(ledger.tubes)
   require every i in 0..tube_count { ledger.tubes[i].allows(stories[i]) }
   claim payout.received(stories, true) + payout.to_release.cents() <= payout.owed
-
-  prove books.debt >= payout.to_release.cents()
 }

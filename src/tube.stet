@@ -205,9 +205,6 @@ pub fn Tube.spare_from(self, doubts: [Int]) -> Range {
   // Each total is made up of two shares: these doubts', and all the others'.
   var these = Range { low: 0, high: 0 }, others = Range { low: 0, high: 0 }, from = 0
   for done, doubt in doubts {
-    invariant from == (if done == 0 { 0 } else { doubts[done - 1] + 1 })
-    invariant 0 <= these.low <= these.high <= @totals[from].high
-    invariant 0 <= others.low <= others.high <= @totals[from].high
     invariant @has_shares(doubts[..done], from, these, others)
 
     proof shares_grow(self, doubts[..done + 1], from, these, others)
@@ -326,8 +323,6 @@ pub fn Tube.narrow(edit self, seen: Range) {
         (old @totals)[i].high <= (old @totals)[doubts].high
           and (old @totals)[doubts].low - (old @totals)[i].low
             <= (old @totals)[doubts].limit - (old @totals)[i].limit
-      } by {
-        totals_rise(old self, i, doubts)
       }
     }
   }

@@ -46,10 +46,6 @@ proof fn story_carries_over(one: Tube, other: Tube, first: Size, doubts: [Int], 
   require other.has_doubts(doubts), every doubt in doubts { doubt < first }
   claim other.spare_from(doubts).low <= spare_in(story, doubts) <= other.spare_from(doubts).high
 
-  prove every i in first..other.totals.size { story[first] <= other.totals[i].high } by {
-    totals_rise(other, first, i)
-  }
-
   prove other.allows(other.slowest_after(story, first))
 
   same_spare(story, other.slowest_after(story, first), doubts)
@@ -101,7 +97,6 @@ proof fn shares_grow(tube: Tube, doubts: [Int], from: Size, these: Range, others
   claim 0 <= share.low <= share.high <= tube.totals[doubt + 1].high
   claim 0 <= rest.low <= rest.high <= tube.totals[doubt + 1].high
 
-  totals_rise(tube, from, doubt)
   prove every story: List<Int> {
     if tube.allows(story) {
       0 <= story[doubt] - story[from] <= tube.totals[doubt].limit - tube.totals[from].limit
@@ -110,7 +105,6 @@ proof fn shares_grow(tube: Tube, doubts: [Int], from: Size, these: Range, others
     if tube.allows(story) { story_rises(tube, story, from, doubt) }
   }
 
-  prove doubts == earlier + [doubt]
   leanest_step(tube, doubts, from, these.low, others.high)
   richest_step(tube, doubts, from, these.high, others.low)
 }
@@ -209,10 +203,6 @@ proof fn slowest_is_allowed(tube: Tube, story: [Int], from: Int) {
   claim every i in 0..=from { next[i] == story[i] }
   claim every i in from..story.size { next[i] == max(tube.totals[i].low, story[from]) }
   claim tube.allows(next)
-
-  prove every i in from..story.size { story[from] <= story[i] } by {
-    story_rises(tube, story, from, i)
-  }
 }
 
 proof fn fastest_is_allowed(tube: Tube, story: [Int], from: Int) {
@@ -227,10 +217,6 @@ proof fn fastest_is_allowed(tube: Tube, story: [Int], from: Int) {
   }
 
   claim tube.allows(next)
-
-  prove every i in from..story.size { story[i] <= start + tube.totals[i].limit } by {
-    story_rises(tube, story, from, i)
-  }
 }
 
 proof fn same_spare(one: [Int], other: [Int], doubts: [Int]) {
