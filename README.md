@@ -38,6 +38,8 @@ Build it with `stet build -o tmp/payout`, and put that on your PATH. Then cut th
 
 The machine is the folder ./machine, or `--machine FOLDER`. Runs on one machine take turns. `--cut-before N` and `--cut-after N` cut the power at a run's Nth release or refill, and `kill -9` works too: slow the coins with `--move-time 1s`. SIGTERM, SIGHUP and Ctrl-C wait for the falling coin, so they leave no doubt.
 
+The machine relies on the disk keeping what it has synced, so never put a journal back from a backup. It reads the journals of earlier builds, but they may not read one that it has written to.
+
 It exits with 0 when it's done, 1 for a refusal, 2 for a wrong command line, 3 for a fault in the disk, the output or the tubes, and 4 at a simulated cut. After 3 or 4 a payout may be under way, and the next start finishes it, unless that meets a fault too.
 
 ## Changing a tube by hand
@@ -52,29 +54,31 @@ Coins that are still in doubt in a declared tube stay in doubt for good. What an
 ## What's proved
 The numbers are those of the rules in NOTES.md.
 
-1. Confirmed coins, doubtful coins and debt add up to the change owed (src/payout.stet).
-2. A coin is released only after its intention has been journaled, and once for each intention. That uses up a coin of the plan for good, so a doubtful release is never repeated. A slip is redeemed for exactly its debt, and no sale number gets two payouts (src/controller.stet, src/ledger.stet).
+1. Confirmed coins, doubtful coins and debt add up to the change owed, and a slip's doubt and debt are never negative (src/payout.stet, src/ledger.stet).
+2. A coin is released only after its intention has been journaled, and once for each intention. That uses up a coin of the plan for good, so a doubtful release is never repeated. A slip is redeemed for exactly its debt, and keeps its doubts. However often it's redeemed or cut, what its customer has had and is yet to be given is at most the change owed. No sale number gets two payouts (src/controller.stet, src/ledger.stet).
 3. The coins that a payout has yet to release are always within the tubes' lowest counts. A start releases coins worth just what was left of an interrupted payout, unless it's hindered.
-4. Exact change is found whenever the lowest counts permit it (src/change.stet). Then `pay` releases coins worth just the amount of a new sale, and `redeem` just the debt on a settled slip, unless they're hindered. Neither succeeds without doing so, except for a repeat of the latest sale (src/controller.stet, src/main.stet).
-5. The only releases, refills and readings that are recorded are those that the mechanism reported. If a tube's range held its real count, it still does after a true report, or after a movement that's left in doubt. A true report is never taken for a contradiction. If a tube is found empty, or its range is contradicted, the range starts over as just the counts that fit that finding, provided that some do and the journal can be written (src/ledger.stet, src/controller.stet).
-6. A tube allows just the histories that fit what has been recorded of it. In all of them, a customer has had at least what's called confirmed, and none of what's called debt. Money is called doubtful only if the customer has had it in one of them, and not in another. No sensor has more to say when a coin is released, a slip is printed or a job ends (src/tube.stet, src/payout.stet, src/controller.stet).
+4. Exact change is found whenever the lowest counts permit it (src/change.stet). Then `pay` releases coins worth just the amount of a new sale, and `redeem` just the debt on a slip, whatever else is in doubt, unless they're hindered. Neither succeeds without doing so, except for a repeat of the latest sale (src/controller.stet, src/main.stet).
+5. The only releases, refills and readings that are recorded are those that the mechanism reported. If a tube's range held its real count, it still does after a true report, or after a movement that's left in doubt. A true report is never taken for a contradiction. If a tube is found empty, or its range is contradicted, the range starts over as just the counts that fit that finding, provided that some do and the journal can be written. `declare` makes the range just COUNT, unless the journal can't be written, and never uses the mechanism. Above the capacity, it refuses and records nothing (src/ledger.stet, src/controller.stet).
+6. A tube allows just the histories that fit what has been recorded of it. In all of them, a customer has had at least what's called confirmed, and none of what's called debt. Money is called doubtful only if the customer has had it in one of them, and not in another. No sensor has more to say when a coin is released, a slip is printed or a job that uses the mechanism ends. Neither a declaration nor any later event changes what's known of that tube's earlier doubts. What a payout had yet to take from a declared tube becomes debt (src/tube.stet, src/proofs/tube.stet, src/ledger.stet, src/payout.stet, src/controller.stet).
 7. Before a payout is closed, its number and its books are printed, on a claim slip if any of it is unconfirmed. The ledger never forgets a slip.
 
 To be *hindered* is for a write to the journal or the output to fail, a signal to arrive, a release to end without a fallen coin, or a sensor to contradict a tube's range.
 
 ## Where the proofs stop
 - They're about one event or one job, from any ledger. That the next run finds the same ledger, by replaying the journal and its checkpoints, is only tested.
-- They begin once the command line has been read and the journal is open, and end at the figures that are handed to src/report.stet. Apart from a slip's heading, the wording is only tested. So are `init`, and the passing of their arguments to `quote` and `refill`.
-- They assume that the mechanism's answers are true, and that coins enter and leave the tubes only through the controller. Until the machine notices, coins that are taken or added by hand can make a range false, and settle a claim wrongly.
+- They begin once the command line has been read and the journal is open, and end at the figures that are handed to src/report.stet. Apart from a slip's heading, the wording is only tested. So are `init`, and the passing of their arguments to `quote`, `refill` and `declare`.
+- They assume that the mechanism's answers are true, and that each change by hand is declared, with the right count, before the machine next starts. Otherwise, until the machine notices, coins that are taken or added by hand can make a range false, and settle a claim wrongly.
 - They assume that the disk keeps what it has synced. A journal that loses its end can repeat a coin.
 - They don't rule out a panic. Arithmetic and indexes that aren't proved safe are checked at run time, and so are the rules of a ledger that's read from disk.
 
 ## What's only tested
-- The whole program refuses, pays, and prints ranges, claims and slips just as a model that lists every possible history does, through drawn jobs and cuts (src/model.tests).
+- The whole program refuses, pays, and prints ranges, claims and slips just as a model that lists every possible history does, through drawn jobs, declarations and cuts (src/model.tests).
 - Change takes the fewest coins.
 - The books match the simulated tray after kills, power losses and disk faults, and when several runs come at once. No claim or sale number is lost to one of those faults inside a checkpoint.
+- A declaration is recorded whole or not at all, and is safe to repeat.
+- An earlier build's journal keeps its ranges, slips and sale numbers.
 - Damage before the journal's last record stops the run with a fault, and `init` doesn't start a used machine over.
-- A change to a tube by hand stops at most one run. Every customer still gets the change or a slip, and once the tube has been reported, it makes no claim false.
+- An undeclared change to a tube stops at most one run. Every customer still gets the change or a slip, and once the tube has been reported, it makes no claim false.
 - The simulated tubes, the command line, and signals, even while the output is blocked.
 
 NOTES.md has the open questions and the finer rules.
