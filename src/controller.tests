@@ -128,6 +128,19 @@ test "whatever fails in a declaration, it's recorded whole or not at all" with s
   })
 }
 
+test "a declared count is still true after a power loss, wherever the last run was killed"
+    with scenarios {
+  set_time_limit(300s)
+  with_machine(() => {
+    _ = simulate(() => run_command("pay 2"))
+    count = real_world().tubes.of(:two_euros)
+    _ = must("declare 2 {count}")
+    power_loss()
+    expect real_world().tubes.of(:two_euros) == count
+    expect must("status").starts_with("tube 2.00: {count}\n")
+  })
+}
+
 fn journal_file(index: Int) -> List<u8> {
   read_file_bytes("machine/journal.{index}") else panic("the journal is two files")
 }
