@@ -11,6 +11,9 @@ None.
 5. **The ranges tell the truth.** What a tube really holds is always inside its range.
 6. **A claim is settled by evidence alone,** never wrongly, and as soon as the evidence allows. A declared change never settles one, then or later.
 7. **Nobody is left short without a slip.**
+8. **Every cent taken is in the books once,** and what's taken equals prices plus change.
+9. **The box's books tell the truth.** What really went into the cash box in a period is at least `box`, and at most `box` plus `doubtful`.
+10. **Storing coins does no harm.** It never breaks a promise of change, or settles a claim wrongly.
 
 ## Other rules
 The owner has decided these:
@@ -20,19 +23,25 @@ The owner has decided these:
 - A coin that's shown to have fallen becomes confirmed, and one that's shown to have stayed becomes debt. Debt is paid only by `redeem`.
 - Anyone who gives a slip's number can redeem it, so the caller checks the paper slip. The caller also answers for its sale numbers.
 - There are six coins, from 0.05 to 2.00. An amount that they can't make is refused, and not rounded.
+- A sale's change is planned without that customer's coins. A sale is recorded whole or not at all, and one that's refused takes nothing.
+- A customer's coins are stored after the change, one at a time, largest first. Each gives the same evidence as `refill COIN 1`, and is a movement even if its tube is full. If the mechanism's answer contradicts the tube's range, the coin is still booked where the mechanism said it went.
+- A coin that's cut before it reaches its tube ends in the box. A cut coin is never stored again, and gives no slip.
+- Money in the cash books is doubtful only while the evidence allows both tube and box. A period's doubts are judged together, even after it has been collected. A declared or disturbed tube leaves them open for good.
 
 These are the program's own:
 - Coins are released one at a time, largest first, so one power cut puts at most one coin in doubt.
-- A release or a refill that the mechanism gives no certain answer for, or whose answer can't be saved, is treated as a power cut.
+- A release, a refill or a stored coin that the mechanism gives no certain answer for, or whose answer can't be saved, is treated as a power cut. So is an answer that no count of the tube could fit.
 - An interrupted refill may have added anything from none to all of the offered coins. It widens the range, and may leave earlier claims on that tube open for good.
 - There's no slip if, by the end of the payout, a sensor has shown that every doubtful coin fell.
 - A slip or a receipt may be printed twice after a power cut. It has the same number, and is good only once.
 - A run whose output is blocked keeps its turn, and other runs wait. A signal ends it within a few seconds, and the next start prints any slip or receipt that it couldn't.
 - `redeem` pays a slip's whole debt, as it stands when the payout begins, or else nothing. Any doubt stays on the slip, and what becomes debt later is redeemed in its turn. If anything is then unconfirmed, the slip is printed again, with the same number.
 - All of a slip's doubts are judged together, including those from its redemptions. If just one of its two doubtful coins of 2.00 fell, then 2.00 is confirmed and 2.00 is debt, though nobody knows which fell.
-- Only the latest `--sale` can be repeated. A lower number, or the same one with another amount, is refused. So a number that's too high by mistake rules out all those below it, for good.
+- Only the latest `--sale` can be repeated, whether it was a `pay` or a `sell`. A lower number is refused. So is the same one with the other command, or with another amount, price or money: two notes of 5 aren't one of 10. So a number that's too high by mistake rules out all those below it, for good.
 - If a tube turns out to be empty, or a sensor or a refill contradicts its range, as after someone has taken coins out, the run stops with a fault, and the next one goes on. The tube's range starts over from that evidence alone. Whatever a payout had yet to take from the tube becomes debt, and coins that were in doubt there stay in doubt for good.
 - `declare` starts a tube's range over in the same way, as just COUNT, and is no fault. That holds even if COUNT fits the old range, and for a coin that the last cut left in doubt. If the sensor contradicts COUNT, the next start reports a disturbed tube.
 - A COUNT that doesn't fit in 64 bits is a wrong command line, and any other that's above the capacity is a refusal.
+- A PERIOD that's negative or doesn't fit in 64 bits is a wrong command line. Period 0 is refused, as one that hasn't begun.
+- `collect` prints the books before it begins the next period, so one that's stopped may print the same period's books again.
 - A journal that's damaged or gone stops every command that reads it. `init` never replaces a machine's tubes, or a journal that has a payout. But a journal that has lost its end, or whose last record is damaged, can't be told from a torn write, and the machine goes on from what's left.
 - A tube holds at most a billion coins, and an amount is at most a trillion euros. These only keep the arithmetic in range.
