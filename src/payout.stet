@@ -16,6 +16,15 @@ pub type Doubts = [List<Int>; tube_count]
 // What those doubts are worth, at a coin each.
 pub fn worth(doubts: Doubts) -> Int { Coin.all.sum(coin => coin.cents * doubts[Int(coin)].size) }
 
+// How many cents' worth of spare coins they left in the tubes.
+pub fn spare_worth(doubts: Doubts, tubes: Tubes) -> Range {
+  spare = Coin.all.map(coin => tubes[Int(coin)].spare_from(doubts[Int(coin)]))
+  Range {
+    low: Coin.all.sum(coin => coin.cents * spare[Int(coin)].low),
+    high: Coin.all.sum(coin => coin.cents * spare[Int(coin)].high),
+  }
+}
+
 // Each coin of the plan begins in `to_release`, is `falling` for a moment, and ends in `paid`, in
 // `doubts` or, if its tube had been disturbed by hand, in `missed`. It never goes back.
 // A redemption adds a new plan, which makes up for the missed coins and for doubted ones that are
@@ -82,7 +91,7 @@ pub fn Payout.next_coin(self) -> Coin? {
   claim (result is none) == (@to_release.size() == 0)
   claim if result is some(coin) { @to_release.of(coin) > 0 }
 
-  Coin.all.first_where(coin => @to_release.of(coin) > 0)
+  @to_release.largest()
 }
 
 pub fn Payout.start_release(edit self, coin: Coin) {
@@ -130,13 +139,7 @@ pub spec fn Payout.received(
 }
 
 // How many cents' worth of the doubted coins never fell.
-fn Payout.stayed(self, tubes: Tubes) -> Range {
-  spare = Coin.all.map(coin => tubes[Int(coin)].spare_from(@doubts[Int(coin)]))
-  Range {
-    low: Coin.all.sum(coin => coin.cents * spare[Int(coin)].low),
-    high: Coin.all.sum(coin => coin.cents * spare[Int(coin)].high),
-  }
-}
+fn Payout.stayed(self, tubes: Tubes) -> Range { spare_worth(@doubts, tubes) }
 
 // The books, by all that's now known of the tubes. A doubted coin counts as confirmed once it's
 // known to have fallen, and as debt once it's known to have stayed.
