@@ -54,6 +54,7 @@ pub spec fn is_from_mechanism(event: Event) -> Bool {
       last Mechanism.is_low(asked) returned answer and asked == coin and answer == is_low
     :promised(_, _) | :releasing(_) | :interrupted | :closed | :refilling(_) | :redeemed(_, _) =>
       true
+    :sold(_, _, _) | :storing(_) | :collected => true
   }
 }
 

@@ -150,15 +150,16 @@ fn used_size(file: [u8]) -> Int { (file.find_last_where(byte => byte != 0) else 
 
 fn journal_size() -> Int { max(used_size(journal_file(0)), used_size(journal_file(1))) }
 
-// Makes a new machine's journal long, by repeating the snapshot that's its only record.
-fn repeat_first_record(times: Int) {
+// Makes a new machine's journal long, by repeating the snapshot that's its only record, for about
+// this many bytes.
+fn repeat_first_record(size: Int) {
   var first = List<u8>()
   var log = wal.open_blocking("machine", "journal", record => {
     first = copy record
     true
   })
 
-  for _ in 0..times { log.append(first) }
+  for _ in 0..size / first.size { log.append(first) }
 }
 
 // Adds readings of a sensor that say nothing new.
@@ -173,7 +174,7 @@ const record_size = 29  // Roughly.
 // Leaves claim 1 open, claim 2 settled with a debt and 41 as the latest sale. The next checkpoint
 // is then a record or two away.
 fn approach_checkpoint() {
-  main_host().run_function(() => repeat_first_record(330) catch e { panic("{e}") })
+  main_host().run_function(() => repeat_first_record(50_000) catch e { panic("{e}") })
   expect run_command("--cut-after 1 pay 1").exit_code == 4
   expect run_command("--cut-before 1 pay 0.20 --sale 41").exit_code == 4
   _ = must("refill 0.20")

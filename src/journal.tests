@@ -2,7 +2,8 @@ import clock { FakeRandom }
 import codec
 import io
 import system { FakeDisk, FakeLog }
-import ./coins { Coins }
+import ./cash { Purchase }
+import ./coins { Coins, Money }
 import ./ledger { Refill, Sale }
 import ./report
 import ./tube { Design }
@@ -52,6 +53,13 @@ const eventful_day: List<Event> = [
   :disturbed(:one_euro, :empty),
   :disturbed(:one_euro, :declared(7)),
   :closed,
+  :sold(Coins {}, 42, Purchase { price: 700, money: Money.of([5, 1, 1]) }),
+  :closed,
+  :storing(:one_euro),
+  :interrupted,
+  :storing(:one_euro),
+  :refilled(1, false),
+  :collected,
 ]
 
 // Returns a journal whose next record, which is this event of the day, brings a checkpoint.
@@ -169,6 +177,7 @@ test "an old journal keeps its ranges, slips and sale numbers" {
     "claim 2 is open: owed 5.00 = confirmed 1.00 + doubtful 4.00 + debt 0.00",
     "claim 3 is open: owed 2.00 = confirmed 1.00 + doubtful 1.00 + debt 0.00",
   ]
+  expect ledger.period_number() == 1 and ledger.takings(1)?.taken == 0
 
   // Each slip still has its own doubts, so evidence settles it.
   ledger.apply(:refilling(Refill { coin: :two_euros, offered: 9 }))

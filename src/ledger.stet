@@ -1,6 +1,7 @@
 // Everything that the controller remembers. It changes only by events, so replaying the journal's
 // events rebuilds it.
 import bytes { Bytes }
+import ./cash { Period, Purchase, Takings }
 import ./change
 import ./coins { Coin, Coins, Count, tube_count }
 import ./payout { Account, Payout, Tubes, stays_backed }
@@ -18,9 +19,12 @@ pub type Event =
   | redeemed(number: Size, plan: Coins)  // A slip's payout goes on, to pay its debt.
   | missed  // Only in old journals: the coin didn't fall, and just that one came off the range.
   | disturbed(Coin, Finding)  // Someone has changed the tube's count, so its range starts over.
+  | sold(plan: Coins, sale: Size?, Purchase)  // The money is taken, and its change is promised.
+  | storing(Coin)  // A customer's coin is on its way. From here on, it's a refill of one coin.
+  | collected  // The period's books have been printed, and the next period begins.
 
 // The caller's own number for a payout, by which it can safely ask again after a power cut.
-pub data Sale { number: Size, cents: Size, payout: Size }
+pub data Sale { number: Size, cents: Size, payout: Size, purchase: Purchase? = none }
 
 pub data Refill { coin: Coin, offered: Count }
 
@@ -34,6 +38,8 @@ pub type Ledger {
   pub readonly claims: Map<Int, Payout> = Map(),  // The payouts that got a slip, by number.
   pub readonly payout_count: Size = 0,
   pub readonly last_sale: Sale? = none,
+  pub readonly period: Period = Period(),
+  pub readonly past_periods: List<Period> = [],
 }
   claim every number, payout in @claims { payout.number == number }
   claim every _, payout in @claims { payout.falling is none }
@@ -146,6 +152,15 @@ pub fn Ledger.claim_account(self, number: Int) -> Account? {
 // The books of each payout that got a slip, by its number.
 pub fn Ledger.claim_accounts(self) -> Map<Int, Account> {
   Map.of_pairs(@claims.filter_map((number, _) => (number, try @claim_account(number))))
+}
+
+pub fn Ledger.period_number(self) -> Int { @past_periods.size + 1 }
+
+// The books of the period with this number, if it has begun.
+pub fn Ledger.takings(self, number: Int) -> Takings? {
+  if number < 1 or number > @period_number() { return none }
+  period = if number == @period_number() { @period } else { @past_periods[number - 1] }
+  period.takings(@tubes)
 }
 
 // Whether the event is a true report of this tube, if it held `was` coins and now holds `now`. This
@@ -416,15 +431,11 @@ pub fn Ledger.apply(edit self, event: Event) {
   }
 
   match event {
-    :promised(plan, sale) => {
-      if not @is_idle() or not plan.fits_in(@lowest()) { fail OutOfTurn {} }
-      if sale is some(number) {
-        if not @is_new_sale(number) { fail OutOfTurn {} }
-        @last_sale = Sale { number, cents: plan.cents(), payout: @payout_count + 1 }
-      }
-
-      @payout_count += 1
-      @current = Payout(@payout_count, plan)
+    :promised(plan, sale) => @promise(plan, sale, none)
+    :sold(plan, sale, purchase) => {
+      if @period.waiting.size() > 0 or plan.cents() != purchase.change() { fail OutOfTurn {} }
+      @promise(plan, sale, purchase)
+      @period.sell(purchase)
     }
     :releasing(coin) => {
       edit payout = @current else fail OutOfTurn {}
@@ -439,6 +450,7 @@ pub fn Ledger.apply(edit self, event: Event) {
     }
     :interrupted => {
       if @refill.take() is some(refill) {
+        @period.doubt_storing(@tubes[Int(refill.coin)].doubt_count())
         @tubes[Int(refill.coin)].doubt_refill(refill.offered)
       } else {
         edit payout = @current else fail OutOfTurn {}
@@ -463,9 +475,15 @@ pub fn Ledger.apply(edit self, event: Event) {
       if not @is_idle() { fail OutOfTurn {} }
       @refill = refill
     }
+    :storing(coin) => {
+      if not @is_idle() or @period.waiting.of(coin) == 0 { fail OutOfTurn {} }
+      @refill = Refill { coin, offered: 1 }
+      @period.start_storing(coin)
+    }
     :refilled(added, is_full) => {
       refill = @refill else fail OutOfTurn {}
       @tubes[Int(refill.coin)].refill(added, is_full)
+      @period.confirm_storing(added > 0)
       @refill = none
     }
     :redeemed(number, plan) => {
@@ -485,8 +503,13 @@ pub fn Ledger.apply(edit self, event: Event) {
       seen = @tube(coin).design.counts_after(finding)
       if seen.low > seen.high { fail Contradiction {} }
       @tubes[Int(coin)].start_over(seen)
+      if finding is :refilled(added, _) { @period.confirm_storing(added > 0) }
       @refill = none
       if edit @current is some(payout) { payout.give_up(coin) }
+    }
+    :collected => {
+      if not @is_idle() or @period.waiting.size() > 0 { fail OutOfTurn {} }
+      @past_periods.push(replace(edit @period, Period()))
     }
   }
 
@@ -503,6 +526,18 @@ pub fn Ledger.apply(edit self, event: Event) {
       stays_backed(before, old @tubes, after, @tubes)
     }
   }
+}
+
+// Begins a new payout, which may be the change from a purchase.
+fn Ledger.promise(edit self, plan: Coins, sale: Size?, purchase: Purchase?) {
+  if not @is_idle() or not plan.fits_in(@lowest()) { fail OutOfTurn {} }
+  if sale is some(number) {
+    if not @is_new_sale(number) { fail OutOfTurn {} }
+    @last_sale = Sale { number, cents: plan.cents(), payout: @payout_count + 1, purchase }
+  }
+
+  @payout_count += 1
+  @current = Payout(@payout_count, plan)
 }
 
 // However often a payout has been cut and redeemed, and however its doubts really went, what its

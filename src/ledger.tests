@@ -1,3 +1,4 @@
+import ./coins { Money }
 import ./tube { Range }
 
 fn after(events: [Event]) -> Ledger {
@@ -61,4 +62,50 @@ test "an old journal's missed coin is replayed as it was written" {
   expect ledger.tube(:two_euros).range() == Range { low: 1, high: 1 }
   expect ledger.current?.account(ledger.tubes)
     == Account { owed: 300, confirmed: 0, doubtful: 0, debt: 300 }
+}
+
+// A ticket of 2.00, for three coins of 1.00.
+const sale: Event = :sold(Coins { counts: [0, 1, 0, 0, 0, 0] }, none, Purchase {
+  price: 200,
+  money: Money.of([1, 1, 1]),
+})
+
+const change_paid: List<Event> = [sale, :releasing(:one_euro), :released, :closed]
+
+test "a stored coin is booked where the mechanism says, even against the tube's range" {
+  ledger = after(
+    change_paid + [
+      :storing(:one_euro),
+      :refilled(1, false),
+      :storing(:one_euro),
+      :disturbed(:one_euro, :refilled(0, true)),
+    ]
+  )
+  expect ledger.takings(1) is some(Takings { tubes: 100, box: 100, doubtful: 0, waiting: 100, .. })
+}
+
+test "staff's own coins stay out of the books, however their refill ends" {
+  ending: Event = each(:refilled(1, false), :interrupted, :disturbed(:one_euro, :refilled(0, true)))
+  ledger = after(change_paid + [:refilling(Refill { coin: :one_euro, offered: 1 }), ending])
+  expect ledger.takings(1) == after(change_paid).takings(1)
+}
+
+test "a collected period's doubt is still settled by later evidence" {
+  stored: List<Event> = [:storing(:one_euro), :refilled(1, false)]
+  var ledger =
+    after(change_paid + stored + stored + [:storing(:one_euro), :interrupted, :collected])
+  expect ledger.takings(1) is some(Takings { tubes: 200, box: 0, doubtful: 100, .. })
+
+  ledger.apply(:refilling(Refill { coin: :one_euro, offered: 9 }))
+  ledger.apply(:refilled(6, true))
+  expect ledger.takings(1) is some(Takings { tubes: 200, box: 100, doubtful: 0, .. })
+  expect ledger.takings(2) is some(Takings { sales: 0, taken: 0, .. })
+  expect ledger.takings(0) is none and ledger.takings(3) is none
+}
+
+test "coins are stored after the change, and before the next sale or collection" {
+  expect after([sale, :storing(:one_euro)]) fails OutOfTurn {}
+  expect after(change_paid + [:storing(:two_euros)]) fails OutOfTurn {}
+  expect after(change_paid + [sale]) fails OutOfTurn {}
+  expect after(change_paid + [:collected]) fails OutOfTurn {}
 }
