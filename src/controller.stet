@@ -2,6 +2,7 @@
 import io
 import system
 import server/wal
+import ./cash { Purchase }
 import ./change
 import ./coins { Coin, Coins, Count, euros }
 import ./journal { Journal }
@@ -14,6 +15,7 @@ import ./tube { Contradiction, Finding, Range }
 // A request that the machine turns down, with nothing done.
 pub type Refusal =
   | no_exact_change(cents: Size)
+  | short_money(cents: Size)
   | no_claim(Int)
   | claim_is_open(Int)
   | nothing_due(Int)
@@ -24,6 +26,7 @@ pub Refusal is Shown {
   fn text(self) -> LogLine {
     match self {
       :no_exact_change(cents) => "can't promise exact change for {euros(cents)}"
+      :short_money(cents) => "the money is {euros(cents)} short"
       :no_claim(number) => "there's no claim {number}"
       :claim_is_open(number) => "claim {number} is still in doubt"
       :nothing_due(number) => "nothing is due on claim {number}"
@@ -95,6 +98,7 @@ pub fn start_up(edit journal: Journal) {
   }
 
   finish_payout(edit journal)
+  store_coins(edit journal)
 }
 
 // Returns the coins that would pay the amount.
@@ -105,8 +109,9 @@ pub fn quote(journal: Journal, cents: Size) -> Coins {
   journal.ledger.plan(cents) else fail Refusal.no_exact_change(cents)
 }
 
-// Pays the amount, unless this is the latest sale over again.
-pub fn pay(edit journal: Journal, cents: Size, sale: Size?) {
+// Pays the amount, unless this is the latest sale over again. If the amount is the change from a
+// purchase, the customer's money is taken by the same record that promises it.
+pub fn pay(edit journal: Journal, cents: Size, sale: Size?, purchase: Purchase? = none) {
   proved require journal.ledger.knows_sensors()
   claim if succeeds { journal.ledger.knows_sensors() }
 
@@ -134,12 +139,28 @@ pub fn pay(edit journal: Journal, cents: Size, sale: Size?) {
   }
 
   if sale is some(number) and journal.ledger.last_sale is some(last) and number <= last.number {
-    if (number, cents) != (last.number, last.cents) { fail Refusal.old_sale(last.number) }
+    if (number, cents, purchase) != (last.number, last.cents, last.purchase) {
+      fail Refusal.old_sale(last.number)
+    }
+
     return shutdown.print(report.repeated_sale(last))
   }
 
-  journal.record(:promised(quote(journal, cents), sale))
+  plan = quote(journal, cents)
+  journal.record(
+    if purchase is some(made) { :sold(plan, sale, made) } else { :promised(plan, sale) }
+  )
   finish_payout(edit journal)
+}
+
+// Takes the customer's money, pays the change and then stores the coins.
+pub fn sell(edit journal: Journal, purchase: Purchase, sale: Size?) {
+  proved require journal.ledger.knows_sensors()
+
+  cents = purchase.change()
+  if cents < 0 { fail Refusal.short_money(-cents) }
+  pay(edit journal, cents, sale, purchase)
+  store_coins(edit journal)
 }
 
 // Pays the debt on a slip, and leaves any doubt on it.
@@ -313,6 +334,25 @@ pub fn refill(edit journal: Journal, coin: Coin, offered: Count) {
   claim (stop_at_disturbance called) == (Ledger.apply failed Contradiction)
 
   journal.record(:refilling(Refill { coin, offered }))
+  added = load(edit journal, coin, offered)
+  shutdown.print(report.refill(journal.ledger, coin, added))
+}
+
+// Stores the coins that are waiting, largest first.
+fn store_coins(edit journal: Journal) {
+  while journal.ledger.period.waiting.largest() is some(coin) {
+    shutdown.stop_if_asked()
+    store_coin(edit journal, coin)
+  }
+}
+
+fn store_coin(edit journal: Journal, coin: Coin) {
+  journal.record(:storing(coin))
+  _ = load(edit journal, coin, 1)
+}
+
+// Makes the refill that has just been recorded, and learns from it. Returns how many coins went in.
+fn load(edit journal: Journal, coin: Coin, offered: Count) -> Count {
   (added, is_full) = match Mechanism.load(coin, offered) {
     :loaded(added, is_full) => (added, is_full)
     :fault(reason) => fail Fault { coin, reason }
@@ -324,7 +364,7 @@ pub fn refill(edit journal: Journal, coin: Coin, offered: Count) {
   }
 
   read_sensor(edit journal, coin)
-  shutdown.print(report.refill(journal.ledger, coin, added))
+  added
 }
 
 // Takes the word of staff that they've changed a tube by hand, and left `count` coins in it.

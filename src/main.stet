@@ -5,7 +5,8 @@ import cli
 import error
 import io
 import sockets
-import ./coins { Coin, Coins, Count, Euros, euros, tube_count }
+import ./cash { Purchase }
+import ./coins { Coin, Coins, Count, Euros, Money, Note, euros, tube_count }
 import ./controller { Fault, Refusal }
 import ./journal { Journal }
 import ./ledger { Ledger }
@@ -17,7 +18,7 @@ import ./tube { Design }
 
 // Coins move only by the functions that save their intention first.
 claim never uses Mechanism.release except [controller.release_coin]
-claim never uses Mechanism.load except [controller.refill]
+claim never uses Mechanism.load except [controller.refill, controller.store_coin]
 
 // While signals are being queued, any other way to print could block for good.
 claim never uses Console except [shutdown.print, while_off, cli.read, cli.report]
@@ -41,20 +42,27 @@ type FaceValue = Euros where Coin.worth(it) is not none, "must be 2, 1, 0.50, 0.
 
 fn coin_worth(value: FaceValue) -> Coin { Coin.worth(value) else panic("a face value is a coin's") }
 
+type MoneyValue = Euros
+  where Coin.worth(it) is not none or Note.worth(it) is not none,
+    "must be a coin from 0.05 to 2, or a note of 5, 10, 20 or 50"
+
+type MoneyValues = List<MoneyValue> where it.size > 0
+
 // This has no upper limit, since a count that's too high is a refusal and not a wrong command line.
 type Tally = Int where it >= 0
 
 type Command =
-  | init(Setup)                             // set up a new machine
-  | quote(amount: Amount)                   // say whether an amount in euros can certainly be paid
-  | pay(amount: Amount, Payment)            // pay an amount in euros
+  | init(Setup)  // set up a new machine
+  | quote(amount: Amount)  // say whether an amount in euros can certainly be paid
+  | pay(amount: Amount, Payment)  // pay an amount in euros
+  | sell(price: Amount, money: MoneyValues, Payment)  // take coins and notes, and pay the change
   | refill(coin: FaceValue, count: Count?)  // load a tube with this many coins, or until it's full
   | declare(coin: FaceValue, count: Tally)  // say what a tube holds after it was changed by hand
-  | redeem(slip: Size)                      // pay what's certainly due on a slip
-  | start                                   // only finish what the last run left unfinished
-  | claims                                  // list the claim slips
-  | status                                  // print what the controller knows of each tube
-  | peek                                    // print what's really in the simulated tubes
+  | redeem(slip: Size)  // pay what's certainly due on a slip
+  | start  // only finish what the last run left unfinished
+  | claims  // list the claim slips
+  | status  // print what the controller knows of each tube
+  | peek  // print what's really in the simulated tubes
 
 data Payment {
   sale: Size?,  // a rising number for the sale, which makes it safe to repeat the command
@@ -161,6 +169,10 @@ fn do_job(edit journal: Journal, command: Command) {
   match command {
     :quote(amount) => shutdown.print(report.quote(controller.quote(journal, amount.units)))
     :pay(amount, payment) => controller.pay(edit journal, amount.units, payment.sale)
+    :sell(price, values, payment) => {
+      purchase = Purchase { price: price.units, money: Money.of(values) }
+      controller.sell(edit journal, purchase, payment.sale)
+    }
     :refill(value, count) => {
       coin = coin_worth(value)
       controller.refill(edit journal, coin, count else journal.ledger.tube(coin).design.capacity)
@@ -176,7 +188,8 @@ fn run(options: Options) {
   folder: Path = if options.machine is some(named) { named.path() } else { "machine" }
   match options.command {
     :init(setup) => init(folder, setup)
-    :quote(_) | :pay(_, _) | :refill(_, _) | :redeem(_) | :start => operate(folder, options)
+    :quote(_) | :pay(_, _) | :sell(_, _, _) | :refill(_, _) | :redeem(_) | :start =>
+      operate(folder, options)
     :declare(value, count) => while_off(folder, () => declare(folder, coin_worth(value), count))
     :claims => while_off(folder, () => report.claims(journal.read(folder)))
     :status => while_off(folder, () => report.status(journal.read(folder)))

@@ -488,3 +488,117 @@ test "a debt is paid whole or not at all, and a later debt in its turn" with sce
     expect output_of("redeem 1") == "payout 1: 3.00 paid in full\n" and tray() == "3.00"
   })
 }
+
+// What the simulated tubes really hold, from 2.00 down.
+fn counts() -> List<Int> {
+  output_of("peek").lines()[..6].map(line => {
+    line.words().list()[3].trim_suffix(",").to_int() else panic("it's a count")
+  })
+}
+
+// The first start after a write adds a mark to the journal's file, though it records nothing.
+fn files_after_start() -> List<List<u8>?> {
+  expect restart() == ""
+  files()
+}
+
+test "a sale pays the change, and keeps the coins that fit" with scenarios {
+  with_machine(9, () => {
+    expect output_of("sell 3.30 2 2") == "payout 1: 0.70 paid in full\n"
+    expect counts() == [10, 9, 8, 8, 9, 9]
+    expect output_of("sell 85.10 0.05 5 10 20 50.00 0.05") == "payout 2: 0.00 paid in full\n"
+    expect counts() == [10, 9, 8, 8, 9, 10] and tray() == "0.70"
+    expect output_of("status").ends_with("tube 0.05: 10\n")
+  })
+}
+
+test "a sale that's refused takes nothing, and its own coins aren't used for its change"
+    with scenarios {
+  with_machine(0, () => {
+    before = files_after_start()
+    expect run_command("sell 1 1 1 --sale 1") == refusal("can't promise exact change for 1.00")
+    expect run_command("sell 0.99 1") == refusal("can't promise exact change for 0.01")
+    expect run_command("sell 7.05 5 2") == refusal("the money is 0.05 short")
+    expect run_command("sell 1000000000000 50").exit_code == 1
+    for operands in [
+      "", "1", "1 0.02", "1 0", "1 100", "1 2 3", "1 -2", "1 two", "-1 2", "1.005 2",
+    ] {
+      expect run_command("sell {operands}").exit_code == 2
+    }
+
+    expect files() == before
+    expect output_of("sell 1 1 --sale 1") == "payout 1: 0.00 paid in full\n"
+    expect output_of("sell 1 1 1") == "payout 2: 1.00 paid in full\n"
+  })
+}
+
+test "only the same price and the same money repeat a sale" with scenarios {
+  with_machine(7, () => {
+    _ = output_of("sell 10 5 5 1 --sale 7")
+    before = files_after_start()
+    expect output_of("sell 10.00 1.00 5 5 --sale 7")
+      == "sale 7 was payout 1, so nothing more is paid\n"
+    for other in [
+      "sell 10 10 1",
+      "sell 10 5 5 0.50 0.50",
+      "sell 11 5 5 2",
+      "sell 9 5 5 1",
+      "pay 1",
+    ] {
+      expect run_command("{other} --sale 7") == refusal("a new sale needs a number above 7")
+    }
+
+    expect run_command("sell 10 5 5 1 --sale 6") == refusal("a new sale needs a number above 7")
+    expect files() == before
+
+    _ = output_of("pay 1 --sale 8")
+    expect run_command("sell 1 2 --sale 8") == refusal("a new sale needs a number above 8")
+  })
+}
+
+test "the next start finishes the change and then stores the coins, even after a declaration"
+    with scenarios {
+  with_machine(7, () => {
+    cut("sell 0.50 1 2 --cut-after 1")
+    _ = output_of("declare 1 7")
+    expect counts() == [6, 7, 7, 7, 7, 7]
+
+    result = run_command("start --cut-after 2")
+    expect result.exit_code == 4 and result.stdout.contains("CLAIM SLIP 1")
+    expect counts() == [7, 7, 6, 7, 7, 7]
+    expect restart() == "" and counts() == [7, 8, 6, 7, 7, 7]
+  })
+}
+
+test "a stored coin settles a claim, by the sensor or by filling its tube" with scenarios {
+  (coins, fell) = (each(2, 9), each(true, false))
+  with_machine(coins, () => {
+    leave_a_doubt(fell)
+    settled = if fell { settled_as_paid } else { settled_as_debt }
+    expect output_of("sell 2 2") == "payout 2: 0.00 paid in full\n{settled}"
+  })
+}
+
+test "a cut coin gives no slip, isn't stored again, and may leave a claim open" with scenarios {
+  fell = each(true, false)
+  with_machine(7, () => {
+    // Either way, the tube is left with 7.
+    leave_a_doubt(fell)
+    expect run_command("sell 2 2 --cut-{if fell { "after" } else { "before" }} 1").exit_code == 4
+    expect restart() == ""
+    expect output_of("refill 2") == "tube 2.00: added 3, now 10\n"
+    expect output_of("claims")
+      == "claim 1 is open: owed 2.00 = confirmed 0.00 + doubtful 2.00 + debt 0.00\n"
+  })
+}
+
+test "a signal stops a sale between its stored coins, even if their tube is full" with scenarios {
+  with_machine(9, () => {
+    process = start_command("--move-time 1s sell 5 2 2 1")
+    wait(each(1250ms, 1750ms))
+    process.signal(:term)
+    expect process.wait_for_exit(1m) == 143
+    expect output_of("status").starts_with("tube 2.00: 10\ntube 1.00: 9\n")
+    expect restart() == "" and counts() == [10, 10, 9, 9, 9, 9]
+  })
+}

@@ -7,7 +7,7 @@ pub port Mechanism {
   release(coin: Coin) within forever -> fell | empty | fault(Text)
 
   // Loads as many of the offered coins as fit. Unless this returns :loaded, any number of them may
-  // have gone in.
+  // have gone in. A customer's coin that doesn't go in ends in the cash box.
   load(coin: Coin, offered: Count) within forever
     -> loaded(added: Count, is_full: Bool) | fault(Text)
 
