@@ -21,6 +21,7 @@ pub type Refusal =
   | nothing_due(Int)
   | old_sale(last: Int)
   | over_capacity(capacity: Count)
+  | no_period(Int)
 
 pub Refusal is Shown {
   fn text(self) -> LogLine {
@@ -32,6 +33,7 @@ pub Refusal is Shown {
       :nothing_due(number) => "nothing is due on claim {number}"
       :old_sale(last) => "a new sale needs a number above {last}"
       :over_capacity(capacity) => "a tube can't hold more than {capacity}"
+      :no_period(number) => "period {number} hasn't begun"
     }
   }
 }
@@ -365,6 +367,13 @@ fn load(edit journal: Journal, coin: Coin, offered: Count) -> Count {
 
   read_sensor(edit journal, coin)
   added
+}
+
+// Prints the current period's books, and begins the next period.
+pub fn collect(edit journal: Journal) {
+  ledger = journal.ledger
+  shutdown.print(report.period(ledger.period_number(), ledger.period.takings(ledger.tubes)))
+  journal.record(:collected)
 }
 
 // Takes the word of staff that they've changed a tube by hand, and left `count` coins in it.

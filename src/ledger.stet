@@ -97,6 +97,15 @@ pub fn Ledger.is_moving(self) -> Bool {
   @refill is not none or (@current is some(payout) and payout.falling is not none)
 }
 
+// The ledger as the next start will find it, with any movement in doubt.
+pub fn Ledger.at_next_start(take self) -> Ledger {
+  if @is_moving() {
+    @apply(:interrupted) catch _ { panic("coins are moving") }
+  }
+
+  self
+}
+
 pub fn Ledger.is_idle(self) -> Bool { @current is none and @refill is none }
 
 pub fn Ledger.is_new_sale(self, number: Size) -> Bool {

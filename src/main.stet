@@ -48,7 +48,7 @@ type MoneyValue = Euros
 
 type MoneyValues = List<MoneyValue> where it.size > 0
 
-// This has no upper limit, since a count that's too high is a refusal and not a wrong command line.
+// This has no upper limit, since one that's too high is a refusal and not a wrong command line.
 type Tally = Int where it >= 0
 
 type Command =
@@ -59,6 +59,8 @@ type Command =
   | refill(coin: FaceValue, count: Count?)  // load a tube with this many coins, or until it's full
   | declare(coin: FaceValue, count: Tally)  // say what a tube holds after it was changed by hand
   | redeem(slip: Size)  // pay what's certainly due on a slip
+  | collect  // print the cash books, and begin the next period
+  | cash(period: Tally?)  // print the cash books of a period, or else of the current one
   | start  // only finish what the last run left unfinished
   | claims  // list the claim slips
   | status  // print what the controller knows of each tube
@@ -125,6 +127,12 @@ fn declare(folder: Path, coin: Coin, count: Tally) -> Text {
   report.declaration(journal.ledger, coin)
 }
 
+fn cash_books(take saved: Ledger, period: Tally?) -> Text {
+  ledger = saved.at_next_start()
+  number = period else ledger.period_number()
+  report.period(number, ledger.takings(number) else fail Refusal.no_period(number))
+}
+
 // Switches the machine on for a command that uses the mechanism.
 fn operate(folder: Path, options: Options) {
   // The job that was asked for is done once, or else the run fails.
@@ -178,8 +186,9 @@ fn do_job(edit journal: Journal, command: Command) {
       controller.refill(edit journal, coin, count else journal.ledger.tube(coin).design.capacity)
     }
     :redeem(slip) => controller.redeem(edit journal, slip)
+    :collect => controller.collect(edit journal)
     :start => {}
-    :init(_) | :declare(_, _) | :claims | :status | :peek =>
+    :init(_) | :declare(_, _) | :cash(_) | :claims | :status | :peek =>
       panic("these don't switch the machine on")
   }
 }
@@ -188,9 +197,10 @@ fn run(options: Options) {
   folder: Path = if options.machine is some(named) { named.path() } else { "machine" }
   match options.command {
     :init(setup) => init(folder, setup)
-    :quote(_) | :pay(_, _) | :sell(_, _, _) | :refill(_, _) | :redeem(_) | :start =>
+    :quote(_) | :pay(_, _) | :sell(_, _, _) | :refill(_, _) | :redeem(_) | :collect | :start =>
       operate(folder, options)
     :declare(value, count) => while_off(folder, () => declare(folder, coin_worth(value), count))
+    :cash(period) => while_off(folder, () => cash_books(journal.read(folder), period))
     :claims => while_off(folder, () => report.claims(journal.read(folder)))
     :status => while_off(folder, () => report.status(journal.read(folder)))
     :peek => while_off(folder, () => report.world(simulator.load(folder)))

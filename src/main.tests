@@ -602,3 +602,108 @@ test "a signal stops a sale between its stored coins, even if their tube is full
     expect restart() == "" and counts() == [10, 10, 9, 9, 9, 9]
   })
 }
+
+// The second line of a period's books.
+fn places(period: Int) -> Text { output_of("cash {period}").lines()[1] }
+
+test "the books follow two sales through a cut and a collection" with scenarios {
+  with_machine(9, () => {
+    expect output_of("sell 3.30 2 2 --sale 1") == "payout 1: 0.70 paid in full\n"
+    expect run_command("sell 4.50 5 1 1 --sale 2 --cut-after 3") == CommandResult {
+      exit_code: 4,
+      stdout: "payout 2: 2.50 paid in full\n",
+      stderr: "payout: the power has been cut\n",
+    }
+
+    before = files()
+    expect output_of("cash").lines() == [
+      "period 1: sales 2, prices 7.80, change 3.20",
+      "taken 11.00 = tubes 2.00 + box 7.00 + doubtful 1.00 + waiting 1.00",
+    ]
+    expect files() == before
+    expect output_of("sell 4.50 1 5 1 --sale 2") == "sale 2 was payout 2, so nothing more is paid\n"
+    expect output_of("collect").lines() == [
+      "period 1: sales 2, prices 7.80, change 3.20",
+      "taken 11.00 = tubes 3.00 + box 8.00 + doubtful 0.00 + waiting 0.00",
+    ]
+
+    cut("pay 2 --cut-before 1")
+    expect output_of("sell 2 2") == """
+      ======== CLAIM SLIP 3 ========
+      Change owed               2.00
+      Confirmed paid            0.00
+      Doubtful                  2.00
+      Still due                 0.00
+      Your change was interrupted.
+      Please keep this slip.
+      payout 4: 0.00 paid in full
+      claim 3 is settled: owed 2.00 = confirmed 0.00 + doubtful 0.00 + debt 2.00
+
+      """
+  })
+}
+
+test "only sales count, and a period that hasn't begun is refused" with scenarios {
+  with_machine(7, () => {
+    for command in ["pay 2", "refill 1"] { _ = output_of(command) }
+    expect output_of("cash").lines() == [
+      "period 1: sales 0, prices 0.00, change 0.00",
+      "taken 0.00 = tubes 0.00 + box 0.00 + doubtful 0.00 + waiting 0.00",
+    ]
+
+    for period in [0, 2, Int.max_value()] {
+      expect run_command("cash {period}") == refusal("period {period} hasn't begun")
+    }
+
+    for period in ["-1", "1.5", "1 1"] { expect run_command("cash {period}").exit_code == 2 }
+    expect output_of("collect") == output_of("cash 1")
+    expect output_of("cash") == output_of("cash 2") and output_of("cash").starts_with("period 2:")
+  })
+}
+
+test "later evidence settles a collected period, unless the tube was declared" with scenarios {
+  (went_in, is_declared) = (each(true, false), each(true, false))
+  with_machine(7, () => {
+    expect run_command("sell 3 1 2 --cut-{if went_in { "after" } else { "before" }} 1").exit_code
+      == 4
+    if is_declared { _ = output_of("declare 2 {if went_in { 8 } else { 7 }}") }
+    open = "taken 3.00 = tubes 1.00 + box 0.00 + doubtful 2.00 + waiting 0.00"
+    expect output_of("collect").lines()[1] == open
+
+    _ = output_of("refill 2")
+    expect places(1)
+      == if is_declared {
+        open
+      } else if went_in {
+        "taken 3.00 = tubes 3.00 + box 0.00 + doubtful 0.00 + waiting 0.00"
+      } else {
+        "taken 3.00 = tubes 1.00 + box 2.00 + doubtful 0.00 + waiting 0.00"
+      }
+  })
+}
+
+test "a coin that's cut on its way to a full tube is certainly in the box" with scenarios {
+  with_machine(10, () => {
+    expect run_command("sell 2 2 --cut-{each("before", "after")} 1").exit_code == 4
+    expect places(1) == "taken 2.00 = tubes 0.00 + box 2.00 + doubtful 0.00 + waiting 0.00"
+  })
+}
+
+test "a coin that contradicts its tube's range is a fault, and is booked where it went"
+    with scenarios {
+  // The tube turns out to be full, to be filled, to have room, or to pass its sensor's mark.
+  (known, real) = each((7, 10), (7, 9), (10, 7), (1, 2))
+  with_machine(known, () => {
+    tamper("[{known},{known},", "[{real},{known},")
+    expect run_command("sell 4 2 2") == CommandResult {
+      exit_code: 3,
+      stdout: "payout 1: 0.00 paid in full\n",
+      stderr: "payout: tube 2.00: it doesn't hold what the journal says\n",
+    }
+
+    booked = if real == 10 { "tubes 0.00 + box 2.00" } else { "tubes 2.00 + box 0.00" }
+    expect places(1) == "taken 4.00 = {booked} + doubtful 0.00 + waiting 2.00"
+    expect restart() == "" and places(1).ends_with("doubtful 0.00 + waiting 0.00")
+    expect counts()[0] == min(real + 2, 10)
+  })
+}

@@ -1,4 +1,5 @@
 // The text that the program prints.
+import ./cash { Takings }
 import ./coins { Coin, Coins, euros }
 import ./ledger { Ledger, Sale }
 import ./payout { Account }
@@ -67,11 +68,8 @@ pub fn claims(ledger: Ledger) -> Text {
 }
 
 // Describes the machine as its next start will find it, with any movement in doubt.
-pub fn status(take ledger: Ledger) -> Text {
-  if ledger.is_moving() {
-    ledger.apply(:interrupted) catch _ { panic("coins are moving") }
-  }
-
+pub fn status(take saved: Ledger) -> Text {
+  ledger = saved.at_next_start()
   var text = ""
   for coin in Coin.all {
     text.add("tube {euros(coin.cents)}: {range(ledger.tube(coin).range())}\n")
@@ -82,6 +80,13 @@ pub fn status(take ledger: Ledger) -> Text {
   }
 
   text
+}
+
+pub fn period(number: Int, takings: Takings) -> Text {
+  Takings { sales, prices, change, taken, tubes, box, doubtful, waiting } = takings
+  "period {number}: sales {sales}, prices {euros(prices)}, change {euros(change)}\n"
+    + "taken {euros(taken)} = tubes {euros(tubes)} + box {euros(box)}"
+    + " + doubtful {euros(doubtful)} + waiting {euros(waiting)}\n"
 }
 
 pub fn world(world: World) -> Text {
