@@ -7,11 +7,16 @@ import ./main as program
 const capacity = 6
 const low_mark = 2
 
-// One way that things may have gone in a tube. `fallen_for` has a payout's number for each coin.
-data History { count: Int, fallen_for: List<Int> = [] }
+// One way that things may have gone in a tube. `fallen_for` has a payout's number for each coin
+// that left, and `stored_in` has a period's number for each customer's coin that went in.
+data History { count: Int, fallen_for: List<Int> = [], stored_in: List<Int> = [] }
 
 fn History.after_fall(self, payout: Int) -> History {
-  History { count: @count - 1, fallen_for: (@fallen_for + [payout]).sorted() }
+  History { ..self, count: @count - 1, fallen_for: (@fallen_for + [payout]).sorted() }
+}
+
+fn History.after_storing(self, period: Int) -> History {
+  History { ..self, count: @count + 1, stored_in: @stored_in + [period] }
 }
 
 data Tube { real: Int, dropped: Int = 0, histories: List<History> }
@@ -39,6 +44,12 @@ fn Books.text(self) -> Text {
     + " + debt {euros(@debt)}"
 }
 
+// `money` is in cents, from the smallest up.
+data Purchase { price: Int, money: List<Int> }
+
+// `box` is what has really gone into it.
+data Period { purchases: List<Purchase> = [], box: Int = 0 }
+
 type Few = Int where 1 <= it <= 3
 data Cut { is_after: Bool, movement: Few }
 
@@ -52,9 +63,11 @@ data Model {
   tubes: List<Tube>,
   owed: List<Int> = [],  // For each payout.
   slips: List<Int> = [],
-  last_sale: (Int, Int, Int)? = none,  // Its number, its cents and its payout.
+  last_sale: (Int, Int, Purchase?, Int)? = none,  // Its number, cents, purchase and payout.
   current: Int? = none,
   to_release: Deque<Coin> = Deque(),
+  periods: List<Period> = [Period {}],
+  waiting: List<Coin> = [],  // From the smallest up.
   // These are about the latest run.
   cut: Cut? = none,
   movements: Int = 0,
@@ -72,6 +85,28 @@ fn Model.books(self, payout: Int) -> Books {
 
   owed = @owed[payout - 1]
   Books { owed, confirmed: least, doubtful: most - least, debt: owed - most }
+}
+
+// The two lines of a period's books.
+fn Model.cash(self, number: Int) -> List<Text> {
+  var least = 0, most = 0
+  for coin in Coin.all {
+    histories = @tubes[Int(coin)].histories
+    (low, high) = bounds(histories.map(history => history.stored_in.count(n => n == number)))
+    least += low * coin.cents
+    most += high * coin.cents
+  }
+
+  Period { purchases, box: real_box } = @periods[number - 1]
+  (prices, taken) = (purchases.sum(made => made.price), purchases.sum(made => made.money.sum()))
+  waiting = if number == @periods.size { @waiting.sum(coin => coin.cents) } else { 0 }
+  (box, doubtful) = (taken - waiting - most, most - least)
+  expect box <= real_box <= box + doubtful
+  [
+    "period {number}: sales {purchases.size}, prices {euros(prices)}, change {euros(taken - prices)}",
+    "taken {euros(taken)} = tubes {euros(least)} + box {euros(box)}"
+      + " + doubtful {euros(doubtful)} + waiting {euros(waiting)}",
+  ]
 }
 
 // Tries every number of each coin that's certainly there, from the most down.
@@ -134,16 +169,59 @@ fn Model.pay_out(edit self, payout: Int, plan: [Coin]) {
   @finish_payout()
 }
 
-fn Model.pay(edit self, cents: Int, sale: Int?) {
-  if sale is some(number) and @last_sale is some((last, last_cents, payout)) and number <= last {
-    if number != last or cents != last_cents { fail refused }
+fn Model.take_money(edit self, purchase: Purchase) {
+  edit period = @periods[@periods.size - 1]
+  period.purchases.push(purchase)
+  for cents in purchase.money {
+    if Coin.all.first_where(coin => coin.cents == cents) is some(coin) {
+      @waiting.push(coin)
+    } else {
+      period.box += cents
+    }
+  }
+}
+
+fn Model.store_coins(edit self) {
+  period = @periods.size
+  while @waiting.pop() is some(coin) {
+    cut = @next_movement()
+    edit tube = @tubes[Int(coin)]
+    goes_in = tube.real < capacity and (cut?.is_after else true)
+    if goes_in { tube.real += 1 } else { @periods[period - 1].box += coin.cents }
+    if_it_went_in = tube.histories
+      .filter(history => history.count < capacity)
+      .map(history => history.after_storing(period))
+    if cut is not none {
+      tube.histories = Set.of(tube.histories + if_it_went_in).keys()
+      fail power_cut
+    }
+
+    if goes_in { tube.histories = if_it_went_in }
+    is_full = tube.real == capacity
+    tube.histories.retain(history => (history.count == capacity) == is_full)
+    tube.read_sensor()
+  }
+}
+
+fn Model.pay(edit self, cents: Int, sale: Int?, purchase: Purchase? = none) {
+  if sale is some(number)
+      and @last_sale is some((last, last_cents, bought, payout))
+      and number <= last {
+    if number != last or cents != last_cents or purchase != bought { fail refused }
     return @printed.push("sale {number} was payout {payout}, so nothing more is paid")
   }
 
   plan = @plan(cents)
   @owed.push(cents)
-  if sale is some(number) { @last_sale = (number, cents, @owed.size) }
+  if sale is some(number) { @last_sale = (number, cents, purchase, @owed.size) }
+  if purchase is some(made) { @take_money(made) }
   @pay_out(@owed.size, plan)
+}
+
+fn Model.sell(edit self, price: Int, money: [Int], sale: Int?) {
+  if money.sum() < price { fail refused }
+  @pay(money.sum() - price, sale, Purchase { price, money: money.sorted() })
+  @store_coins()
 }
 
 fn Model.redeem(edit self, slip: Int) {
@@ -209,6 +287,8 @@ type Job =
   | redeem(Int)
   | refill(Coin, Int?)
   | declare(Coin, Int)
+  | sell(price: Int, money: List<Int>, sale: Int?)
+  | collect
 
 // Returns the exit code.
 fn Model.run(edit self, job: Job, cut: Cut?) -> Int {
@@ -217,6 +297,7 @@ fn Model.run(edit self, job: Job, cut: Cut?) -> Int {
     if job is not :declare(_, _) {
       for edit tube in @tubes { tube.read_sensor() }
       @finish_payout()
+      @store_coins()
     }
 
     match job {
@@ -233,6 +314,11 @@ fn Model.run(edit self, job: Job, cut: Cut?) -> Int {
       :redeem(slip) => @redeem(slip)
       :refill(coin, offered) => @refill(coin, offered else capacity)
       :declare(coin, count) => @declare(coin, count)
+      :sell(price, money, sale) => @sell(price, money, sale)
+      :collect => {
+        @printed.append(@cash(@periods.size))
+        @periods.push(Period {})
+      }
     }
   } catch exit {
     return exit.code
@@ -279,6 +365,9 @@ fn command_line(job: Job, cut: Cut?) -> Text {
     :refill(coin, none) => "refill {euros(coin.cents)}"
     :refill(coin, some(count)) => "refill {euros(coin.cents)} {count}"
     :declare(coin, count) => "declare {euros(coin.cents)} {count}"
+    :sell(price, money, sale) => "sell {euros(price)} {money.map(cents => euros(cents)).join(" ")}"
+      + if sale is some(number) { " --sale {number}" } else { "" }
+    :collect => "collect"
   }
 
   Cut { is_after, movement } = cut else return command
@@ -300,6 +389,8 @@ fn Model.check(edit self, job: Job, cut: Cut? = none) {
   expect output_of("claims") == @claims()
   expect output_of("status") == @status()
   expect output_of("peek") == @peek()
+  expect output_of("cash") == @cash(@periods.size)
+  for past in 1..@periods.size { expect output_of("cash {past}") == @cash(past) }
 }
 
 fn with_model(coins: Int, scene: fn(edit Model)) {
@@ -397,6 +488,41 @@ test "a slip's doubts are judged together, however often it's cut and redeemed" 
   })
 }
 
+const sales_on_one_tube: List<(Job, Cut?)> = [
+  (:sell(200, [200], none), none),
+  (:sell(400, [200, 200], none), before(1)),
+  (:sell(200, [200], none), after(1)),
+  (:sell(500, [200, 500], none), before(1)),
+  (:pay(200, none), after(1)),
+  (:refill(:two_euros, 1), after(1)),
+  (:declare(:two_euros, 5), none),
+  (:collect, none),
+]
+
+test "the program agrees with the model on every three steps that store in one tube"
+    with scenarios {
+  set_time_limit(300s)
+  coins = each(2, 5)
+  picks = List.filled_by(3, _ => each(0..sales_on_one_tube.size))
+  with_model(coins, (edit model) => {
+    for pick in picks {
+      model.check(sales_on_one_tube[pick].0, sales_on_one_tube[pick].1)
+    }
+
+    model.check(:refill(:two_euros, none))
+  })
+}
+
+table Piece   | cents: Int {
+  two_euros   | 200
+  one_euro    | 100
+  fifty_cents | 50
+  five_cents  | 5
+  five_euros  | 500
+  ten_euros   | 1000
+}
+
+type Pieces = List<Piece> where 1 <= it.size <= 4
 type Stock = Int where 0 <= it <= capacity
 type Fives = Int where 0 <= it <= 120
 
@@ -410,6 +536,9 @@ type Choice =
   | declare(Coin, Stock)
   | declare_twos(Stock)
   | redeem(Few)
+  | sell(Fives, Pieces, sale: Few?)
+  | sell_twos(Few, change: Few?, sale: Few?)
+  | collect
 
 fn Model.job_for(self, choice: Choice) -> Job {
   match choice {
@@ -421,12 +550,19 @@ fn Model.job_for(self, choice: Choice) -> Job {
     :declare(coin, count) => :declare(coin, count)
     :declare_twos(count) => :declare(:two_euros, count)
     :redeem(nth) => :redeem(@slips.get(nth - 1) else nth)
+    :sell(fives, pieces, sale) =>
+      :sell(5 * fives, pieces.map(piece => piece.cents), sale.map(n => Int(n)))
+    :sell_twos(count, change, sale) => {
+      money = List.filled(count + (change else 0), 200)
+      :sell(200 * count, money, sale.map(n => Int(n)))
+    }
+    :collect => :collect
   }
 }
 
 test "the program agrees with the model through any jobs and cuts" (
   coins: Stock,
-  steps: [(Choice, Cut?); 12],
+  steps: [(Choice, Cut?); 16],
 ) with scenarios {
   set_time_limit(300s)
   with_model(coins, (edit model) => {
