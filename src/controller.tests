@@ -7,7 +7,7 @@ import server/scenarios {
   run_command, write_file,
 }
 import server/wal
-import ./coins { Coin, euros }
+import ./coins { Coin, Money, euros }
 import ./ledger { Ledger }
 import ./main as program
 import ./simulator { World }
@@ -138,6 +138,53 @@ test "a declared count is still true after a power loss, wherever the last run w
     power_loss()
     expect real_world().tubes.of(:two_euros) == count
     expect must("status").starts_with("tube 2.00: {count}\n")
+  })
+}
+
+// Checks a period that has had all the machine's sales, and no refill. What isn't in the tubes or
+// the tray is then in the box.
+fn expect_true_takings(sales: Int, prices: Int, taken: Int) {
+  books = saved_ledger().takings(1) else panic("period 1 has begun")
+  expect (books.sales, books.prices, books.taken, books.waiting) == (sales, prices, taken, 0)
+  expect books.change == taken - prices and books.tubes + books.box + books.doubtful == taken
+
+  in_box = 5 * 385 + taken - real_world().tubes.cents() - tray()
+  expect books.box <= in_box <= books.box + books.doubtful
+}
+
+test "whatever fails in a sale, its money is taken once, and the books stay true" with scenarios {
+  set_time_limit(300s)
+  with_machine(() => {
+    // This leaves room for one coin of 2.00.
+    _ = must("sell 4 2 2")
+    first = simulate(() => run_command("sell 8.50 2 5 2 --sale 1"))
+    expect saved_ledger().period.taken == if saved_ledger().payout_count == 2 { 1300 } else { 400 }
+
+    printed = first.stdout + must("sell 8.50 2 5 2 --sale 1")
+    power_loss()
+    expect tray() == 50 or printed.contains("CLAIM SLIP 2")
+    expect_true_books([Customer { owed: 0, received: 0 }, Customer { owed: 50, received: tray() }])
+    expect_true_takings(2, 1250, 1300)
+
+    // With only one doubt, filling the tube has to settle it.
+    _ = must("refill 2")
+    expect saved_ledger().takings(1)?.doubtful == 0
+  })
+}
+
+test "whatever fails in a collection, no period ends before its books are printed" with scenarios {
+  set_time_limit(300s)
+  with_machine(() => {
+    expect run_command("sell 8 5 2 1 --cut-after 1").exit_code == 4
+    result = simulate(() => run_command("collect"))
+    power_loss()
+    _ = must("start")
+    expect_true_takings(1, 800, 800)
+    if saved_ledger().period_number() == 1 {
+      expect result.exit_code != 0
+    } else {
+      expect saved_ledger().period_number() == 2 and result.stdout == must("cash 1")
+    }
   })
 }
 
@@ -370,13 +417,28 @@ test "two commands at once act as if one ran after the other" with scenarios {
   with_machine(() => check_concurrent("pay 2", other, reads: ["status", "peek"]))
 }
 
+test "a sale and another command at once act as if one ran after the other" with scenarios {
+  set_time_limit(300s)
+  other = each("sell 2 2 --sale 1", "sell 1 2 --sale 1", "collect", "cash")
+  with_machine(() => {
+    check_concurrent("sell 1 2 --sale 1", other, reads: ["status", "peek", "cash 1", "cash"])
+  })
+}
+
 type Few = Int where 1 <= it <= 3
 data Cut { is_after: Bool, movement: Few }
 type Fives = Int where 0 <= it <= 100
 
 // A job's first cut is in its own run, and its second is in the restart.
 data Step { job: Job, cuts: [Cut?; 2] }
-type Job = pay(fives: Fives) | pay_twos(Few) | refill(Coin, Few?) | refill_twos | redeem(Few)
+
+type Job =
+  | pay(fives: Fives)
+  | pay_twos(Few)
+  | refill(Coin, Few?)
+  | refill_twos
+  | redeem(Few)
+  | sell_twos(Few, change: Fives)
 
 fn cut_option(cut: Cut?) -> Text {
   Cut { is_after, movement } = cut else return ""
@@ -391,6 +453,7 @@ fn Job.command(self) -> Text {
     :refill(coin, none) => "refill {euros(coin.cents)}"
     :refill_twos => "refill 2"
     :redeem(number) => "redeem {number}"
+    :sell_twos(count, fives) => "sell {euros(500 + 200 * count - 5 * fives)} 5{" 2".repeat(count)}"
   }
 }
 
@@ -407,13 +470,13 @@ test "through any jobs and cuts, the books match the tray" (steps: [Step; 8]) wi
       received = tray() - before
       match step.job {
         _ if first.exit_code == 1 => expect received == 0
-        :pay(fives) => customers.push(Customer { owed: 5 * fives, received })
+        :pay(fives) | :sell_twos(_, fives) => customers.push(Customer { owed: 5 * fives, received })
         :pay_twos(count) => customers.push(Customer { owed: 200 * count, received })
         :redeem(number) => customers[number - 1].received += received
         :refill(_, _) | :refill_twos => expect received == 0
       }
 
-      if step.job is :pay(_) | :pay_twos(_) and first.exit_code != 1 {
+      if step.job is :pay(_) | :pay_twos(_) | :sell_twos(_, _) and first.exit_code != 1 {
         is_short = received < customers[customers.size - 1].owed
         expect not is_short or printed.contains("CLAIM SLIP {customers.size}")
       }
@@ -490,9 +553,9 @@ fn check_meddling(steps: [(Meddling?, Job, Cut?)]) {
     expect is_misled or false_slips(received).all(slip => were_false.has(slip))
     if saved_ledger().payout_count == next {
       owed = match job {
-        :pay(fives) => 5 * fives
+        :pay(fives) | :sell_twos(_, fives) => 5 * fives
         :pay_twos(count) => 200 * count
-        else => panic("only a payment begins a payout")
+        else => panic("only a payment or a sale begins a payout")
       }
 
       expect fell == owed or printed.contains("CLAIM SLIP {next}")
@@ -524,7 +587,7 @@ test "a doubt isn't settled by a tube that has been reported, whatever it held" 
   set_time_limit(300s)
   cut = Cut { is_after: each(true, false), movement: each(1, 3) }
   meddling = Meddling.with_twos(each(0..=8))
-  job: Job = each(:pay_twos(1), :refill(:two_euros, 1), :refill_twos)
+  job: Job = each(:pay_twos(1), :refill(:two_euros, 1), :refill_twos, :sell_twos(2, 0))
   with_machine(() => {
     check_meddling([(none, :pay_twos(3), cut), (meddling, job, none), (none, :refill_twos, none)])
   })
@@ -545,6 +608,19 @@ test "a refill that the mechanism doesn't confirm is left in doubt"
   Mechanism.load.answer_next(each(:fault("jammed"), :timed_out, :canceled, :malformed))
   expect refill(edit books, :two_euros, 2) fails Fault { coin: :two_euros, .. }
   expect saved_status()[0] == "tube 2.00: 5 to 7"
+}
+
+test "a stored coin that the mechanism doesn't confirm is left in doubt"
+    with Fs, Disk, FileInfo, FileControl = FakeDisk.new(),
+      Random = FakeRandom.new(),
+      Log = FakeLog.new() {
+  var books = new_journal()
+  books.record(:sold(Coins {}, none, Purchase { price: 300, money: Money.of([1, 2]) }))
+  books.record(:closed)
+  Mechanism.load.answer_next(each(:fault("jammed"), :timed_out, :canceled, :malformed))
+  expect store_coin(edit books, :two_euros) fails Fault { coin: :two_euros, .. }
+  takings = journal.read("m").at_next_start().takings(1)
+  expect takings?.doubtful == 200 and takings?.waiting == 100
 }
 
 test "a release that isn't confirmed is left in doubt, unless the tube was empty"
