@@ -41,3 +41,12 @@ stopped --move-time 2s pay 1 --sale 2
 "$PROGRAM" pay 1 --sale 2
 "$PROGRAM" redeem 1 || true
 "$PROGRAM" peek | grep -qx 'tray: 3.00'
+
+# A sale whose receipt couldn't be printed has its coins stored later, and a period doesn't end
+# until its books have been printed.
+stopped sell 1 1
+"$PROGRAM" start | grep -q 'paid in full'
+stopped cash
+stopped collect
+"$PROGRAM" cash | grep -q '^period 1: sales 1,'
+"$PROGRAM" cash | grep -q 'doubtful 0.00 + waiting 0.00$'

@@ -20,3 +20,11 @@ if "$PROGRAM" --cut-before 1 pay 4002; then exit 1; fi
 "$PROGRAM" start | grep -q 'Still due  *4000.00'
 "$PROGRAM" redeem 2 | grep -q 'Confirmed paid  *4000.00'
 "$PROGRAM" peek | grep -qx 'tray: 8000.00'
+
+# A sale with about as much money as a command line holds. Its change leaves room for half of its
+# coins, and they're enough for checkpoints.
+"$PROGRAM" refill 2
+"$PROGRAM" sell 5002000 $(yes 50 | head -100000) $(yes 2 | head -2000) \
+  | grep -qx 'payout 3: 2000.00 paid in full'
+"$PROGRAM" collect \
+  | grep -qx 'taken 5004000.00 = tubes 2000.00 + box 5002000.00 + doubtful 0.00 + waiting 0.00'

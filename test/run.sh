@@ -49,3 +49,16 @@ for sale in $(seq 1 40); do
 done
 
 same "$(on kill claims | grep -vc 'doubtful 0.00 + debt 0.00' || true)" 0
+
+# SIGKILL comes at all sorts of moments in a sale. Paying out the tube's coins past its low mark then
+# counts it, and the books have just the coins that went in.
+for sale in $(seq 1 20); do
+  on "sale$sale" init --coins 5
+  timeout -s KILL "0.$(printf %03d $((sale * 4)))" \
+    "$PROGRAM" --machine "sale$sale" --move-time 20ms sell 6 2 2 2 --sale 1 > /dev/null || true
+  on "sale$sale" sell 6 2 2 2 --sale 1 > /dev/null
+  kept=$((2 * ($(on "sale$sale" peek | sed -n 's/^tube 2.00: holds \([0-9]*\),.*/\1/p') - 5)))
+  on "sale$sale" pay 6 > /dev/null
+  same "$(on "sale$sale" cash | tail -1)" \
+    "taken 6.00 = tubes $kept.00 + box $((6 - kept)).00 + doubtful 0.00 + waiting 0.00"
+done
