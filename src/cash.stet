@@ -1,7 +1,8 @@
 // The money that customers have put in, and the books for the cash box.
 import bytes { Bytes }
-import ./coins { Coin, Coins, Money }
+import ./coins { Coin, Coins, Money, tube_count }
 import ./payout { Doubts, Tubes, spare_worth, worth }
+import ./tube { spare_in }
 
 // What a customer bought for, in cents, and paid with.
 pub data Purchase { price: Size, money: Money }
@@ -72,9 +73,32 @@ pub fn Period.doubt_storing(edit self, position: Size) {
   @doubts[Int(coin)].push(position)
 }
 
+// What's really in the box, if each tube's doubts went as its story says.
+pub spec fn Period.in_box(self, stories: [List<Int>; tube_count], storing_is_boxed: Bool) -> Int {
+  lost = Coin.all.sum(coin => {
+    doubts = @doubts[Int(coin)]
+    coin.cents * (doubts.size - spare_in(stories[Int(coin)], doubts))
+  })
+
+  @boxed + lost + if storing_is_boxed { @storing?.cents else 0 } else { 0 }
+}
+
 // The books, by all that's now known of the tubes. A doubted coin is one of its tube's spare coins
 // if it went in, and otherwise it's in the box.
 pub fn Period.takings(self, tubes: Tubes) -> Takings {
+  // Every cent is in the books once.
+  claim result.taken == result.prices + result.change == @taken
+  claim result.taken == result.tubes + result.box + result.doubtful + result.waiting
+  claim result.sales == @sales and result.prices == @prices and result.waiting == @waiting.cents()
+  claim result.tubes >= 0 and result.doubtful >= 0
+
+  // Staff never find less in the box than the books say, or more than they allow.
+  claim every stories: [List<Int>; tube_count], is_boxed: Bool {
+    if every i in 0..tube_count { tubes[i].allows(stories[i]) } {
+      result.box <= @in_box(stories, is_boxed) <= result.box + result.doubtful
+    }
+  }
+
   went_in = spare_worth(@doubts, tubes)
   Takings {
     sales: @sales,
@@ -86,4 +110,21 @@ pub fn Period.takings(self, tubes: Tubes) -> Takings {
     doubtful: went_in.high - went_in.low + (@storing?.cents else 0),
     waiting: @waiting.cents(),
   }
+}
+
+// Whether the tubes have been told of all of this period's doubts.
+pub spec fn Period.is_known_to(self, tubes: Tubes) -> Bool {
+  every i in 0..tube_count { tubes[i].has_doubts(@doubts[i]) }
+}
+
+// Money is called doubtful only if the tubes allow stories in which all of it is in the box, and
+// others in which none of it is.
+pub proof fn cash_doubt_is_real(period: Period, tubes: Tubes, books: Takings) {
+  require period.is_known_to(tubes), books == period.takings(tubes)
+
+  spec leanest = Coin.all.map(coin => tubes[Int(coin)].leanest_story(period.doubts[Int(coin)]))
+  spec richest = Coin.all.map(coin => tubes[Int(coin)].richest_story(period.doubts[Int(coin)]))
+  claim every i in 0..tube_count { tubes[i].allows(leanest[i]) and tubes[i].allows(richest[i]) }
+  claim period.in_box(richest, false) == books.box
+  claim period.in_box(leanest, true) == books.box + books.doubtful
 }

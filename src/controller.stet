@@ -64,17 +64,24 @@ pub spec fn is_from_mechanism(event: Event) -> Bool {
 }
 
 // Whether something outside the controller has stopped the job: the disk, the output, a signal, a
-// release that didn't end with a fallen coin, or evidence that contradicts a tube's range.
+// release that didn't end with a fallen coin, a stored coin that the mechanism gave no certain
+// answer for, or evidence that contradicts a tube's range.
 spec fn was_hindered() -> Bool {
   wal.BlockingLog.append failed _
     or io.write_stdout failed _
     or Shutdown.request returned :asked(_)
     or (any Mechanism.release(_) returned answer { answer is not :fell })
+    or (any Mechanism.load(_, _) returned answer { answer is not :loaded(_, _) })
     or Ledger.apply failed Contradiction
 }
 
 // What the mechanism has been asked to drop.
 spec fn cents_released() -> Int { Mechanism.release.calls.sum(call => call.args.coin.cents) }
+
+// What it has been asked to put in the tubes.
+spec fn cents_offered() -> Int {
+  Mechanism.load.calls.sum(call => call.args.coin.cents * call.args.offered)
+}
 
 // Deals with whatever the last run left unfinished. It has to come before any other use of the
 // mechanism.
@@ -90,11 +97,18 @@ pub fn start_up(edit journal: Journal) {
   claim succeeds or was_hindered()
   claim if succeeds { cents_released() == (old journal.ledger).cents_to_release() }
 
+  // It then stores just the coins that were waiting, so not one that was cut.
+  claim if succeeds {
+    journal.ledger.period.waiting.size() == 0
+      and cents_offered() == (old journal.ledger).period.waiting.cents()
+  }
+
   if journal.ledger.is_moving() { journal.record(:interrupted) }
   for done, coin in Coin.all {
     invariant every earlier in Coin.all[..done] { journal.ledger.knows_sensor(earlier) }
     invariant journal.ledger.cents_to_release() == (old journal.ledger).cents_to_release()
     invariant not journal.ledger.is_moving()
+    invariant journal.ledger.period.waiting == (old journal.ledger).period.waiting
 
     read_sensor(edit journal, coin)
   }
@@ -115,10 +129,18 @@ pub fn quote(journal: Journal, cents: Size) -> Coins {
 // purchase, the customer's money is taken by the same record that promises it.
 pub fn pay(edit journal: Journal, cents: Size, sale: Size?, purchase: Purchase? = none) {
   proved require journal.ledger.knows_sensors()
+  proved require if purchase is some(made) {
+    cents == made.change() and journal.ledger.period.waiting.size() == 0
+  }
+
   claim if succeeds { journal.ledger.knows_sensors() }
 
   claim before Journal.record(_, event) {
-    if event is :promised(plan, promised_sale) { plan.cents() == cents and promised_sale == sale }
+    match event {
+      :promised(plan, number) => plan.cents() == cents and number == sale and purchase is none
+      :sold(plan, number, made) => plan.cents() == cents and number == sale and purchase == made
+      else => is_from_mechanism(event) and event is not :interrupted
+    }
   }
 
   claim if succeeds and old journal.ledger.is_idle() { journal.ledger.is_idle() }
@@ -131,13 +153,27 @@ pub fn pay(edit journal: Journal, cents: Size, sale: Size?, purchase: Purchase? 
 
   // The caller is told that it's done only if it has been, now or as the latest sale.
   claim if succeeds {
-    cents_released() == cents
-      or (was.last_sale is some(last) and sale == last.number and cents == last.cents)
+    cents_released() == cents or was.is_repeat(sale, cents, purchase)
   }
 
-  // Anything else moves no coin, and promises none.
+  // The money is taken only for a new sale.
+  claim if succeeds and was.is_idle() {
+    if purchase is some(made) and was.accepts_sale(sale) {
+      journal.ledger.period.waiting == made.money.coins
+        and journal.ledger.period.taken == was.period.taken + made.money.cents()
+    } else {
+      journal.ledger.period.waiting == was.period.waiting
+        and journal.ledger.period.taken == was.period.taken
+    }
+  }
+
+  // Anything else moves no coin, and promises none. It's refused, unless it's the latest sale.
   claim if not (was.accepts_sale(sale) and was.can_pay(cents)) {
     Journal.record never called and Mechanism.release never called
+  }
+
+  claim if not (was.accepts_sale(sale) and was.can_pay(cents)) {
+    identical(journal.ledger, was) and (fails Refusal or was.is_repeat(sale, cents, purchase))
   }
 
   if sale is some(number) and journal.ledger.last_sale is some(last) and number <= last.number {
@@ -157,9 +193,39 @@ pub fn pay(edit journal: Journal, cents: Size, sale: Size?, purchase: Purchase? 
 
 // Takes the customer's money, pays the change and then stores the coins.
 pub fn sell(edit journal: Journal, purchase: Purchase, sale: Size?) {
-  proved require journal.ledger.knows_sensors()
+  proved require journal.ledger.is_ready()
+  claim if succeeds { journal.ledger.is_ready() }
+
+  claim before Journal.record(_, event) {
+    event is not :promised(_, _)
+      and if event is :sold(_, number, made) { number == sale and made == purchase }
+  }
+
+  // A new sale whose change the lowest counts permit, without its own coins, is carried out in
+  // full, unless something outside stops it.
+  spec was = old journal.ledger
+  spec due = purchase.money.cents() - purchase.price
+  claim if was.accepts_sale(sale) and was.can_pay(due) {
+    if succeeds {
+      journal.ledger.period.taken == was.period.taken + purchase.money.cents()
+        and cents_released() == due
+        and cents_offered() == purchase.money.coins.cents()
+    } else {
+      was_hindered()
+    }
+  }
+
+  // Anything else takes nothing and moves no coin, and is refused unless it's the latest sale.
+  claim if not (was.accepts_sale(sale) and was.can_pay(due)) {
+    Journal.record never called
+      and Mechanism.release never called
+      and Mechanism.load never called
+      and (fails Refusal or was.is_repeat(sale, due, purchase))
+  }
 
   cents = purchase.change()
+  prove cents == due
+  prove was.can_pay(due) == was.can_pay(cents)
   if cents < 0 { fail Refusal.short_money(-cents) }
   pay(edit journal, cents, sale, purchase)
   store_coins(edit journal)
@@ -213,6 +279,14 @@ fn finish_payout(edit journal: Journal) {
   claim if succeeds and old journal.ledger.refill is none { journal.ledger.is_idle() }
   claim if not (old journal.ledger).is_moving() { succeeds or was_hindered() }
   claim if succeeds { cents_released() == (old journal.ledger).cents_to_release() }
+  claim if succeeds and not (old journal.ledger).is_moving() {
+    journal.ledger.period == old journal.ledger.period
+  }
+
+  claim before Journal.record(_, event) {
+    is_from_mechanism(event)
+      and event is :releasing(_) | :released | :sensed(_, _) | :disturbed(_, _) | :closed
+  }
 
   // The printing comes first, so a power cut may repeat a slip, but can't lose it.
   claim before Journal.record(_, event) {
@@ -242,6 +316,7 @@ fn finish_payout(edit journal: Journal) {
     invariant journal.ledger.current?.number == (old journal.ledger.current)?.number
     invariant journal.ledger.current?.owed == (old journal.ledger.current)?.owed
     invariant (old journal.ledger).is_moving() or not journal.ledger.is_moving()
+    invariant journal.ledger.period == old journal.ledger.period
 
     shutdown.stop_if_asked()
     release_coin(edit journal, coin)
@@ -269,6 +344,8 @@ fn release_coin(edit journal: Journal, coin: Coin) {
   claim if succeeds {
     every other in Coin.all { other == coin or journal.ledger.knows_sensor(other) }
   }
+
+  claim if succeeds { journal.ledger.period == old journal.ledger.period }
 
   // One saved intention allows one release, of that coin.
   claim before Mechanism.release(released) {
@@ -342,19 +419,81 @@ pub fn refill(edit journal: Journal, coin: Coin, offered: Count) {
 
 // Stores the coins that are waiting, largest first.
 fn store_coins(edit journal: Journal) {
+  proved require journal.ledger.is_idle() and journal.ledger.knows_sensors()
+  claim if succeeds { journal.ledger.is_ready() }
+
+  claim before Journal.record(_, event) {
+    is_from_mechanism(event)
+      and event is :storing(_) | :refilled(_, _) | :sensed(_, _) | :disturbed(_, _)
+  }
+
+  claim if (old journal.ledger).period.waiting.size() == 0 {
+    Journal.record never called and Mechanism.load never called
+  }
+
+  claim succeeds or was_hindered()
+  claim if succeeds {
+    cents_offered() == (old journal.ledger).period.waiting.cents()
+      and journal.ledger.period.taken == (old journal.ledger).period.taken
+  }
+
   while journal.ledger.period.waiting.largest() is some(coin) {
+    invariant journal.ledger.is_idle() and journal.ledger.knows_sensors()
+    invariant journal.ledger.period.taken == (old journal.ledger).period.taken
+    invariant cents_offered() + journal.ledger.period.waiting.cents()
+      == (old journal.ledger).period.waiting.cents()
+
     shutdown.stop_if_asked()
     store_coin(edit journal, coin)
   }
 }
 
 fn store_coin(edit journal: Journal, coin: Coin) {
+  proved require journal.ledger.knows_sensors()
+  claim if succeeds { journal.ledger.is_idle() and journal.ledger.knows_sensors() }
+
+  // One saved intention allows that one coin to be stored.
+  claim before Mechanism.load(loaded, count) {
+    last Journal.record(_, event) returned _ and event == :storing(loaded) and count == 1
+  }
+
+  claim Mechanism.load.calls.size <= 1
+  claim (stop_at_disturbance called) == (Ledger.apply failed Contradiction)
+
+  spec was = old journal.ledger
+  claim if was.is_idle() and was.period.waiting.of(coin) > 0 { succeeds or was_hindered() }
+  claim if succeeds {
+    cents_offered() == coin.cents
+      and journal.ledger.period.waiting.cents() == was.period.waiting.cents() - coin.cents
+      and journal.ledger.period.taken == was.period.taken
+  }
+
   journal.record(:storing(coin))
   _ = load(edit journal, coin, 1)
 }
 
 // Makes the refill that has just been recorded, and learns from it. Returns how many coins went in.
 fn load(edit journal: Journal, coin: Coin, offered: Count) -> Count {
+  proved require journal.ledger.refill == Refill { coin, offered }
+  proved require every other in Coin.all { other == coin or journal.ledger.knows_sensor(other) }
+  claim if succeeds { journal.ledger.is_idle() and journal.ledger.knows_sensors() }
+
+  claim before Journal.record(_, event) {
+    is_from_mechanism(event) and event is :refilled(_, _) | :sensed(_, _) | :disturbed(_, _)
+  }
+
+  claim (stop_at_disturbance called) == (Ledger.apply failed Contradiction)
+  claim succeeds or was_hindered()
+  claim if succeeds {
+    cents_offered() == coin.cents * offered
+      and journal.ledger.period.waiting == (old journal.ledger).period.waiting
+      and journal.ledger.period.taken == (old journal.ledger).period.taken
+  }
+
+  prove every other in Coin.all {
+    other == coin or not journal.ledger.is_moving_coins_of(other)
+  }
+
   (added, is_full) = match Mechanism.load(coin, offered) {
     :loaded(added, is_full) => (added, is_full)
     :fault(reason) => fail Fault { coin, reason }
@@ -365,12 +504,34 @@ fn load(edit journal: Journal, coin: Coin, offered: Count) -> Count {
     stop_at_disturbance(edit journal, coin, :refilled(added, is_full))
   }
 
+  prove journal.ledger.is_idle()
+  prove every other in Coin.all { other == coin or journal.ledger.knows_sensor(other) }
   read_sensor(edit journal, coin)
   added
 }
 
 // Prints the current period's books, and begins the next period.
 pub fn collect(edit journal: Journal) {
+  proved require journal.ledger.is_ready()
+  claim if succeeds { journal.ledger.is_ready() }
+
+  // The printing comes first, so no period ends unless its books have been printed.
+  spec was = old journal.ledger
+  claim before Journal.record(_, event) {
+    event is :collected
+      and last report.period(number, books) returned text
+      and was.takings(number) == books
+      and number == was.period_number()
+      and last io.write_stdout(printed) returned _
+      and printed == text.bytes
+  }
+
+  claim if succeeds {
+    journal.ledger.period_number() == was.period_number() + 1
+  } else {
+    was_hindered()
+  }
+
   ledger = journal.ledger
   shutdown.print(report.period(ledger.period_number(), ledger.period.takings(ledger.tubes)))
   journal.record(:collected)
@@ -426,7 +587,9 @@ fn read_sensor(edit journal: Journal, coin: Coin) {
     (succeeds and not journal.ledger.is_moving()) or was_hindered()
   }
 
+  claim if succeeds and old journal.ledger.is_idle() { journal.ledger.is_idle() }
   claim if succeeds { journal.ledger.current == old journal.ledger.current }
+  claim if succeeds { journal.ledger.period == old journal.ledger.period }
 
   // The tube's range starts over just when the reading contradicts it.
   claim (stop_at_disturbance called) == (Ledger.apply failed Contradiction)
@@ -452,6 +615,13 @@ fn learn(edit journal: Journal, evidence: Event) {
   proved require evidence is :sensed(_, _) | :refilled(_, _)
   claim if succeeds {
     not journal.ledger.is_moving() and journal.ledger.current == old journal.ledger.current
+  }
+
+  claim if succeeds and evidence is :sensed(coin, _) { journal.ledger.knows_sensor(coin) }
+  claim every coin in Coin.all {
+    (old journal.ledger).is_moving_coins_of(coin)
+      or not (old journal.ledger).knows_sensor(coin)
+      or journal.ledger.knows_sensor(coin)
   }
 
   before = journal.ledger.claim_accounts()

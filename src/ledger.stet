@@ -55,6 +55,12 @@ pub type Ledger {
   // The machine does one thing at a time.
   claim @current is none or @refill is none
 
+  // A customer's coin is stored as a refill of one, so never while change is promised.
+  claim if @period.storing is some(coin) { @refill == Refill { coin, offered: 1 } }
+
+  claim @period.is_known_to(@tubes)
+  claim every past in @past_periods { past.is_known_to(@tubes) }
+
   // Whatever is still to be released is certainly in the tubes.
   claim if @current is some(payout) {
     every i in 0..tube_count {
@@ -117,6 +123,14 @@ pub spec fn Ledger.accepts_sale(self, sale: Size?) -> Bool {
   if sale is some(number) { @is_new_sale(number) } else { true }
 }
 
+// Whether this is the latest sale over again.
+pub spec fn Ledger.is_repeat(self, sale: Size?, cents: Int, purchase: Purchase?) -> Bool {
+  @last_sale is some(last)
+    and sale == last.number
+    and cents == last.cents
+    and purchase == last.purchase
+}
+
 // What has been promised, and has yet to be released.
 pub spec fn Ledger.cents_to_release(self) -> Int { @current?.to_release.cents() else 0 }
 
@@ -138,6 +152,11 @@ pub spec fn Ledger.is_moving_coins_of(self, coin: Coin) -> Bool {
 
 pub spec fn Ledger.knows_sensors(self) -> Bool {
   every coin in Coin.all { @knows_sensor(coin) }
+}
+
+// Whether nothing is left to pay, to store or to learn from a sensor.
+pub spec fn Ledger.is_ready(self) -> Bool {
+  @is_idle() and @knows_sensors() and @period.waiting.size() == 0
 }
 
 // Whether a reading of the sensor would say anything that isn't known.
@@ -167,6 +186,11 @@ pub fn Ledger.period_number(self) -> Int { @past_periods.size + 1 }
 
 // The books of the period with this number, if it has begun.
 pub fn Ledger.takings(self, number: Int) -> Takings? {
+  claim (result is not none) == (1 <= number <= @past_periods.size + 1)
+  claim if result is some(books) {
+    books == (@past_periods.get(number - 1) else @period).takings(@tubes)
+  }
+
   if number < 1 or number > @period_number() { return none }
   period = if number == @period_number() { @period } else { @past_periods[number - 1] }
   period.takings(@tubes)
@@ -223,6 +247,15 @@ pub fn Ledger.apply(edit self, event: Event) {
         and (old self).accepts_sale(sale))
   }
 
+  claim if event is :sold(plan, sale, purchase) {
+    succeeds
+      == ((old self).is_idle()
+        and plan.fits_in((old self).lowest())
+        and (old self).accepts_sale(sale)
+        and (old @period).waiting.size() == 0
+        and purchase.money.cents() == purchase.price + plan.cents())
+  }
+
   claim if event is :redeemed(number, plan)
       and (old self).is_idle()
       and plan.fits_in((old self).lowest())
@@ -237,6 +270,10 @@ pub fn Ledger.apply(edit self, event: Event) {
   }
 
   claim if event is :refilling(_) { succeeds == (old self).is_idle() }
+  claim if event is :storing(coin) {
+    succeeds == ((old self).is_idle() and (old @period).waiting.of(coin) > 0)
+  }
+
   claim if event is :refilled(_, _) and old @refill is not none { never fails OutOfTurn }
   claim if event is :sensed(_, _) and not (old self).is_moving() { never fails OutOfTurn }
 
@@ -246,11 +283,12 @@ pub fn Ledger.apply(edit self, event: Event) {
   }
 
   // A payout begins with its whole plan still to be released, and only a release takes from that.
-  claim if succeeds and event is :promised(plan, _) | :redeemed(_, plan) {
+  claim if succeeds and event is :promised(plan, _) | :sold(plan, _, _) | :redeemed(_, plan) {
     @current is some(payout) and payout.to_release == plan
   }
 
-  claim if succeeds and event is not :promised(_, _) | :redeemed(_, _) | :disturbed(_, _) {
+  claim if succeeds
+      and event is not :promised(_, _) | :sold(_, _, _) | :redeemed(_, _) | :disturbed(_, _) {
     @cents_to_release()
       == (old self).cents_to_release() - (if event is :releasing(coin) { coin.cents } else { 0 })
   }
@@ -295,12 +333,12 @@ pub fn Ledger.apply(edit self, event: Event) {
     }
   }
 
-  claim if succeeds and event is :promised(plan, _) {
+  claim if succeeds and event is :promised(plan, _) | :sold(plan, _, _) {
     @current is some(payout) and not @claims.has(payout.number) and payout.owed == plan.cents()
   }
 
   // No sale gets two payouts.
-  claim if succeeds and event is :promised(_, some(sale)) {
+  claim if succeeds and event is :promised(_, some(sale)) | :sold(_, some(sale), _) {
     (old self).is_new_sale(sale) and not @is_new_sale(sale)
   }
 
@@ -312,6 +350,9 @@ pub fn Ledger.apply(edit self, event: Event) {
   claim if succeeds and event is :promised(plan, some(number)) {
     @current is some(payout)
       and @last_sale == Sale { number, cents: plan.cents(), payout: payout.number }
+  } else if succeeds and event is :sold(plan, some(number), purchase) {
+    @current is some(payout)
+      and @last_sale == Sale { number, cents: plan.cents(), payout: payout.number, purchase }
   } else {
     @last_sale == old @last_sale
   }
@@ -436,7 +477,65 @@ pub fn Ledger.apply(edit self, event: Event) {
   // The ledger knows which movement is under way, from its intention until its report.
   claim if succeeds {
     @current?.falling == (if event is :releasing(coin) { coin } else { none })
-      and @refill == (if event is :refilling(refill) { refill } else { none })
+      and @refill == match event {
+        :refilling(refill) => some(refill)
+        :storing(coin) => some(Refill { coin, offered: 1 })
+        else => none
+      }
+      and @period.storing == (if event is :storing(coin) { coin } else { none })
+  }
+
+  // A period is put away whole, once nothing is waiting, and then only evidence changes its books.
+  claim if succeeds and event is :collected {
+    @past_periods == old @past_periods + [old @period] and @period == Period()
+  } else {
+    @past_periods == old @past_periods
+  }
+
+  claim if event is :collected {
+    succeeds == ((old self).is_idle() and (old @period).waiting.size() == 0)
+  }
+
+  claim if (old @period).storing is none
+      and event is not :sold(_, _, _) | :storing(_) | :collected {
+    @period == old @period
+  }
+
+  // Only a sale brings in money. Its notes are then in the box, and its coins are waiting.
+  spec period = old @period
+  claim if succeeds and event is :sold(_, _, purchase) {
+    @period.sales == period.sales + 1
+      and @period.prices == period.prices + purchase.price
+      and @period.taken == period.taken + purchase.money.cents()
+      and @period.waiting == purchase.money.coins
+      and @period.boxed == period.boxed + purchase.money.in_notes()
+      and @period.doubts == period.doubts
+  }
+
+  // Storing uses up a waiting coin for good, so it's never stored again, however that ends.
+  claim if succeeds and event is not :sold(_, _, _) | :collected {
+    @period.sales == period.sales
+      and @period.prices == period.prices
+      and @period.taken == period.taken
+      and every coin in Coin.all {
+        @period.waiting.of(coin)
+          == period.waiting.of(coin) - (if event == :storing(coin) { 1 } else { 0 })
+      }
+  }
+
+  // The coin is booked where the report says that it went, and after a cut, as its tube's new
+  // doubt.
+  claim if succeeds and event is not :sold(_, _, _) | :collected {
+    is_boxed = event is :refilled(0, _) | :disturbed(_, :refilled(0, _))
+    @period.boxed == period.boxed + (if is_boxed { period.storing?.cents else 0 } else { 0 })
+      and every coin in Coin.all {
+        doubts = period.doubts[Int(coin)]
+        if event is :interrupted and period.storing == coin {
+          @period.doubts[Int(coin)] == doubts + [(old self).tube(coin).doubt_count()]
+        } else {
+          @period.doubts[Int(coin)] == doubts
+        }
+      }
   }
 
   match event {

@@ -154,7 +154,7 @@ fn operate(folder: Path, options: Options) {
 }
 
 fn do_job(edit journal: Journal, command: Command) {
-  proved require journal.ledger.is_idle() and journal.ledger.knows_sensors()
+  proved require journal.ledger.is_ready()
   claim if succeeds { journal.ledger.is_idle() and journal.ledger.knows_sensors() }
 
   // A job makes up no evidence, and throws none away by calling its own movement interrupted.
@@ -163,13 +163,28 @@ fn do_job(edit journal: Journal, command: Command) {
   }
 
   // A request reaches the controller once, as it was made, and nothing else turns it down.
-  claim before controller.pay(_, cents, sale) {
-    command is :pay(amount, payment) and cents == amount.units and sale == payment.sale
+  claim before controller.pay(_, cents, sale, purchase) {
+    if command is :pay(amount, payment) {
+      cents == amount.units and sale == payment.sale and purchase is none
+    } else {
+      command is :sell(_, _, _)
+    }
+  }
+
+  claim before controller.sell(_, purchase, sale) {
+    command is :sell(price, values, payment)
+      and purchase.price == price.units
+      and purchase.money.cents() == values.sum(value => value.units)
+      and sale == payment.sale
   }
 
   claim before controller.redeem(_, slip) { command == :redeem(slip) }
   claim controller.pay.calls.size <= 1 and controller.redeem.calls.size <= 1
   claim if command is :pay(_, _) { controller.pay called and fails == (controller.pay failed _) }
+  claim if command is :sell(_, _, _) {
+    controller.sell.calls.size == 1 and fails == (controller.sell failed _)
+  }
+
   claim if command is :redeem(_) {
     controller.redeem called and fails == (controller.redeem failed _)
   }
