@@ -73,13 +73,14 @@ pub fn Period.doubt_storing(edit self, position: Size) {
   @doubts[Int(coin)].push(position)
 }
 
+// How many of the doubted coins of this value went in the box, if its tube's story is true.
+pub spec fn Period.lost(self, coin: Coin, story: [Int]) -> Int {
+  @doubts[Int(coin)].size - spare_in(story, @doubts[Int(coin)])
+}
+
 // What's really in the box, if each tube's doubts went as its story says.
 pub spec fn Period.in_box(self, stories: [List<Int>; tube_count], storing_is_boxed: Bool) -> Int {
-  lost = Coin.all.sum(coin => {
-    doubts = @doubts[Int(coin)]
-    coin.cents * (doubts.size - spare_in(stories[Int(coin)], doubts))
-  })
-
+  lost = Coin.all.sum(coin => coin.cents * @lost(coin, stories[Int(coin)]))
   @boxed + lost + if storing_is_boxed { @storing?.cents else 0 } else { 0 }
 }
 
@@ -127,4 +128,11 @@ pub proof fn cash_doubt_is_real(period: Period, tubes: Tubes, books: Takings) {
   claim every i in 0..tube_count { tubes[i].allows(leanest[i]) and tubes[i].allows(richest[i]) }
   claim period.in_box(richest, false) == books.box
   claim period.in_box(leanest, true) == books.box + books.doubtful
+
+  // Without this step, the proof needs the longer search.
+  prove every coin in Coin.all {
+    (doubts, i) = (period.doubts[Int(coin)], Int(coin))
+    period.lost(coin, richest[i]) == doubts.size - tubes[i].spare_from(doubts).high
+      and period.lost(coin, leanest[i]) == doubts.size - tubes[i].spare_from(doubts).low
+  }
 }

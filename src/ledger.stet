@@ -5,7 +5,7 @@ import ./cash { Period, Purchase, Takings }
 import ./change
 import ./coins { Coin, Coins, Count, tube_count }
 import ./payout { Account, Payout, Tubes, stays_backed }
-import ./tube { Contradiction, Design, Finding, Tube, continued }
+import ./tube { Contradiction, Design, Finding, Tube, continued, spare_continues, spare_in }
 
 pub type Event =
   | promised(plan: Coins, sale: Size?)  // A payout begins.
@@ -536,6 +536,29 @@ pub fn Ledger.apply(edit self, event: Event) {
           @period.doubts[Int(coin)] == doubts
         }
       }
+  }
+
+  // So the coins that a period's doubts leave out of a tube are just those that were cut and really
+  // didn't go in, and a coin that's reported is booked in the box just if it really didn't.
+  claim every coin: Coin, story: List<Int>, now: Int {
+    was = (old self).tube(coin).count_in(story)
+    if succeeds
+        and event is not :collected
+        and (old self).tube(coin).allows(story)
+        and (old self).is_true_report(event, coin, was, now) {
+      is_boxed = period.storing == coin and now == was
+      @period.lost(coin, (old self).story_after(event, coin, story, now))
+          == period.lost(coin, story) + (if is_boxed and event is :interrupted { 1 } else { 0 })
+        and if period.storing == coin and event is not :interrupted {
+          @period.boxed == period.boxed + (if is_boxed { coin.cents } else { 0 })
+        }
+    }
+  } by {
+    if (old self).tube(coin).allows(story) {
+      gained = now - (old self).tube(coin).count_in(story)
+      spare_continues(story, period.doubts[Int(coin)], gained)
+      spare_continues(story, period.doubts[Int(coin)], gained + 1)
+    }
   }
 
   match event {

@@ -41,6 +41,17 @@ pub proof fn spare_is_agreed(one: Tube, other: Tube, first: Size, doubts: [Int])
   story_carries_over(other, one, first, doubts, other.richest_story(doubts))
 }
 
+// A new doubt changes nothing that the earlier ones left, and adds just its own share.
+pub proof fn spare_continues(story: [Int], doubts: [Int], spare: Int) {
+  require story.size >= 1, every doubt in doubts { 0 <= doubt < story.size - 1 }
+
+  spec next = continued(story, spare)
+  claim spare_in(next, doubts) == spare_in(story, doubts)
+  claim spare_in(next, doubts + [story.size - 1]) == spare_in(story, doubts) + spare
+
+  same_spare(story, next, doubts)
+}
+
 proof fn story_carries_over(one: Tube, other: Tube, first: Size, doubts: [Int], story: [Int]) {
   require one.agrees_with(other, first), one.allows(story)
   require other.has_doubts(doubts), every doubt in doubts { doubt < first }
