@@ -128,11 +128,4 @@ pub proof fn cash_doubt_is_real(period: Period, tubes: Tubes, books: Takings) {
   claim every i in 0..tube_count { tubes[i].allows(leanest[i]) and tubes[i].allows(richest[i]) }
   claim period.in_box(richest, false) == books.box
   claim period.in_box(leanest, true) == books.box + books.doubtful
-
-  // Without this step, the proof needs the longer search.
-  prove every coin in Coin.all {
-    (doubts, i) = (period.doubts[Int(coin)], Int(coin))
-    period.lost(coin, richest[i]) == doubts.size - tubes[i].spare_from(doubts).high
-      and period.lost(coin, leanest[i]) == doubts.size - tubes[i].spare_from(doubts).low
-  }
 }

@@ -48,8 +48,6 @@ pub proof fn spare_continues(story: [Int], doubts: [Int], spare: Int) {
   spec next = continued(story, spare)
   claim spare_in(next, doubts) == spare_in(story, doubts)
   claim spare_in(next, doubts + [story.size - 1]) == spare_in(story, doubts) + spare
-
-  same_spare(story, next, doubts)
 }
 
 proof fn story_carries_over(one: Tube, other: Tube, first: Size, doubts: [Int], story: [Int]) {
