@@ -53,6 +53,7 @@ const eventful_day: List<Event> = [
   :disturbed(:one_euro, :empty),
   :disturbed(:one_euro, :declared(7)),
   :closed,
+  :reimbursed(22, 100),
   :sold(Coins {}, 42, Purchase { price: 700, money: Money.of([5, 1, 1]) }),
   :closed,
   :storing(:one_euro),

@@ -22,6 +22,7 @@ pub type Event =
   | sold(plan: Coins, sale: Size?, Purchase)  // The money is taken, and its change is promised.
   | storing(Coin)  // A customer's coin is on its way. From here on, it's a refill of one coin.
   | collected  // The period's books have been printed, and the next period begins.
+  | reimbursed(number: Size, cents: Size)  // The ticket office pays a slip's whole debt.
 
 // The caller's own number for a payout, by which it can safely ask again after a power cut.
 pub data Sale { number: Size, cents: Size, payout: Size, purchase: Purchase? = none }
@@ -641,6 +642,14 @@ pub fn Ledger.apply(edit self, event: Event) {
     :collected => {
       if not @is_idle() or @period.waiting.size() > 0 { fail OutOfTurn {} }
       @past_periods.push(replace(edit @period, Period()))
+    }
+    :reimbursed(number, cents) => {
+      if @claim_account(number)?.debt != cents { fail OutOfTurn {} }
+      if edit @current is some(payout) and payout.number == number {
+        payout.reimburse(@tubes)
+      } else {
+        @claims[number].reimburse(@tubes)
+      }
     }
   }
 

@@ -64,6 +64,46 @@ test "an old journal's missed coin is replayed as it was written" {
     == Account { owed: 300, confirmed: 0, doubtful: 0, debt: 300 }
 }
 
+// Claim 1 is left with a doubtful coin of 2.00, and a debt of 1.00.
+const doubt_and_debt: List<Event> = [
+  three_euros,
+  :releasing(:two_euros),
+  :interrupted,
+  :disturbed(:one_euro, :declared(0)),
+  :closed,
+]
+
+test "a reimbursement confirms the debt, and a doubt that becomes debt is paid in its turn" {
+  var ledger = after(doubt_and_debt + [:reimbursed(1, 100)])
+  expect ledger.claim_account(1) == Account { owed: 300, confirmed: 100, doubtful: 200, debt: 0 }
+
+  ledger.apply(:refilling(Refill { coin: :two_euros, offered: 9 }))
+  ledger.apply(:refilled(7, true))
+  expect ledger.claim_account(1) == Account { owed: 300, confirmed: 100, doubtful: 0, debt: 200 }
+
+  ledger.apply(:reimbursed(1, 200))
+  expect ledger.claim_account(1) == Account { owed: 300, confirmed: 300, doubtful: 0, debt: 0 }
+}
+
+test "only a slip's whole debt is reimbursed, and only once" {
+  wrong: Event = each(:reimbursed(1, 50), :reimbursed(1, 300), :reimbursed(2, 100))
+  expect after(doubt_and_debt + [wrong]) fails OutOfTurn {}
+  expect after(doubt_and_debt + [:reimbursed(1, 100), :reimbursed(1, 100)]) fails OutOfTurn {}
+  expect after([three_euros, :reimbursed(1, 300)]) fails OutOfTurn {}
+}
+
+test "a reimbursement takes the place of the coins that a redemption has yet to release" {
+  events = doubt_and_debt + [
+    :redeemed(1, Coins { counts: [0, 0, 2, 0, 0, 0] }),
+    :releasing(:fifty_cents),
+    :reimbursed(1, 50),
+    :interrupted,
+  ]
+  expect after(events + [:releasing(:fifty_cents)]) fails OutOfTurn {}
+  expect after(events + [:closed]).claim_account(1)
+    == Account { owed: 300, confirmed: 50, doubtful: 250, debt: 0 }
+}
+
 // A ticket of 2.00, for three coins of 1.00.
 const sale: Event = :sold(Coins { counts: [0, 1, 0, 0, 0, 0] }, none, Purchase {
   price: 200,

@@ -29,6 +29,7 @@ pub fn spare_worth(doubts: Doubts, tubes: Tubes) -> Range {
 // `doubts` or, if its tube had been disturbed by hand, in `missed`. It never goes back.
 // A redemption adds a new plan, which makes up for the missed coins and for doubted ones that are
 // known to have stayed. Those stay in `doubts`, since it may never be known which ones they were.
+// A reimbursement makes up for the same coins, and for those in `to_release`, by adding to `paid`.
 pub type Payout {
   pub readonly number: Size,
   pub readonly owed: Size,
@@ -37,7 +38,7 @@ pub type Payout {
   pub readonly paid: Size = 0,
   pub readonly doubts: Doubts = [[], [], [], [], [], []],
   pub readonly missed: Size = 0,
-  pub readonly replaced: Size = 0,  // The part of `doubts` that redemptions have made up for.
+  pub readonly replaced: Size = 0,  // The part of `doubts` that has been made up for.
 }
   claim @to_release.cents() + (@falling?.cents else 0) + @paid + worth(@doubts) + @missed
     == @owed + @replaced
@@ -84,6 +85,15 @@ pub fn Payout.reopened(self, plan: Coins, tubes: Tubes) -> Payout {
   claim result.is_backed_by(tubes)
 
   Payout { ..self, to_release: plan, missed: 0, replaced: @stayed(tubes).low }
+}
+
+// The ticket office pays the whole debt, so no coin is left to be released for it.
+pub fn Payout.reimburse(edit self, tubes: Tubes) {
+  (debt, stayed) = (@account(tubes).debt, @stayed(tubes).low)
+  @paid += debt
+  @to_release = Coins {}
+  @missed = 0
+  @replaced = stayed
 }
 
 // The largest coins go first, so that a customer who's interrupted has most of the money already.
