@@ -19,6 +19,7 @@ pub type Refusal =
   | no_claim(Int)
   | claim_is_open(Int)
   | nothing_due(Int)
+  | not_the_debt(number: Int, debt: Int)
   | old_sale(last: Int)
   | over_capacity(capacity: Count)
   | no_period(Int)
@@ -31,6 +32,7 @@ pub Refusal is Shown {
       :no_claim(number) => "there's no claim {number}"
       :claim_is_open(number) => "claim {number} is still in doubt"
       :nothing_due(number) => "nothing is due on claim {number}"
+      :not_the_debt(number, debt) => "the debt on claim {number} is {euros(debt)}"
       :old_sale(last) => "a new sale needs a number above {last}"
       :over_capacity(capacity) => "a tube can't hold more than {capacity}"
       :no_period(number) => "period {number} hasn't begun"
@@ -258,7 +260,14 @@ pub fn redeem(edit journal: Journal, number: Size) {
     Journal.record never called and Mechanism.release never called
   }
 
-  account = journal.ledger.claim_account(number) else fail Refusal.no_claim(number)
+  debt = debt_on(journal.ledger, number)
+  journal.record(:redeemed(number, quote(journal, debt)))
+  finish_payout(edit journal)
+}
+
+// Returns the debt on a slip, and refuses if there's none.
+fn debt_on(ledger: Ledger, number: Int) -> Int {
+  account = ledger.claim_account(number) else fail Refusal.no_claim(number)
   if account.debt == 0 {
     fail if account.doubtful > 0 {
       Refusal.claim_is_open(number)
@@ -267,8 +276,7 @@ pub fn redeem(edit journal: Journal, number: Size) {
     }
   }
 
-  journal.record(:redeemed(number, quote(journal, account.debt)))
-  finish_payout(edit journal)
+  account.debt
 }
 
 // Releases the rest of the current payout, if there is one, and prints its receipt or its slip.
@@ -568,6 +576,14 @@ pub fn declare(edit journal: Journal, coin: Coin, count: Int) {
   // A movement that the last run left came before the change, so its doubt has to come first.
   if journal.ledger.is_moving() { journal.record(:interrupted) }
   journal.record(:disturbed(coin, :declared(count)))
+}
+
+// Records that the ticket office pays the debt on a slip. Whatever the last run left unfinished is
+// left for the next start.
+pub fn reimburse(edit journal: Journal, number: Int, cents: Size) {
+  debt = debt_on(journal.ledger, number)
+  if cents != debt { fail Refusal.not_the_debt(number, debt) }
+  journal.record(:reimbursed(number, cents))
 }
 
 fn read_sensor(edit journal: Journal, coin: Coin) {

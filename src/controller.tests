@@ -342,7 +342,7 @@ test "no command acts on a ruined journal, or starts it over" with scenarios {
 
     for command in [
       "start", "quote 2", "pay 2", "refill 2", "redeem 1", "declare 2 4", "status", "claims",
-      "init", "sell 1 2", "cash", "collect",
+      "init", "sell 1 2", "cash", "collect", "reimburse 1 2",
     ] {
       expect_fault(command, damage.message)
     }

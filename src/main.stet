@@ -24,7 +24,12 @@ claim never uses Mechanism.load except [controller.refill, controller.store_coin
 claim never uses Console except [shutdown.print, while_off, cli.read, cli.report]
 
 // Only these add to the journal, and each claims that it makes up no evidence.
-claim never uses Journal.record except [controller.start_up, do_job, controller.declare]
+claim never uses Journal.record except [
+  controller.start_up,
+  do_job,
+  controller.declare,
+  controller.reimburse,
+]
 
 // Pays change from simulated coin tubes, and keeps its books through power cuts.
 data Options {
@@ -59,6 +64,7 @@ type Command =
   | refill(coin: FaceValue, count: Count?)  // load a tube with this many coins, or until it's full
   | declare(coin: FaceValue, count: Tally)  // say what a tube holds after it was changed by hand
   | redeem(slip: Size)  // pay what's certainly due on a slip
+  | reimburse(slip: Tally, amount: Amount)  // record that the ticket office pays a slip's debt
   | collect  // print the cash books, and begin the next period
   | cash(period: Tally?)  // print the cash books of a period, or else of the current one
   | start  // only finish what the last run left unfinished
@@ -125,6 +131,15 @@ fn declare(folder: Path, coin: Coin, count: Tally) -> Text {
   var journal = journal.open(folder)
   controller.declare(edit journal, coin, count)
   report.declaration(journal.ledger, coin)
+}
+
+fn reimburse(folder: Path, slip: Tally, amount: Amount) -> Text {
+  var journal = journal.open(folder)
+  controller.reimburse(edit journal, slip, amount.units)
+  report.claim_line(
+    slip,
+    journal.ledger.claim_account(slip) else panic("a slip is never forgotten"),
+  )
 }
 
 fn cash_books(take saved: Ledger, period: Tally?) -> Text {
@@ -203,7 +218,7 @@ fn do_job(edit journal: Journal, command: Command) {
     :redeem(slip) => controller.redeem(edit journal, slip)
     :collect => controller.collect(edit journal)
     :start => {}
-    :init(_) | :declare(_, _) | :cash(_) | :claims | :status | :peek =>
+    :init(_) | :declare(_, _) | :reimburse(_, _) | :cash(_) | :claims | :status | :peek =>
       panic("these don't switch the machine on")
   }
 }
@@ -215,6 +230,7 @@ fn run(options: Options) {
     :quote(_) | :pay(_, _) | :sell(_, _, _) | :refill(_, _) | :redeem(_) | :collect | :start =>
       operate(folder, options)
     :declare(value, count) => while_off(folder, () => declare(folder, coin_worth(value), count))
+    :reimburse(slip, amount) => while_off(folder, () => reimburse(folder, slip, amount))
     :cash(period) => while_off(folder, () => cash_books(journal.read(folder), period))
     :claims => while_off(folder, () => report.claims(journal.read(folder)))
     :status => while_off(folder, () => report.status(journal.read(folder)))

@@ -707,3 +707,111 @@ test "a coin that contradicts its tube's range is a fault, and is booked where i
     expect counts()[0] == min(real + 2, 10)
   })
 }
+
+test "the office pays a slip's debt, and its doubt is settled and redeemed later" with scenarios {
+  with_machine(10, () => {
+    cut("pay 3.00 --cut-before 1")
+    cut("start --cut-before 1")
+    expect output_of("refill 2.00") == """
+      ======== CLAIM SLIP 1 ========
+      Change owed               3.00
+      Confirmed paid            0.00
+      Doubtful                  3.00
+      Still due                 0.00
+      Your change was interrupted.
+      Please keep this slip.
+      claim 1 is open: owed 3.00 = confirmed 0.00 + doubtful 1.00 + debt 2.00
+      tube 2.00: added 0, now 10
+
+      """
+    expect run_command("reimburse 1 3.00") == refusal("the debt on claim 1 is 2.00")
+    expect output_of("reimburse 1 2.00")
+      == "claim 1 is open: owed 3.00 = confirmed 2.00 + doubtful 1.00 + debt 0.00\n"
+    expect run_command("reimburse 1 2.00") == refusal("claim 1 is still in doubt")
+    expect output_of("refill 1.00").lines() == [
+      "claim 1 is settled: owed 3.00 = confirmed 2.00 + doubtful 0.00 + debt 1.00",
+      "tube 1.00: added 0, now 10",
+    ]
+    expect output_of("redeem 1") == "payout 1: 3.00 paid in full\n" and tray() == "1.00"
+  })
+}
+
+// Leaves claim 1 settled, with a debt of 2.00.
+fn leave_a_debt() {
+  leave_a_doubt(false)
+  expect output_of("refill 2").starts_with(settled_as_debt)
+}
+
+test "a debt is paid once, by the office or by the machine" with scenarios {
+  first = each("reimburse 1 2", "redeem 1")
+  with_machine(7, () => {
+    leave_a_debt()
+    _ = output_of(first)
+    for again in ["reimburse 1 2", "reimburse 1 0", "redeem 1"] {
+      expect run_command(again) == refusal("nothing is due on claim 1")
+    }
+
+    expect output_of("claims") == settled_as_paid
+    expect tray() == if first == "redeem 1" { "2.00" } else { "0.00" }
+  })
+}
+
+test "a reimbursement that's refused changes nothing" with scenarios {
+  with_machine(7, () => {
+    leave_a_debt()
+    cut("--cut-before 1 pay 3")
+    before = files()
+    for amount in ["0", "1.99", "2.01", "1000000000000"] {
+      expect run_command("reimburse 1 {amount}") == refusal("the debt on claim 1 is 2.00")
+    }
+
+    // Payout 2 has a debt of 1.00, but no slip yet.
+    for slip in [0, 2, 3, Int.max_value()] {
+      expect run_command("reimburse {slip} 1") == refusal("there's no claim {slip}")
+    }
+
+    for operands in [
+      "", "1", "1 -2", "1 2.001", "1 two", "1 1000000000000.01", "-1 2", "1.5 2", "one 2", "1 2 2",
+    ] {
+      expect run_command("reimburse {operands}").exit_code == 2
+    }
+
+    expect files() == before
+  })
+}
+
+test "a reimbursement leaves the machine off, and what it was doing unfinished" with scenarios {
+  interrupted = each("pay 3", "refill 1", "sell 3 2 1", "sell 0.50 2 1")
+  with_machine(7, () => {
+    leave_a_debt()
+    expect run_command("--cut-after 1 {interrupted}").exit_code == 4
+    tamper(",7,7]", ",7,0]")  // A start would find this.
+    before = ["status", "cash", "peek"].map(command => output_of(command))
+    expect output_of("reimburse 1 2 --cut-before 1") == settled_as_paid
+    expect ["status", "cash", "peek"].map(command => output_of(command)) == before
+    expect run_command("start").stderr
+      == "payout: tube 0.05: it doesn't hold what the journal says\n"
+  })
+}
+
+test "the coins of a redemption that was cut aren't released once the office has paid for them"
+    with scenarios {
+  fell = each(true, false)
+  with_machine(7, () => {
+    cut("--cut-before 1 pay 6")
+    _ = output_of("declare 2 7")
+    expect restart().contains("Still due                 4.00")
+    cut(if fell { "--cut-after 1 redeem 1" } else { "--cut-before 1 redeem 1" })
+    expect run_command("reimburse 1 4") == refusal("the debt on claim 1 is 2.00")
+
+    line = "claim 1 is open: owed 6.00 = confirmed 2.00 + doubtful 4.00 + debt 0.00\n"
+    expect output_of("reimburse 1 2") == line and output_of("claims") == line
+    expect restart().contains("Still due                 0.00") and output_of("claims") == line
+    expect tray() == if fell { "2.00" } else { "0.00" }
+
+    _ = output_of("refill 2")
+    expect run_command("reimburse 1 2").exit_code == if fell { 1 } else { 0 }
+    expect output_of("claims")
+      == "claim 1 is open: owed 6.00 = confirmed 4.00 + doubtful 2.00 + debt 0.00\n"
+  })
+}
