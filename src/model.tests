@@ -63,6 +63,7 @@ data Model {
   tubes: List<Tube>,
   owed: List<Int> = [],  // For each payout.
   slips: List<Int> = [],
+  from_office: Map<Int, Int> = Map(),             // What it has paid, by slip.
   last_sale: (Int, Int, Purchase?, Int)? = none,  // Its number, cents, purchase and payout.
   current: Int? = none,
   to_release: Deque<Coin> = Deque(),
@@ -75,7 +76,8 @@ data Model {
 }
 
 fn Model.books(self, payout: Int) -> Books {
-  var least = 0, most = 0
+  from_office = @from_office.get(payout) else 0
+  var least = from_office, most = from_office
   for coin in Coin.all {
     histories = @tubes[Int(coin)].histories
     (low, high) = bounds(histories.map(history => history.fallen_for.count(n => n == payout)))
@@ -231,6 +233,14 @@ fn Model.redeem(edit self, slip: Int) {
   @pay_out(slip, @plan(books.debt))
 }
 
+fn Model.reimburse(edit self, slip: Int, cents: Int) {
+  if not @slips.has(slip) or cents == 0 or cents != @books(slip).debt { fail refused }
+  @from_office.get_or_insert(slip, 0) += cents
+
+  // The slip has no debt left for an unfinished redemption to pay.
+  if @current == slip { @to_release = Deque() }
+}
+
 fn Model.refill(edit self, coin: Coin, offered: Int) {
   cut = @next_movement()
   edit tube = @tubes[Int(coin)]
@@ -285,6 +295,7 @@ type Job =
   | quote(cents: Int)
   | pay(cents: Int, sale: Int?)
   | redeem(Int)
+  | reimburse(slip: Int, cents: Int)
   | refill(Coin, Int?)
   | declare(Coin, Int)
   | sell(price: Int, money: List<Int>, sale: Int?)
@@ -294,7 +305,7 @@ type Job =
 fn Model.run(edit self, job: Job, cut: Cut?) -> Int {
   (@cut, @movements, @printed) = (cut, 0, [])
   {
-    if job is not :declare(_, _) {
+    if job is not :declare(_, _) | :reimburse(_, _) {
       for edit tube in @tubes { tube.read_sensor() }
       @finish_payout()
       @store_coins()
@@ -312,6 +323,7 @@ fn Model.run(edit self, job: Job, cut: Cut?) -> Int {
       }
       :pay(cents, sale) => @pay(cents, sale)
       :redeem(slip) => @redeem(slip)
+      :reimburse(slip, cents) => @reimburse(slip, cents)
       :refill(coin, offered) => @refill(coin, offered else capacity)
       :declare(coin, count) => @declare(coin, count)
       :sell(price, money, sale) => @sell(price, money, sale)
@@ -362,6 +374,7 @@ fn command_line(job: Job, cut: Cut?) -> Text {
     :pay(cents, none) => "pay {euros(cents)}"
     :pay(cents, some(sale)) => "pay {euros(cents)} --sale {sale}"
     :redeem(slip) => "redeem {slip}"
+    :reimburse(slip, cents) => "reimburse {slip} {euros(cents)}"
     :refill(coin, none) => "refill {euros(coin.cents)}"
     :refill(coin, some(count)) => "refill {euros(coin.cents)} {count}"
     :declare(coin, count) => "declare {euros(coin.cents)} {count}"
@@ -386,6 +399,11 @@ fn Model.check(edit self, job: Job, cut: Cut? = none) {
   for_customer = result.stdout.lines()
     .filter(line => not line.starts_with("claim ") and not line.starts_with("tube "))
   expect for_customer.map(line => line.words().list().join(" ")) == @printed
+  if job is :reimburse(slip, _) {
+    line = @claims().filter(line => result.exit_code == 0 and line.starts_with("claim {slip} "))
+    expect result.stdout.lines().map(printed => copy printed) == line
+  }
+
   expect output_of("claims") == @claims()
   expect output_of("status") == @status()
   expect output_of("peek") == @peek()
@@ -488,6 +506,30 @@ test "a slip's doubts are judged together, however often it's cut and redeemed" 
   })
 }
 
+// The clerk reads the debt, and reimburses it.
+fn Model.at_the_office(self, slip: Int) -> Job {
+  :reimburse(slip, if @slips.has(slip) { @books(slip).debt } else { 200 })
+}
+
+test "the program agrees with the model on every two steps between reimbursements" with scenarios {
+  set_time_limit(300s)
+  with_model(4, (edit model) => {
+    // This leaves a doubtful coin of 2.00, and a debt of 4.00.
+    model.check(:pay(600, none), each(before(1), after(1)))
+    model.check(:declare(:two_euros, each(3, 4)))
+    model.check(:start)
+    for _ in 0..2 {
+      (job, cut) = (steps_on_one_tube + [(:redeem(1), before(1))])[each(0..=steps_on_one_tube.size)]
+      model.check(job, cut)
+      model.check(model.at_the_office(1))
+    }
+
+    model.check(:refill(:two_euros, none))
+    for slip in copy model.slips { model.check(model.at_the_office(slip)) }
+    expect model.slips.all(slip => model.books(slip).debt == 0)
+  })
+}
+
 const sales_on_one_tube: List<(Job, Cut?)> = [
   (:sell(200, [200], none), none),
   (:sell(400, [200, 200], none), before(1)),
@@ -536,6 +578,7 @@ type Choice =
   | declare(Coin, Stock)
   | declare_twos(Stock)
   | redeem(Few)
+  | reimburse(Few, wrong: Fives?)
   | sell(Fives, Pieces, sale: Few?)
   | sell_twos(Few, change: Few?, sale: Few?)
   | collect
@@ -550,6 +593,8 @@ fn Model.job_for(self, choice: Choice) -> Job {
     :declare(coin, count) => :declare(coin, count)
     :declare_twos(count) => :declare(:two_euros, count)
     :redeem(nth) => :redeem(@slips.get(nth - 1) else nth)
+    :reimburse(nth, none) => @at_the_office(@slips.get(nth - 1) else nth)
+    :reimburse(nth, some(fives)) => :reimburse(@slips.get(nth - 1) else nth, 5 * fives)
     :sell(fives, pieces, sale) =>
       :sell(5 * fives, pieces.map(piece => piece.cents), sale.map(n => Int(n)))
     :sell_twos(count, change, sale) => {
