@@ -141,6 +141,74 @@ test "a declared count is still true after a power loss, wherever the last run w
   })
 }
 
+// Leaves claim 1 settled, with a debt of 2.50.
+fn leave_a_debt() {
+  expect run_command("--cut-before 1 pay 2.50").exit_code == 4
+  expect run_command("--cut-before 1 start").exit_code == 4
+  for coin in ["2", "0.50"] { _ = must("refill {coin}") }
+}
+
+test "whatever fails in a reimbursement, it's recorded whole or not at all" with scenarios {
+  set_time_limit(300s)
+  (interrupted, debt) = each(("redeem 1", "0.50"), ("pay 3", "2.50"), ("sell 2 2", "2.50"))
+  with_machine(() => {
+    leave_a_debt()
+    expect run_command("--cut-after 1 {interrupted}").exit_code == 4
+    check_all_or_nothing(
+      "reimburse 1 {debt}",
+      reads: ["status", "claims", "cash", "peek"],
+      ignored_files: ["machine/journal.0", "machine/journal.1"],
+    )
+  })
+}
+
+// Follows the clerk's steps in README.md, with any fault in the first run, and then cuts the power.
+fn reimburse_through_faults(slip: Int, amount: Str) {
+  command = "reimburse {slip} {amount}"
+  if simulate(() => run_command(command)).exit_code != 0 {
+    again = run_command(command)
+    expect again.exit_code == 0
+      or (again.exit_code == 1 and again.stderr.ends_with("nothing is due on claim {slip}\n"))
+  }
+
+  power_loss()
+}
+
+test "a reimbursement that has succeeded, or is refused as a repeat, outlasts a power loss"
+    with scenarios {
+  set_time_limit(300s)
+  with_machine(() => {
+    leave_a_debt()
+    reimburse_through_faults(1, "2.50")
+    expect run_command("redeem 1").exit_code == 1 and tray() == 0
+    expect_true_books([Customer { owed: 250, received: 250 }])
+  })
+}
+
+// Reimburses whatever debt claim 1 has, and returns what the clerk hands over.
+fn visit_the_office() -> Int {
+  debt = saved_ledger().claim_account(1)?.debt else panic("there's a slip")
+  if debt > 0 { _ = must("reimburse 1 {euros(debt)}") }
+  debt
+}
+
+test "whatever fails in a redemption, the office and the tray give just the change between them"
+    with scenarios {
+  set_time_limit(300s)
+  with_machine(() => {
+    leave_a_debt()
+    _ = simulate(() => run_command("redeem 1"))
+    var from_office = visit_the_office()
+    power_loss()
+    _ = must("start")
+    expect_true_books([Customer { owed: 250, received: tray() + from_office }])
+
+    for coin in ["2", "0.50"] { _ = must("refill {coin}") }
+    from_office += visit_the_office()
+    expect tray() + from_office == 250
+  })
+}
+
 // Checks a period that has had all the machine's sales, and no refill. What isn't in the tubes or
 // the tray is then in the box.
 fn expect_true_takings(sales: Int, prices: Int, taken: Int) {
@@ -197,16 +265,16 @@ fn used_size(file: [u8]) -> Int { (file.find_last_where(byte => byte != 0) else 
 
 fn journal_size() -> Int { max(used_size(journal_file(0)), used_size(journal_file(1))) }
 
-// Makes a new machine's journal long, by repeating the snapshot that's its only record, for about
-// this many bytes.
-fn repeat_first_record(size: Int) {
-  var first = List<u8>()
+// Makes the journal long, with no checkpoint, by repeating its last record for about this many
+// bytes. That has to be a snapshot or a reading.
+fn repeat_last_record(size: Int) {
+  var latest = List<u8>()
   var log = wal.open_blocking("machine", "journal", record => {
-    first = copy record
+    latest = copy record
     true
   })
 
-  for _ in 0..size / first.size { log.append(first) }
+  for _ in 0..size / latest.size { log.append(latest) }
 }
 
 // Adds readings of a sensor that say nothing new.
@@ -221,7 +289,7 @@ const record_size = 29  // Roughly.
 // Leaves claim 1 open, claim 2 settled with a debt and 41 as the latest sale. The next checkpoint
 // is then a record or two away.
 fn approach_checkpoint() {
-  main_host().run_function(() => repeat_first_record(50_000) catch e { panic("{e}") })
+  main_host().run_function(() => repeat_last_record(50_000) catch e { panic("{e}") })
   expect run_command("--cut-after 1 pay 1").exit_code == 4
   expect run_command("--cut-before 1 pay 0.20 --sale 41").exit_code == 4
   _ = must("refill 0.20")
@@ -278,6 +346,24 @@ test "whatever fails in a checkpoint during a refill, the books stay true" with 
     _ = run_through_checkpoint("refill 2 2")
     expect must("pay 0.20 --sale 41") == "sale 41 was payout 2, so nothing more is paid\n"
     expect_true_books(earlier_customers)
+  })
+}
+
+test "whatever fails in a checkpoint during a reimbursement, it isn't lost" with scenarios {
+  set_time_limit(300s)
+  with_machine(() => {
+    // A reimbursement is just one record, so more readings make the checkpoint overdue.
+    approach_checkpoint()
+    main_host().run_function(() => repeat_last_record(2000) catch e { panic("{e}") })
+    expect journal_size() > checkpoint_size
+    if each(true, false) {
+      reimburse_through_faults(2, "0.20")
+    } else {
+      _ = must("reimburse 2 0.20")
+      expect journal_size() < 1000
+    }
+
+    expect_true_books([Customer { owed: 100, received: 100 }, Customer { owed: 20, received: 20 }])
   })
 }
 
@@ -422,6 +508,18 @@ test "a sale and another command at once act as if one ran after the other" with
   other = each("sell 2 2 --sale 1", "sell 1 2 --sale 1", "collect", "cash")
   with_machine(() => {
     check_concurrent("sell 1 2 --sale 1", other, reads: ["status", "peek", "cash 1", "cash"])
+  })
+}
+
+test "a slip that's at two counters and at the machine at once is paid once" with scenarios {
+  set_time_limit(300s)
+  commands = ["reimburse 1 2.50", "reimburse 1 2.50", "redeem 1"]
+  with_machine(() => {
+    leave_a_debt()
+    results = simulate(only: [], () => tasks.map_index(3, i => run_command(commands[i])))
+    expect results.map(result => result.exit_code).sorted() == [0, 1, 1]
+    expect tray() == if results[2].exit_code == 0 { 250 } else { 0 }
+    expect_true_books([Customer { owed: 250, received: 250 }])
   })
 }
 

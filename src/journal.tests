@@ -185,3 +185,11 @@ test "an old journal keeps its ranges, slips and sale numbers" {
   ledger.apply(:refilled(3, true))
   expect ledger.claim_accounts().values().map(books => books.confirmed) == [200, 500, 100]
 }
+
+test "an old journal's slip is reimbursed" {
+  var replayed: Ledger? = none
+  expect replay(edit replayed, codec.from_hex(old_snapshot) else panic("it's hex"))
+  expect replay(edit replayed, bytes.encode(Record.event(:reimbursed(1, 200))))
+  expect report.claims(replayed else panic("there was a snapshot"))
+    .starts_with("claim 1 is settled: owed 2.00 = confirmed 2.00 + doubtful 0.00 + debt 0.00\n")
+}

@@ -50,3 +50,9 @@ stopped cash
 stopped collect
 "$PROGRAM" cash | grep -q '^period 1: sales 1,'
 "$PROGRAM" cash | grep -q 'doubtful 0.00 + waiting 0.00$'
+
+# A reimbursement is recorded before its line is printed.
+"$PROGRAM" --cut-before 1 pay 2 || true
+"$PROGRAM" refill 2
+stopped reimburse 4 2
+"$PROGRAM" claims | grep -qx 'claim 4 is settled: owed 2.00 = confirmed 2.00 + doubtful 0.00 + debt 0.00'

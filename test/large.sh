@@ -28,3 +28,15 @@ if "$PROGRAM" --cut-before 1 pay 4002; then exit 1; fi
   | grep -qx 'payout 3: 2000.00 paid in full'
 "$PROGRAM" collect \
   | grep -qx 'taken 5004000.00 = tubes 2000.00 + box 5002000.00 + doubtful 0.00 + waiting 0.00'
+
+# The largest debt, which is all that full tubes hold but for one doubtful coin. Its redemption has
+# begun, and the office pays the rest.
+huge() { "$PROGRAM" --machine huge "$@"; }
+huge init --capacity 1000000000 --coins 1000000000
+if huge --cut-before 1 pay 3850000000; then exit 1; fi
+for coin in 2 1 0.50 0.20 0.10 0.05; do huge declare "$coin" 1000000000; done
+if huge --cut-after 1 redeem 1; then exit 1; fi
+if huge reimburse 1 1000000000000; then exit 1; fi
+huge reimburse 1 3849999996 | grep -q 'confirmed 3849999996.00 + doubtful 4.00 + debt 0.00$'
+huge start | grep -q 'Still due  *0.00'
+huge peek | grep -qx 'tray: 2.00'
