@@ -8,6 +8,7 @@ import ./coins { Coin, Coins, Count, euros }
 import ./journal { Journal }
 import ./ledger { Event, Ledger, Refill }
 import ./mechanism { Mechanism }
+import ./payout { Account }
 import ./report
 import ./shutdown { Shutdown }
 import ./tube { Contradiction, Finding, Range }
@@ -581,6 +582,38 @@ pub fn declare(edit journal: Journal, coin: Coin, count: Int) {
 // Records that the ticket office pays the debt on a slip. Whatever the last run left unfinished is
 // left for the next start.
 pub fn reimburse(edit journal: Journal, number: Int, cents: Size) {
+  claim never uses Mechanism
+
+  // It's one record, and the caller is told that it's done only once that's on disk.
+  claim before Journal.record(_, event) {
+    event is :reimbursed(slip, paid) and slip == number and paid == cents
+  }
+
+  claim Journal.record.calls.size <= 1
+  claim if succeeds { wal.BlockingLog.append returned _ }
+
+  // The whole of a slip's debt is accepted, whatever the last run left unfinished. Nothing else is.
+  spec was = old journal.ledger
+  claim if was.claim_account(number)?.debt == cents and cents > 0 {
+    succeeds or wal.BlockingLog.append failed _
+  } else {
+    fails Refusal and Journal.record never called
+  }
+
+  claim if succeeds {
+    was.claim_account(number) is some(books)
+      and journal.ledger.claim_account(number)
+        == Account { ..books, confirmed: books.confirmed + cents, debt: 0 }
+  }
+
+  // It changes no other slip's books, no tube and no period's books.
+  claim every other: Int {
+    other == number or journal.ledger.claim_account(other) == was.claim_account(other)
+  }
+
+  claim identical(journal.ledger.tubes, was.tubes)
+  claim journal.ledger.period == was.period and journal.ledger.past_periods == was.past_periods
+
   debt = debt_on(journal.ledger, number)
   if cents != debt { fail Refusal.not_the_debt(number, debt) }
   journal.record(:reimbursed(number, cents))

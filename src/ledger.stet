@@ -171,6 +171,7 @@ pub fn Ledger.is_news(self, coin: Coin, is_low: Bool) -> Bool {
 
 // The books of the payout that got this slip. While it's being redeemed, they're the current ones.
 pub fn Ledger.claim_account(self, number: Int) -> Account? {
+  claim (result is not none) == @claims.has(number)
   claim if result is some(books) { books.doubtful >= 0 and books.debt >= 0 }
 
   closed = try @claims.get(number)
@@ -214,6 +215,11 @@ spec fn Ledger.is_true_report(self, event: Event, coin: Coin, was: Int, now: Int
     :disturbed(found, _) if found == coin => false  // These tubes are never touched by hand.
     else => now == was
   }
+}
+
+// Whether the event has the ticket office pay the slip that's being redeemed.
+spec fn Ledger.is_paid_instead(self, event: Event) -> Bool {
+  event is :reimbursed(number, _) and @current?.number == number
 }
 
 // A tube's story after the event, if that leaves it with `now` coins.
@@ -289,7 +295,8 @@ pub fn Ledger.apply(edit self, event: Event) {
   }
 
   claim if succeeds
-      and event is not :promised(_, _) | :sold(_, _, _) | :redeemed(_, _) | :disturbed(_, _) {
+      and event is not :promised(_, _) | :sold(_, _, _) | :redeemed(_, _) | :disturbed(_, _)
+      and not (old self).is_paid_instead(event) {
     @cents_to_release()
       == (old self).cents_to_release() - (if event is :releasing(coin) { coin.cents } else { 0 })
   }
@@ -319,10 +326,40 @@ pub fn Ledger.apply(edit self, event: Event) {
     @claims.get(before.number) == before
   }
 
-  // No slip is ever forgotten, and its books change only by evidence or by its own redemption.
+  // A slip is reimbursed for just its debt, whatever the machine was doing.
+  claim if event is :reimbursed(number, cents) {
+    succeeds == ((old self).claim_account(number)?.debt == cents)
+  }
+
+  // That becomes confirmed. The slip keeps its doubts, and no coin is left to be released for it.
+  claim if succeeds and event is :reimbursed(number, cents) {
+    (old self).claim_account(number) is some(books)
+      and @claim_account(number) == Account { ..books, confirmed: books.confirmed + cents, debt: 0 }
+      and if (old self).is_paid_instead(event) {
+        @current?.to_release.size() == 0
+      } else {
+        @claims.get(number)?.doubts == (old @claims).get(number)?.doubts
+      }
+  }
+
+  // Nothing changes but that slip, and a movement that was under way still is.
+  claim if event is :reimbursed(number, _) {
+    identical(@tubes, old @tubes)
+      and @period == old @period
+      and @refill == old @refill
+      and @current?.falling == (old @current)?.falling
+      and ((old self).is_paid_instead(event) or @current == old @current)
+      and every other: Int {
+        other == number or @claims.get(other) == (old @claims).get(other)
+      }
+  }
+
+  // No slip is ever forgotten, and its books change only by evidence, or by its own redemption or
+  // reimbursement.
   claim every number, payout in old @claims {
     @claims.get(number) == payout
       or (event is :closed and (old @current)?.number == number and @claims.has(number))
+      or (event is :reimbursed(paid, _) and paid == number and @claims.has(number))
   }
 
   claim if succeeds and event is :closed and old @current is some(payout) {
@@ -400,7 +437,7 @@ pub fn Ledger.apply(edit self, event: Event) {
 
   // A coin goes in the books of the payout that it was released for, as what the report calls it.
   claim if succeeds
-      and event is not :disturbed(_, _)
+      and event is not :disturbed(_, _) | :reimbursed(_, _)
       and old @current is some(before)
       and @current is some(after) {
     cents = before.falling?.cents else 0
@@ -416,6 +453,7 @@ pub fn Ledger.apply(edit self, event: Event) {
       }
   }
 
+  claim if event is :reimbursed(_, _) { @current?.doubts == (old @current)?.doubts }
   claim if event is :sensed(_, _) | :refilled(_, _) { @current == old @current }
 
   // Any finding that some count fits can be recorded, so it doesn't stop the machine for good.
@@ -476,7 +514,7 @@ pub fn Ledger.apply(edit self, event: Event) {
   }
 
   // The ledger knows which movement is under way, from its intention until its report.
-  claim if succeeds {
+  claim if succeeds and event is not :reimbursed(_, _) {
     @current?.falling == (if event is :releasing(coin) { coin } else { none })
       and @refill == match event {
         :refilling(refill) => some(refill)
@@ -550,13 +588,15 @@ pub fn Ledger.apply(edit self, event: Event) {
       is_boxed = period.storing == coin and now == was
       @period.lost(coin, (old self).story_after(event, coin, story, now))
           == period.lost(coin, story) + (if is_boxed and event is :interrupted { 1 } else { 0 })
-        and if period.storing == coin and event is not :interrupted {
+        and if period.storing == coin and event is not :interrupted | :reimbursed(_, _) {
           @period.boxed == period.boxed + (if is_boxed { coin.cents } else { 0 })
         }
     }
   } by {
     if (old self).tube(coin).allows(story) {
       gained = now - (old self).tube(coin).count_in(story)
+      prove (old self).tube(coin).has_doubts(period.doubts[Int(coin)])
+      prove story.size == (old self).tube(coin).doubt_count() + 1
       spare_continues(story, period.doubts[Int(coin)], gained)
       spare_continues(story, period.doubts[Int(coin)], gained + 1)
     }
@@ -594,8 +634,8 @@ pub fn Ledger.apply(edit self, event: Event) {
     :closed => {
       payout = @current else fail OutOfTurn {}
       if payout.falling is not none or payout.next_coin() is not none { fail OutOfTurn {} }
-      has_slip = @claims.has(payout.number) or not payout.account(@tubes).is_paid()
-      if has_slip { @claims[payout.number] = payout }
+      is_paid = payout.account(@tubes).is_paid()
+      if @claims.has(payout.number) or not is_paid { @claims[payout.number] = payout }
       @current = none
     }
     :sensed(coin, is_low) => {
@@ -659,7 +699,7 @@ pub fn Ledger.apply(edit self, event: Event) {
   }
 
   prove @current?.is_backed_by(@tubes) else true by {
-    if old @current is some(before) and @current is some(after) {
+    if event is not :reimbursed(_, _) and old @current is some(before) and @current is some(after) {
       prove before.is_known_to(old @tubes)
       prove after.is_known_to(@tubes)
       prove every i in 0..tube_count { before.doubts[i].is_prefix_of(after.doubts[i]) }
@@ -680,8 +720,8 @@ fn Ledger.promise(edit self, plan: Coins, sale: Size?, purchase: Purchase?) {
   @current = Payout(@payout_count, plan)
 }
 
-// However often a payout has been cut and redeemed, and however its doubts really went, what its
-// customer has had and is yet to be given is no more than the change.
+// However often a payout has been cut, redeemed and reimbursed, and however its doubts really went,
+// what its customer has had and is yet to be given is no more than the change.
 pub proof fn nobody_is_overpaid(
   ledger: Ledger,
   payout: Payout,

@@ -134,6 +134,9 @@ fn declare(folder: Path, coin: Coin, count: Tally) -> Text {
 }
 
 fn reimburse(folder: Path, slip: Tally, amount: Amount) -> Text {
+  claim before controller.reimburse(_, number, cents) { number == slip and cents == amount.units }
+  claim if succeeds { controller.reimburse returned _ }
+
   var journal = journal.open(folder)
   controller.reimburse(edit journal, slip, amount.units)
   report.claim_line(

@@ -89,6 +89,10 @@ pub fn Payout.reopened(self, plan: Coins, tubes: Tubes) -> Payout {
 
 // The ticket office pays the whole debt, so no coin is left to be released for it.
 pub fn Payout.reimburse(edit self, tubes: Tubes) {
+  spec books = (old self).account(tubes)
+  claim @account(tubes) == Account { ..books, confirmed: books.confirmed + books.debt, debt: 0 }
+  claim if (old self).is_backed_by(tubes) { @is_backed_by(tubes) }
+
   (debt, stayed) = (@account(tubes).debt, @stayed(tubes).low)
   @paid += debt
   @to_release = Coins {}
