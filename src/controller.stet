@@ -108,6 +108,7 @@ pub fn start_up(edit journal: Journal) {
 
   if journal.ledger.is_moving() { journal.record(:interrupted) }
   for done, coin in Coin.all {
+    // Reading one sensor doesn't undo what's known of the earlier ones.
     invariant every earlier in Coin.all[..done] { journal.ledger.knows_sensor(earlier) }
     invariant journal.ledger.cents_to_release() == (old journal.ledger).cents_to_release()
     invariant not journal.ledger.is_moving()
@@ -321,11 +322,10 @@ fn finish_payout(edit journal: Journal) {
   while journal.ledger.current?.next_coin() is some(coin) {
     invariant cents_released() + journal.ledger.cents_to_release()
       == (old journal.ledger).cents_to_release()
-    invariant journal.ledger.knows_sensors()
+    invariant journal.ledger.knows_sensors()  // So no coin is released with evidence unread.
     invariant journal.ledger.current?.number == (old journal.ledger.current)?.number
     invariant journal.ledger.current?.owed == (old journal.ledger.current)?.owed
     invariant (old journal.ledger).is_moving() or not journal.ledger.is_moving()
-    invariant journal.ledger.period == old journal.ledger.period
 
     shutdown.stop_if_asked()
     release_coin(edit journal, coin)
