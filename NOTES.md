@@ -1,7 +1,7 @@
 # Notes
 
 ## Open questions about the spec
-None.
+- What should a clerk do if `reimburse` is killed or exits with 3? It may have been recorded, and a repeat is then refused, so paying only after an exit of 0 would leave the customer short. README.md has the clerk repeat it before the machine next starts, and pay if there's then no debt. If the machine has started in between, the books may not show whether the office or the machine paid. A number like `--sale` would settle that.
 
 ## Rules that must always hold
 1. **The books add up.** Confirmed coins, doubtful coins and the remaining debt always add up to the change owed.
@@ -41,7 +41,6 @@ These are the program's own:
 - `redeem` pays a slip's whole debt, as it stands when the payout begins, or else nothing. Any doubt stays on the slip, and what becomes debt later is redeemed in its turn. If anything is then unconfirmed, the slip is printed again, with the same number.
 - If a slip's redemption is unfinished, its debt includes the coins that have yet to be released. `reimburse` takes their place, so they're never released. The next start still ends that payout, and prints its receipt or its slip.
 - A payout has no slip to reimburse until `claims` lists it, even if `status` shows it as unfinished with a debt.
-- A `reimburse` that's killed or exits with 3 may have been recorded. Repeating it is then refused, since the slip has no debt.
 - All of a slip's doubts are judged together, including those from its redemptions. If just one of its two doubtful coins of 2.00 fell, then 2.00 is confirmed and 2.00 is debt, though nobody knows which fell.
 - Only the latest `--sale` can be repeated, whether it was a `pay` or a `sell`. A lower number is refused. So is the same one with the other command, or with another amount, price or money: two notes of 5 aren't one of 10. So a number that's too high by mistake rules out all those below it, for good.
 - If a tube turns out to be empty, or a sensor or a refill contradicts its range, as after someone has taken coins out, the run stops with a fault, and the next one goes on. The tube's range starts over from that evidence alone. Whatever a payout had yet to take from the tube becomes debt, and coins that were in doubt there stay in doubt for good.
