@@ -92,30 +92,36 @@ It refuses with 1, and changes nothing, if there's no such slip, the slip has no
 **If it's killed, loses power or exits with 3, it may still have been recorded.** Run the same command again, before the machine next starts. If that exits with 0, or is refused because nothing is due or the claim is still in doubt, the reimbursement is on disk, so hand over the money, once. Don't go by `claims` alone, which can show a record that hasn't been synced.
 
 ## What's proved
-The numbers are those of the rules in NOTES.md.
+The numbers are those of the rules in NOTES.md. The claims are mostly in src/controller.stet and src/ledger.stet, and the next section says where they stop. Two words are used throughout:
+- A *possible history* is one way that the cut movements may really have gone, given all that has been recorded.
+- A job is *hindered* if the journal or the output can't be written, a signal arrives, a release or a stored coin isn't confirmed by the mechanism, or a tube contradicts its range.
 
-1. Confirmed coins, doubtful coins and debt add up to the change owed, and a slip's doubt and debt are never negative (src/payout.stet, src/ledger.stet).
-2. A coin is released only after its intention has been journaled, and once for each intention. That uses up a coin of the plan for good, so a doubtful release is never repeated. A slip is redeemed or reimbursed for exactly its debt, and keeps its doubts. A reimbursement leaves no coin to be released for it. However often it's redeemed, reimbursed or cut, what its customer has had and is yet to be given is at most the change owed. No sale number gets two payouts (src/controller.stet, src/ledger.stet).
-3. The coins that a payout has yet to release are always within the tubes' lowest counts. A start releases coins worth just what was left of an interrupted payout, unless it's hindered.
-4. Exact change is found whenever the lowest counts permit it (src/change.stet). Then `pay` releases coins worth just the amount of a new sale, and `redeem` just the debt on a slip, whatever else is in doubt, unless they're hindered. Neither succeeds without doing so, except for a repeat of the latest sale (src/controller.stet, src/main.stet).
-5. The only releases, refills and readings that are recorded are those that the mechanism reported. If a tube's range held its real count, it still does after a true report, or after a movement that's left in doubt. A true report is never taken for a contradiction. If a tube is found empty, or its range is contradicted, the range starts over as just the counts that fit that finding, provided that some do and the journal can be written. `declare` makes the range just COUNT, unless the journal can't be written, and never uses the mechanism. Above the capacity, it refuses and records nothing (src/ledger.stet, src/controller.stet).
-6. A tube allows just the histories that fit what has been recorded of it. In all of them, a customer has had at least what's called confirmed, and none of what's called debt. Money is called doubtful only if the customer has had it in one of them, and not in another. No sensor has more to say when a coin is released, a slip is printed or a job that uses the mechanism ends. Neither a declaration nor any later event changes what's known of that tube's earlier doubts. What a payout had yet to take from a declared tube becomes debt (src/tube.stet, src/proofs/tube.stet, src/ledger.stet, src/payout.stet, src/controller.stet).
-7. Before a payout is closed, its number and its books are printed, on a claim slip if any of it is unconfirmed. The ledger never forgets a slip.
-8. In a period's books, what's taken equals prices plus change, and also tubes plus box plus doubtful plus waiting. Only a sale adds to it, by just its money, in the same event that promises its change. Given a new sale whose change the lowest counts permit, `sell` takes the money, releases coins worth just the change and stores coins worth just the customer's, unless it's hindered. Any other `sell` records nothing and moves no coin of its own, and is refused unless it has the latest sale's number, price and money. No period ends while a coin is waiting, and `collect` prints the books before it ends one (src/cash.stet, src/ledger.stet, src/controller.stet).
-9. A stored coin is booked where the mechanism said that it went, even if that contradicts its tube's range, provided that some count fits the answer and the journal can be written. In every history that the tubes allow, what went into the box in a period is at least `box`, and at most `box` plus `doubtful`. Money is called doubtful only if it's in the box in one of them, and not in another (src/cash.stet, src/ledger.stet).
-10. No coin is stored while change is promised. A coin is stored only after its intention has been journaled, and once for each intention. That uses up a waiting coin for good, and a start stores coins worth just those that were waiting, unless it's hindered. To a tube, a stored coin is a refill of one, so 5 and 6 cover it (src/ledger.stet, src/controller.stet).
-11. `reimburse` writes one record, and succeeds only once the journal has taken it. Given a slip's whole debt, above 0.00, it makes that confirmed and leaves the doubt as it was, whatever the last run left unfinished, unless the journal can't be written. Anything else is refused, and records nothing (src/ledger.stet, src/controller.stet, src/main.stet).
-12. A reimbursement changes no other slip's books, no tube and no period, and never uses the mechanism (src/ledger.stet, src/controller.stet).
-
-To be *hindered* is for a write to the journal or the output to fail, a signal to arrive, a release to end without a fallen coin, the mechanism to give no certain answer for a stored coin, or a sensor or a stored coin to contradict a tube's range.
+1. **The books add up.** Confirmed coins, doubtful coins and debt make the change owed. A slip's doubt and debt are never negative.
+2. **Nobody is paid twice.** Each coin is journaled before it's released, and a doubtful release is never repeated. A slip is redeemed or reimbursed for exactly its debt, and keeps its doubts. However often that happens or is cut, its customer gets no more than the change owed. No sale number gets two payouts.
+3. **A promise is kept.** The coins that a payout has yet to release are within the tubes' lowest counts. A start releases just what was left of an interrupted payout, unless it's hindered.
+4. **Nobody is turned away needlessly.** Exact change is found whenever the lowest counts permit it. `pay` then releases just the amount, and `redeem` just the slip's debt, unless they're hindered. Neither succeeds without paying, except for a repeat of the latest sale.
+5. **The ranges tell the truth.** Only what the mechanism reported is recorded as evidence. A range that held the tube's real count still does after any report or cut, and a true report is never taken for a contradiction. If a tube is found empty or contradicts its range, the range starts over as the counts that fit that finding, if any do. `declare` makes the range just COUNT and moves no coin, or refuses a COUNT above the capacity.
+6. **A claim is settled by evidence alone.** In every possible history, the customer has had all that's confirmed, and none of the debt. Money is doubtful only if the customer has had it in one possible history and not in another. No sensor has more to say when a coin is released, a slip is printed or a job that uses the mechanism ends. Once a tube is declared, its earlier doubts are never settled, and what a payout had yet to take from it becomes debt.
+7. **Nobody is left short without a slip.** A payout that ends with anything unconfirmed is kept as a claim, and no claim is ever forgotten. The step that finishes a payout prints its slip or its receipt before it closes it. That every payout ends by this step, and so gets its paper, is only tested.
+8. **Every cent taken is in the books once.** What's taken equals prices plus change, and also tubes plus box plus doubtful plus waiting. Only a sale adds to it, in the same record that promises its change. If the lowest counts permit a new sale's change, `sell` takes the money, pays just the change and stores coins worth just the customer's, unless it's hindered. Any other `sell` takes nothing, and is refused unless it repeats the latest sale. No period ends while a coin is waiting, and `collect` prints the books before it ends one.
+9. **The box's books tell the truth.** A stored coin is booked where the mechanism said that it went, if some count of the tube fits that answer. In every possible history, what went into the box in a period is at least `box`, and at most `box` plus `doubtful`. Money is doubtful only if it's in the box in one possible history and not in another.
+10. **Storing coins does no harm.** No coin is stored while change is still to be released. Each coin is journaled before it's stored, and is never stored again. A start stores coins worth just those that were waiting, unless it's hindered. A stored coin counts as a refill of one, so 5 and 6 cover it.
+11. **A reimbursement is one record,** and succeeds only once the journal has taken it. Given a slip's whole debt, above 0.00, it confirms that amount and leaves the doubt, whatever the last run left unfinished. No coin is left to be released for that slip. Anything else is refused, and records nothing. That the record is whole or absent after a power cut is only tested.
+12. **A reimbursement changes only its own slip.** It changes no other slip's books, no tube's range and no period's books, and moves no coin.
 
 ## Where the proofs stop
-- They're about one event or one job, from any ledger. That the next run finds the same ledger, by replaying the journal and its checkpoints, is only tested.
-- They begin once the command line has been read and the journal is open, and end at the figures that are handed to src/report.stet. Apart from a slip's heading, the wording is only tested. So are `init`, `cash`, the line that `reimburse` prints, and the passing of their arguments to `quote`, `refill` and `declare`. A sale's MONEY is proved to keep its total, and sorting it into coins and notes is only tested.
-- They assume that the mechanism's answers are true, and that each change by hand is declared, with the right count, before the machine next starts. Otherwise, until the machine notices, coins that are taken or added by hand can make a range false, and settle a claim or the cash books wrongly.
-- They count a reimbursement as money that the customer has had, so they assume that the clerk hands it over, once.
-- They assume that the disk keeps what it has synced. A journal that loses its end can repeat a coin.
-- They don't rule out a panic. Arithmetic and indexes that aren't proved safe are checked at run time, and so are the rules of a ledger that's read from disk.
+These parts of the rules are only tested:
+- **Going from one run to the next.** The proofs are about one job at a time. They don't show that the next run reads the same books back from the journal, or that runs take turns.
+- **The command line and the exit code.** That includes handing a command its arguments, sorting MONEY into coins and notes, and exiting with 0 only when the job has succeeded.
+- **What's printed.** The books are proved, but not that `claims`, `status`, `cash` or `reimburse` shows the right ones, or how any figure is written out.
+- **Setting a machine up** with `init`.
+
+The proofs assume that:
+- The mechanism's answers are true, and each change by hand is declared, with the right count, before the machine next starts. Otherwise a range can be false, and a claim or the cash books can be settled wrongly.
+- The clerk hands over money just once for each reimbursement that's recorded, and for nothing else. After a `reimburse` that stops, the clerk can't always tell whether it was recorded (see REVIEWS.md).
+- The disk keeps what it has synced. A journal that loses its end can repeat a coin, or forget a reimbursement.
+
+Any job fails if it can't write its record to the journal. The proofs don't rule out a panic either. Arithmetic and indexes that aren't proved safe are checked at run time, and so are the books that are read from disk.
 
 ## What's only tested
 - The whole program refuses, pays, sells, and prints ranges, claims, slips and cash books just as a model that lists every possible history does, through drawn jobs, declarations, reimbursements and cuts (src/model.tests).
