@@ -57,3 +57,48 @@ The owner has already accepted these, and they're as NOTES.md says:
 - A coin that's taken out undeclared can confirm a coin that never fell.
 - A declaration, or two customers' doubts in one tube, can leave a claim open for good.
 - A sale number that's too high rules out the lower ones.
+
+## 2027-01-09, at 9c6ac4b
+I looked where the review above didn't, and found two more bugs. Neither is in the books, the ranges or the choice of coins. The program hasn't changed, so the findings above still stand.
+
+### What I tried, on the built program
+- About 5,900 runs with a system call on the files or the output made to fail, once or from then on, or met by SIGKILL or SIGTERM. They covered nine commands, and five of them inside a checkpoint. No coin was repeated, and no figure was false. Over half were repeated on a release build, with the same result.
+- 1,200 drawn histories of up to 50 steps, which mix undeclared changes to the tubes with sales, cuts, redemptions and reimbursements. None panicked or stopped more runs than it had changes, and where a sensor reported each change, every claim stayed true. Three met bug 1.
+- Blocks of the journal made unreadable, zeroed, overwritten or cut out. Only damage at its very end gave other figures, which is the accepted gap.
+- Standard output, standard error or both blocked, as a pipe, a socket and a paused terminal. Also `nohup`, other signals, and SIGTERM during a movement of 24 s.
+- Going back to three earlier builds after a reimbursement. None paid the slip again or harmed the journal.
+- Odd folder names, a linked ./machine, other people's files named like the journal, and odd ways to write MONEY and `--sale`.
+
+### Bugs
+**1. After an undeclared change, a customer gets neither the change nor a slip.**
+
+    payout init --coins 6
+    payout pay 2 --cut-before 1
+    sed -i 's/"counts":\[6,/"counts":[5,/' machine/tubes.json  # someone takes one coin out
+    payout start
+
+- Right: the 2.00 or a slip. README.md says of an undeclared change that "Every customer still gets the change or a slip", and rule 7 says the same.
+- Seen: `payout 1: 2.00 paid in full` and exit 0, with nothing in the tray. `claims` is empty, and `redeem 1` and `reimburse 1 2` say `there's no claim 1`. No fault is reported, even by `refill 2`.
+- The owner has accepted that such a change can settle a claim wrongly, but here there's no claim, and the customer's only paper says that all was paid. The machine can't tell this from a coin that fell, so the owner may prefer to change the promise.
+
+**2. If standard error is blocked at a simulated cut, no ordinary signal ends the run, and it keeps its turn.**
+
+    payout init --coins 20
+    mkfifo pipe; exec 3<> pipe
+    dd if=/dev/zero of=pipe bs=1 oflag=nonblock  # fills the pipe
+    payout pay 2 --cut-before 1 >&3 2>&3 &
+    sleep 1; kill -TERM $!; kill -INT $!; kill -HUP $!
+    timeout 60 payout claims
+
+- Right: the run ends, and `claims` answers. NOTES.md says of a run whose output is blocked that "A signal ends it within a few seconds". Without the cut, it does end, in about 5 s.
+- Seen: the run was still there after 60 s, and `claims` was still waiting. It took `kill -9`, after which the books were right. A paused terminal or a full socket does the same.
+
+### More gaps, for the owner to decide
+I reproduced each of these.
+
+1. **A slip doesn't say which machine printed it, or when.** After `pay 2 --cut-after 1` on one machine and `pay 2 --cut-before 1` on another, the two slips are the same to the byte. The first customer has had the coin, yet no check of the paper can stop that slip from collecting the second's debt.
+2. **A sale that took the money can be answered with a refusal.** After `sell 3 5 --sale 1 --cut-after 1` and `sell 1 1 --sale 2`, repeating sale 1 exits with 1 and `a new sale needs a number above 2`. A sale that took nothing gets the same answer, so a caller may give back a note that's in the box, and whose change has fallen.
+3. **Waiting runs aren't served in order.** Behind a slow payout, sale 3 overtook sale 2, which had come 1.5 s earlier, in 8 tries of 10. Sale 2 was then refused.
+4. **A machine that can't release any coin goes on taking money.** With every save of tubes.json failing, `pay 3.70` and three of `quote 1` put all 3.70 in doubt. The fourth said `can pay 1.00`, and `sell 3 5` then took the note and dropped nothing.
+5. **A reimbursed slip can be printed for a stranger.** If a redemption is cut and the office pays the rest, the next customer's `sell` prints that slip again, with its number. Its doubt may yet become debt, which either paper can collect.
+6. **If tubes.json is missing, the office can't pay,** though the journal is whole. `claims` and `reimburse` say `the machine hasn't been set up: run init`, and `init` refuses.
