@@ -4,7 +4,7 @@ import system { FakeDisk, FakeLog }
 import tasks
 import server/scenarios {
   check_all_or_nothing, check_concurrent, main_host, power_loss, read_file_bytes, remove_file,
-  run_command, write_file,
+  run_command, start_command, wait, write_file,
 }
 import server/wal
 import ./coins { Coin, Money, euros }
@@ -206,6 +206,70 @@ test "whatever fails in a redemption, the office and the tray give just the chan
     for coin in ["2", "0.50"] { _ = must("refill {coin}") }
     from_office += visit_the_office()
     expect tray() + from_office == 250
+  })
+}
+
+// A customer's visit to a clerk who follows README.md.
+data Visit { cents: Int }
+
+// The clerk reads the debt on claim 1.
+fn Visit.new() -> Visit {
+  Visit { cents: saved_ledger().claim_account(1)?.debt else panic("there's a slip") }
+}
+
+fn Visit.command(self) -> Text { "reimburse 1 {euros(@cents)}" }
+
+// Repeats a command that has stopped, and returns what the clerk then hands over.
+fn Visit.repeat(self) -> Int {
+  result = run_command(@command())
+  expect result.exit_code is 0 | 1
+  is_refused_as_paid =
+    result.stderr.contains("nothing is due") or result.stderr.contains("in doubt")
+  if result.exit_code == 0 or is_refused_as_paid { @cents } else { 0 }
+}
+
+test "a clerk whose command is killed behind a redemption pays nothing" with scenarios {
+  with_machine(() => {
+    leave_a_debt()
+    visit = Visit()
+    redemption = start_command("--move-time 3s redeem 1")
+    wait(500ms)
+    waiting = start_command(visit.command())
+    wait(500ms)
+    waiting.signal(:kill)
+    expect (waiting.wait_for_exit(1m), redemption.wait_for_exit(1m)) == (137, 0)
+    expect (tray(), visit.repeat()) == (250, 0)
+  })
+}
+
+// Leaves claim 1 with a debt of 2.00, and a doubt of 2.00 that a refill makes debt. The evidence
+// comes from a second customer, who has 2.00 from the tray.
+fn leave_a_debt_and_a_doubt() {
+  for command in ["pay 4", "start"] {
+    expect run_command("--cut-before 1 {command}").exit_code == 4
+  }
+
+  _ = must("pay 2")
+  expect saved_ledger().claim_account(1)
+    == Account { owed: 400, confirmed: 0, doubtful: 200, debt: 200 }
+}
+
+// Counts the tube, which settles claim 1. Whatever is then confirmed, and didn't fall into the
+// tray, is what the books record as reimbursed.
+fn recorded_as_reimbursed() -> Int {
+  _ = must("refill 2")
+  books = saved_ledger().claim_account(1) else panic("there's a slip")
+  expect books.doubtful == 0 and books.debt >= 0
+  books.confirmed - (tray() - 200)
+}
+
+test "a clerk's repeat isn't recorded again, though a doubt has become debt" with scenarios {
+  with_machine(() => {
+    leave_a_debt_and_a_doubt()
+    visit = Visit()
+    _ = must(visit.command())  // It's killed before the clerk sees this.
+    _ = must("refill 2")
+    expect (visit.repeat(), recorded_as_reimbursed()) == (200, 200)
   })
 }
 
