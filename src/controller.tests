@@ -273,6 +273,59 @@ test "a clerk's repeat isn't recorded again, though a doubt has become debt" wit
   })
 }
 
+// Does something at the machine, which may be refused or cut.
+fn use_the_machine(command: Str) { expect run_command(command).exit_code is 0 | 1 | 4 }
+
+test "whatever stops a clerk's command, and whatever follows, the clerk pays what's recorded"
+    with scenarios {
+  set_time_limit(300s)
+  meanwhile = each("claims", "refill 2", "redeem 1", "--cut-after 1 redeem 1")
+  with_machine(() => {
+    leave_a_debt_and_a_doubt()
+    visit = Visit()
+    first = simulate(() => run_command(visit.command()))
+    use_the_machine(meanwhile)
+    paid = if first.exit_code == 0 { visit.cents } else { visit.repeat() }
+    power_loss()
+    expect recorded_as_reimbursed() == paid
+  })
+}
+
+type Counter = Int where 0 <= it <= 1
+
+// A clerk's command is stopped before it has done anything, or once it has done everything.
+type OfficeStep =
+  | stop(Counter, has_run: Bool)
+  | repeat(Counter)
+  | redeem(Cut?)
+  | count_the_tube
+  | lose_power
+
+test "through any stops, repeats and redemptions, the clerks pay just what's recorded" (
+  steps: [OfficeStep; 8],
+) with scenarios {
+  set_time_limit(300s)
+  with_machine(() => {
+    leave_a_debt_and_a_doubt()
+    var visits: [Visit?; 2] = [none, none], paid = 0
+    for step in steps[..] + [:repeat(0), :repeat(1)] {
+      match step {
+        :stop(counter, has_run) => {
+          visit = visits[counter] else Visit()
+          if has_run { _ = run_command(visit.command()) }
+          visits[counter] = visit
+        }
+        :repeat(counter) => paid += visits[counter].take()?.repeat() else 0
+        :redeem(cut) => use_the_machine("{cut_option(cut)} redeem 1")
+        :count_the_tube => _ = must("refill 2")
+        :lose_power => power_loss()
+      }
+    }
+
+    expect recorded_as_reimbursed() == paid and paid + tray() - 200 <= 400
+  })
+}
+
 // Checks a period that has had all the machine's sales, and no refill. What isn't in the tubes or
 // the tray is then in the box.
 fn expect_true_takings(sales: Int, prices: Int, taken: Int) {
