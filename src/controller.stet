@@ -55,7 +55,7 @@ pub spec fn is_from_mechanism(event: Event) -> Bool {
     :released => last Mechanism.release returned :fell
     :disturbed(coin, :empty) =>
       last Mechanism.release(asked) returned answer and asked == coin and answer is :empty
-    :missed | :disturbed(_, :declared(_)) | :reimbursed(_, _) => false
+    :missed | :disturbed(_, :declared(_)) | :reimbursed(_, _) | :vouchered(_, _, _) => false
     :refilled(added, is_full) | :disturbed(_, :refilled(added, is_full)) =>
       last Mechanism.load returned answer and answer == :loaded(added, is_full)
     :sensed(coin, is_low) | :disturbed(coin, :sensed(is_low)) =>

@@ -54,6 +54,10 @@ const eventful_day: List<Event> = [
   :disturbed(:one_euro, :declared(7)),
   :closed,
   :reimbursed(22, 100),
+  :promised(one_euro, none),
+  :disturbed(:one_euro, :declared(7)),
+  :closed,
+  :vouchered(23, 100, 7),
   :sold(Coins {}, 42, Purchase { price: 700, money: Money.of([5, 1, 1]) }),
   :closed,
   :storing(:one_euro),

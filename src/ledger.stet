@@ -23,9 +23,14 @@ pub type Event =
   | storing(Coin)  // A customer's coin is on its way. From here on, it's a refill of one coin.
   | collected  // The period's books have been printed, and the next period begins.
   | reimbursed(number: Size, cents: Size)  // The ticket office pays a slip's whole debt.
+  | vouchered(number: Size, cents: Size, voucher: Size)  // The same, with the till's voucher.
 
 // The caller's own number for a payout, by which it can safely ask again after a power cut.
 pub data Sale { number: Size, cents: Size, payout: Size, purchase: Purchase? = none }
+
+// The till's number for a reimbursement, by which a clerk can safely ask again. On another slip,
+// the same number is another voucher.
+pub data Voucher { slip: Int, number: Size }
 
 pub data Refill { coin: Coin, offered: Count }
 
@@ -41,6 +46,7 @@ pub type Ledger {
   pub readonly last_sale: Sale? = none,
   pub readonly period: Period = Period(),
   pub readonly past_periods: List<Period> = [],
+  pub readonly vouchers: Map<Voucher, Size> = Map(),  // The cents that each was recorded for.
 }
   claim every number, payout in @claims { payout.number == number }
   claim every _, payout in @claims { payout.falling is none }
@@ -219,7 +225,7 @@ spec fn Ledger.is_true_report(self, event: Event, coin: Coin, was: Int, now: Int
 
 // Whether the event has the ticket office pay the slip that's being redeemed.
 spec fn Ledger.is_paid_instead(self, event: Event) -> Bool {
-  event is :reimbursed(number, _) and @current?.number == number
+  event is :reimbursed(number, _) | :vouchered(number, _, _) and @current?.number == number
 }
 
 // A tube's story after the event, if that leaves it with `now` coins.
@@ -326,13 +332,19 @@ pub fn Ledger.apply(edit self, event: Event) {
     @claims.get(before.number) == before
   }
 
-  // A slip is reimbursed for just its debt, whatever the machine was doing.
+  // A slip is reimbursed for just its debt, whatever the machine was doing, and once for a voucher.
   claim if event is :reimbursed(number, cents) {
     succeeds == ((old self).claim_account(number)?.debt == cents)
   }
 
+  claim if event is :vouchered(slip, cents, number) {
+    succeeds
+      == ((old self).claim_account(slip)?.debt == cents
+        and not (old @vouchers).has(Voucher { slip, number }))
+  }
+
   // That becomes confirmed. The slip keeps its doubts, and no coin is left to be released for it.
-  claim if succeeds and event is :reimbursed(number, cents) {
+  claim if succeeds and event is :reimbursed(number, cents) | :vouchered(number, cents, _) {
     (old self).claim_account(number) is some(books)
       and @claim_account(number) == Account { ..books, confirmed: books.confirmed + cents, debt: 0 }
       and if (old self).is_paid_instead(event) {
@@ -342,8 +354,19 @@ pub fn Ledger.apply(edit self, event: Event) {
       }
   }
 
-  // Nothing changes but that slip, and a movement that was under way still is.
-  claim if event is :reimbursed(number, _) {
+  // A voucher is remembered from its own reimbursement on, for good. Nothing else uses one up.
+  claim every voucher: Voucher {
+    if succeeds
+        and event is :vouchered(slip, cents, number)
+        and voucher == Voucher { slip, number } {
+      @vouchers.get(voucher) == cents
+    } else {
+      @vouchers.get(voucher) == (old @vouchers).get(voucher)
+    }
+  }
+
+  // A reimbursement changes only its slip, and a movement that was under way still is.
+  claim if event is :reimbursed(number, _) | :vouchered(number, _, _) {
     identical(@tubes, old @tubes)
       and @period == old @period
       and @refill == old @refill
@@ -359,7 +382,9 @@ pub fn Ledger.apply(edit self, event: Event) {
   claim every number, payout in old @claims {
     @claims.get(number) == payout
       or (event is :closed and (old @current)?.number == number and @claims.has(number))
-      or (event is :reimbursed(paid, _) and paid == number and @claims.has(number))
+      or (event is :reimbursed(paid, _) | :vouchered(paid, _, _)
+        and paid == number
+        and @claims.has(number))
   }
 
   claim if succeeds and event is :closed and old @current is some(payout) {
@@ -437,7 +462,7 @@ pub fn Ledger.apply(edit self, event: Event) {
 
   // A coin goes in the books of the payout that it was released for, as what the report calls it.
   claim if succeeds
-      and event is not :disturbed(_, _) | :reimbursed(_, _)
+      and event is not :disturbed(_, _) | :reimbursed(_, _) | :vouchered(_, _, _)
       and old @current is some(before)
       and @current is some(after) {
     cents = before.falling?.cents else 0
@@ -453,7 +478,10 @@ pub fn Ledger.apply(edit self, event: Event) {
       }
   }
 
-  claim if event is :reimbursed(_, _) { @current?.doubts == (old @current)?.doubts }
+  claim if event is :reimbursed(_, _) | :vouchered(_, _, _) {
+    @current?.doubts == (old @current)?.doubts
+  }
+
   claim if event is :sensed(_, _) | :refilled(_, _) { @current == old @current }
 
   // Any finding that some count fits can be recorded, so it doesn't stop the machine for good.
@@ -514,7 +542,7 @@ pub fn Ledger.apply(edit self, event: Event) {
   }
 
   // The ledger knows which movement is under way, from its intention until its report.
-  claim if succeeds and event is not :reimbursed(_, _) {
+  claim if succeeds and event is not :reimbursed(_, _) | :vouchered(_, _, _) {
     @current?.falling == (if event is :releasing(coin) { coin } else { none })
       and @refill == match event {
         :refilling(refill) => some(refill)
@@ -588,9 +616,10 @@ pub fn Ledger.apply(edit self, event: Event) {
       is_boxed = period.storing == coin and now == was
       @period.lost(coin, (old self).story_after(event, coin, story, now))
           == period.lost(coin, story) + (if is_boxed and event is :interrupted { 1 } else { 0 })
-        and if period.storing == coin and event is not :interrupted | :reimbursed(_, _) {
-          @period.boxed == period.boxed + (if is_boxed { coin.cents } else { 0 })
-        }
+        and if period.storing == coin
+            and event is not :interrupted | :reimbursed(_, _) | :vouchered(_, _, _) {
+              @period.boxed == period.boxed + (if is_boxed { coin.cents } else { 0 })
+            }
     }
   } by {
     if (old self).tube(coin).allows(story) {
@@ -683,8 +712,14 @@ pub fn Ledger.apply(edit self, event: Event) {
       if not @is_idle() or @period.waiting.size() > 0 { fail OutOfTurn {} }
       @past_periods.push(replace(edit @period, Period()))
     }
-    :reimbursed(number, cents) => {
+    :reimbursed(number, cents) | :vouchered(number, cents, _) => {
       if @claim_account(number)?.debt != cents { fail OutOfTurn {} }
+      if event is :vouchered(_, _, given) {
+        voucher = Voucher { slip: number, number: given }
+        if @vouchers.has(voucher) { fail OutOfTurn {} }
+        @vouchers[voucher] = cents
+      }
+
       if edit @current is some(payout) and payout.number == number {
         payout.reimburse(@tubes)
       } else {
@@ -699,7 +734,9 @@ pub fn Ledger.apply(edit self, event: Event) {
   }
 
   prove @current?.is_backed_by(@tubes) else true by {
-    if event is not :reimbursed(_, _) and old @current is some(before) and @current is some(after) {
+    if event is not :reimbursed(_, _) | :vouchered(_, _, _)
+        and old @current is some(before)
+        and @current is some(after) {
       prove before.is_known_to(old @tubes)
       prove after.is_known_to(@tubes)
       prove every i in 0..tube_count { before.doubts[i].is_prefix_of(after.doubts[i]) }

@@ -92,6 +92,26 @@ test "only a slip's whole debt is reimbursed, and only once" {
   expect after([three_euros, :reimbursed(1, 300)]) fails OutOfTurn {}
 }
 
+test "a voucher is good once on its slip, and is a new one on another" {
+  events = doubt_and_debt + [
+    :vouchered(1, 100, 7),
+    :refilling(Refill { coin: :two_euros, offered: 9 }),
+    :refilled(7, true),
+    :promised(Coins { counts: [1, 0, 0, 0, 0, 0] }, none),
+    :disturbed(:two_euros, :declared(0)),
+    :closed,
+  ]
+  expect after(events + [:vouchered(1, 200, 7)]) fails OutOfTurn {}
+
+  ledger = after(events + [:vouchered(2, 200, 7), :vouchered(1, 200, 6)])
+  expect ledger.claim_accounts().all((_, books) => books.is_paid())
+  expect ledger.vouchers == Map.of_pairs([
+    (Voucher { slip: 1, number: 7 }, 100),
+    (Voucher { slip: 2, number: 7 }, 200),
+    (Voucher { slip: 1, number: 6 }, 200),
+  ])
+}
+
 test "a reimbursement takes the place of the coins that a redemption has yet to release" {
   events = doubt_and_debt + [
     :redeemed(1, Coins { counts: [0, 0, 2, 0, 0, 0] }),
