@@ -1,7 +1,7 @@
 # Notes
 
 ## Open questions about the spec
-- What should a clerk do if `reimburse` is killed or exits with 3? It may have been recorded, and a repeat is then refused, so paying only after an exit of 0 would leave the customer short. README.md has the clerk repeat it before the machine next starts, and pay if there's then no debt. If the machine has started in between, the books may not show whether the office or the machine paid. A number like `--sale` would settle that.
+None.
 
 ## Rules that must always hold
 1. **The books add up.** Confirmed coins, doubtful coins and the remaining debt always add up to the change owed.
@@ -16,6 +16,8 @@
 10. **Storing coins does no harm.** It never breaks a promise of change, or settles a claim wrongly.
 11. **A reimbursement is recorded whole or not at all,** and once it has exited with 0, no power cut loses it.
 12. **A reimbursement changes only its own slip.** It changes no tube's range and no period's cash books.
+13. **A voucher is recorded at most once,** however often its command is stopped or repeated. That command exits with 0 only if its slip, amount and voucher are on disk.
+14. **A clerk who follows README.md pays just what the books record as reimbursed,** whatever the machine does between attempts.
 
 ## Other rules
 The owner has decided these:

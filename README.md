@@ -35,7 +35,7 @@ Build it with `stet build -o tmp/payout`, and put that on your PATH. Then cut th
 | `collect` | Prints the current period's cash books, and begins the next period |
 | `start` | Reads the sensors, finishes an interrupted payout and stores any waiting coins. The six above do this first |
 | `declare COIN COUNT` | Says that a tube was changed by hand, and now holds COUNT coins. It moves no coin, reads no sensor and finishes no payout |
-| `reimburse SLIP AMOUNT` | Records that the ticket office pays the slip's whole debt. Like `declare`, it doesn't start the machine |
+| `reimburse SLIP AMOUNT` | Records that the ticket office pays the slip's whole debt. With `--voucher N`, it's safe to run again. Like `declare`, it doesn't start the machine |
 | `status`, `claims` | Print the ranges and the claims, and move no coin |
 | `cash [PERIOD]` | Prints a period's cash books, by default the current one's, and moves no coin |
 | `peek` | Prints what's really in the tubes and the tray, which the controller can't see |
@@ -77,19 +77,24 @@ Coins that are still in doubt in a declared tube stay in doubt for good, on slip
 
 ## Paying a slip at the ticket office
 1. Check the customer's paper slip, and read its debt in `claims`. The figure on the paper may be out of date.
-2. Run `reimburse SLIP AMOUNT`, with that whole debt. It works even if the machine is out of order or short of coins.
-3. Once it exits with 0, hand over the money from the till. If the line that it prints says `open`, give the slip back, since its doubt may yet become debt.
+2. Run `reimburse SLIP AMOUNT --voucher N`, with that whole debt. **Always give a fresh voucher number** from the till. It works even if the machine is out of order or short of coins.
+3. If the command is killed, loses power or exits with 3, it may still have been recorded. **Repeat it unchanged,** until it exits with 0 or is refused with 1. It doesn't matter what the machine does meanwhile.
+4. **Pay once for each voucher, and only after an exit of 0.** Pay AMOUNT, whatever debt the slip's line now shows. If that line has any doubt or debt, give the slip back.
+5. **Never pay on a refusal,** even of a repeat. Read `claims` again, since the machine or another counter may have paid.
 
 For example:
 
     $ payout claims
     claim 1 is open: owed 3.00 = confirmed 0.00 + doubtful 1.00 + debt 2.00
-    $ payout reimburse 1 2.00
+    $ payout reimburse 1 2.00 --voucher 7
+    claim 1 is open: owed 3.00 = confirmed 2.00 + doubtful 1.00 + debt 0.00
+    $ payout reimburse 1 2.00 --voucher 7
+    voucher 7 was already recorded
     claim 1 is open: owed 3.00 = confirmed 2.00 + doubtful 1.00 + debt 0.00
 
-It refuses with 1, and changes nothing, if there's no such slip, the slip has no debt, or AMOUNT isn't the debt. Pay nothing then, and read `claims` again. The money is the office's own, so the cash books don't show it. If a cut has left the slip's redemption unfinished, the coins that were still to come are never released.
+A voucher is remembered with its slip for good, and the same SLIP, AMOUNT and N again records nothing. Voucher numbers needn't rise, and on another slip the same number is a new one. Without `--voucher`, nothing can show whether a stopped command was recorded.
 
-**If it's killed, loses power or exits with 3, it may still have been recorded.** Run the same command again, before the machine next starts. If that exits with 0, or is refused because nothing is due or the claim is still in doubt, the reimbursement is on disk, so hand over the money, once. Don't go by `claims` alone, which can show a record that hasn't been synced.
+It refuses with 1, and changes nothing, if the slip has that voucher for another amount. Otherwise a voucher that's new is refused, and isn't used up, if there's no such slip, the slip has no debt, or AMOUNT isn't the debt. The money is the office's own, so the cash books don't show it. If a cut has left the slip's redemption unfinished, the coins that were still to come are never released.
 
 ## What's proved
 The numbers are those of the rules in NOTES.md. The claims are mostly in src/controller.stet and src/ledger.stet, and the next section says where they stop. Two words are used throughout:
@@ -118,7 +123,7 @@ These parts of the rules are only tested:
 
 The proofs assume that:
 - The mechanism's answers are true, and each change by hand is declared, with the right count, before the machine next starts. Otherwise a range can be false, and a claim or the cash books can be settled wrongly.
-- The clerk hands over money just once for each reimbursement that's recorded, and for nothing else. After a `reimburse` that stops, the clerk can't always tell whether it was recorded (see REVIEWS.md).
+- The clerk follows the steps above, and so hands over money just once for each voucher that's recorded, and for nothing else.
 - The disk keeps what it has synced. A journal that loses its end can repeat a coin, or forget a reimbursement.
 
 Any job fails if it can't write its record to the journal. The proofs don't rule out a panic either. Arithmetic and indexes that aren't proved safe are checked at run time, and so are the books that are read from disk.

@@ -6,7 +6,7 @@ import ./cash { Purchase }
 import ./change
 import ./coins { Coin, Coins, Count, euros }
 import ./journal { Journal }
-import ./ledger { Event, Ledger, Refill }
+import ./ledger { Event, Ledger, Refill, Voucher }
 import ./mechanism { Mechanism }
 import ./payout { Account }
 import ./report
@@ -21,6 +21,7 @@ pub type Refusal =
   | claim_is_open(Int)
   | nothing_due(Int)
   | not_the_debt(number: Int, debt: Int)
+  | other_amount(Voucher, cents: Int)
   | old_sale(last: Int)
   | over_capacity(capacity: Count)
   | no_period(Int)
@@ -34,6 +35,8 @@ pub Refusal is Shown {
       :claim_is_open(number) => "claim {number} is still in doubt"
       :nothing_due(number) => "nothing is due on claim {number}"
       :not_the_debt(number, debt) => "the debt on claim {number} is {euros(debt)}"
+      :other_amount(voucher, cents) =>
+        "voucher {voucher.number} on claim {voucher.slip} is for {euros(cents)}"
       :old_sale(last) => "a new sale needs a number above {last}"
       :over_capacity(capacity) => "a tube can't hold more than {capacity}"
       :no_period(number) => "period {number} hasn't begun"
@@ -579,44 +582,70 @@ pub fn declare(edit journal: Journal, coin: Coin, count: Int) {
   journal.record(:disturbed(coin, :declared(count)))
 }
 
-// Records that the ticket office pays the debt on a slip. Whatever the last run left unfinished is
-// left for the next start.
-pub fn reimburse(edit journal: Journal, number: Int, cents: Size) {
+pub type Reimbursed = recorded | repeated
+
+// Records that the ticket office pays the debt on a slip, unless its voucher has been recorded
+// already. Whatever the last run left unfinished is left for the next start.
+pub fn reimburse(edit journal: Journal, slip: Int, cents: Size, voucher: Size?) -> Reimbursed {
   claim never uses Mechanism
 
-  // It's one record, and the caller is told that it's done only once that's on disk.
+  // It's one record, and the caller is told that it's recorded only once that's on disk.
   claim before Journal.record(_, event) {
-    event is :reimbursed(slip, paid) and slip == number and paid == cents
+    match event {
+      :reimbursed(number, paid) => number == slip and paid == cents and voucher is none
+      :vouchered(number, paid, given) => number == slip and paid == cents and voucher == given
+      else => false
+    }
   }
 
   claim Journal.record.calls.size <= 1
-  claim if succeeds { wal.BlockingLog.append returned _ }
+  claim if succeeds and result is :recorded { wal.BlockingLog.append returned _ }
 
-  // The whole of a slip's debt is accepted, whatever the last run left unfinished. Nothing else is.
+  // A clerk who's told to pay has this slip, amount and voucher in the books.
+  claim if succeeds and voucher is some(number) {
+    journal.ledger.vouchers.get(Voucher { slip, number }) == cents
+  }
+
+  // A voucher that's in the books is never recorded again, and is good for just its own amount.
+  // Otherwise the whole of a slip's debt is accepted, whatever the last run left unfinished, and
+  // nothing else is.
   spec was = old journal.ledger
-  claim if was.claim_account(number)?.debt == cents and cents > 0 {
-    succeeds or wal.BlockingLog.append failed _
+  claim if voucher is some(number) and was.vouchers.get(Voucher { slip, number }) is some(earlier) {
+    Journal.record never called
+      and identical(journal.ledger, was)
+      and if earlier == cents { succeeds and result is :repeated } else { fails Refusal }
+  } else if was.claim_account(slip)?.debt == cents and cents > 0 {
+    if succeeds { result is :recorded } else { wal.BlockingLog.append failed _ }
   } else {
     fails Refusal and Journal.record never called
   }
 
-  claim if succeeds {
-    was.claim_account(number) is some(books)
-      and journal.ledger.claim_account(number)
+  claim if succeeds and result is :recorded {
+    was.claim_account(slip) is some(books)
+      and journal.ledger.claim_account(slip)
         == Account { ..books, confirmed: books.confirmed + cents, debt: 0 }
   }
 
   // It changes no other slip's books, no tube and no period's books.
   claim every other: Int {
-    other == number or journal.ledger.claim_account(other) == was.claim_account(other)
+    other == slip or journal.ledger.claim_account(other) == was.claim_account(other)
   }
 
   claim identical(journal.ledger.tubes, was.tubes)
   claim journal.ledger.period == was.period and journal.ledger.past_periods == was.past_periods
 
-  debt = debt_on(journal.ledger, number)
-  if cents != debt { fail Refusal.not_the_debt(number, debt) }
-  journal.record(:reimbursed(number, cents))
+  if voucher is some(number)
+      and journal.ledger.vouchers.get(Voucher { slip, number }) is some(earlier) {
+    if cents != earlier { fail Refusal.other_amount(Voucher { slip, number }, earlier) }
+    return :repeated
+  }
+
+  debt = debt_on(journal.ledger, slip)
+  if cents != debt { fail Refusal.not_the_debt(slip, debt) }
+  journal.record(
+    if voucher is some(number) { :vouchered(slip, cents, number) } else { :reimbursed(slip, cents) }
+  )
+  :recorded
 }
 
 fn read_sensor(edit journal: Journal, coin: Coin) {

@@ -162,7 +162,7 @@ test "whatever fails in a reimbursement, it's recorded whole or not at all" with
   })
 }
 
-// Follows the clerk's steps in README.md, with any fault in the first run, and then cuts the power.
+// Reimburses with no voucher, and again if a fault stops the first run. Then cuts the power.
 fn reimburse_through_faults(slip: Int, amount: Str) {
   command = "reimburse {slip} {amount}"
   if simulate(() => run_command(command)).exit_code != 0 {
@@ -210,22 +210,20 @@ test "whatever fails in a redemption, the office and the tray give just the chan
 }
 
 // A customer's visit to a clerk who follows README.md.
-data Visit { cents: Int }
+data Visit { cents: Int, voucher: Int }
 
-// The clerk reads the debt on claim 1.
-fn Visit.new() -> Visit {
-  Visit { cents: saved_ledger().claim_account(1)?.debt else panic("there's a slip") }
+// The clerk reads the debt on claim 1, and takes a fresh voucher.
+fn Visit.new(voucher: Int = 7) -> Visit {
+  Visit { cents: saved_ledger().claim_account(1)?.debt else panic("there's a slip"), voucher }
 }
 
-fn Visit.command(self) -> Text { "reimburse 1 {euros(@cents)}" }
+fn Visit.command(self) -> Text { "reimburse 1 {euros(@cents)} --voucher {@voucher}" }
 
 // Repeats a command that has stopped, and returns what the clerk then hands over.
 fn Visit.repeat(self) -> Int {
   result = run_command(@command())
   expect result.exit_code is 0 | 1
-  is_refused_as_paid =
-    result.stderr.contains("nothing is due") or result.stderr.contains("in doubt")
-  if result.exit_code == 0 or is_refused_as_paid { @cents } else { 0 }
+  if result.exit_code == 0 { @cents } else { 0 }
 }
 
 test "a clerk whose command is killed behind a redemption pays nothing" with scenarios {
@@ -308,10 +306,10 @@ test "through any stops, repeats and redemptions, the clerks pay just what's rec
   with_machine(() => {
     leave_a_debt_and_a_doubt()
     var visits: [Visit?; 2] = [none, none], paid = 0
-    for step in steps[..] + [:repeat(0), :repeat(1)] {
+    for number, step in steps[..] + [:repeat(0), :repeat(1)] {
       match step {
         :stop(counter, has_run) => {
-          visit = visits[counter] else Visit()
+          visit = visits[counter] else Visit(number)
           if has_run { _ = run_command(visit.command()) }
           visits[counter] = visit
         }

@@ -64,16 +64,21 @@ type Command =
   | refill(coin: FaceValue, count: Count?)  // load a tube with this many coins, or until it's full
   | declare(coin: FaceValue, count: Tally)  // say what a tube holds after it was changed by hand
   | redeem(slip: Size)  // pay what's certainly due on a slip
-  | reimburse(slip: Tally, amount: Amount)  // record that the ticket office pays a slip's debt
-  | collect  // print the cash books, and begin the next period
+  // record that the ticket office pays a slip's debt
+  | reimburse(slip: Tally, amount: Amount, Till)
+  | collect               // print the cash books, and begin the next period
   | cash(period: Tally?)  // print the cash books of a period, or else of the current one
-  | start  // only finish what the last run left unfinished
-  | claims  // list the claim slips
-  | status  // print what the controller knows of each tube
-  | peek  // print what's really in the simulated tubes
+  | start                 // only finish what the last run left unfinished
+  | claims                // list the claim slips
+  | status                // print what the controller knows of each tube
+  | peek                  // print what's really in the simulated tubes
 
 data Payment {
   sale: Size?,  // a rising number for the sale, which makes it safe to repeat the command
+}
+
+data Till {
+  voucher: Size?,  // the till's voucher number, which makes it safe to repeat the command
 }
 
 data Setup {
@@ -86,6 +91,7 @@ data Setup {
 
 Options is cli.Cli { machine as "-m --machine FOLDER", command as "COMMAND" }
 Payment is cli.Cli
+Till is cli.Cli
 Setup is cli.Cli
 
 const refusal_exit_code: u8 = 1
@@ -133,16 +139,22 @@ fn declare(folder: Path, coin: Coin, count: Tally) -> Text {
   report.declaration(journal.ledger, coin)
 }
 
-fn reimburse(folder: Path, slip: Tally, amount: Amount) -> Text {
-  claim before controller.reimburse(_, number, cents) { number == slip and cents == amount.units }
+fn reimburse(folder: Path, slip: Tally, amount: Amount, voucher: Size?) -> Text {
+  claim before controller.reimburse(_, number, cents, given) {
+    number == slip and cents == amount.units and given == voucher
+  }
+
   claim if succeeds { controller.reimburse returned _ }
 
   var journal = journal.open(folder)
-  controller.reimburse(edit journal, slip, amount.units)
-  report.claim_line(
-    slip,
-    journal.ledger.claim_account(slip) else panic("a slip is never forgotten"),
-  )
+  outcome = controller.reimburse(edit journal, slip, amount.units, voucher)
+  books = journal.ledger.claim_account(slip) else panic("a slip is never forgotten")
+  line = report.claim_line(slip, books)
+  if outcome is :repeated and voucher is some(number) {
+    report.repeated_voucher(number) + line
+  } else {
+    line
+  }
 }
 
 fn cash_books(take saved: Ledger, period: Tally?) -> Text {
@@ -221,7 +233,7 @@ fn do_job(edit journal: Journal, command: Command) {
     :redeem(slip) => controller.redeem(edit journal, slip)
     :collect => controller.collect(edit journal)
     :start => {}
-    :init(_) | :declare(_, _) | :reimburse(_, _) | :cash(_) | :claims | :status | :peek =>
+    :init(_) | :declare(_, _) | :reimburse(_, _, _) | :cash(_) | :claims | :status | :peek =>
       panic("these don't switch the machine on")
   }
 }
@@ -233,7 +245,8 @@ fn run(options: Options) {
     :quote(_) | :pay(_, _) | :sell(_, _, _) | :refill(_, _) | :redeem(_) | :collect | :start =>
       operate(folder, options)
     :declare(value, count) => while_off(folder, () => declare(folder, coin_worth(value), count))
-    :reimburse(slip, amount) => while_off(folder, () => reimburse(folder, slip, amount))
+    :reimburse(slip, amount, till) =>
+      while_off(folder, () => reimburse(folder, slip, amount, till.voucher))
     :cash(period) => while_off(folder, () => cash_books(journal.read(folder), period))
     :claims => while_off(folder, () => report.claims(journal.read(folder)))
     :status => while_off(folder, () => report.status(journal.read(folder)))

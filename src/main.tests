@@ -815,3 +815,76 @@ test "the coins of a redemption that was cut aren't released once the office has
       == "claim 1 is open: owed 6.00 = confirmed 4.00 + doubtful 2.00 + debt 0.00\n"
   })
 }
+
+test "a voucher's repeat records nothing, though a doubt has become the same debt" with scenarios {
+  with_computer(() => {
+    expect run_command("init --capacity 3 --low-mark 1 --coins 3").exit_code == 0
+    cut("pay 4.00 --cut-before 1")
+    cut("start --cut-before 1")
+    expect restart().lines() == [
+      "======== CLAIM SLIP 1 ========",
+      "Change owed               4.00",
+      "Confirmed paid            0.00",
+      "Doubtful                  2.00",
+      "Still due                 2.00",
+      "Your change was interrupted.",
+      "Please keep this slip.",
+    ]
+    expect output_of("reimburse 1 2.00 --voucher 7")
+      == "claim 1 is open: owed 4.00 = confirmed 2.00 + doubtful 2.00 + debt 0.00\n"
+
+    line = "claim 1 is settled: owed 4.00 = confirmed 2.00 + doubtful 0.00 + debt 2.00\n"
+    expect output_of("refill 2.00") == "{line}tube 2.00: added 0, now 3\n"
+    before = files_after_start()
+    expect output_of("reimburse 1 2.00 --voucher 7") == "voucher 7 was already recorded\n{line}"
+    for amount in ["0", "1.99", "4"] {
+      expect run_command("reimburse 1 {amount} --voucher 7")
+        == refusal("voucher 7 on claim 1 is for 2.00")
+    }
+
+    expect files() == before
+
+    // A lower number is as good, and the slip then remembers both.
+    paid = "claim 1 is settled: owed 4.00 = confirmed 4.00 + doubtful 0.00 + debt 0.00\n"
+    expect output_of("reimburse 1 2 --voucher 0") == paid
+    for voucher in [7, 0] {
+      expect output_of("reimburse 1 2 --voucher {voucher}")
+        == "voucher {voucher} was already recorded\n{paid}"
+    }
+  })
+}
+
+test "a voucher isn't used up by a refusal, or by another slip" with scenarios {
+  with_machine(7, () => {
+    expect run_command("reimburse 1 2 --voucher 7") == refusal("there's no claim 1")
+    leave_a_doubt(false)
+    expect run_command("reimburse 1 2 --voucher 7") == refusal("claim 1 is still in doubt")
+    _ = output_of("refill 2")
+    expect run_command("reimburse 1 1 --voucher 7") == refusal("the debt on claim 1 is 2.00")
+    expect output_of("reimburse 1 2 --voucher 7") == settled_as_paid
+    expect run_command("reimburse 1 2 --voucher 8") == refusal("nothing is due on claim 1")
+
+    cut("pay 1 --cut-before 1")
+    _ = output_of("refill 1")
+    expect output_of("reimburse 2 1 --voucher 7")
+      == "claim 2 is settled: owed 1.00 = confirmed 1.00 + doubtful 0.00 + debt 0.00\n"
+  })
+}
+
+test "a voucher's number is written as a sale's is" with scenarios {
+  largest = 1 << 56
+  (number, exit_code) = each(
+    ("0", 0),
+    ("007", 0),
+    ("{largest}", 0),
+    ("{largest + 1}", 2),
+    ("-1", 2),
+    ("1.5", 2),
+    ("", 2),
+  )
+  with_machine(7, () => {
+    leave_a_debt()
+    expect run_command("pay 0 --sale {number}").exit_code == exit_code
+    expect run_command("reimburse 1 2 --voucher {number}").exit_code == exit_code
+  })
+}

@@ -36,6 +36,8 @@ pub fn repeated_sale(sale: Sale) -> Text {
   "sale {sale.number} was payout {sale.payout}, so nothing more is paid\n"
 }
 
+pub fn repeated_voucher(number: Int) -> Text { "voucher {number} was already recorded\n" }
+
 // What the customer is given at the end of a payout: a receipt, or else a claim slip.
 pub fn outcome(number: Int, account: Account) -> Text {
   claim if account.confirmed < account.owed { result.starts_with("======== CLAIM SLIP {number} ") }
