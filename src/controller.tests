@@ -482,6 +482,19 @@ test "whatever fails in a checkpoint during a reimbursement, it isn't lost" with
   })
 }
 
+test "whatever fails in a checkpoint, a voucher is recorded once and remembered" with scenarios {
+  set_time_limit(300s)
+  command = "reimburse 2 0.20 --voucher 7"
+  with_machine(() => {
+    approach_checkpoint()
+    main_host().run_function(() => repeat_last_record(2000) catch e { panic("{e}") })
+    if simulate(() => run_command(command)).exit_code != 0 { _ = must(command) }
+    power_loss()
+    expect must(command).starts_with("voucher 7 was already recorded\n")
+    expect_true_books([Customer { owed: 100, received: 100 }, Customer { owed: 20, received: 20 }])
+  })
+}
+
 // Runs the scene with the name and the contents of the journal's file, which has claim 1 open and a
 // payout cut short. Once the file is put back, the machine has to carry on from there.
 fn with_journal_to_damage(scene: fn(Str, [u8])) {
@@ -635,6 +648,17 @@ test "a slip that's at two counters and at the machine at once is paid once" wit
     expect results.map(result => result.exit_code).sorted() == [0, 1, 1]
     expect tray() == if results[2].exit_code == 0 { 250 } else { 0 }
     expect_true_books([Customer { owed: 250, received: 250 }])
+  })
+}
+
+test "a voucher that's given three times at once is recorded once" with scenarios {
+  set_time_limit(300s)
+  with_machine(() => {
+    leave_a_debt_and_a_doubt()
+    command = Visit().command()
+    printed = simulate(only: [], () => tasks.map_index(3, _ => must(command)))
+    expect printed.count(text => text.starts_with("voucher 7 was already recorded\n")) == 2
+    expect recorded_as_reimbursed() == 200
   })
 }
 

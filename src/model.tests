@@ -64,6 +64,7 @@ data Model {
   owed: List<Int> = [],  // For each payout.
   slips: List<Int> = [],
   from_office: Map<Int, Int> = Map(),             // What it has paid, by slip.
+  vouchers: List<(Int, Int, Int)> = [],           // The slip, number and cents of each.
   last_sale: (Int, Int, Purchase?, Int)? = none,  // Its number, cents, purchase and payout.
   current: Int? = none,
   to_release: Deque<Coin> = Deque(),
@@ -233,8 +234,14 @@ fn Model.redeem(edit self, slip: Int) {
   @pay_out(slip, @plan(books.debt))
 }
 
-fn Model.reimburse(edit self, slip: Int, cents: Int) {
+fn Model.reimburse(edit self, slip: Int, cents: Int, voucher: Int?) {
+  if voucher is some(number) and @vouchers.has((slip, number, cents)) {
+    return @printed.push("voucher {number} was already recorded")
+  }
+
+  if @vouchers.any(used => used.0 == slip and used.1 == voucher) { fail refused }
   if not @slips.has(slip) or cents == 0 or cents != @books(slip).debt { fail refused }
+  if voucher is some(number) { @vouchers.push((slip, number, cents)) }
   @from_office.get_or_insert(slip, 0) += cents
 
   // The slip has no debt left for an unfinished redemption to pay.
@@ -295,7 +302,7 @@ type Job =
   | quote(cents: Int)
   | pay(cents: Int, sale: Int?)
   | redeem(Int)
-  | reimburse(slip: Int, cents: Int)
+  | reimburse(slip: Int, cents: Int, voucher: Int?)
   | refill(Coin, Int?)
   | declare(Coin, Int)
   | sell(price: Int, money: List<Int>, sale: Int?)
@@ -305,7 +312,7 @@ type Job =
 fn Model.run(edit self, job: Job, cut: Cut?) -> Int {
   (@cut, @movements, @printed) = (cut, 0, [])
   {
-    if job is not :declare(_, _) | :reimburse(_, _) {
+    if job is not :declare(_, _) | :reimburse(_, _, _) {
       for edit tube in @tubes { tube.read_sensor() }
       @finish_payout()
       @store_coins()
@@ -323,7 +330,7 @@ fn Model.run(edit self, job: Job, cut: Cut?) -> Int {
       }
       :pay(cents, sale) => @pay(cents, sale)
       :redeem(slip) => @redeem(slip)
-      :reimburse(slip, cents) => @reimburse(slip, cents)
+      :reimburse(slip, cents, voucher) => @reimburse(slip, cents, voucher)
       :refill(coin, offered) => @refill(coin, offered else capacity)
       :declare(coin, count) => @declare(coin, count)
       :sell(price, money, sale) => @sell(price, money, sale)
@@ -374,7 +381,8 @@ fn command_line(job: Job, cut: Cut?) -> Text {
     :pay(cents, none) => "pay {euros(cents)}"
     :pay(cents, some(sale)) => "pay {euros(cents)} --sale {sale}"
     :redeem(slip) => "redeem {slip}"
-    :reimburse(slip, cents) => "reimburse {slip} {euros(cents)}"
+    :reimburse(slip, cents, none) => "reimburse {slip} {euros(cents)}"
+    :reimburse(slip, cents, some(voucher)) => "reimburse {slip} {euros(cents)} --voucher {voucher}"
     :refill(coin, none) => "refill {euros(coin.cents)}"
     :refill(coin, some(count)) => "refill {euros(coin.cents)} {count}"
     :declare(coin, count) => "declare {euros(coin.cents)} {count}"
@@ -399,9 +407,9 @@ fn Model.check(edit self, job: Job, cut: Cut? = none) {
   for_customer = result.stdout.lines()
     .filter(line => not line.starts_with("claim ") and not line.starts_with("tube "))
   expect for_customer.map(line => line.words().list().join(" ")) == @printed
-  if job is :reimburse(slip, _) {
+  if job is :reimburse(slip, _, _) {
     line = @claims().filter(line => result.exit_code == 0 and line.starts_with("claim {slip} "))
-    expect result.stdout.lines().map(printed => copy printed) == line
+    expect result.stdout.lines().map(printed => copy printed) == @printed + line
   }
 
   expect output_of("claims") == @claims()
@@ -507,8 +515,8 @@ test "a slip's doubts are judged together, however often it's cut and redeemed" 
 }
 
 // The clerk reads the debt, and reimburses it.
-fn Model.at_the_office(self, slip: Int) -> Job {
-  :reimburse(slip, if @slips.has(slip) { @books(slip).debt } else { 200 })
+fn Model.at_the_office(self, slip: Int, voucher: Int? = none) -> Job {
+  :reimburse(slip, if @slips.has(slip) { @books(slip).debt } else { 200 }, voucher)
 }
 
 test "the program agrees with the model on every two steps between reimbursements" with scenarios {
@@ -527,6 +535,30 @@ test "the program agrees with the model on every two steps between reimbursement
     model.check(:refill(:two_euros, none))
     for slip in copy model.slips { model.check(model.at_the_office(slip)) }
     expect model.slips.all(slip => model.books(slip).debt == 0)
+  })
+}
+
+const vouchers_on_two_slips: List<(Job, Cut?)> = [
+  (:reimburse(1, 400, 7), none),
+  (:reimburse(1, 200, 7), none),
+  (:reimburse(1, 200, 6), none),
+  (:reimburse(2, 200, 7), none),
+  (:redeem(1), before(1)),
+  (:refill(:two_euros, none), none),
+]
+
+test "the program agrees with the model on every four steps with vouchers" with scenarios {
+  set_time_limit(300s)
+  picks = List.filled_by(4, _ => each(0..vouchers_on_two_slips.size))
+  with_model(4, (edit model) => {
+    // This leaves debts of 4.00 and 2.00.
+    model.check(:pay(600, none), before(1))
+    model.check(:declare(:two_euros, 4))
+    model.check(:pay(200, none), before(1))
+    model.check(:refill(:two_euros, none))
+    for pick in picks {
+      model.check(vouchers_on_two_slips[pick].0, vouchers_on_two_slips[pick].1)
+    }
   })
 }
 
@@ -578,7 +610,8 @@ type Choice =
   | declare(Coin, Stock)
   | declare_twos(Stock)
   | redeem(Few)
-  | reimburse(Few, wrong: Fives?)
+  | reimburse(Few, wrong: Fives?, voucher: Few?)
+  | repeat_voucher(Few)
   | sell(Fives, Pieces, sale: Few?)
   | sell_twos(Few, change: Few?, sale: Few?)
   | collect
@@ -593,8 +626,14 @@ fn Model.job_for(self, choice: Choice) -> Job {
     :declare(coin, count) => :declare(coin, count)
     :declare_twos(count) => :declare(:two_euros, count)
     :redeem(nth) => :redeem(@slips.get(nth - 1) else nth)
-    :reimburse(nth, none) => @at_the_office(@slips.get(nth - 1) else nth)
-    :reimburse(nth, some(fives)) => :reimburse(@slips.get(nth - 1) else nth, 5 * fives)
+    :reimburse(nth, none, voucher) =>
+      @at_the_office(@slips.get(nth - 1) else nth, voucher.map(n => Int(n)))
+    :reimburse(nth, some(fives), voucher) =>
+      :reimburse(@slips.get(nth - 1) else nth, 5 * fives, voucher.map(n => Int(n)))
+    :repeat_voucher(nth) => {
+      (slip, number, cents) = @vouchers.get(nth - 1) else return @at_the_office(1, nth)
+      :reimburse(slip, cents, number)
+    }
     :sell(fives, pieces, sale) =>
       :sell(5 * fives, pieces.map(piece => piece.cents), sale.map(n => Int(n)))
     :sell_twos(count, change, sale) => {

@@ -37,6 +37,8 @@ if huge --cut-before 1 pay 3850000000; then exit 1; fi
 for coin in 2 1 0.50 0.20 0.10 0.05; do huge declare "$coin" 1000000000; done
 if huge --cut-after 1 redeem 1; then exit 1; fi
 if huge reimburse 1 1000000000000; then exit 1; fi
-huge reimburse 1 3849999996 | grep -q 'confirmed 3849999996.00 + doubtful 4.00 + debt 0.00$'
+reimburse() { huge reimburse 1 3849999996 --voucher 72057594037927936; }
+reimburse | grep -q 'confirmed 3849999996.00 + doubtful 4.00 + debt 0.00$'
 huge start | grep -q 'Still due  *0.00'
+reimburse | grep -qx 'voucher 72057594037927936 was already recorded'
 huge peek | grep -qx 'tray: 2.00'

@@ -62,3 +62,15 @@ for sale in $(seq 1 20); do
   same "$(on "sale$sale" cash | tail -1)" \
     "taken 6.00 = tubes $kept.00 + box $((6 - kept)).00 + doubtful 0.00 + waiting 0.00"
 done
+
+# SIGKILL comes while a reimbursement waits behind a redemption. Its repeat is refused.
+on office init --coins 20
+on office --cut-before 1 pay 2 || true
+on office refill 2 > /dev/null
+on office --move-time 3s redeem 1 > /dev/null &
+until grep -q '"tray":\[1' office/tubes.json; do sleep 0.02; done
+timeout -s KILL 0.2 "$PROGRAM" --machine office reimburse 1 2 --voucher 7 || true
+wait
+code=0
+on office reimburse 1 2 --voucher 7 || code=$?
+same "$code $(tray office)" "1 2.00"
