@@ -3,8 +3,8 @@ import clock { FakeRandom }
 import system { FakeDisk, FakeLog }
 import tasks
 import server/scenarios {
-  check_all_or_nothing, check_concurrent, main_host, power_loss, read_file_bytes, remove_file,
-  run_command, start_command, wait, write_file,
+  CommandResult, check_all_or_nothing, check_concurrent, main_host, power_loss, read_file_bytes,
+  remove_file, run_command, start_command, wait, write_file,
 }
 import server/wal
 import ./coins { Coin, Money, euros }
@@ -519,6 +519,31 @@ fn expect_fault(command: Str, message: Str) {
   result = run_command(command)
   expect (result.exit_code, result.stdout) == (3, "")
   expect result.stderr.contains(message)
+}
+
+const damage_report = CommandResult {
+  exit_code: 3,
+  stderr: "payout: the journal is damaged. Keep its files, and don't restore a backup,"
+    + " which could pay coins twice\n",
+}
+
+test "a journal that's damaged after a redemption warns against a backup" with scenarios {
+  with_machine(() => {
+    leave_a_debt()
+    _ = must("redeem 1")
+    if each(true, false) {
+      for index in 0..2 {
+        write_file("machine/journal.{index}", "This is no journal. ".repeat(8) + "\n")
+      }
+    } else {
+      index = if used_size(journal_file(0)) == journal_size() { 0 } else { 1 }
+      var damaged = journal_file(index)
+      damaged[100] ^= 0x10
+      write_file("machine/journal.{index}", damaged)
+    }
+
+    expect run_command("start") == damage_report
+  })
 }
 
 test "a changed byte before the journal's last record stops the machine" with scenarios {
