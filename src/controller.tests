@@ -553,38 +553,97 @@ test "a changed byte before the journal's last record stops the machine" with sc
       var damaged = copy contents
       damaged[at] ^= 0x10
       write_file(name, damaged)
-      expect_fault("pay 2", "the journal is damaged")
+      for command in ["pay 2", "claims"] { expect run_command(command) == damage_report }
       expect read_file_bytes(name) == damaged
     }
   })
 }
 
-table Damage  | message: Str {
-  removed     | "the journal is damaged"
-  emptied     | "the journal is damaged"
-  zeroed      | "the journal is damaged"
-  junk_record | "can't replay its record"
+// Every command but `peek`.
+const journal_commands: List<Text> = [
+  "start",
+  "quote 2",
+  "pay 2",
+  "refill 2",
+  "redeem 1",
+  "declare 2 4",
+  "status",
+  "claims",
+  "init",
+  "sell 1 2",
+  "cash",
+  "collect",
+  "reimburse 1 2",
+  "reimburse 1 2 --voucher 7",
+]
+
+type Damage = removed | emptied | zeroed | junk_record
+
+fn ruin(name: Str, damage: Damage) {
+  match damage {
+    :removed => remove_file(name)
+    :emptied => write_file(name, "")
+    :zeroed => write_file(name, List.filled(read_file_bytes(name)?.size else 0, u8(0)))
+    :junk_record => main_host().run_function(() => {
+      var log = wal.open_blocking("machine", "journal", _ => true) catch e { panic("{e}") }
+      log.append("junk") catch e { panic("{e}") }
+    })
+  }
 }
 
 test "no command acts on a ruined journal, or starts it over" with scenarios {
   damage = each(Damage.all)
-  with_journal_to_damage((name, contents) => {
-    match damage {
-      :removed => remove_file(name)
-      :emptied => write_file(name, "")
-      :zeroed => write_file(name, List.filled(contents.size, u8(0)))
-      :junk_record => main_host().run_function(() => {
-        var log = wal.open_blocking("machine", "journal", _ => true) catch e { panic("{e}") }
-        log.append("junk") catch e { panic("{e}") }
-      })
+  with_journal_to_damage((name, _) => {
+    ruin(name, damage)
+    for command in journal_commands { expect run_command(command) == damage_report }
+  })
+}
+
+// A run that stops for its journal gives the warning about backups, or else says only what went
+// wrong. Advice would be a further sentence.
+fn expect_no_other_advice(stderr: Str) {
+  expect stderr == damage_report.stderr
+    or not [". ", "backup", "damaged"].any(words => stderr.contains(words))
+}
+
+test "whatever becomes of the journal's files, no command advises putting them back"
+    with scenarios {
+  set_time_limit(300s)
+  command = each(journal_commands)
+  with_machine(() => {
+    leave_a_debt()
+    for index in 0..2 {
+      name = "machine/journal.{index}"
+      match each("kept", "removed", "emptied", "junk", "a folder") {
+        "removed" => remove_file(name)
+        "emptied" => write_file(name, "")
+        "junk" => write_file(name, "junk\n".repeat(40))
+        "a folder" => {
+          remove_file(name)
+          write_file("{name}/file", "")
+        }
+        else => {}
+      }
     }
 
-    for command in [
-      "start", "quote 2", "pay 2", "refill 2", "redeem 1", "declare 2 4", "status", "claims",
-      "init", "sell 1 2", "cash", "collect", "reimburse 1 2",
-    ] {
-      expect_fault(command, damage.message)
+    result = run_command(command)
+    if result.exit_code == 3 { expect_no_other_advice(result.stderr) }
+  })
+}
+
+test "a run whose journal is changed under it stops, and advises nothing" with scenarios {
+  with_machine(() => {
+    backup = [journal_file(0), journal_file(1)]
+    process = start_command("--move-time 1s pay 4")
+    wait(500ms)
+    (is_removed, is_replaced) = each((false, true), (true, true), (true, false))
+    for index, contents in backup {
+      if is_removed { remove_file("machine/journal.{index}") }
+      if is_replaced { write_file("machine/journal.{index}", contents) }
     }
+
+    expect process.wait_for_exit(1m) == 3 and tray() == 200
+    expect_no_other_advice(process.stderr())
   })
 }
 
