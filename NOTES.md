@@ -18,6 +18,7 @@ None.
 12. **A reimbursement changes only its own slip.** It changes no tube's range and no period's cash books.
 13. **A voucher is recorded at most once,** however often its command is stopped or repeated. That command exits with 0 only if its slip, amount and voucher are on disk.
 14. **A clerk who follows README.md pays just what the books record as reimbursed,** whatever the machine does between attempts.
+15. **No message tells staff to do something that could pay a customer twice.**
 
 ## Other rules
 The owner has decided these:
@@ -50,5 +51,6 @@ These are the program's own:
 - A COUNT that doesn't fit in 64 bits is a wrong command line, and any other that's above the capacity is a refusal.
 - A PERIOD, or a SLIP for `reimburse`, that's negative or doesn't fit in 64 bits is a wrong command line. Period 0 is refused, as one that hasn't begun.
 - `collect` prints the books before it begins the next period, so one that's stopped may print the same period's books again.
-- A journal that's damaged or gone stops every command that reads it. `init` never replaces a machine's tubes, or a journal that has a payout. But a journal that has lost its end, or whose last record is damaged, can't be told from a torn write, and the machine goes on from what's left.
+- A journal that's damaged or gone stops every command that reads it. A record that this build can't replay, such as a later build's, counts as damage. If the files are changed under a run, it stops at its next record and says only what happened, and the next run reports any damage.
+- `init` never replaces a machine's tubes, or a journal that has a payout. But a journal that has lost its end, or whose last record is damaged, can't be told from a torn write, and the machine goes on from what's left.
 - A tube holds at most a billion coins, and an amount is at most a trillion euros. These only keep the arithmetic in range.

@@ -96,6 +96,17 @@ A voucher is remembered with its slip for good, and the same SLIP, AMOUNT and N 
 
 It refuses with 1, and changes nothing, if the slip has that voucher for another amount. Otherwise a voucher that's new is refused, and isn't used up, if there's no such slip, the slip has no debt, or AMOUNT isn't the debt. The money is the office's own, so the cash books don't show it. If a cut has left the slip's redemption unfinished, the coins that were still to come are never released.
 
+## If the journal is damaged
+Every command that meets the damage exits with 3, and says:
+
+    payout: the journal is damaged. Keep its files, and don't restore a backup, which could pay coins twice
+
+A backup knows nothing of what was paid after it was made, and nor does a copy of the folder. The same goes for a journal that has been lost.
+1. Set the machine's whole folder aside, with its files as they are, as in `mv machine machine.damaged`.
+2. Set up a new machine with `init`.
+
+**The new machine's slip numbers start again from 1, so old slips mustn't be paid from it,** by `redeem` or by `reimburse`. An old slip would collect a new customer's debt. It knows none of the old sale numbers or vouchers either, so never repeat on it a command that stopped on the old one.
+
 ## What's proved
 The numbers are those of the rules in NOTES.md. The claims are mostly in src/controller.stet and src/ledger.stet, and the next section says where they stop. Two words are used throughout:
 - A *possible history* is one way that the cut movements may really have gone, given all that has been recorded.

@@ -1,6 +1,7 @@
 // Keeps the ledger on disk, as a snapshot and the events since then.
 import bytes { Bytes }
 import error
+import system
 import server/wal
 import ./ledger { Event, Ledger }
 
@@ -30,11 +31,40 @@ fn replay(edit ledger: Ledger?, saved: [u8]) -> Bool {
 
 fn lost() -> error.Error { error.other("the machine's journal has been lost") }
 
+// The log is a server's library, and what it says of damaged or misplaced files advises a backup.
+// Here that would forget coins that have been paid.
+fn in_our_words(take failure: error.Error) -> error.Error {
+  if failure.cause is not :damaged | :setting { return failure }
+  error.other(
+    "the journal is damaged. Keep its files, and don't restore a backup, which could pay coins twice"
+  )
+}
+
+// If its files are changed while it writes, the library logs that, and then says to copy them in
+// again or to use what's there. This passes on just the first sentence.
+type WithoutAdvice {}
+
+WithoutAdvice is Log {
+  forward is_enabled
+
+  fn line(self, line: LogLine) {
+    Log.line(system.unquoted_line(line.unquoted().cut_text(". ").0))
+  }
+
+  fn record(self, record: system.LogRecord) { @line(record.text()) }
+}
+
+fn open_log(folder: Path, edit ledger: Ledger?) -> wal.BlockingLog {
+  wal.open_blocking(folder, log_name, saved => replay(edit ledger, saved)) catch e {
+    fail in_our_words(e)
+  }
+}
+
 // Starts a journal with this ledger. It may take the place of one that has had no payout, such as
 // an interrupted `init` leaves.
 pub fn create(folder: Path, first: Ledger) {
   var ledger: Ledger? = none
-  var log = wal.open_blocking(folder, log_name, saved => replay(edit ledger, saved))
+  var log = open_log(folder, edit ledger)
   if ledger is some(earlier) and earlier.payout_count > 0 {
     fail error.other("the journal has payouts in it, so it can't be started over")
   }
@@ -44,7 +74,7 @@ pub fn create(folder: Path, first: Ledger) {
 
 pub fn open(folder: Path) -> Journal {
   var ledger: Ledger? = none
-  var log = wal.open_blocking(folder, log_name, saved => replay(edit ledger, saved))
+  var log = open_log(folder, edit ledger)
   log.set_checkpoint_size(checkpoint_bytes)
 
   // Otherwise a power cut might take back records that this run has acted on.
@@ -59,7 +89,7 @@ pub fn open(folder: Path) -> Journal {
 pub fn read(folder: Path) -> Ledger {
   var ledger: Ledger? = none
   wal.read(folder, log_name, saved => replay(edit ledger, saved)) catch e {
-    fail if e.cause is :missing { lost() } else { e }
+    fail if e.cause is :missing { lost() } else { in_our_words(e) }
   }
 
   ledger else fail lost()
@@ -86,6 +116,8 @@ pub fn Journal.record(edit self, event: Event) {
   }
 
   @ledger.apply(event)
-  @log.append(bytes.encode(Record.event(event)))
-  @log.checkpoint_if_due(put => put(bytes.encode(Record.snapshot(@ledger))))
+  with Log = WithoutAdvice {} {
+    @log.append(bytes.encode(Record.event(event)))
+    @log.checkpoint_if_due(put => put(bytes.encode(Record.snapshot(@ledger))))
+  }
 }
