@@ -10,7 +10,7 @@ None.
 4. **Nobody is turned away needlessly.** Exact change is found whenever the lowest counts permit it.
 5. **The ranges tell the truth.** What a tube really holds is always inside its range.
 6. **A claim is settled by evidence alone,** never wrongly, and as soon as the evidence allows. A declared change never settles one, then or later.
-7. **Nobody is left short without a slip.**
+7. **Nobody is left short without a slip,** so long as each change by hand is declared. The machine can't tell a coin that was taken out undeclared from a cut coin that fell, and may then print `paid in full`.
 8. **Every cent taken is in the books once,** and what's taken equals prices plus change.
 9. **The box's books tell the truth.** What really went into the cash box in a period is at least `box`, and at most `box` plus `doubtful`.
 10. **Storing coins does no harm.** It never breaks a promise of change, or settles a claim wrongly.

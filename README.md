@@ -75,6 +75,8 @@ Coins that are still in doubt in a declared tube stay in doubt for good, on slip
 
 **An undeclared change or a wrong COUNT can still mislead the machine.** It may then promise coins that aren't there, or settle a claim or the cash books wrongly, and it may never notice.
 
+**It can even leave a customer with neither the change nor a slip.** If a coin is taken out undeclared, before a cut or after it, the sensor may then read just as if the cut coin had fallen. The machine can't tell those apart, so it prints `paid in full`, and keeps no claim.
+
 ## Paying a slip at the ticket office
 1. Check the customer's paper slip, and read its debt in `claims`. The figure on the paper may be out of date.
 2. Run `reimburse SLIP AMOUNT --voucher N`, with that whole debt. **Always give a fresh voucher number** from the till. It works even if the machine is out of order or short of coins.
@@ -118,7 +120,7 @@ The numbers are those of the rules in NOTES.md. The claims are mostly in src/con
 4. **Nobody is turned away needlessly.** Exact change is found whenever the lowest counts permit it. `pay` then releases just the amount, and `redeem` just the slip's debt, unless they're hindered. Neither succeeds without paying, except for a repeat of the latest sale.
 5. **The ranges tell the truth.** Only what the mechanism reported is recorded as evidence. A range that held the tube's real count still does after any report or cut, and a true report is never taken for a contradiction. If a tube is found empty or contradicts its range, the range starts over as the counts that fit that finding, if any do. `declare` makes the range just COUNT and moves no coin, or refuses a COUNT above the capacity.
 6. **A claim is settled by evidence alone.** In every possible history, the customer has had all that's confirmed, and none of the debt. Money is doubtful only if the customer has had it in one possible history and not in another. No sensor has more to say when a coin is released, a slip is printed or a job that uses the mechanism ends. Once a tube is declared, its earlier doubts are never settled, and what a payout had yet to take from it becomes debt.
-7. **Nobody is left short without a slip.** A payout that ends with anything unconfirmed is kept as a claim, and no claim is ever forgotten. The step that finishes a payout prints its slip or its receipt before it closes it. That every payout ends by this step, and so gets its paper, is only tested.
+7. **Nobody is left short without a slip,** so long as each change by hand is declared: a coin that's taken out undeclared can pass for a cut coin that fell. A payout that ends with anything unconfirmed is kept as a claim, and no claim is ever forgotten. The step that finishes a payout prints its slip or its receipt before it closes it. That every payout ends by this step, and so gets its paper, is only tested.
 8. **Every cent taken is in the books once.** What's taken equals prices plus change, and also tubes plus box plus doubtful plus waiting. Only a sale adds to it, in the same record that promises its change. If the lowest counts permit a new sale's change, `sell` takes the money, pays just the change and stores coins worth just the customer's, unless it's hindered. Any other `sell` takes nothing, and is refused unless it repeats the latest sale. No period ends while a coin is waiting, and `collect` prints the books before it ends one.
 9. **The box's books tell the truth.** A stored coin is booked where the mechanism said that it went, if some count of the tube fits that answer. In every possible history, what went into the box in a period is at least `box`, and at most `box` plus `doubtful`. Money is doubtful only if it's in the box in one possible history and not in another.
 10. **Storing coins does no harm.** No coin is stored while change is still to be released. Each coin is journaled before it's stored, and is never stored again. A start stores coins worth just those that were waiting, unless it's hindered. A stored coin counts as a refill of one, so 5 and 6 cover it.
@@ -148,7 +150,7 @@ Any job fails if it can't write its record to the journal. The proofs don't rule
 - After kills, power losses and disk faults, even inside a checkpoint, a reimbursement is on disk whole or not at all. It outlasts a power loss once it has exited with 0, or its repeat has been refused. A slip that's presented in several places at once is paid once.
 - An earlier build's journal keeps its ranges, slips and sale numbers, and its slips can be reimbursed. One from before `sell` opens in period 1 with nothing taken.
 - Damage before the journal's last record stops the run with a fault, and `init` doesn't start a used machine over.
-- An undeclared change to a tube stops at most one run. Every customer still gets the change or a slip, and once the tube has been reported, it makes no claim false.
+- An undeclared change to a tube stops at most one run. Until the tube has been reported, a customer whose coin from it is cut may get neither that coin nor a slip. Every other customer gets the change or a slip, and once the tube has been reported, it makes no claim false.
 - The simulated tubes, the command line, and signals, even while the output is blocked.
 
 NOTES.md has the open questions and the finer rules.

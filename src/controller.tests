@@ -860,18 +860,19 @@ fn false_slips(received: Map<Int, Int>) -> List<Int> {
   })
 }
 
-// Whatever is done by hand, nobody is short without a slip, and the machine goes on. Once it has
-// reported the tube, it says nothing false because of it.
+// Whatever is done by hand, the machine goes on, and nobody is short without a slip, except by a
+// coin that was cut in a tube whose change is unnoticed. Once the machine has reported the tube, it
+// says nothing false because of it.
 fn check_meddling(steps: [(Meddling?, Job, Cut?)]) {
   var unnoticed = Unnoticed {}, received = Map<Int, Int>()
   for (meddling, job, cut) in steps {
     if meddling is some(done) { unnoticed.meddle(done) }
     (before, next) = (tray(), saved_ledger().payout_count + 1)
-    (is_misled, were_false) = (not unnoticed.tubes.is_empty(), false_slips(received))
+    (misleading, were_false) = (unnoticed.tubes.keys(), false_slips(received))
     printed = unnoticed.run("{cut_option(cut)} {job.command()}")
     fell = tray() - before
     received.get_or_insert(if job is :redeem(slip) { slip } else { next }, 0) += fell
-    expect is_misled or false_slips(received).all(slip => were_false.has(slip))
+    expect not misleading.is_empty() or false_slips(received).all(slip => were_false.has(slip))
     if saved_ledger().payout_count == next {
       owed = match job {
         :pay(fives) | :sell_twos(_, fives) => 5 * fives
@@ -879,7 +880,8 @@ fn check_meddling(steps: [(Meddling?, Job, Cut?)]) {
         else => panic("only a payment or a sale begins a payout")
       }
 
-      expect fell == owed or printed.contains("CLAIM SLIP {next}")
+      may_pass = cut?.is_after == false and misleading.any(coin => coin.cents == owed - fell)
+      expect fell == owed or printed.contains("CLAIM SLIP {next}") or may_pass
     }
   }
 
@@ -912,6 +914,23 @@ test "a doubt isn't settled by a tube that has been reported, whatever it held" 
   with_machine(() => {
     check_meddling([(none, :pay_twos(3), cut), (meddling, job, none), (none, :refill_twos, none)])
   })
+}
+
+test "a coin that's taken out before a cut may pass for the one that was cut" with scenarios {
+  with_machine(() => {
+    var unnoticed = Unnoticed {}
+    unnoticed.meddle(:with_twos(4))
+    expect unnoticed.run("--cut-before 1 pay 6") == "payout 1: 6.00 paid in full\n"
+    expect tray() == 400
+  })
+}
+
+test "a tube that's changed before a cut costs a customer no more than the cut coin"
+    with scenarios {
+  set_time_limit(300s)
+  cut = Cut { is_after: each(true, false), movement: each(1, 2, 3) }
+  meddling = Meddling.with_twos(each(0..=8))
+  with_machine(() => check_meddling([(meddling, :pay_twos(3), cut)]))
 }
 
 fn new_journal() -> Journal {

@@ -167,6 +167,16 @@ fn tamper(counts: Str, changed: Str) {
   write_file("machine/tubes.json", tubes.replace(counts, changed))
 }
 
+test "a coin that's taken out undeclared after a cut passes for one that fell" with scenarios {
+  with_computer(() => {
+    expect run_command("init --coins 6").exit_code == 0
+    cut("pay 2 --cut-before 1")
+    tamper("[6,6,", "[5,6,")
+    expect restart() == "payout 1: 2.00 paid in full\n"
+    expect tray() == "0.00" and output_of("claims") == ""
+  })
+}
+
 test "a tube that someone has emptied stops the run" with scenarios {
   with_machine(7, () => {
     tamper("[7,7,", "[7,0,")
