@@ -1,6 +1,7 @@
 // These tests run the real main on a simulated computer.
 import server/scenarios {
-  CommandResult, read_file, read_file_bytes, run_command, start_command, wait, write_file,
+  CommandResult, read_file, read_file_bytes, remove_file, run_command, start_command, wait,
+  write_file,
 }
 
 fn with_computer(scene: fn()) { scenarios.run(main, autostart: false, scene) }
@@ -896,5 +897,16 @@ test "a voucher's number is written as a sale's is" with scenarios {
     leave_a_debt()
     expect run_command("pay 0 --sale {number}").exit_code == exit_code
     expect run_command("reimburse 1 2 --voucher {number}").exit_code == exit_code
+  })
+}
+
+test "the office can pay while the tubes are missing" with scenarios {
+  with_machine(7, () => {
+    leave_a_debt()
+    remove_file("machine/tubes.json")
+    expect output_of("claims") == settled_as_debt
+    expect output_of("reimburse 1 2.00") == settled_as_paid
+    expect run_command("start")
+      == CommandResult { exit_code: 3, stderr: "payout: the tubes are missing\n" }
   })
 }
