@@ -684,6 +684,73 @@ test "init starts nothing over while any of a used machine's files is left" with
   })
 }
 
+// The office's commands, and then those that need the tubes.
+const office_commands: List<Text> = [
+  "claims",
+  "status",
+  "cash",
+  "reimburse 1 2.50",
+  "reimburse 1 2.50 --voucher 7",
+]
+
+const tube_commands: List<Text> = [
+  "start", "quote 2", "pay 2", "refill 2", "redeem 1", "declare 2 4", "sell 1 2", "collect", "peek",
+]
+
+test "without the tubes, the office works as usual, and nothing else is recorded" with scenarios {
+  set_time_limit(300s)
+  command = each(office_commands + tube_commands)
+  unfinished = each("start", "--cut-after 1 redeem 1", "--cut-before 1 sell 1 2")
+  with_machine(() => {
+    leave_a_debt()
+    use_the_machine(unfinished)
+    for name in ["journal.0", "journal.1", "tubes.json"] {
+      write_file("whole/{name}", read_file_bytes("machine/{name}") else panic("it's there"))
+    }
+
+    remove_file("machine/tubes.json")
+    before = [journal_file(0), journal_file(1)]
+    result = run_command(command)
+    if office_commands.has(command) {
+      expect result == run_command("-m whole {command}")
+        and must("claims") == must("-m whole claims")
+    } else {
+      expect result == CommandResult { exit_code: 3, stderr: "payout: the tubes are missing\n" }
+      expect [journal_file(0), journal_file(1)] == before
+    }
+
+    expect read_file_bytes("machine/tubes.json") is none
+  })
+}
+
+test "staff are told to run init just when it works" with scenarios {
+  set_time_limit(300s)
+  (command, last_job) = (each("claims", "start"), each("refill 2", "pay 0", "--cut-before 1 pay 2"))
+  is_damaged = each(false, true)
+  with_machine(() => {
+    use_the_machine(last_job)
+    remove_file("machine/tubes.json")
+    if is_damaged { ruin("machine/journal.0", :junk_record) }
+    result = run_command(command)
+    expect result.stderr.contains("init") == (run_command("init").exit_code == 0)
+    expect not is_damaged or result == damage_report
+  })
+}
+
+test "whatever fails during init, the machine works, or staff are told to run it again"
+    with scenarios {
+  set_time_limit(300s)
+  command = each("claims", "start")
+  scenarios.run(program.main, autostart: false, () => {
+    _ = simulate(() => run_command("init"))
+    result = run_command(command)
+    if result.exit_code != 0 {
+      expect result.stderr == "payout: the machine hasn't been set up: run init\n"
+      for again in ["init", command] { _ = must(again) }
+    }
+  })
+}
+
 test "init starts nothing over, wherever the journal is cut short" with scenarios {
   with_machine(() => {
     leave_a_slip()
