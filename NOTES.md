@@ -53,4 +53,5 @@ These are the program's own:
 - `collect` prints the books before it begins the next period, so one that's stopped may print the same period's books again.
 - A journal that's damaged or gone stops every command that reads it. A record that this build can't replay, such as a later build's, counts as damage. If the files are changed under a run, it stops at its next record and says only what happened, and the next run reports any damage.
 - `init` never replaces a machine's tubes, or a journal that has a payout. But a journal that has lost its end, or whose last record is damaged, can't be told from a torn write, and the machine goes on from what's left.
+- A machine that has no tubes and no payout counts as not set up, since an interrupted `init` leaves one. `init` then starts it over, even if it had been refilled.
 - A tube holds at most a billion coins, and an amount is at most a trillion euros. These only keep the arithmetic in range.

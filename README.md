@@ -42,6 +42,8 @@ Build it with `stet build -o tmp/payout`, and put that on your PATH. Then cut th
 
 The machine is the folder ./machine, or `--machine FOLDER`. Runs on one machine take turns. `--cut-before N` and `--cut-after N` cut the power at a run's Nth release, refill or stored coin, and `kill -9` works too: slow the coins with `--move-time 1s`. SIGTERM, SIGHUP and Ctrl-C wait for the moving coin, so they leave no doubt.
 
+If the tubes' file, tubes.json, is missing from a machine that has had a payout, `claims`, `status`, `cash` and `reimburse` work as usual. `init` refuses, and the other commands exit with 3, record nothing and say that the tubes are missing.
+
 The machine relies on the disk keeping what it has synced, so never put a journal back from a backup. It reads the journals of earlier builds, but they may not read one that it has written to.
 
 It exits with 0 when it's done, 1 for a refusal, 2 for a wrong command line, 3 for a fault in the disk, the output or the tubes, and 4 at a simulated cut. After 3 or 4 a payout or a sale may be under way, and the next start finishes it, unless that meets a fault too.
@@ -79,7 +81,7 @@ Coins that are still in doubt in a declared tube stay in doubt for good, on slip
 
 ## Paying a slip at the ticket office
 1. Check the customer's paper slip, and read its debt in `claims`. The figure on the paper may be out of date.
-2. Run `reimburse SLIP AMOUNT --voucher N`, with that whole debt. **Always give a fresh voucher number** from the till. It works even if the machine is out of order or short of coins.
+2. Run `reimburse SLIP AMOUNT --voucher N`, with that whole debt. **Always give a fresh voucher number** from the till. It works even if the machine is out of order, short of coins or missing its tubes.
 3. If the command is killed, loses power or exits with 3, it may still have been recorded. **Repeat it unchanged,** until it exits with 0 or is refused with 1. It doesn't matter what the machine does meanwhile.
 4. **Pay once for each voucher, and only after an exit of 0.** Pay AMOUNT, whatever debt the slip's line now shows. If that line has any doubt or debt, give the slip back.
 5. **Never pay on a refusal,** even of a repeat. Read `claims` again, since the machine or another counter may have paid.

@@ -85,15 +85,20 @@ pub fn open(folder: Path) -> Journal {
   Journal { log, ledger: ledger else fail lost() }
 }
 
-// Reads the ledger, and changes nothing on disk.
-pub fn read(folder: Path) -> Ledger {
+// Reads the ledger if there is one, and changes nothing on disk.
+fn find(folder: Path) -> Ledger? {
   var ledger: Ledger? = none
   wal.read(folder, log_name, saved => replay(edit ledger, saved)) catch e {
-    fail if e.cause is :missing { lost() } else { in_our_words(e) }
+    if e.cause is :missing { return none }
+    fail in_our_words(e)
   }
 
-  ledger else fail lost()
+  ledger
 }
+
+pub fn read(folder: Path) -> Ledger { find(folder) else fail lost() }
+
+pub fn has_payout(folder: Path) -> Bool { find(folder) is some(ledger) and ledger.payout_count > 0 }
 
 // Applies the event, and returns once it's on disk. An event that the ledger refuses changes
 // nothing. After any other failure the ledger may be ahead of the disk, so the run has to end.

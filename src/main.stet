@@ -112,13 +112,21 @@ fn init(folder: Path, setup: Setup) {
   simulator.save(folder, World { design, tubes: Coins { counts: [setup.coins; tube_count] } })
 }
 
+fn not_set_up() -> error.Error { error.other("the machine hasn't been set up: run init") }
+
 // Waits for other runs on this machine to end. The system releases the lock however a run ends.
 fn take_turn(folder: Path) -> io.Lock {
-  if not simulator.is_installed(folder) {
-    fail error.other("the machine hasn't been set up: run init")
+  lock = io.lock("{folder}/") catch io.Error { reason: :missing | :not_folder, .. } {
+    fail not_set_up()
   }
 
-  io.lock("{folder}/")
+  // A machine that has had a payout may owe someone, with its tubes or without them.
+  if not simulator.is_installed(folder) and not journal.has_payout(folder) { fail not_set_up() }
+  lock
+}
+
+fn need_tubes(folder: Path) {
+  if not simulator.is_installed(folder) { fail error.other("the tubes are missing") }
 }
 
 // Does a job without switching the machine on, so no coin moves, and prints what the job returns.
@@ -133,6 +141,7 @@ fn declare(folder: Path, coin: Coin, count: Tally) -> Text {
   claim before controller.declare(_, changed, declared) { changed == coin and declared == count }
   claim if succeeds { controller.declare returned _ }
 
+  need_tubes(folder)
   simulator.sync(folder)  // A power cut mustn't bring back a coin that staff saw was gone.
   var journal = journal.open(folder)
   controller.declare(edit journal, coin, count)
@@ -163,6 +172,11 @@ fn cash_books(take saved: Ledger, period: Tally?) -> Text {
   report.period(number, ledger.takings(number) else fail Refusal.no_period(number))
 }
 
+fn peek(folder: Path) -> Text {
+  need_tubes(folder)
+  report.world(simulator.load(folder))
+}
+
 // Switches the machine on for a command that uses the mechanism.
 fn operate(folder: Path, options: Options) {
   // The job that was asked for is done once, or else the run fails.
@@ -171,6 +185,7 @@ fn operate(folder: Path, options: Options) {
   claim if succeeds { do_job returned _ }
 
   _lock = take_turn(folder)
+  need_tubes(folder)
   var journal = journal.open(folder)
   Options { cut_before, cut_after, move_time, .. } = options
   var mechanism = Simulator.open(folder, Conditions { cut_before, cut_after, move_time })
@@ -250,7 +265,7 @@ fn run(options: Options) {
     :cash(period) => while_off(folder, () => cash_books(journal.read(folder), period))
     :claims => while_off(folder, () => report.claims(journal.read(folder)))
     :status => while_off(folder, () => report.status(journal.read(folder)))
-    :peek => while_off(folder, () => report.world(simulator.load(folder)))
+    :peek => while_off(folder, () => peek(folder))
   }
 }
 
