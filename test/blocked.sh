@@ -56,3 +56,20 @@ stopped collect
 "$PROGRAM" refill 2
 stopped reimburse 4 2
 "$PROGRAM" claims | grep -qx 'claim 4 is settled: owed 2.00 = confirmed 2.00 + doubtful 0.00 + debt 0.00'
+
+# Signals a run that's cut while its standard error is blocked, on a machine of its own. That has to
+# end it, with the coin in doubt. An inner shell redirects it, or this one could block as it reports
+# a kill.
+stopped_at_cut() {
+  machine="cut-$1-$2"
+  "$PROGRAM" -m "$machine" init --coins 20
+  code=0
+  timeout -s "$1" --preserve-status --kill-after 15 1 \
+    sh -c 'exec "$@" 2>&3' sh "$PROGRAM" -m "$machine" "--cut-$2" 1 pay 2 || code=$?
+  [ "$code" = "$3" ] || { echo "a cut run exited with $code at SIG$1"; exit 1; }
+  "$PROGRAM" -m "$machine" status | grep -q 'doubtful 2.00 + debt 0.00$'
+}
+
+stopped_at_cut TERM before 143
+stopped_at_cut INT after 130
+stopped_at_cut HUP before 129
