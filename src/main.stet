@@ -22,6 +22,7 @@ claim never uses Mechanism.load except [controller.refill, controller.store_coin
 
 // While signals are being queued, any other way to print could block for good.
 claim never uses Console except [shutdown.print, while_off, cli.read, cli.report]
+claim never uses Stderr except [cli.read, cli.report]
 
 // Only these add to the journal, and each claims that it makes up no evidence.
 claim never uses Journal.record except [
