@@ -40,7 +40,7 @@ These are the program's own:
 - An interrupted refill may have added anything from none to all of the offered coins. It widens the range, and may leave earlier claims on that tube open for good.
 - There's no slip if, by the end of the payout, a sensor has shown that every doubtful coin fell.
 - A slip or a receipt may be printed twice after a power cut. It has the same number, and is good only once.
-- A run whose output is blocked keeps its turn, and other runs wait. A signal ends it within a few seconds, and the next start prints any slip or receipt that it couldn't.
+- A run whose output is blocked keeps its turn, and other runs wait. A signal ends it within a few seconds, whichever output is blocked and even at a simulated cut, and the next start prints any slip or receipt that it couldn't.
 - `redeem` pays a slip's whole debt, as it stands when the payout begins, or else nothing. Any doubt stays on the slip, and what becomes debt later is redeemed in its turn. If anything is then unconfirmed, the slip is printed again, with the same number.
 - If a slip's redemption is unfinished, its debt includes the coins that have yet to be released. `reimburse` takes their place, so they're never released. The next start still ends that payout, and prints its receipt or its slip.
 - A payout has no slip to reimburse until `claims` lists it, even if `status` shows it as unfinished with a debt.

@@ -50,3 +50,9 @@ pub fn print(text: Str) {
   if request is :asked(signal) { fail Stopped { signal } }
   if failure is some(e) { fail e }
 }
+
+// Prints a run's last words on standard error. If that's blocked, a new signal ends the run, and
+// one that's already queued makes the log give up after a few seconds.
+pub fn print_last_words(line: LogLine) {
+  _ = sockets.until_signal(signals, patience, () => Log.line(line))
+}

@@ -5,6 +5,7 @@ import json { Json }
 import tasks
 import ./coins { Coin, Coins, Count, tube_count }
 import ./mechanism { Mechanism }
+import ./shutdown
 import ./tube { Design }
 
 // `tray` counts every coin that has ever fallen.
@@ -41,7 +42,7 @@ pub fn Simulator.open(folder: Path, conditions: Conditions) -> Simulator {
 
 // Ends the program with no cleanup, as a power cut does.
 fn cut_power() {
-  io.print_error("payout: the power has been cut")
+  shutdown.print_last_words("payout: the power has been cut")
   tasks.quit(power_cut_exit_code)
 }
 

@@ -61,11 +61,11 @@ stopped reimburse 4 2
 # end it, with the coin in doubt. An inner shell redirects it, or this one could block as it reports
 # a kill.
 stopped_at_cut() {
-  machine="cut-$1-$2"
+  machine="cut-$1-$2-$3"
   "$PROGRAM" -m "$machine" init --coins 20
   code=0
   timeout -s "$1" --preserve-status --kill-after 15 1 \
-    sh -c 'exec "$@" 2>&3' sh "$PROGRAM" -m "$machine" "--cut-$2" 1 pay 2 || code=$?
+    sh -c 'exec "$@" 2>&3' sh "$PROGRAM" -m "$machine" "--cut-$2" 1 --move-time "${4:-0s}" pay 2 || code=$?
   [ "$code" = "$3" ] || { echo "a cut run exited with $code at SIG$1"; exit 1; }
   "$PROGRAM" -m "$machine" status | grep -q 'doubtful 2.00 + debt 0.00$'
 }
@@ -73,3 +73,6 @@ stopped_at_cut() {
 stopped_at_cut TERM before 143
 stopped_at_cut INT after 130
 stopped_at_cut HUP before 129
+
+# This signal comes before the cut, while the coin is moving.
+stopped_at_cut TERM after 4 4s
