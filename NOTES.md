@@ -1,7 +1,7 @@
 # Notes
 
 ## Open questions about the spec
-None.
+- Does `a new sale needs a number above N` go against rule 15? It also answers the repeat of a sale that was paid but is no longer the latest, and a caller that then sends that sale with a new number pays it twice. The owner has kept that refusal as built.
 
 ## Rules that must always hold
 1. **The books add up.** Confirmed coins, doubtful coins and the remaining debt always add up to the change owed.
@@ -52,6 +52,7 @@ These are the program's own:
 - A PERIOD, or a SLIP for `reimburse`, that's negative or doesn't fit in 64 bits is a wrong command line. Period 0 is refused, as one that hasn't begun.
 - `collect` prints the books before it begins the next period, so one that's stopped may print the same period's books again.
 - A journal that's damaged or gone stops every command that reads it. A record that this build can't replay, such as a later build's, counts as damage. If the files are changed under a run, it stops at its next record and says only what happened, and the next run reports any damage.
-- `init` never replaces a machine's tubes, or a journal that has a payout. But a journal that has lost its end, or whose last record is damaged, can't be told from a torn write, and the machine goes on from what's left.
+- `init` never replaces a machine's tubes, or a journal that has a payout.
+- A journal that has lost its end, or whose last record is damaged, can't be told from a torn write, and the machine goes on from what's left.
 - A machine that has no tubes and no payout counts as not set up, since an interrupted `init` leaves one. `init` then starts it over, even if it had been refilled.
 - A tube holds at most a billion coins, and an amount is at most a trillion euros. These only keep the arithmetic in range.

@@ -126,15 +126,17 @@ The numbers are those of the rules in NOTES.md. The claims are mostly in src/con
 8. **Every cent taken is in the books once.** What's taken equals prices plus change, and also tubes plus box plus doubtful plus waiting. Only a sale adds to it, in the same record that promises its change. If the lowest counts permit a new sale's change, `sell` takes the money, pays just the change and stores coins worth just the customer's, unless it's hindered. Any other `sell` takes nothing, and is refused unless it repeats the latest sale. No period ends while a coin is waiting, and `collect` prints the books before it ends one.
 9. **The box's books tell the truth.** A stored coin is booked where the mechanism said that it went, if some count of the tube fits that answer. In every possible history, what went into the box in a period is at least `box`, and at most `box` plus `doubtful`. Money is doubtful only if it's in the box in one possible history and not in another.
 10. **Storing coins does no harm.** No coin is stored while change is still to be released. Each coin is journaled before it's stored, and is never stored again. A start stores coins worth just those that were waiting, unless it's hindered. A stored coin counts as a refill of one, so 5 and 6 cover it.
-11. **A reimbursement is one record,** and succeeds only once the journal has taken it. Given a slip's whole debt, above 0.00, it confirms that amount and leaves the doubt, whatever the last run left unfinished. No coin is left to be released for that slip. Anything else is refused, and records nothing. That the record is whole or absent after a power cut is only tested.
+11. **A reimbursement is one record,** and a new one succeeds only once the journal has taken it. Given a slip's whole debt, above 0.00, it confirms that amount and leaves the doubt, whatever the last run left unfinished. No coin is left to be released for that slip. Anything else records nothing, and is refused unless it repeats a voucher. That the record is whole or absent after a power cut is only tested.
 12. **A reimbursement changes only its own slip.** It changes no other slip's books, no tube's range and no period's books, and moves no coin.
+13. **A voucher is recorded at most once.** A reimbursement with a voucher succeeds only if the books then have that slip, amount and voucher. Only its own reimbursement uses a voucher up, and nothing changes or forgets it. Given again on that slip, it records nothing: it succeeds with the same amount, whatever has happened since, and is refused with any other. That the books which a repeat finds are safely on disk is only tested.
 
 ## Where the proofs stop
 These parts of the rules are only tested:
 - **Going from one run to the next.** The proofs are about one job at a time. They don't show that the next run reads the same books back from the journal, or that runs take turns.
 - **The command line and the exit code.** That includes handing a command its arguments, sorting MONEY into coins and notes, and exiting with 0 only when the job has succeeded.
 - **What's printed.** The books are proved, but not that `claims`, `status`, `cash` or `reimburse` shows the right ones, or how any figure is written out.
-- **Setting a machine up** with `init`.
+- **Setting a machine up** with `init`, and telling a new machine from one whose tubes are missing.
+- **What the clerk pays, and what messages advise,** which are rules 14 and 15.
 
 The proofs assume that:
 - The mechanism's answers are true, and each change by hand is declared, with the right count, before the machine next starts. Otherwise a range can be false, and a claim or the cash books can be settled wrongly.
@@ -144,15 +146,17 @@ The proofs assume that:
 Any job fails if it can't write its record to the journal. The proofs don't rule out a panic either. Arithmetic and indexes that aren't proved safe are checked at run time, and so are the books that are read from disk.
 
 ## What's only tested
-- The whole program refuses, pays, sells, and prints ranges, claims, slips and cash books just as a model that lists every possible history does, through drawn jobs, declarations, reimbursements and cuts (src/model.tests).
+- The whole program refuses, pays, sells, and prints ranges, claims, slips and cash books just as a model that lists every possible history does, through drawn jobs, declarations, reimbursements, vouchers and cuts (src/model.tests).
 - Change takes the fewest coins, and a customer's coins are stored largest first.
 - The books match the simulated tray after kills, power losses and disk faults, and when several runs come at once. No claim or sale number is lost to one of those faults inside a checkpoint.
 - After those faults, a sale has been recorded whole or not at all, and the cash books fit the simulated tubes.
 - A declaration is recorded whole or not at all, and is safe to repeat.
 - After kills, power losses and disk faults, even inside a checkpoint, a reimbursement is on disk whole or not at all. It outlasts a power loss once it has exited with 0, or its repeat has been refused. A slip that's presented in several places at once is paid once.
+- A clerk who follows the steps above pays just what's recorded, after any of those faults, and whatever is redeemed, refilled or paid at another counter between attempts. A voucher outlasts a checkpoint, and a power loss once it has exited with 0.
 - An earlier build's journal keeps its ranges, slips and sale numbers, and its slips can be reimbursed. One from before `sell` opens in period 1 with nothing taken.
-- Damage before the journal's last record stops the run with a fault, and `init` doesn't start a used machine over.
+- Damage before the journal's last record stops the run with the warning about backups, and `init` doesn't start a used machine over. No message advises a backup, whatever becomes of the journal's files.
+- Without the tubes' file, the office's commands work as usual, and the others record nothing.
 - An undeclared change to a tube stops at most one run. Until the tube has been reported, a customer whose coin from it is cut may get neither that coin nor a slip. Every other customer gets the change or a slip, and once the tube has been reported, it makes no claim false.
-- The simulated tubes, the command line, and signals, even while the output is blocked.
+- The simulated tubes, the command line, and signals, even while either output is blocked.
 
 NOTES.md has the open questions and the finer rules.
