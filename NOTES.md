@@ -1,8 +1,5 @@
 # Notes
 
-## Open questions about the spec
-- Does `a new sale needs a number above N` go against rule 15? It also answers the repeat of a sale that was paid but is no longer the latest, and a caller that then sends that sale with a new number pays it twice. The owner has kept that refusal as built.
-
 ## Rules that must always hold
 1. **The books add up.** Confirmed coins, doubtful coins and the remaining debt always add up to the change owed.
 2. **Nobody is paid twice.** No coin is released before the intention to release it is on disk, and a doubtful release is never repeated. However often a slip is redeemed, reimbursed or cut, its customer never gets more than the change owed.

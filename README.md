@@ -48,6 +48,8 @@ The machine relies on the disk keeping what it has synced, so never put a journa
 
 It exits with 0 when it's done, 1 for a refusal, 2 for a wrong command line, 3 for a fault in the disk, the output or the tubes, and 4 at a simulated cut. After 3 or 4 a payout or a sale may be under way, and the next start finishes it, unless that meets a fault too.
 
+**The refusal `a new sale needs a number above N` doesn't show whether an older sale was paid.** Never send that sale again under a new number.
+
 ## Selling, and the cash box
     $ payout -m shop init --capacity 10 --low-mark 2 --coins 9
     journal: journal wasn't in shop, so a new empty one was created there
@@ -159,4 +161,4 @@ Any job fails if it can't write its record to the journal. The proofs don't rule
 - An undeclared change to a tube stops at most one run. Until the tube has been reported, a customer whose coin from it is cut may get neither that coin nor a slip. Every other customer gets the change or a slip, and once the tube has been reported, it makes no claim false.
 - The simulated tubes, the command line, and signals, even while either output is blocked.
 
-NOTES.md has the open questions and the finer rules.
+NOTES.md has the finer rules.
