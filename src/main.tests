@@ -910,3 +910,51 @@ test "the office can pay while the tubes are missing" with scenarios {
       == CommandResult { exit_code: 3, stderr: "payout: the tubes are missing\n" }
   })
 }
+
+test "a quote finishes a sale that was cut, and a refill then settles its slip" with scenarios {
+  with_computer(() => {
+    expect run_command("init --capacity 6 --low-mark 1 --coins 4").exit_code == 0
+    cut("sell 1.30 5 --cut-after 2")
+    expect output_of("status") == """
+      tube 2.00: 3
+      tube 1.00: 3 to 4
+      tube 0.50: 4
+      tube 0.20: 4
+      tube 0.10: 4
+      tube 0.05: 4
+      payout 1 is unfinished: owed 3.70 = confirmed 2.00 + doubtful 1.00 + debt 0.70
+
+      """
+    expect output_of("quote 10") == """
+      ======== CLAIM SLIP 1 ========
+      Change owed               3.70
+      Confirmed paid            2.70
+      Doubtful                  1.00
+      Still due                 0.00
+      Your change was interrupted.
+      Please keep this slip.
+      can pay 10.00
+        3 x 2.00
+        3 x 1.00
+        2 x 0.50
+
+      """
+
+    settled = "claim 1 is settled: owed 3.70 = confirmed 3.70 + doubtful 0.00 + debt 0.00\n"
+    expect output_of("refill 1 2") == "{settled}tube 1.00: added 2, now 5\n"
+    expect output_of("claims") == settled
+
+    refused = run_command("sell 1 3")
+    expect (refused.exit_code, refused.stdout) == (2, "") and refused.stderr.contains("note")
+    expect output_of("peek") == """
+      tube 2.00: holds 3, dropped 1
+      tube 1.00: holds 5, dropped 1
+      tube 0.50: holds 3, dropped 1
+      tube 0.20: holds 3, dropped 1
+      tube 0.10: holds 4, dropped 0
+      tube 0.05: holds 4, dropped 0
+      tray: 3.70
+
+      """
+  })
+}
