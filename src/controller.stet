@@ -6,7 +6,7 @@ import ./cash { Purchase }
 import ./change
 import ./coins { Coin, Coins, Count, euros }
 import ./journal { Journal }
-import ./ledger { Event, Ledger, Refill, Voucher }
+import ./ledger { Event, Ledger, Refill, Reimbursement }
 import ./mechanism { Mechanism }
 import ./payout { Account }
 import ./report
@@ -21,7 +21,7 @@ pub type Refusal =
   | claim_is_open(Int)
   | nothing_due(Int)
   | not_the_debt(number: Int, debt: Int)
-  | other_amount(Voucher, cents: Int)
+  | other_amount(slip: Int, voucher: Size, cents: Int)
   | old_sale(last: Int)
   | over_capacity(capacity: Count)
   | no_period(Int)
@@ -35,8 +35,8 @@ pub Refusal is Shown {
       :claim_is_open(number) => "claim {number} is still in doubt"
       :nothing_due(number) => "nothing is due on claim {number}"
       :not_the_debt(number, debt) => "the debt on claim {number} is {euros(debt)}"
-      :other_amount(voucher, cents) =>
-        "voucher {voucher.number} on claim {voucher.slip} is for {euros(cents)}"
+      :other_amount(slip, voucher, cents) =>
+        "voucher {voucher} on claim {slip} is for {euros(cents)}"
       :old_sale(last) => "a new sale needs a number above {last}"
       :over_capacity(capacity) => "a tube can't hold more than {capacity}"
       :no_period(number) => "period {number} hasn't begun"
@@ -58,7 +58,6 @@ pub spec fn is_from_mechanism(event: Event) -> Bool {
     :released => last Mechanism.release returned :fell
     :disturbed(coin, :empty) =>
       last Mechanism.release(asked) returned answer and asked == coin and answer is :empty
-    :missed | :disturbed(_, :declared(_)) | :reimbursed(_, _) | :vouchered(_, _, _) => false
     :refilled(added, is_full) | :disturbed(_, :refilled(added, is_full)) =>
       last Mechanism.load returned answer and answer == :loaded(added, is_full)
     :sensed(coin, is_low) | :disturbed(coin, :sensed(is_low)) =>
@@ -66,6 +65,7 @@ pub spec fn is_from_mechanism(event: Event) -> Bool {
     :promised(_, _) | :releasing(_) | :interrupted | :closed | :refilling(_) | :redeemed(_, _) =>
       true
     :sold(_, _, _) | :storing(_) | :collected => true
+    else => false  // These are the word of staff, or are only in old journals.
   }
 }
 
@@ -591,26 +591,25 @@ pub fn reimburse(edit journal: Journal, slip: Int, cents: Size, voucher: Size?) 
 
   // It's one record, and the caller is told that it's recorded only once that's on disk.
   claim before Journal.record(_, event) {
-    match event {
-      :reimbursed(number, paid) => number == slip and paid == cents and voucher is none
-      :vouchered(number, paid, given) => number == slip and paid == cents and voucher == given
-      else => false
-    }
+    event.reimbursement() is some(paid)
+      and paid.slip == slip
+      and paid.cents == cents
+      and paid.voucher == voucher
   }
 
   claim Journal.record.calls.size <= 1
   claim if succeeds and result is :recorded { wal.BlockingLog.append returned _ }
 
   // A clerk who's told to pay has this slip, amount and voucher in the books.
-  claim if succeeds and voucher is some(number) {
-    journal.ledger.vouchers.get(Voucher { slip, number }) == cents
+  claim if succeeds and voucher is not none {
+    journal.ledger.cents_for_voucher(slip, voucher) == cents
   }
 
   // A voucher that's in the books is never recorded again, and is good for just its own amount.
   // Otherwise the whole of a slip's debt is accepted, whatever the last run left unfinished, and
   // nothing else is.
   spec was = old journal.ledger
-  claim if voucher is some(number) and was.vouchers.get(Voucher { slip, number }) is some(earlier) {
+  claim if was.cents_for_voucher(slip, voucher) is some(earlier) {
     Journal.record never called
       and identical(journal.ledger, was)
       and if earlier == cents { succeeds and result is :repeated } else { fails Refusal }
@@ -634,17 +633,14 @@ pub fn reimburse(edit journal: Journal, slip: Int, cents: Size, voucher: Size?) 
   claim identical(journal.ledger.tubes, was.tubes)
   claim journal.ledger.period == was.period and journal.ledger.past_periods == was.past_periods
 
-  if voucher is some(number)
-      and journal.ledger.vouchers.get(Voucher { slip, number }) is some(earlier) {
-    if cents != earlier { fail Refusal.other_amount(Voucher { slip, number }, earlier) }
+  if voucher is some(given) and journal.ledger.cents_for_voucher(slip, given) is some(earlier) {
+    if cents != earlier { fail Refusal.other_amount(slip, given, earlier) }
     return :repeated
   }
 
   debt = debt_on(journal.ledger, slip)
   if cents != debt { fail Refusal.not_the_debt(slip, debt) }
-  journal.record(
-    if voucher is some(number) { :vouchered(slip, cents, number) } else { :reimbursed(slip, cents) }
-  )
+  journal.record(Reimbursement { slip, cents, voucher }.event())
   :recorded
 }
 

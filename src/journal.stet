@@ -111,8 +111,7 @@ pub fn Journal.record(edit self, event: Event) {
   // These tell the controller when it's free for another job.
   claim if succeeds and event is :closed | :collected { @ledger.is_idle() }
   claim if succeeds and event is :collected { @ledger.period.waiting.size() == 0 }
-  claim if succeeds
-      and event is not :refilling(_) | :storing(_) | :reimbursed(_, _) | :vouchered(_, _, _) {
+  claim if succeeds and event is not :refilling(_) | :storing(_) and not event.is_at_the_office() {
     @ledger.refill is none
   }
 

@@ -4,7 +4,7 @@ import io
 import system { FakeDisk, FakeLog }
 import ./cash { Purchase }
 import ./coins { Coins, Money }
-import ./ledger { Refill, Sale }
+import ./ledger { Refill, Reimbursement, Sale }
 import ./report
 import ./tube { Design }
 
@@ -196,4 +196,10 @@ test "an old journal's slip is reimbursed" {
   expect replay(edit replayed, bytes.encode(Record.event(:reimbursed(1, 200))))
   expect report.claims(replayed else panic("there was a snapshot"))
     .starts_with("claim 1 is settled: owed 2.00 = confirmed 2.00 + doubtful 0.00 + debt 0.00\n")
+}
+
+test "a reimbursement is saved as earlier builds saved it, with a voucher or without" {
+  (voucher, hex) = each((none, "c1af2ec214e50118c8"), (some(7), "c1af2ec36efe0118c807"))
+  record = Record.event(Reimbursement { slip: 1, cents: 200, voucher }.event())
+  expect codec.hex(bytes.encode(record)) == hex
 }

@@ -16,14 +16,37 @@ pub type Event =
   | sensed(Coin, is_low: Bool)
   | refilling(Refill)  // The coins may go in at any time from now.
   | refilled(added: Count, is_full: Bool)
-  | redeemed(number: Size, plan: Coins)  // A slip's payout goes on, to pay its debt.
+  | redeemed(slip: Size, plan: Coins)  // A slip's payout goes on, to pay its debt.
   | missed  // Only in old journals: the coin didn't fall, and just that one came off the range.
   | disturbed(Coin, Finding)  // Someone has changed the tube's count, so its range starts over.
   | sold(plan: Coins, sale: Size?, Purchase)  // The money is taken, and its change is promised.
   | storing(Coin)  // A customer's coin is on its way. From here on, it's a refill of one coin.
   | collected  // The period's books have been printed, and the next period begins.
-  | reimbursed(number: Size, cents: Size)  // The ticket office pays a slip's whole debt.
-  | vouchered(number: Size, cents: Size, voucher: Size)  // The same, with the till's voucher.
+  | reimbursed(slip: Size, cents: Size)  // A Reimbursement that has no voucher.
+  | vouchered(slip: Size, cents: Size, voucher: Size)  // One that has.
+
+// The ticket office pays a slip's whole debt. Journals hold this as either of two events, and only
+// the next two functions need to know that.
+pub data Reimbursement { slip: Size, cents: Size, voucher: Size? }
+
+pub fn Reimbursement.event(self) -> Event {
+  claim result.reimbursement() == self
+
+  voucher = @voucher else return :reimbursed(@slip, @cents)
+  :vouchered(@slip, @cents, voucher)
+}
+
+pub fn Event.reimbursement(self) -> Reimbursement? {
+  match self {
+    :reimbursed(slip, cents) => Reimbursement { slip, cents, voucher: none }
+    :vouchered(slip, cents, voucher) => Reimbursement { slip, cents, voucher }
+    else => none
+  }
+}
+
+// The ticket office works while the machine is off. So its event is the only one that can come
+// between a movement's intention and its report, and it leaves that movement under way.
+pub spec fn Event.is_at_the_office(self) -> Bool { @reimbursement() is not none }
 
 // The caller's own number for a payout, by which it can safely ask again after a power cut.
 pub data Sale { number: Size, cents: Size, payout: Size, purchase: Purchase? = none }
@@ -190,6 +213,14 @@ pub fn Ledger.claim_accounts(self) -> Map<Int, Account> {
   Map.of_pairs(@claims.filter_map((number, _) => (number, try @claim_account(number))))
 }
 
+// What the slip was reimbursed with this voucher, if there is one and it has been recorded.
+pub fn Ledger.cents_for_voucher(self, slip: Int, voucher: Size?) -> Size? {
+  claim result
+    == if voucher is some(number) { @vouchers.get(Voucher { slip, number }) } else { none }
+
+  @vouchers.get(Voucher { slip, number: try voucher })
+}
+
 pub fn Ledger.period_number(self) -> Int { @past_periods.size + 1 }
 
 // The books of the period with this number, if it has begun.
@@ -225,7 +256,7 @@ spec fn Ledger.is_true_report(self, event: Event, coin: Coin, was: Int, now: Int
 
 // Whether the event has the ticket office pay the slip that's being redeemed.
 spec fn Ledger.is_paid_instead(self, event: Event) -> Bool {
-  event is :reimbursed(number, _) | :vouchered(number, _, _) and @current?.number == number
+  event.reimbursement() is some(paid) and @current?.number == paid.slip
 }
 
 // A tube's story after the event, if that leaves it with `now` coins.
@@ -333,47 +364,44 @@ pub fn Ledger.apply(edit self, event: Event) {
   }
 
   // A slip is reimbursed for just its debt, whatever the machine was doing, and once for a voucher.
-  claim if event is :reimbursed(number, cents) {
-    succeeds == ((old self).claim_account(number)?.debt == cents)
-  }
-
-  claim if event is :vouchered(slip, cents, number) {
+  claim if event.reimbursement() is some(Reimbursement { slip, cents, voucher }) {
     succeeds
       == ((old self).claim_account(slip)?.debt == cents
-        and not (old @vouchers).has(Voucher { slip, number }))
+        and (old self).cents_for_voucher(slip, voucher) is none)
   }
 
   // That becomes confirmed. The slip keeps its doubts, and no coin is left to be released for it.
-  claim if succeeds and event is :reimbursed(number, cents) | :vouchered(number, cents, _) {
-    (old self).claim_account(number) is some(books)
-      and @claim_account(number) == Account { ..books, confirmed: books.confirmed + cents, debt: 0 }
+  claim if succeeds and event.reimbursement() is some(Reimbursement { slip, cents, .. }) {
+    (old self).claim_account(slip) is some(books)
+      and @claim_account(slip) == Account { ..books, confirmed: books.confirmed + cents, debt: 0 }
       and if (old self).is_paid_instead(event) {
         @current?.to_release.size() == 0
       } else {
-        @claims.get(number)?.doubts == (old @claims).get(number)?.doubts
+        @claims.get(slip)?.doubts == (old @claims).get(slip)?.doubts
       }
   }
 
   // A voucher is remembered from its own reimbursement on, for good. Nothing else uses one up.
   claim every voucher: Voucher {
     if succeeds
-        and event is :vouchered(slip, cents, number)
-        and voucher == Voucher { slip, number } {
-      @vouchers.get(voucher) == cents
+        and event.reimbursement() is some(paid)
+        and paid.slip == voucher.slip
+        and paid.voucher == voucher.number {
+      @vouchers.get(voucher) == paid.cents
     } else {
       @vouchers.get(voucher) == (old @vouchers).get(voucher)
     }
   }
 
   // A reimbursement changes only its slip, and a movement that was under way still is.
-  claim if event is :reimbursed(number, _) | :vouchered(number, _, _) {
+  claim if event.reimbursement() is some(paid) {
     identical(@tubes, old @tubes)
       and @period == old @period
       and @refill == old @refill
       and @current?.falling == (old @current)?.falling
       and ((old self).is_paid_instead(event) or @current == old @current)
       and every other: Int {
-        other == number or @claims.get(other) == (old @claims).get(other)
+        other == paid.slip or @claims.get(other) == (old @claims).get(other)
       }
   }
 
@@ -382,9 +410,7 @@ pub fn Ledger.apply(edit self, event: Event) {
   claim every number, payout in old @claims {
     @claims.get(number) == payout
       or (event is :closed and (old @current)?.number == number and @claims.has(number))
-      or (event is :reimbursed(paid, _) | :vouchered(paid, _, _)
-        and paid == number
-        and @claims.has(number))
+      or (event.reimbursement()?.slip == number and @claims.has(number))
   }
 
   claim if succeeds and event is :closed and old @current is some(payout) {
@@ -462,7 +488,8 @@ pub fn Ledger.apply(edit self, event: Event) {
 
   // A coin goes in the books of the payout that it was released for, as what the report calls it.
   claim if succeeds
-      and event is not :disturbed(_, _) | :reimbursed(_, _) | :vouchered(_, _, _)
+      and event is not :disturbed(_, _)
+      and not event.is_at_the_office()
       and old @current is some(before)
       and @current is some(after) {
     cents = before.falling?.cents else 0
@@ -478,9 +505,7 @@ pub fn Ledger.apply(edit self, event: Event) {
       }
   }
 
-  claim if event is :reimbursed(_, _) | :vouchered(_, _, _) {
-    @current?.doubts == (old @current)?.doubts
-  }
+  claim if event.is_at_the_office() { @current?.doubts == (old @current)?.doubts }
 
   claim if event is :sensed(_, _) | :refilled(_, _) { @current == old @current }
 
@@ -542,7 +567,7 @@ pub fn Ledger.apply(edit self, event: Event) {
   }
 
   // The ledger knows which movement is under way, from its intention until its report.
-  claim if succeeds and event is not :reimbursed(_, _) | :vouchered(_, _, _) {
+  claim if succeeds and not event.is_at_the_office() {
     @current?.falling == (if event is :releasing(coin) { coin } else { none })
       and @refill == match event {
         :refilling(refill) => some(refill)
@@ -617,7 +642,8 @@ pub fn Ledger.apply(edit self, event: Event) {
       @period.lost(coin, (old self).story_after(event, coin, story, now))
           == period.lost(coin, story) + (if is_boxed and event is :interrupted { 1 } else { 0 })
         and if period.storing == coin
-            and event is not :interrupted | :reimbursed(_, _) | :vouchered(_, _, _) {
+            and event is not :interrupted
+            and not event.is_at_the_office() {
               @period.boxed == period.boxed + (if is_boxed { coin.cents } else { 0 })
             }
     }
@@ -712,18 +738,15 @@ pub fn Ledger.apply(edit self, event: Event) {
       if not @is_idle() or @period.waiting.size() > 0 { fail OutOfTurn {} }
       @past_periods.push(replace(edit @period, Period()))
     }
-    :reimbursed(number, cents) | :vouchered(number, cents, _) => {
-      if @claim_account(number)?.debt != cents { fail OutOfTurn {} }
-      if event is :vouchered(_, _, given) {
-        voucher = Voucher { slip: number, number: given }
-        if @vouchers.has(voucher) { fail OutOfTurn {} }
-        @vouchers[voucher] = cents
-      }
-
-      if edit @current is some(payout) and payout.number == number {
+    :reimbursed(_, _) | :vouchered(_, _, _) => {
+      Reimbursement { slip, cents, voucher } = event.reimbursement() else never
+      if @claim_account(slip)?.debt != cents { fail OutOfTurn {} }
+      if @cents_for_voucher(slip, voucher) is not none { fail OutOfTurn {} }
+      if voucher is some(number) { @vouchers[Voucher { slip, number }] = cents }
+      if edit @current is some(payout) and payout.number == slip {
         payout.reimburse(@tubes)
       } else {
-        @claims[number].reimburse(@tubes)
+        @claims[slip].reimburse(@tubes)
       }
     }
   }
@@ -734,9 +757,7 @@ pub fn Ledger.apply(edit self, event: Event) {
   }
 
   prove @current?.is_backed_by(@tubes) else true by {
-    if event is not :reimbursed(_, _) | :vouchered(_, _, _)
-        and old @current is some(before)
-        and @current is some(after) {
+    if not event.is_at_the_office() and old @current is some(before) and @current is some(after) {
       prove before.is_known_to(old @tubes)
       prove after.is_known_to(@tubes)
       prove every i in 0..tube_count { before.doubts[i].is_prefix_of(after.doubts[i]) }

@@ -150,8 +150,8 @@ fn declare(folder: Path, coin: Coin, count: Tally) -> Text {
 }
 
 fn reimburse(folder: Path, slip: Tally, amount: Amount, voucher: Size?) -> Text {
-  claim before controller.reimburse(_, number, cents, given) {
-    number == slip and cents == amount.units and given == voucher
+  claim before controller.reimburse(_, given_slip, cents, given_voucher) {
+    given_slip == slip and cents == amount.units and given_voucher == voucher
   }
 
   claim if succeeds { controller.reimburse returned _ }
@@ -160,8 +160,8 @@ fn reimburse(folder: Path, slip: Tally, amount: Amount, voucher: Size?) -> Text 
   outcome = controller.reimburse(edit journal, slip, amount.units, voucher)
   books = journal.ledger.claim_account(slip) else panic("a slip is never forgotten")
   line = report.claim_line(slip, books)
-  if outcome is :repeated and voucher is some(number) {
-    report.repeated_voucher(number) + line
+  if outcome is :repeated and voucher is some(given) {
+    report.repeated_voucher(given) + line
   } else {
     line
   }

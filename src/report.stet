@@ -36,7 +36,7 @@ pub fn repeated_sale(sale: Sale) -> Text {
   "sale {sale.number} was payout {sale.payout}, so nothing more is paid\n"
 }
 
-pub fn repeated_voucher(number: Int) -> Text { "voucher {number} was already recorded\n" }
+pub fn repeated_voucher(voucher: Int) -> Text { "voucher {voucher} was already recorded\n" }
 
 // What the customer is given at the end of a payout: a receipt, or else a claim slip.
 pub fn outcome(number: Int, account: Account) -> Text {
