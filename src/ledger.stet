@@ -1,5 +1,7 @@
 // Everything that the controller remembers. It changes only by events, so replaying the journal's
-// events rebuilds it.
+// events rebuilds it. Each part has the events of one subject.
+part ledger/payouts
+
 import bytes { Bytes }
 import ./cash { Period, Purchase, Takings }
 import ./change
@@ -25,8 +27,8 @@ pub type Event =
   | reimbursed(slip: Size, cents: Size)  // A Reimbursement that has no voucher.
   | vouchered(slip: Size, cents: Size, voucher: Size)  // One that has.
 
-// The ticket office pays a slip's whole debt. Journals hold this as either of two events, and only
-// the next two functions need to know that.
+// The ticket office pays a slip's whole debt. Journals hold this as either of two events, and all
+// other code converts with the next two functions.
 pub data Reimbursement { slip: Size, cents: Size, voucher: Size? }
 
 pub fn Reimbursement.event(self) -> Event {
@@ -270,27 +272,17 @@ spec fn Ledger.story_after(self, event: Event, coin: Coin, story: [Int], now: In
 }
 
 pub fn Ledger.apply(edit self, event: Event) {
-  // A release uses up one coin of the plan for good, so it's never repeated, however it ends.
-  claim if succeeds and event is :releasing(coin) {
-    old @current is some(before)
-      and @current is some(after)
-      and after.to_release.of(coin) == before.to_release.of(coin) - 1
-  }
+  spec before = old self
+  claim if fails { identical(self, before) }
 
-  claim if old @current is some(before) and @current is some(after) {
-    after.number == before.number
-      and after.owed == before.owed
-      and after.to_release.fits_in(before.to_release)
-  }
+  // These are in ledger/payouts.stet.
+  claim keeps_the_payout(before, event, self)
+  claim if succeeds { keeps_the_plan(before, event, self) }
+  claim if succeeds { books_the_released_coin(before, event, self) }
+  claim if succeeds { pays_each_sale_once(before, event, self) }
+  claim if succeeds { remembers_the_latest_sale(before, event, self) }
 
-  // The ledger never stands in the way of change that can be paid, before a power cut or after it.
-  claim if event is :promised(plan, sale) {
-    succeeds
-      == ((old self).is_idle()
-        and plan.fits_in((old self).lowest())
-        and (old self).accepts_sale(sale))
-  }
-
+  claim if succeeds and event is :sold(plan, _, _) { @has_just_promised(plan) }
   claim if event is :sold(plan, sale, purchase) {
     succeeds
       == ((old self).is_idle()
@@ -308,11 +300,6 @@ pub fn Ledger.apply(edit self, event: Event) {
     succeeds
   }
 
-  claim if event is :released | :missed { succeeds == (old @current?.falling is not none) }
-  claim if event is :closed and old @current is some(payout) {
-    succeeds == (payout.falling is none and payout.to_release.size() == 0)
-  }
-
   claim if event is :refilling(_) { succeeds == (old self).is_idle() }
   claim if event is :storing(coin) {
     succeeds == ((old self).is_idle() and (old @period).waiting.of(coin) > 0)
@@ -322,29 +309,6 @@ pub fn Ledger.apply(edit self, event: Event) {
   claim if event is :sensed(_, _) and not (old self).is_moving() { never fails OutOfTurn }
 
   claim if event is :interrupted and (old self).is_moving() { succeeds and not @is_moving() }
-  claim if event is :releasing(coin) and old @current is some(payout) {
-    succeeds == (payout.falling is none and payout.to_release.of(coin) > 0)
-  }
-
-  // A payout begins with its whole plan still to be released, and only a release takes from that.
-  claim if succeeds and event is :promised(plan, _) | :sold(plan, _, _) | :redeemed(_, plan) {
-    @current is some(payout) and payout.to_release == plan
-  }
-
-  claim if succeeds
-      and event is not :promised(_, _) | :sold(_, _, _) | :redeemed(_, _) | :disturbed(_, _)
-      and not (old self).is_paid_instead(event) {
-    @cents_to_release()
-      == (old self).cents_to_release() - (if event is :releasing(coin) { coin.cents } else { 0 })
-  }
-
-  // A payout ends only when its whole plan has been released, and is forgotten only if it's paid.
-  claim if old @current is some(before) and @current is none {
-    event is :closed
-      and before.to_release.size() == 0
-      and before.falling is none
-      and (before.account(@tubes).is_paid() or @claims.get(before.number) == before)
-  }
 
   // A slip is redeemed for just what its customer certainly hasn't had.
   claim if succeeds and event is :redeemed(number, plan) {
@@ -356,11 +320,6 @@ pub fn Ledger.apply(edit self, event: Event) {
       and @claims.get(number) is some(slip)
       and payout.paid == slip.paid
       and payout.doubts == slip.doubts
-  }
-
-  // What it's paid is then kept under its number, so it can't be redeemed for that again.
-  claim if old @current is some(before) and @current is none and (old @claims).has(before.number) {
-    @claims.get(before.number) == before
   }
 
   // A slip is reimbursed for just its debt, whatever the machine was doing, and once for a voucher.
@@ -413,39 +372,6 @@ pub fn Ledger.apply(edit self, event: Event) {
       or (event.reimbursement()?.slip == number and @claims.has(number))
   }
 
-  claim if succeeds and event is :closed and old @current is some(payout) {
-    books = payout.account(old @tubes)
-    if @claim_account(payout.number) is some(kept) {
-      kept == books
-    } else {
-      books.confirmed == payout.owed
-    }
-  }
-
-  claim if succeeds and event is :promised(plan, _) | :sold(plan, _, _) {
-    @current is some(payout) and not @claims.has(payout.number) and payout.owed == plan.cents()
-  }
-
-  // No sale gets two payouts.
-  claim if succeeds and event is :promised(_, some(sale)) | :sold(_, some(sale), _) {
-    (old self).is_new_sale(sale) and not @is_new_sale(sale)
-  }
-
-  claim every sale: Size {
-    if @is_new_sale(sale) { (old self).is_new_sale(sale) }
-  }
-
-  // The latest sale is remembered as it was made, so no other is taken for it or turned away by it.
-  claim if succeeds and event is :promised(plan, some(number)) {
-    @current is some(payout)
-      and @last_sale == Sale { number, cents: plan.cents(), payout: payout.number }
-  } else if succeeds and event is :sold(plan, some(number), purchase) {
-    @current is some(payout)
-      and @last_sale == Sale { number, cents: plan.cents(), payout: payout.number, purchase }
-  } else {
-    @last_sale == old @last_sale
-  }
-
   // If a tube's range held its real count, it still does after any true report.
   claim every coin: Coin, was: Int, now: Int {
     if succeeds
@@ -483,27 +409,7 @@ pub fn Ledger.apply(edit self, event: Event) {
     }
   }
 
-  claim if fails { identical(self, old self) }
   claim every coin: Coin { @tube(coin).design == (old self).tube(coin).design }
-
-  // A coin goes in the books of the payout that it was released for, as what the report calls it.
-  claim if succeeds
-      and event is not :disturbed(_, _)
-      and not event.is_at_the_office()
-      and old @current is some(before)
-      and @current is some(after) {
-    cents = before.falling?.cents else 0
-    after.paid == before.paid + (if event is :released { cents } else { 0 })
-      and after.missed == before.missed + (if event is :missed { cents } else { 0 })
-      and every coin in Coin.all {
-        doubts = before.doubts[Int(coin)]
-        if event is :interrupted and before.falling == coin {
-          after.doubts[Int(coin)] == doubts + [(old self).tube(coin).doubt_count()]
-        } else {
-          after.doubts[Int(coin)] == doubts
-        }
-      }
-  }
 
   claim if event.is_at_the_office() { @current?.doubts == (old @current)?.doubts }
 
@@ -553,10 +459,10 @@ pub fn Ledger.apply(edit self, event: Event) {
   // What was still to come from that tube becomes debt, and the rest of the payout is as it was.
   claim if succeeds
       and event is :disturbed(found, _)
-      and old @current is some(before)
+      and old @current is some(earlier)
       and @current is some(after) {
-    after.paid == before.paid and after.doubts == before.doubts and every coin in Coin.all {
-      after.to_release.of(coin) == if coin == found { 0 } else { before.to_release.of(coin) }
+    after.paid == earlier.paid and after.doubts == earlier.doubts and every coin in Coin.all {
+      after.to_release.of(coin) == if coin == found { 0 } else { earlier.to_release.of(coin) }
     }
   }
 
@@ -664,17 +570,10 @@ pub fn Ledger.apply(edit self, event: Event) {
       @promise(plan, sale, purchase)
       @period.sell(purchase)
     }
-    :releasing(coin) => {
-      edit payout = @current else fail OutOfTurn {}
-      if payout.falling is not none or payout.to_release.of(coin) == 0 { fail OutOfTurn {} }
-      payout.start_release(coin)
-    }
-    :released | :missed => {
-      edit payout = @current else fail OutOfTurn {}
-      coin = payout.falling else fail OutOfTurn {}
-      if event is :released { payout.confirm_release() } else { payout.miss_release() }
-      @tubes[Int(coin)].release()
-    }
+    :releasing(coin) => @start_release(coin)
+    :released => @end_release(has_fallen: true)
+    :missed => @end_release(has_fallen: false)
+    :closed => @close()
     :interrupted => {
       if @refill.take() is some(refill) {
         @period.doubt_storing(@tubes[Int(refill.coin)].doubt_count())
@@ -685,13 +584,6 @@ pub fn Ledger.apply(edit self, event: Event) {
         payout.doubt_release(@tubes[Int(coin)].doubt_count())
         @tubes[Int(coin)].doubt_release()
       }
-    }
-    :closed => {
-      payout = @current else fail OutOfTurn {}
-      if payout.falling is not none or payout.next_coin() is not none { fail OutOfTurn {} }
-      is_paid = payout.account(@tubes).is_paid()
-      if @claims.has(payout.number) or not is_paid { @claims[payout.number] = payout }
-      @current = none
     }
     :sensed(coin, is_low) => {
       if @is_moving() { fail OutOfTurn {} }
@@ -757,25 +649,13 @@ pub fn Ledger.apply(edit self, event: Event) {
   }
 
   prove @current?.is_backed_by(@tubes) else true by {
-    if not event.is_at_the_office() and old @current is some(before) and @current is some(after) {
-      prove before.is_known_to(old @tubes)
+    if not event.is_at_the_office() and old @current is some(earlier) and @current is some(after) {
+      prove earlier.is_known_to(old @tubes)
       prove after.is_known_to(@tubes)
-      prove every i in 0..tube_count { before.doubts[i].is_prefix_of(after.doubts[i]) }
-      stays_backed(before, old @tubes, after, @tubes)
+      prove every i in 0..tube_count { earlier.doubts[i].is_prefix_of(after.doubts[i]) }
+      stays_backed(earlier, old @tubes, after, @tubes)
     }
   }
-}
-
-// Begins a new payout, which may be the change from a purchase.
-fn Ledger.promise(edit self, plan: Coins, sale: Size?, purchase: Purchase?) {
-  if not @is_idle() or not plan.fits_in(@lowest()) { fail OutOfTurn {} }
-  if sale is some(number) {
-    if not @is_new_sale(number) { fail OutOfTurn {} }
-    @last_sale = Sale { number, cents: plan.cents(), payout: @payout_count + 1, purchase }
-  }
-
-  @payout_count += 1
-  @current = Payout(@payout_count, plan)
 }
 
 // However often a payout has been cut, redeemed and reimbursed, and however its doubts really went,
