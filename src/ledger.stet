@@ -1,6 +1,6 @@
 // Everything that the controller remembers. It changes only by events, so replaying the journal's
 // events rebuilds it. Each part has the events of one subject.
-part ledger/payouts
+part ledger/payouts, ledger/slips
 
 import bytes { Bytes }
 import ./cash { Period, Purchase, Takings }
@@ -256,11 +256,6 @@ spec fn Ledger.is_true_report(self, event: Event, coin: Coin, was: Int, now: Int
   }
 }
 
-// Whether the event has the ticket office pay the slip that's being redeemed.
-spec fn Ledger.is_paid_instead(self, event: Event) -> Bool {
-  event.reimbursement() is some(paid) and @current?.number == paid.slip
-}
-
 // A tube's story after the event, if that leaves it with `now` coins.
 spec fn Ledger.story_after(self, event: Event, coin: Coin, story: [Int], now: Int) -> [Int] {
   gained = now - @tube(coin).count_in(story)
@@ -282,6 +277,10 @@ pub fn Ledger.apply(edit self, event: Event) {
   claim if succeeds { pays_each_sale_once(before, event, self) }
   claim if succeeds { remembers_the_latest_sale(before, event, self) }
 
+  // These are in ledger/slips.stet.
+  claim keeps_every_slip(before, event, self)
+  claim if succeeds { keeps_every_voucher(before, event, self) }
+
   claim if succeeds and event is :sold(plan, _, _) { @has_just_promised(plan) }
   claim if event is :sold(plan, sale, purchase) {
     succeeds
@@ -290,14 +289,6 @@ pub fn Ledger.apply(edit self, event: Event) {
         and (old self).accepts_sale(sale)
         and (old @period).waiting.size() == 0
         and purchase.money.cents() == purchase.price + plan.cents())
-  }
-
-  claim if event is :redeemed(number, plan)
-      and (old self).is_idle()
-      and plan.fits_in((old self).lowest())
-      and (old self).claim_account(number) is some(account)
-      and account.debt == plan.cents() {
-    succeeds
   }
 
   claim if event is :refilling(_) { succeeds == (old self).is_idle() }
@@ -309,68 +300,6 @@ pub fn Ledger.apply(edit self, event: Event) {
   claim if event is :sensed(_, _) and not (old self).is_moving() { never fails OutOfTurn }
 
   claim if event is :interrupted and (old self).is_moving() { succeeds and not @is_moving() }
-
-  // A slip is redeemed for just what its customer certainly hasn't had.
-  claim if succeeds and event is :redeemed(number, plan) {
-    (old self).claim_account(number) is some(account)
-      and plan.cents() == account.debt
-      and @current is some(payout)
-      and payout.number == number
-      and payout.account(@tubes) == account
-      and @claims.get(number) is some(slip)
-      and payout.paid == slip.paid
-      and payout.doubts == slip.doubts
-  }
-
-  // A slip is reimbursed for just its debt, whatever the machine was doing, and once for a voucher.
-  claim if event.reimbursement() is some(Reimbursement { slip, cents, voucher }) {
-    succeeds
-      == ((old self).claim_account(slip)?.debt == cents
-        and (old self).cents_for_voucher(slip, voucher) is none)
-  }
-
-  // That becomes confirmed. The slip keeps its doubts, and no coin is left to be released for it.
-  claim if succeeds and event.reimbursement() is some(Reimbursement { slip, cents, .. }) {
-    (old self).claim_account(slip) is some(books)
-      and @claim_account(slip) == Account { ..books, confirmed: books.confirmed + cents, debt: 0 }
-      and if (old self).is_paid_instead(event) {
-        @current?.to_release.size() == 0
-      } else {
-        @claims.get(slip)?.doubts == (old @claims).get(slip)?.doubts
-      }
-  }
-
-  // A voucher is remembered from its own reimbursement on, for good. Nothing else uses one up.
-  claim every voucher: Voucher {
-    if succeeds
-        and event.reimbursement() is some(paid)
-        and paid.slip == voucher.slip
-        and paid.voucher == voucher.number {
-      @vouchers.get(voucher) == paid.cents
-    } else {
-      @vouchers.get(voucher) == (old @vouchers).get(voucher)
-    }
-  }
-
-  // A reimbursement changes only its slip, and a movement that was under way still is.
-  claim if event.reimbursement() is some(paid) {
-    identical(@tubes, old @tubes)
-      and @period == old @period
-      and @refill == old @refill
-      and @current?.falling == (old @current)?.falling
-      and ((old self).is_paid_instead(event) or @current == old @current)
-      and every other: Int {
-        other == paid.slip or @claims.get(other) == (old @claims).get(other)
-      }
-  }
-
-  // No slip is ever forgotten, and its books change only by evidence, or by its own redemption or
-  // reimbursement.
-  claim every number, payout in old @claims {
-    @claims.get(number) == payout
-      or (event is :closed and (old @current)?.number == number and @claims.has(number))
-      or (event.reimbursement()?.slip == number and @claims.has(number))
-  }
 
   // If a tube's range held its real count, it still does after any true report.
   claim every coin: Coin, was: Int, now: Int {
@@ -410,8 +339,6 @@ pub fn Ledger.apply(edit self, event: Event) {
   }
 
   claim every coin: Coin { @tube(coin).design == (old self).tube(coin).design }
-
-  claim if event.is_at_the_office() { @current?.doubts == (old @current)?.doubts }
 
   claim if event is :sensed(_, _) | :refilled(_, _) { @current == old @current }
 
@@ -574,6 +501,8 @@ pub fn Ledger.apply(edit self, event: Event) {
     :released => @end_release(has_fallen: true)
     :missed => @end_release(has_fallen: false)
     :closed => @close()
+    :redeemed(slip, plan) => @redeem(slip, plan)
+    :reimbursed(_, _) | :vouchered(_, _, _) => @reimburse(event.reimbursement() else never)
     :interrupted => {
       if @refill.take() is some(refill) {
         @period.doubt_storing(@tubes[Int(refill.coin)].doubt_count())
@@ -605,12 +534,6 @@ pub fn Ledger.apply(edit self, event: Event) {
       @period.confirm_storing(added > 0)
       @refill = none
     }
-    :redeemed(number, plan) => {
-      if not @is_idle() or not plan.fits_in(@lowest()) { fail OutOfTurn {} }
-      payout = @claims.get(number) else fail OutOfTurn {}
-      if plan.cents() != payout.account(@tubes).debt { fail OutOfTurn {} }
-      @current = payout.reopened(plan, @tubes)
-    }
     :disturbed(coin, finding) => {
       is_in_turn = match finding {
         :sensed(_) | :declared(_) => not @is_moving()
@@ -629,17 +552,6 @@ pub fn Ledger.apply(edit self, event: Event) {
     :collected => {
       if not @is_idle() or @period.waiting.size() > 0 { fail OutOfTurn {} }
       @past_periods.push(replace(edit @period, Period()))
-    }
-    :reimbursed(_, _) | :vouchered(_, _, _) => {
-      Reimbursement { slip, cents, voucher } = event.reimbursement() else never
-      if @claim_account(slip)?.debt != cents { fail OutOfTurn {} }
-      if @cents_for_voucher(slip, voucher) is not none { fail OutOfTurn {} }
-      if voucher is some(number) { @vouchers[Voucher { slip, number }] = cents }
-      if edit @current is some(payout) and payout.number == slip {
-        payout.reimburse(@tubes)
-      } else {
-        @claims[slip].reimburse(@tubes)
-      }
     }
   }
 

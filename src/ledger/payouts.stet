@@ -99,7 +99,8 @@ spec fn keeps_the_plan(before: Ledger, event: Event, after: Ledger) -> Bool {
     :promised(plan, _) | :sold(plan, _, _) | :redeemed(_, plan) => after.current?.to_release == plan
     :releasing(coin) => after.cents_to_release() == before.cents_to_release() - coin.cents
     :disturbed(_, _) => true
-    else => before.is_paid_instead(event) or after.cents_to_release() == before.cents_to_release()
+    _ if event.reimbursement() is some(paid) and before.current?.number == paid.slip => true
+    else => after.cents_to_release() == before.cents_to_release()
   }
 }
 
