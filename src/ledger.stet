@@ -1,6 +1,6 @@
 // Everything that the controller remembers. It changes only by events, so replaying the journal's
 // events rebuilds it. Each part has the events of one subject.
-part ledger/payouts, ledger/slips
+part ledger/payouts, ledger/slips, ledger/periods, proofs/ledger
 
 import bytes { Bytes }
 import ./cash { Period, Purchase, Takings }
@@ -281,20 +281,17 @@ pub fn Ledger.apply(edit self, event: Event) {
   claim keeps_every_slip(before, event, self)
   claim if succeeds { keeps_every_voucher(before, event, self) }
 
-  claim if succeeds and event is :sold(plan, _, _) { @has_just_promised(plan) }
-  claim if event is :sold(plan, sale, purchase) {
-    succeeds
-      == ((old self).is_idle()
-        and plan.fits_in((old self).lowest())
-        and (old self).accepts_sale(sale)
-        and (old @period).waiting.size() == 0
-        and purchase.money.cents() == purchase.price + plan.cents())
+  // These are in ledger/periods.stet.
+  claim if succeeds { keeps_every_period(before, event, self) }
+  claim if succeeds { keeps_the_takings(before, event, self) }
+  claim if succeeds { books_the_stored_coin(before, event, self) }
+  claim every coin: Coin, story: List<Int>, now: Int {
+    if succeeds { keeps_the_box_true(before, event, self, coin, story, now) }
+  } by {
+    if before.tube(coin).allows(story) { period_doubts_continue(before, coin, story, now) }
   }
 
   claim if event is :refilling(_) { succeeds == (old self).is_idle() }
-  claim if event is :storing(coin) {
-    succeeds == ((old self).is_idle() and (old @period).waiting.of(coin) > 0)
-  }
 
   claim if event is :refilled(_, _) and old @refill is not none { never fails OutOfTurn }
   claim if event is :sensed(_, _) and not (old self).is_moving() { never fails OutOfTurn }
@@ -410,99 +407,17 @@ pub fn Ledger.apply(edit self, event: Event) {
       and @period.storing == (if event is :storing(coin) { coin } else { none })
   }
 
-  // A period is put away whole, once nothing is waiting, and then only evidence changes its books.
-  claim if succeeds and event is :collected {
-    @past_periods == old @past_periods + [old @period] and @period == Period()
-  } else {
-    @past_periods == old @past_periods
-  }
-
-  claim if event is :collected {
-    succeeds == ((old self).is_idle() and (old @period).waiting.size() == 0)
-  }
-
-  claim if (old @period).storing is none
-      and event is not :sold(_, _, _) | :storing(_) | :collected {
-    @period == old @period
-  }
-
-  // Only a sale brings in money. Its notes are then in the box, and its coins are waiting.
-  spec period = old @period
-  claim if succeeds and event is :sold(_, _, purchase) {
-    @period.sales == period.sales + 1
-      and @period.prices == period.prices + purchase.price
-      and @period.taken == period.taken + purchase.money.cents()
-      and @period.waiting == purchase.money.coins
-      and @period.boxed == period.boxed + purchase.money.in_notes()
-      and @period.doubts == period.doubts
-  }
-
-  // Storing uses up a waiting coin for good, so it's never stored again, however that ends.
-  claim if succeeds and event is not :sold(_, _, _) | :collected {
-    @period.sales == period.sales
-      and @period.prices == period.prices
-      and @period.taken == period.taken
-      and every coin in Coin.all {
-        @period.waiting.of(coin)
-          == period.waiting.of(coin) - (if event == :storing(coin) { 1 } else { 0 })
-      }
-  }
-
-  // The coin is booked where the report says that it went, and after a cut, as its tube's new
-  // doubt.
-  claim if succeeds and event is not :sold(_, _, _) | :collected {
-    is_boxed = event is :refilled(0, _) | :disturbed(_, :refilled(0, _))
-    @period.boxed == period.boxed + (if is_boxed { period.storing?.cents else 0 } else { 0 })
-      and every coin in Coin.all {
-        doubts = period.doubts[Int(coin)]
-        if event is :interrupted and period.storing == coin {
-          @period.doubts[Int(coin)] == doubts + [(old self).tube(coin).doubt_count()]
-        } else {
-          @period.doubts[Int(coin)] == doubts
-        }
-      }
-  }
-
-  // So the coins that a period's doubts leave out of a tube are just those that were cut and really
-  // didn't go in, and a coin that's reported is booked in the box just if it really didn't.
-  claim every coin: Coin, story: List<Int>, now: Int {
-    was = (old self).tube(coin).count_in(story)
-    if succeeds
-        and event is not :collected
-        and (old self).tube(coin).allows(story)
-        and (old self).is_true_report(event, coin, was, now) {
-      is_boxed = period.storing == coin and now == was
-      @period.lost(coin, (old self).story_after(event, coin, story, now))
-          == period.lost(coin, story) + (if is_boxed and event is :interrupted { 1 } else { 0 })
-        and if period.storing == coin
-            and event is not :interrupted
-            and not event.is_at_the_office() {
-              @period.boxed == period.boxed + (if is_boxed { coin.cents } else { 0 })
-            }
-    }
-  } by {
-    if (old self).tube(coin).allows(story) {
-      gained = now - (old self).tube(coin).count_in(story)
-      prove (old self).tube(coin).has_doubts(period.doubts[Int(coin)])
-      prove story.size == (old self).tube(coin).doubt_count() + 1
-      spare_continues(story, period.doubts[Int(coin)], gained)
-      spare_continues(story, period.doubts[Int(coin)], gained + 1)
-    }
-  }
-
   match event {
     :promised(plan, sale) => @promise(plan, sale, none)
-    :sold(plan, sale, purchase) => {
-      if @period.waiting.size() > 0 or plan.cents() != purchase.change() { fail OutOfTurn {} }
-      @promise(plan, sale, purchase)
-      @period.sell(purchase)
-    }
     :releasing(coin) => @start_release(coin)
     :released => @end_release(has_fallen: true)
     :missed => @end_release(has_fallen: false)
     :closed => @close()
     :redeemed(slip, plan) => @redeem(slip, plan)
     :reimbursed(_, _) | :vouchered(_, _, _) => @reimburse(event.reimbursement() else never)
+    :sold(plan, sale, purchase) => @sell(plan, sale, purchase)
+    :storing(coin) => @start_storing(coin)
+    :collected => @collect()
     :interrupted => {
       if @refill.take() is some(refill) {
         @period.doubt_storing(@tubes[Int(refill.coin)].doubt_count())
@@ -522,11 +437,6 @@ pub fn Ledger.apply(edit self, event: Event) {
     :refilling(refill) => {
       if not @is_idle() { fail OutOfTurn {} }
       @refill = refill
-    }
-    :storing(coin) => {
-      if not @is_idle() or @period.waiting.of(coin) == 0 { fail OutOfTurn {} }
-      @refill = Refill { coin, offered: 1 }
-      @period.start_storing(coin)
     }
     :refilled(added, is_full) => {
       refill = @refill else fail OutOfTurn {}
@@ -548,10 +458,6 @@ pub fn Ledger.apply(edit self, event: Event) {
       if finding is :refilled(added, _) { @period.confirm_storing(added > 0) }
       @refill = none
       if edit @current is some(payout) { payout.give_up(coin) }
-    }
-    :collected => {
-      if not @is_idle() or @period.waiting.size() > 0 { fail OutOfTurn {} }
-      @past_periods.push(replace(edit @period, Period()))
     }
   }
 
