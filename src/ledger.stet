@@ -1,6 +1,6 @@
 // Everything that the controller remembers. It changes only by events, so replaying the journal's
 // events rebuilds it. Each part has the events of one subject.
-part ledger/payouts, ledger/slips, ledger/periods, proofs/ledger
+part ledger/payouts, ledger/slips, ledger/periods, ledger/evidence, proofs/ledger
 
 import bytes { Bytes }
 import ./cash { Period, Purchase, Takings }
@@ -237,35 +237,8 @@ pub fn Ledger.takings(self, number: Int) -> Takings? {
   period.takings(@tubes)
 }
 
-// Whether the event is a true report of this tube, if it held `was` coins and now holds `now`. This
-// describes the real tubes, and takes nothing from the ledger but the movement that's under way.
-spec fn Ledger.is_true_report(self, event: Event, coin: Coin, was: Int, now: Int) -> Bool {
-  Design { capacity, low_mark } = @tube(coin).design
-  is_falling = @current?.falling == coin
-  is_loading = @refill?.coin == coin
-  match event {
-    :released if is_falling => now == was - 1
-    :missed if is_falling => now == was and was == 0
-    :interrupted if is_falling => now == was - 1 or now == was
-    :interrupted if is_loading => was <= now <= min(was + (@refill?.offered else 0), capacity)
-    :refilled(added, is_full) if is_loading =>
-      now == was + added and now <= capacity and is_full == (now == capacity)
-    :sensed(read, is_low) if read == coin => now == was and is_low == (was <= low_mark)
-    :disturbed(found, _) if found == coin => false  // These tubes are never touched by hand.
-    else => now == was
-  }
-}
-
-// A tube's story after the event, if that leaves it with `now` coins.
-spec fn Ledger.story_after(self, event: Event, coin: Coin, story: [Int], now: Int) -> [Int] {
-  gained = now - @tube(coin).count_in(story)
-  match event {
-    :interrupted if @current?.falling == coin => continued(story, gained + 1)
-    :interrupted if @refill?.coin == coin => continued(story, gained)
-    else => story
-  }
-}
-
+// Takes in an event, or refuses it. Each event's method says when it's accepted and what it does.
+// The claims here are the rules that every event keeps, including any that's added later.
 pub fn Ledger.apply(edit self, event: Event) {
   spec before = old self
   claim if fails { identical(self, before) }
@@ -291,121 +264,15 @@ pub fn Ledger.apply(edit self, event: Event) {
     if before.tube(coin).allows(story) { period_doubts_continue(before, coin, story, now) }
   }
 
-  claim if event is :refilling(_) { succeeds == (old self).is_idle() }
-
-  claim if event is :refilled(_, _) and old @refill is not none { never fails OutOfTurn }
-  claim if event is :sensed(_, _) and not (old self).is_moving() { never fails OutOfTurn }
-
-  claim if event is :interrupted and (old self).is_moving() { succeeds and not @is_moving() }
-
-  // If a tube's range held its real count, it still does after any true report.
-  claim every coin: Coin, was: Int, now: Int {
-    if succeeds
-        and (old self).tube(coin).range().has(was)
-        and (old self).is_true_report(event, coin, was, now) {
-      @tube(coin).range().has(now)
-    }
-  }
-
-  // Each tube is told just what happened. It keeps the stories in which the report is true, and
-  // gains no others. Only a coin that was taken by hand, and so is missed, fits no story.
-  claim every coin: Coin, story: List<Int>, now: Int {
-    if succeeds and event is not :missed and (old self).tube(coin).allows(story) {
-      was = (old self).tube(coin).count_in(story)
-      next = (old self).story_after(event, coin, story, now)
-      (@tube(coin).allows(next) and @tube(coin).count_in(next) == now)
-        == (old self).is_true_report(event, coin, was, now)
-    }
-  }
-
-  claim every coin: Coin, story: List<Int> {
-    if @tube(coin).allows(story) {
-      earlier = (old self).tube(coin)
-      earlier.doubt_count() < story.size and earlier.allows(story[..=earlier.doubt_count()])
-    }
-  }
-
-  // True reports are never taken for a contradiction, and a refused event changes nothing.
-  claim every was: Coins, now: Coins {
-    if every coin in Coin.all {
-      (old self).tube(coin).range().has(was.of(coin))
-        and (old self).is_true_report(event, coin, was.of(coin), now.of(coin))
-    } {
-      never fails Contradiction
-    }
-  }
-
-  claim every coin: Coin { @tube(coin).design == (old self).tube(coin).design }
-
-  claim if event is :sensed(_, _) | :refilled(_, _) { @current == old @current }
-
-  // Any finding that some count fits can be recorded, so it doesn't stop the machine for good.
-  claim if event is :disturbed(coin, :empty) { succeeds == ((old @current)?.falling == coin) }
-  claim if event is :disturbed(_, :sensed(_)) { succeeds == not (old self).is_moving() }
-  claim if event is :disturbed(coin, :refilled(added, is_full)) {
-    succeeds == ((old @refill)?.coin == coin and (is_full or added < @tube(coin).design.capacity))
-  }
-
-  claim if event is :disturbed(coin, :declared(count)) {
-    succeeds == (not (old self).is_moving() and count <= @tube(coin).design.capacity)
-  }
-
-  // The tube's range is then just what was found. Each count in it goes with each earlier story, so
-  // no later evidence about the count can settle an earlier doubt.
-  claim if succeeds and event is :disturbed(coin, finding) {
-    @tube(coin).range() == @tube(coin).design.counts_after(finding)
-  }
-
-  claim every story: List<Int>, count: Int {
-    if succeeds and event is :disturbed(coin, _) and (old self).tube(coin).allows(story) {
-      spare = count - (old self).tube(coin).count_in(story) + @tube(coin).design.capacity
-      @tube(coin).allows(continued(story, spare)) == @tube(coin).range().has(count)
-        and @tube(coin).count_in(continued(story, spare)) == count
-    }
-  }
-
-  // The change teaches nothing about the tube's earlier doubts, and no later event ever does.
-  claim if succeeds and event is :disturbed(coin, _) {
-    doubts = (old self).tube(coin).doubt_count()
-    @tube(coin).is_sealed(doubts) and @tube(coin).agrees_with((old self).tube(coin), doubts)
-  }
-
-  claim every coin: Coin, doubts: Size {
-    if (old self).tube(coin).is_sealed(doubts) {
-      @tube(coin).is_sealed(doubts) and @tube(coin).agrees_with((old self).tube(coin), doubts)
-    }
-  }
-
-  claim every other: Coin {
-    if event is :disturbed(coin, _) and other != coin { @tube(other) == (old self).tube(other) }
-  }
-
-  // What was still to come from that tube becomes debt, and the rest of the payout is as it was.
-  claim if succeeds
-      and event is :disturbed(found, _)
-      and old @current is some(earlier)
-      and @current is some(after) {
-    after.paid == earlier.paid and after.doubts == earlier.doubts and every coin in Coin.all {
-      after.to_release.of(coin) == if coin == found { 0 } else { earlier.to_release.of(coin) }
-    }
-  }
-
-  // A reading leaves its sensor with no more to say, and only a movement of its tube undoes that.
-  claim if succeeds and event is :sensed(coin, _) { @knows_sensor(coin) }
-  claim every coin in Coin.all {
-    (old self).is_moving_coins_of(coin) or not (old self).knows_sensor(coin) or @knows_sensor(coin)
-  }
-
-  // The ledger knows which movement is under way, from its intention until its report.
-  claim if succeeds and not event.is_at_the_office() {
-    @current?.falling == (if event is :releasing(coin) { coin } else { none })
-      and @refill == match event {
-        :refilling(refill) => some(refill)
-        :storing(coin) => some(Refill { coin, offered: 1 })
-        else => none
-      }
-      and @period.storing == (if event is :storing(coin) { coin } else { none })
-  }
+  // These are in ledger/evidence.stet.
+  claim if succeeds { follows_the_movement(event, self) }
+  claim if succeeds { keeps_the_ranges_true(before, event, self) }
+  claim if succeeds { keeps_the_true_stories(before, event, self) }
+  claim gains_no_story(before, self)
+  claim keeps_the_seals(before, self)
+  claim keeps_the_readings(before, self)
+  claim if before.may_be_true(event) { never fails Contradiction }
+  claim every coin: Coin { @tube(coin).design == before.tube(coin).design }
 
   match event {
     :promised(plan, sale) => @promise(plan, sale, none)
@@ -418,61 +285,11 @@ pub fn Ledger.apply(edit self, event: Event) {
     :sold(plan, sale, purchase) => @sell(plan, sale, purchase)
     :storing(coin) => @start_storing(coin)
     :collected => @collect()
-    :interrupted => {
-      if @refill.take() is some(refill) {
-        @period.doubt_storing(@tubes[Int(refill.coin)].doubt_count())
-        @tubes[Int(refill.coin)].doubt_refill(refill.offered)
-      } else {
-        edit payout = @current else fail OutOfTurn {}
-        coin = payout.falling else fail OutOfTurn {}
-        payout.doubt_release(@tubes[Int(coin)].doubt_count())
-        @tubes[Int(coin)].doubt_release()
-      }
-    }
-    :sensed(coin, is_low) => {
-      if @is_moving() { fail OutOfTurn {} }
-      edit tube = @tubes[Int(coin)]
-      tube.narrow(tube.design.counts_if(is_low))
-    }
-    :refilling(refill) => {
-      if not @is_idle() { fail OutOfTurn {} }
-      @refill = refill
-    }
-    :refilled(added, is_full) => {
-      refill = @refill else fail OutOfTurn {}
-      @tubes[Int(refill.coin)].refill(added, is_full)
-      @period.confirm_storing(added > 0)
-      @refill = none
-    }
-    :disturbed(coin, finding) => {
-      is_in_turn = match finding {
-        :sensed(_) | :declared(_) => not @is_moving()
-        :refilled(_, _) => @refill?.coin == coin
-        :empty => @current?.falling == coin
-      }
-
-      if not is_in_turn { fail OutOfTurn {} }
-      seen = @tube(coin).design.counts_after(finding)
-      if seen.low > seen.high { fail Contradiction {} }
-      @tubes[Int(coin)].start_over(seen)
-      if finding is :refilled(added, _) { @period.confirm_storing(added > 0) }
-      @refill = none
-      if edit @current is some(payout) { payout.give_up(coin) }
-    }
-  }
-
-  prove every i in 0..tube_count { @tubes[i].refines((old @tubes)[i]) }
-  prove every _, payout in @claims { payout.is_backed_by(@tubes) } by {
-    stays_backed(payout, old @tubes, payout, @tubes)
-  }
-
-  prove @current?.is_backed_by(@tubes) else true by {
-    if not event.is_at_the_office() and old @current is some(earlier) and @current is some(after) {
-      prove earlier.is_known_to(old @tubes)
-      prove after.is_known_to(@tubes)
-      prove every i in 0..tube_count { earlier.doubts[i].is_prefix_of(after.doubts[i]) }
-      stays_backed(earlier, old @tubes, after, @tubes)
-    }
+    :refilling(refill) => @start_refill(refill)
+    :refilled(added, is_full) => @end_refill(added, is_full)
+    :interrupted => @interrupt()
+    :sensed(coin, is_low) => @sense(coin, is_low)
+    :disturbed(coin, finding) => @start_over(coin, finding)
   }
 }
 

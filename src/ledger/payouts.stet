@@ -51,6 +51,7 @@ fn Ledger.end_release(edit self, has_fallen: Bool) {
   coin = payout.falling else fail OutOfTurn {}
   if has_fallen { payout.confirm_release() } else { payout.miss_release() }
   @tubes[Int(coin)].release()
+  proof payouts_stay_backed(old self, @current, @tubes)
 }
 
 // Ends the current payout, and keeps it as a claim if it has a slip.
