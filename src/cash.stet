@@ -1,8 +1,8 @@
 // The money that customers have put in, and the books for the cash box.
 import bytes { Bytes }
 import ./coins { Coin, Coins, Money, tube_count }
-import ./payout { Doubts, Tubes, spare_worth, worth }
-import ./tube { spare_in }
+import ./doubts { Doubts, spare_worth, worth }
+import ./tube { Tubes, spare_in }
 
 // What a customer bought for, in cents, and paid with.
 pub data Purchase { price: Size, money: Money }

@@ -6,8 +6,8 @@ import bytes { Bytes }
 import ./cash { Period, Purchase, Takings }
 import ./change
 import ./coins { Coin, Coins, Count, tube_count }
-import ./payout { Account, Payout, Tubes, stays_backed }
-import ./tube { Contradiction, Design, Finding, Tube, continued, spare_continues, spare_in }
+import ./payout { Account, Payout, stays_backed }
+import ./tube { Contradiction, Design, Finding, Tube, Tubes, continued, spare_continues, spare_in }
 
 pub type Event =
   | promised(plan: Coins, sale: Size?)  // A payout begins.

@@ -1,29 +1,13 @@
 // One customer's change, and the books for it.
 import bytes { Bytes }
 import ./coins { Coin, Coins, tube_count }
-import ./tube { Range, Tube, spare_in, spare_is_kept }
-
-pub type Tubes = [Tube; tube_count]
+import ./doubts { Doubts, spare_worth, worth }
+import ./tube { Range, Tubes, spare_in, spare_is_kept }
 
 // In cents. Debt is what the customer certainly hasn't had.
 pub data Account { owed: Int, confirmed: Int, doubtful: Int, debt: Int }
 
 pub fn Account.is_paid(self) -> Bool { @confirmed == @owed }
-
-// For each tube, the positions of some of its doubts.
-pub type Doubts = [List<Int>; tube_count]
-
-// What those doubts are worth, at a coin each.
-pub fn worth(doubts: Doubts) -> Int { Coin.all.sum(coin => coin.cents * doubts[Int(coin)].size) }
-
-// How many cents' worth of spare coins they left in the tubes.
-pub fn spare_worth(doubts: Doubts, tubes: Tubes) -> Range {
-  spare = Coin.all.map(coin => tubes[Int(coin)].spare_from(doubts[Int(coin)]))
-  Range {
-    low: Coin.all.sum(coin => coin.cents * spare[Int(coin)].low),
-    high: Coin.all.sum(coin => coin.cents * spare[Int(coin)].high),
-  }
-}
 
 // Each coin of the plan begins in `to_release`, is `falling` for a moment, and ends in `paid`, in
 // `doubts` or, if its tube had been disturbed by hand, in `missed`. It never goes back.

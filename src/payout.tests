@@ -1,4 +1,4 @@
-import ./tube { Design, Range }
+import ./tube { Design, Tube }
 
 fn books(confirmed: Int, doubtful: Int, debt: Int) -> Account {
   Account { owed: 500, confirmed, doubtful, debt }

@@ -11,7 +11,7 @@
 part proofs/tube
 
 import bytes { Bytes }
-import ./coins { Count }
+import ./coins { Count, tube_count }
 
 // The numbers from `low` to `high`, both included.
 pub data Range { low: Int, high: Int }
@@ -86,6 +86,9 @@ pub type Tube { pub readonly design: Design, floor: Int, totals: List<Total> }
   claim @floor + @totals[@totals.size - 1].high <= @design.capacity
 
 pub Tube is Bytes
+
+// A machine's tubes, in the order of Coin's cases.
+pub type Tubes = [Tube; tube_count]
 
 // A *story* is one way that the doubts may really have gone: the true total of spare coins after
 // each. The claims below say that a tube allows exactly the stories that fit all its evidence.
