@@ -6,43 +6,12 @@ import ./cash { Purchase }
 import ./change
 import ./coins { Coin, Coins, Count, euros }
 import ./journal { Journal }
-import ./ledger { Event, Ledger, Refill, Reimbursement }
+import ./ledger { Event, Ledger, Refill }
 import ./mechanism { Mechanism }
-import ./payout { Account }
+import ./refusal { Refusal, debt_on }
 import ./report
 import ./shutdown { Shutdown }
-import ./tube { Contradiction, Finding, Range }
-
-// A request that the machine turns down, with nothing done.
-pub type Refusal =
-  | no_exact_change(cents: Size)
-  | short_money(cents: Size)
-  | no_claim(Int)
-  | claim_is_open(Int)
-  | nothing_due(Int)
-  | not_the_debt(number: Int, debt: Int)
-  | other_amount(slip: Int, voucher: Size, cents: Int)
-  | old_sale(last: Int)
-  | over_capacity(capacity: Count)
-  | no_period(Int)
-
-pub Refusal is Shown {
-  fn text(self) -> LogLine {
-    match self {
-      :no_exact_change(cents) => "can't promise exact change for {euros(cents)}"
-      :short_money(cents) => "the money is {euros(cents)} short"
-      :no_claim(number) => "there's no claim {number}"
-      :claim_is_open(number) => "claim {number} is still in doubt"
-      :nothing_due(number) => "nothing is due on claim {number}"
-      :not_the_debt(number, debt) => "the debt on claim {number} is {euros(debt)}"
-      :other_amount(slip, voucher, cents) =>
-        "voucher {voucher} on claim {slip} is for {euros(cents)}"
-      :old_sale(last) => "a new sale needs a number above {last}"
-      :over_capacity(capacity) => "a tube can't hold more than {capacity}"
-      :no_period(number) => "period {number} hasn't begun"
-    }
-  }
-}
+import ./tube { Contradiction, Finding }
 
 // The mechanism didn't confirm a movement, which the next start treats as it does a power cut. Or
 // it reported something that the tube's range ruled out.
@@ -239,7 +208,7 @@ pub fn sell(edit journal: Journal, purchase: Purchase, sale: Size?) {
 }
 
 // Pays the debt on a slip, and leaves any doubt on it.
-pub fn redeem(edit journal: Journal, number: Size) {
+pub fn redeem(edit journal: Journal, slip: Size) {
   proved require journal.ledger.knows_sensors()
   claim if succeeds { journal.ledger.knows_sensors() }
 
@@ -249,7 +218,7 @@ pub fn redeem(edit journal: Journal, number: Size) {
   // something outside stops it.
   spec was = old journal.ledger
   claim if was.is_idle()
-      and was.claim_account(number) is some(books)
+      and was.claim_account(slip) is some(books)
       and books.debt > 0
       and was.can_pay(books.debt) {
     if succeeds { cents_released() == books.debt } else { was_hindered() }
@@ -257,7 +226,7 @@ pub fn redeem(edit journal: Journal, number: Size) {
 
   // The caller is told that it's done only if the slip's whole debt has been released.
   claim if succeeds {
-    was.claim_account(number) is some(books) and cents_released() == books.debt
+    was.claim_account(slip) is some(books) and cents_released() == books.debt
   }
 
   // A refusal moves no coin, and promises none.
@@ -265,23 +234,9 @@ pub fn redeem(edit journal: Journal, number: Size) {
     Journal.record never called and Mechanism.release never called
   }
 
-  debt = debt_on(journal.ledger, number)
-  journal.record(:redeemed(number, quote(journal, debt)))
+  debt = debt_on(journal.ledger, slip)
+  journal.record(:redeemed(slip, quote(journal, debt)))
   finish_payout(edit journal)
-}
-
-// Returns the debt on a slip, and refuses if there's none.
-fn debt_on(ledger: Ledger, number: Int) -> Int {
-  account = ledger.claim_account(number) else fail Refusal.no_claim(number)
-  if account.debt == 0 {
-    fail if account.doubtful > 0 {
-      Refusal.claim_is_open(number)
-    } else {
-      Refusal.nothing_due(number)
-    }
-  }
-
-  account.debt
 }
 
 // Releases the rest of the current payout, if there is one, and prints its receipt or its slip.
@@ -547,101 +502,6 @@ pub fn collect(edit journal: Journal) {
   ledger = journal.ledger
   shutdown.print(report.period(ledger.period_number(), ledger.period.takings(ledger.tubes)))
   journal.record(:collected)
-}
-
-// Takes the word of staff that they've changed a tube by hand, and left `count` coins in it.
-pub fn declare(edit journal: Journal, coin: Coin, count: Int) {
-  require count >= 0
-  claim never uses Mechanism
-
-  // It records the count that it was given, and no evidence.
-  claim before Journal.record(_, event) {
-    event is :interrupted
-      or (event is :disturbed(changed, :declared(declared))
-        and changed == coin
-        and declared == count)
-  }
-
-  // A count that the tube can hold becomes its range, whatever the last run left unfinished.
-  spec was = old journal.ledger
-  claim if count > was.tube(coin).design.capacity {
-    fails Refusal and Journal.record never called
-  } else {
-    succeeds or wal.BlockingLog.append failed _
-  }
-
-  claim if succeeds {
-    journal.ledger.tube(coin).range() == Range { low: count, high: count }
-  }
-
-  capacity = journal.ledger.tube(coin).design.capacity
-  if count > capacity { fail Refusal.over_capacity(capacity) }
-
-  // A movement that the last run left came before the change, so its doubt has to come first.
-  if journal.ledger.is_moving() { journal.record(:interrupted) }
-  journal.record(:disturbed(coin, :declared(count)))
-}
-
-pub type Reimbursed = recorded | repeated
-
-// Records that the ticket office pays the debt on a slip, unless its voucher has been recorded
-// already. Whatever the last run left unfinished is left for the next start.
-pub fn reimburse(edit journal: Journal, slip: Int, cents: Size, voucher: Size?) -> Reimbursed {
-  claim never uses Mechanism
-
-  // It's one record, and the caller is told that it's recorded only once that's on disk.
-  claim before Journal.record(_, event) {
-    event.reimbursement() is some(paid)
-      and paid.slip == slip
-      and paid.cents == cents
-      and paid.voucher == voucher
-  }
-
-  claim Journal.record.calls.size <= 1
-  claim if succeeds and result is :recorded { wal.BlockingLog.append returned _ }
-
-  // A clerk who's told to pay has this slip, amount and voucher in the books.
-  claim if succeeds and voucher is not none {
-    journal.ledger.cents_for_voucher(slip, voucher) == cents
-  }
-
-  // A voucher that's in the books is never recorded again, and is good for just its own amount.
-  // Otherwise the whole of a slip's debt is accepted, whatever the last run left unfinished, and
-  // nothing else is.
-  spec was = old journal.ledger
-  claim if was.cents_for_voucher(slip, voucher) is some(earlier) {
-    Journal.record never called
-      and identical(journal.ledger, was)
-      and if earlier == cents { succeeds and result is :repeated } else { fails Refusal }
-  } else if was.claim_account(slip)?.debt == cents and cents > 0 {
-    if succeeds { result is :recorded } else { wal.BlockingLog.append failed _ }
-  } else {
-    fails Refusal and Journal.record never called
-  }
-
-  claim if succeeds and result is :recorded {
-    was.claim_account(slip) is some(books)
-      and journal.ledger.claim_account(slip)
-        == Account { ..books, confirmed: books.confirmed + cents, debt: 0 }
-  }
-
-  // It changes no other slip's books, no tube and no period's books.
-  claim every other: Int {
-    other == slip or journal.ledger.claim_account(other) == was.claim_account(other)
-  }
-
-  claim identical(journal.ledger.tubes, was.tubes)
-  claim journal.ledger.period == was.period and journal.ledger.past_periods == was.past_periods
-
-  if voucher is some(given) and journal.ledger.cents_for_voucher(slip, given) is some(earlier) {
-    if cents != earlier { fail Refusal.other_amount(slip, given, earlier) }
-    return :repeated
-  }
-
-  debt = debt_on(journal.ledger, slip)
-  if cents != debt { fail Refusal.not_the_debt(slip, debt) }
-  journal.record(Reimbursement { slip, cents, voucher }.event())
-  :recorded
 }
 
 fn read_sensor(edit journal: Journal, coin: Coin) {

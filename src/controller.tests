@@ -12,6 +12,7 @@ import ./ledger { Ledger }
 import ./main as program
 import ./simulator { World }
 import ./tube { Design }
+import ./payout
 
 fn with_machine(scene: fn()) {
   scenarios.run(program.main, autostart: false, () => {
@@ -249,7 +250,7 @@ fn leave_a_debt_and_a_doubt() {
 
   _ = must("pay 2")
   expect saved_ledger().claim_account(1)
-    == Account { owed: 400, confirmed: 0, doubtful: 200, debt: 200 }
+    == payout.Account { owed: 400, confirmed: 0, doubtful: 200, debt: 200 }
 }
 
 // Counts the tube, which settles claim 1. Whatever is then confirmed, and didn't fall into the

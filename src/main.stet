@@ -7,13 +7,15 @@ import io
 import sockets
 import ./cash { Purchase }
 import ./coins { Coin, Coins, Count, Euros, Money, Note, euros, tube_count }
-import ./controller { Fault, Refusal }
+import ./controller
 import ./journal { Journal }
 import ./ledger { Ledger }
 import ./mechanism { Mechanism }
+import ./refusal { Refusal }
 import ./report
 import ./shutdown { Shutdown, Stopped }
 import ./simulator { Conditions, Ordinal, Simulator, World }
+import ./staff
 import ./tube { Design }
 
 // Coins move only by the functions that save their intention first.
@@ -25,12 +27,7 @@ claim never uses Console except [shutdown.print, while_off, cli.read, cli.report
 claim never uses Stderr except [cli.read, cli.report]
 
 // Only these add to the journal, and each claims that it makes up no evidence.
-claim never uses Journal.record except [
-  controller.start_up,
-  do_job,
-  controller.declare,
-  controller.reimburse,
-]
+claim never uses Journal.record except [controller.start_up, do_job, staff.declare, staff.reimburse]
 
 // Pays change from simulated coin tubes, and keeps its books through power cuts.
 data Options {
@@ -139,25 +136,25 @@ fn while_off<E>(folder: Path, job: fn() -> Text fails E) {
 }
 
 fn declare(folder: Path, coin: Coin, count: Tally) -> Text {
-  claim before controller.declare(_, changed, declared) { changed == coin and declared == count }
-  claim if succeeds { controller.declare returned _ }
+  claim before staff.declare(_, changed, declared) { changed == coin and declared == count }
+  claim if succeeds { staff.declare returned _ }
 
   need_tubes(folder)
   simulator.sync(folder)  // A power cut mustn't bring back a coin that staff saw was gone.
   var journal = journal.open(folder)
-  controller.declare(edit journal, coin, count)
+  staff.declare(edit journal, coin, count)
   report.declaration(journal.ledger, coin)
 }
 
 fn reimburse(folder: Path, slip: Tally, amount: Amount, voucher: Size?) -> Text {
-  claim before controller.reimburse(_, given_slip, cents, given_voucher) {
+  claim before staff.reimburse(_, given_slip, cents, given_voucher) {
     given_slip == slip and cents == amount.units and given_voucher == voucher
   }
 
-  claim if succeeds { controller.reimburse returned _ }
+  claim if succeeds { staff.reimburse returned _ }
 
   var journal = journal.open(folder)
-  outcome = controller.reimburse(edit journal, slip, amount.units, voucher)
+  outcome = staff.reimburse(edit journal, slip, amount.units, voucher)
   books = journal.ledger.claim_account(slip) else panic("a slip is never forgotten")
   line = report.claim_line(slip, books)
   if outcome is :repeated and voucher is some(given) {
