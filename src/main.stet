@@ -2,19 +2,19 @@
 //
 // Each run is the machine being switched on for one job. Runs take turns, by a lock on the folder.
 import cli
-import error
 import io
 import sockets
 import ./cash { Purchase }
-import ./coins { Coin, Coins, Count, Euros, Money, Note, euros, tube_count }
+import ./coins { Coin, Count, Euros, Money, Note }
 import ./controller
 import ./journal { Journal }
 import ./ledger { Ledger }
+import ./machine { Need }
 import ./mechanism { Mechanism }
 import ./refusal { Refusal }
 import ./report
 import ./shutdown { Shutdown, Stopped }
-import ./simulator { Conditions, Ordinal, Simulator, World }
+import ./simulator { Conditions, Ordinal, Simulator }
 import ./staff
 import ./tube { Design }
 
@@ -87,6 +87,8 @@ data Setup {
   where low_mark < capacity, "--low-mark has to be below --capacity",
     coins <= capacity, "--coins is above --capacity"
 
+fn Setup.design(self) -> Design { Design { capacity: @capacity, low_mark: @low_mark } }
+
 Options is cli.Cli { machine as "-m --machine FOLDER", command as "COMMAND" }
 Payment is cli.Cli
 Till is cli.Cli
@@ -95,41 +97,9 @@ Setup is cli.Cli
 const refusal_exit_code: u8 = 1
 const fault_exit_code: u8 = 3
 
-fn init(folder: Path, setup: Setup) {
-  io.make_folders(folder)
-  _lock = io.lock("{folder}/")
-  if simulator.is_installed(folder) {
-    simulator.sync(folder)
-    _ = journal.read(folder)  // If it's damaged or lost, that's the thing to report.
-    fail error.other("the machine has already been set up")
-  }
-
-  // The tubes come last, so a machine that has them has had a journal.
-  design = Design { capacity: setup.capacity, low_mark: setup.low_mark }
-  journal.create(folder, Ledger(design, setup.coins))
-  simulator.save(folder, World { design, tubes: Coins { counts: [setup.coins; tube_count] } })
-}
-
-fn not_set_up() -> error.Error { error.other("the machine hasn't been set up: run init") }
-
-// Waits for other runs on this machine to end. The system releases the lock however a run ends.
-fn take_turn(folder: Path) -> io.Lock {
-  lock = io.lock("{folder}/") catch io.Error { reason: :missing | :not_folder, .. } {
-    fail not_set_up()
-  }
-
-  // A machine that has had a payout may owe someone, with its tubes or without them.
-  if not simulator.is_installed(folder) and not journal.has_payout(folder) { fail not_set_up() }
-  lock
-}
-
-fn need_tubes(folder: Path) {
-  if not simulator.is_installed(folder) { fail error.other("the tubes are missing") }
-}
-
 // Does a job without switching the machine on, so no coin moves, and prints what the job returns.
-fn while_off<E>(folder: Path, job: fn() -> Text fails E) {
-  lock = take_turn(folder)
+fn while_off<E>(folder: Path, need: Need, job: fn() -> Text fails E) {
+  lock = machine.take_turn(folder, need)
   text = job()
   _ = take lock  // A slow reader mustn't hold up a customer.
   io.write_stdout(text)
@@ -139,7 +109,6 @@ fn declare(folder: Path, coin: Coin, count: Tally) -> Text {
   claim before staff.declare(_, changed, declared) { changed == coin and declared == count }
   claim if succeeds { staff.declare returned _ }
 
-  need_tubes(folder)
   simulator.sync(folder)  // A power cut mustn't bring back a coin that staff saw was gone.
   var journal = journal.open(folder)
   staff.declare(edit journal, coin, count)
@@ -170,11 +139,6 @@ fn cash_books(take saved: Ledger, period: Tally?) -> Text {
   report.period(number, ledger.takings(number) else fail Refusal.no_period(number))
 }
 
-fn peek(folder: Path) -> Text {
-  need_tubes(folder)
-  report.world(simulator.load(folder))
-}
-
 // Switches the machine on for a command that uses the mechanism.
 fn operate(folder: Path, options: Options) {
   // The job that was asked for is done once, or else the run fails.
@@ -182,8 +146,7 @@ fn operate(folder: Path, options: Options) {
   claim before do_job(_, command) { command == options.command }
   claim if succeeds { do_job returned _ }
 
-  _lock = take_turn(folder)
-  need_tubes(folder)
+  _lock = machine.take_turn(folder, :tubes)
   var journal = journal.open(folder)
   Options { cut_before, cut_after, move_time, .. } = options
   var mechanism = Simulator.open(folder, Conditions { cut_before, cut_after, move_time })
@@ -254,16 +217,17 @@ fn do_job(edit journal: Journal, command: Command) {
 fn run(options: Options) {
   folder: Path = if options.machine is some(named) { named.path() } else { "machine" }
   match options.command {
-    :init(setup) => init(folder, setup)
+    :init(setup) => machine.set_up(folder, setup.design(), setup.coins)
     :quote(_) | :pay(_, _) | :sell(_, _, _) | :refill(_, _) | :redeem(_) | :collect | :start =>
       operate(folder, options)
-    :declare(value, count) => while_off(folder, () => declare(folder, coin_worth(value), count))
+    :declare(value, count) =>
+      while_off(folder, :tubes, () => declare(folder, coin_worth(value), count))
     :reimburse(slip, amount, till) =>
-      while_off(folder, () => reimburse(folder, slip, amount, till.voucher))
-    :cash(period) => while_off(folder, () => cash_books(journal.read(folder), period))
-    :claims => while_off(folder, () => report.claims(journal.read(folder)))
-    :status => while_off(folder, () => report.status(journal.read(folder)))
-    :peek => while_off(folder, () => peek(folder))
+      while_off(folder, :books, () => reimburse(folder, slip, amount, till.voucher))
+    :cash(period) => while_off(folder, :books, () => cash_books(journal.read(folder), period))
+    :claims => while_off(folder, :books, () => report.claims(journal.read(folder)))
+    :status => while_off(folder, :books, () => report.status(journal.read(folder)))
+    :peek => while_off(folder, :tubes, () => report.world(simulator.load(folder)))
   }
 }
 
