@@ -1,6 +1,7 @@
 // payout [--machine FOLDER] COMMAND
 //
-// Each run is the machine being switched on for one job. Runs take turns, by a lock on the folder.
+// Each run does one command. Some switch the machine on for a job, which first finishes whatever
+// the last run left. The others leave it off, and only set it up, read it or add to its books.
 import cli
 import io
 import sockets
@@ -97,10 +98,10 @@ Setup is cli.Cli
 const refusal_exit_code: u8 = 1
 const fault_exit_code: u8 = 3
 
-// Does a job without switching the machine on, so no coin moves, and prints what the job returns.
-fn while_off<E>(folder: Path, need: Need, job: fn() -> Text fails E) {
+// Does some work without switching the machine on, so no coin moves, and prints what it returns.
+fn while_off<E>(folder: Path, need: Need, work: fn() -> Text fails E) {
   lock = machine.take_turn(folder, need)
-  text = job()
+  text = work()
   _ = take lock  // A slow reader mustn't hold up a customer.
   io.write_stdout(text)
 }
@@ -139,27 +140,36 @@ fn cash_books(take saved: Ledger, period: Tally?) -> Text {
   report.period(number, ledger.takings(number) else fail Refusal.no_period(number))
 }
 
-// Switches the machine on for a command that uses the mechanism.
-fn operate(folder: Path, options: Options) {
+// What the machine can be switched on for.
+type Job =
+  | start
+  | quote(cents: Size)
+  | pay(cents: Size, sale: Size?)
+  | sell(Purchase, sale: Size?)
+  | refill(Coin, offered: Count?)
+  | redeem(slip: Size)
+  | collect
+
+// Switches the machine on, finishes whatever the last run left, and does the job.
+fn while_on(folder: Path, conditions: Conditions, job: Job) {
   // The job that was asked for is done once, or else the run fails.
   claim do_job.calls.size <= 1
-  claim before do_job(_, command) { command == options.command }
+  claim before do_job(_, given) { given == job }
   claim if succeeds { do_job returned _ }
 
   _lock = machine.take_turn(folder, :tubes)
   var journal = journal.open(folder)
-  Options { cut_before, cut_after, move_time, .. } = options
-  var mechanism = Simulator.open(folder, Conditions { cut_before, cut_after, move_time })
+  var mechanism = Simulator.open(folder, conditions)
   sockets.receive_signals(shutdown.signals, queue => {
     with Mechanism = edit mechanism, Shutdown = shutdown.Watch { queue } {
       controller.start_up(edit journal)
       shutdown.stop_if_asked()
-      do_job(edit journal, options.command)
+      do_job(edit journal, job)
     }
   })
 }
 
-fn do_job(edit journal: Journal, command: Command) {
+fn do_job(edit journal: Journal, job: Job) {
   proved require journal.ledger.is_ready()
   claim if succeeds { journal.ledger.is_idle() and journal.ledger.knows_sensors() }
 
@@ -169,57 +179,69 @@ fn do_job(edit journal: Journal, command: Command) {
   }
 
   // A request reaches the controller once, as it was made, and nothing else turns it down.
+  claim before controller.sell(_, purchase, sale) { job == :sell(purchase, sale) }
+  claim before controller.redeem(_, slip) { job == :redeem(slip) }
+
+  // `controller.sell` calls `pay` too, for the change. Its own claims say what that call does.
   claim before controller.pay(_, cents, sale, purchase) {
-    if command is :pay(amount, payment) {
-      cents == amount.units and sale == payment.sale and purchase is none
-    } else {
-      command is :sell(_, _, _)
-    }
+    (job == :pay(cents, sale) and purchase is none) or job is :sell(_, _)
   }
 
-  claim before controller.sell(_, purchase, sale) {
-    command is :sell(price, values, payment)
-      and purchase.price == price.units
-      and purchase.money.cents() == values.sum(value => value.units)
-      and sale == payment.sale
-  }
-
-  claim before controller.redeem(_, slip) { command == :redeem(slip) }
   claim controller.pay.calls.size <= 1 and controller.redeem.calls.size <= 1
-  claim if command is :pay(_, _) { controller.pay called and fails == (controller.pay failed _) }
-  claim if command is :sell(_, _, _) {
+  claim if job is :pay(_, _) { controller.pay called and fails == (controller.pay failed _) }
+  claim if job is :sell(_, _) {
     controller.sell.calls.size == 1 and fails == (controller.sell failed _)
   }
 
-  claim if command is :redeem(_) {
+  claim if job is :redeem(_) {
     controller.redeem called and fails == (controller.redeem failed _)
   }
 
-  match command {
-    :quote(amount) => shutdown.print(report.quote(controller.quote(journal, amount.units)))
-    :pay(amount, payment) => controller.pay(edit journal, amount.units, payment.sale)
-    :sell(price, values, payment) => {
-      purchase = Purchase { price: price.units, money: Money.of(values) }
-      controller.sell(edit journal, purchase, payment.sale)
-    }
-    :refill(value, count) => {
-      coin = coin_worth(value)
-      controller.refill(edit journal, coin, count else journal.ledger.tube(coin).design.capacity)
-    }
+  match job {
+    :start => {}
+    :quote(cents) => shutdown.print(report.quote(controller.quote(journal, cents)))
+    :pay(cents, sale) => controller.pay(edit journal, cents, sale)
+    :sell(purchase, sale) => controller.sell(edit journal, purchase, sale)
+    :refill(coin, offered) =>
+      controller.refill(edit journal, coin, offered else journal.ledger.tube(coin).design.capacity)
     :redeem(slip) => controller.redeem(edit journal, slip)
     :collect => controller.collect(edit journal)
-    :start => {}
-    :init(_) | :declare(_, _) | :reimburse(_, _, _) | :cash(_) | :claims | :status | :peek =>
-      panic("these don't switch the machine on")
+  }
+}
+
+// Whether, if either of them pays a customer, the job is just what the command asked for.
+spec fn is_as_asked(job: Job, command: Command) -> Bool {
+  match command {
+    :pay(amount, payment) => job == :pay(amount.units, payment.sale)
+    :sell(price, values, payment) => job is :sell(purchase, sale)
+      and purchase.price == price.units
+      and purchase.money.cents() == values.sum(value => value.units)
+      and sale == payment.sale
+    :redeem(slip) => job == :redeem(slip)
+    else => job is not :pay(_, _) | :sell(_, _) | :redeem(_)
   }
 }
 
 fn run(options: Options) {
+  claim before while_on(_, _, job) { is_as_asked(job, options.command) }
+
   folder: Path = if options.machine is some(named) { named.path() } else { "machine" }
+  Options { cut_before, cut_after, move_time, .. } = options
+  conditions = Conditions { cut_before, cut_after, move_time }
   match options.command {
     :init(setup) => machine.set_up(folder, setup.design(), setup.coins)
-    :quote(_) | :pay(_, _) | :sell(_, _, _) | :refill(_, _) | :redeem(_) | :collect | :start =>
-      operate(folder, options)
+
+    :start => while_on(folder, conditions, :start)
+    :quote(amount) => while_on(folder, conditions, :quote(amount.units))
+    :pay(amount, payment) => while_on(folder, conditions, :pay(amount.units, payment.sale))
+    :sell(price, values, payment) => {
+      purchase = Purchase { price: price.units, money: Money.of(values) }
+      while_on(folder, conditions, :sell(purchase, payment.sale))
+    }
+    :refill(value, count) => while_on(folder, conditions, :refill(coin_worth(value), count))
+    :redeem(slip) => while_on(folder, conditions, :redeem(slip))
+    :collect => while_on(folder, conditions, :collect)
+
     :declare(value, count) =>
       while_off(folder, :tubes, () => declare(folder, coin_worth(value), count))
     :reimburse(slip, amount, till) =>
