@@ -52,8 +52,10 @@ type MoneyValue = Euros
 
 type MoneyValues = List<MoneyValue> where it.size > 0
 
-// This has no upper limit, since one that's too high is a refusal and not a wrong command line.
-type Tally = Int where it >= 0
+// These have no upper limit, since one that's too high is a refusal and not a wrong command line.
+type DeclaredCount = Int where it >= 0
+type SlipNumber = Int where it >= 0
+type PeriodNumber = Int where it >= 0
 
 type Command =
   | init(Setup)  // set up a new machine
@@ -61,16 +63,17 @@ type Command =
   | pay(amount: Amount, Payment)  // pay an amount in euros
   | sell(price: Amount, money: MoneyValues, Payment)  // take coins and notes, and pay the change
   | refill(coin: FaceValue, count: Count?)  // load a tube with this many coins, or until it's full
-  | declare(coin: FaceValue, count: Tally)  // say what a tube holds after it was changed by hand
+  // say what a tube holds after it was changed by hand
+  | declare(coin: FaceValue, count: DeclaredCount)
   | redeem(slip: Size)  // pay what's certainly due on a slip
   // record that the ticket office pays a slip's debt
-  | reimburse(slip: Tally, amount: Amount, Till)
-  | collect               // print the cash books, and begin the next period
-  | cash(period: Tally?)  // print the cash books of a period, or else of the current one
-  | start                 // only finish what the last run left unfinished
-  | claims                // list the claim slips
-  | status                // print what the controller knows of each tube
-  | peek                  // print what's really in the simulated tubes
+  | reimburse(slip: SlipNumber, amount: Amount, Till)
+  | collect                      // print the cash books, and begin the next period
+  | cash(period: PeriodNumber?)  // print the cash books of a period, or else of the current one
+  | start                        // only finish what the last run left unfinished
+  | claims                       // list the claim slips
+  | status                       // print what the controller knows of each tube
+  | peek                         // print what's really in the simulated tubes
 
 data Payment {
   sale: Size?,  // a rising number for the sale, which makes it safe to repeat the command
@@ -106,7 +109,7 @@ fn while_off<E>(folder: Path, need: Need, work: fn() -> Text fails E) {
   io.write_stdout(text)
 }
 
-fn declare(folder: Path, coin: Coin, count: Tally) -> Text {
+fn declare(folder: Path, coin: Coin, count: DeclaredCount) -> Text {
   claim before staff.declare(_, changed, declared) { changed == coin and declared == count }
   claim if succeeds { staff.declare returned _ }
 
@@ -116,7 +119,7 @@ fn declare(folder: Path, coin: Coin, count: Tally) -> Text {
   report.declaration(journal.ledger, coin)
 }
 
-fn reimburse(folder: Path, slip: Tally, amount: Amount, voucher: Size?) -> Text {
+fn reimburse(folder: Path, slip: SlipNumber, amount: Amount, voucher: Size?) -> Text {
   claim before staff.reimburse(_, given_slip, cents, given_voucher) {
     given_slip == slip and cents == amount.units and given_voucher == voucher
   }
@@ -134,7 +137,7 @@ fn reimburse(folder: Path, slip: Tally, amount: Amount, voucher: Size?) -> Text 
   }
 }
 
-fn cash_books(take saved: Ledger, period: Tally?) -> Text {
+fn cash_books(take saved: Ledger, period: PeriodNumber?) -> Text {
   ledger = saved.at_next_start()
   number = period else ledger.period_number()
   report.period(number, ledger.takings(number) else fail Refusal.no_period(number))
@@ -209,7 +212,7 @@ fn do_job(edit journal: Journal, job: Job) {
   }
 }
 
-// Whether, if either of them pays a customer, the job is just what the command asked for.
+// Whether the job pays a customer just as the command asked, or else neither pays anyone.
 spec fn is_as_asked(job: Job, command: Command) -> Bool {
   match command {
     :pay(amount, payment) => job == :pay(amount.units, payment.sale)
