@@ -119,6 +119,11 @@ pub fn Journal.record(edit self, event: Event) {
     @ledger.knows_sensors()
   }
 
+  // Once no job is left, only the disk can stop a collection.
+  claim if event is :collected and (old @ledger).is_ready() {
+    succeeds or wal.BlockingLog.append failed _
+  }
+
   @ledger.apply(event)
   with Log = WithoutAdvice {} {
     @log.append(bytes.encode(Record.event(event)))

@@ -274,6 +274,8 @@ pub fn Ledger.apply(edit self, event: Event) {
   claim if before.may_be_true(event) { never fails Contradiction }
   claim every coin: Coin { @tube(coin).design == before.tube(coin).design }
 
+  // The prover can follow each event's method only if it takes them one at a time.
+  proof { cases event }
   match event {
     :promised(plan, sale) => @promise(plan, sale, none)
     :releasing(coin) => @start_release(coin)
