@@ -8,37 +8,14 @@ import server/scenarios {
 }
 import server/wal
 import ./coins { Coin, Money, euros }
+import ./helpers {
+  cut, file_names, files, leave_a_doubt, output_after_fault, output_of, output_until_cut,
+  real_world, restart, saved_ledger, tray, with_computer, with_small_machine,
+}
 import ./ledger { Ledger }
-import ./main as program
-import ./simulator { World }
+import ./simulator
 import ./tube { Design }
 import ./payout
-
-fn with_machine(scene: fn()) {
-  scenarios.run(program.main, autostart: false, () => {
-    expect run_command("init --capacity 8 --low-mark 2 --coins 5").exit_code == 0
-    scene()
-  })
-}
-
-fn must(command: Str) -> Text {
-  result = run_command(command)
-  expect result.exit_code == 0
-  result.stdout
-}
-
-fn saved_ledger() -> Ledger {
-  main_host().run_function(() => journal.read("machine") catch e { panic("{e}") })
-}
-
-fn real_world() -> World {
-  main_host().run_function(() => simulator.load("machine") catch e { panic("{e}") })
-}
-
-fn tray() -> Int {
-  world = real_world()
-  Coin.all.sum(coin => coin.cents * world.tray[Int(coin)])
-}
 
 // What one customer was owed, and what really fell for them.
 data Customer { owed: Int, received: Int }
@@ -61,16 +38,16 @@ fn expect_true_books(customers: [Customer]) {
 
 test "whatever fails in a payout, the customer ends up with exactly the change" with scenarios {
   set_time_limit(300s)
-  with_machine(() => {
+  with_small_machine(() => {
     first = simulate(() => run_command("pay 2.50 --sale 1"))
-    printed = first.stdout + must("pay 2.50 --sale 1")
+    printed = first.stdout + output_after_fault("pay 2.50 --sale 1")
     power_loss()
-    _ = must("start")
+    _ = restart()
     expect_true_books([Customer { owed: 250, received: tray() }])
     expect tray() == 250 or printed.contains("CLAIM SLIP 1")
 
     // With only one doubt, filling the tubes has to settle it.
-    for coin in ["2", "0.50"] { _ = must("refill {coin}") }
+    for coin in ["2", "0.50"] { _ = output_of("refill {coin}") }
     _ = run_command("redeem 1")
     expect tray() == 250
     expect_true_books([Customer { owed: 250, received: 250 }])
@@ -79,10 +56,10 @@ test "whatever fails in a payout, the customer ends up with exactly the change" 
 
 test "whatever fails in the restart after a cut, the doubtful coin isn't repeated" with scenarios {
   set_time_limit(300s)
-  with_machine(() => {
-    expect run_command("--cut-after 1 pay 2.50").exit_code == 4
+  with_small_machine(() => {
+    cut("--cut-after 1 pay 2.50")
     first = simulate(() => run_command("start"))
-    expect (first.stdout + must("start")).contains("CLAIM SLIP 1")
+    expect (first.stdout + restart()).contains("CLAIM SLIP 1")
     expect real_world().tray[0] == 1
     expect_true_books([Customer { owed: 250, received: tray() }])
   })
@@ -90,12 +67,12 @@ test "whatever fails in the restart after a cut, the doubtful coin isn't repeate
 
 test "whatever fails in a refill or a redemption, the books stay true" with scenarios {
   set_time_limit(300s)
-  with_machine(() => {
-    expect run_command("--cut-before 1 pay 2").exit_code == 4
-    _ = must("start")
+  with_small_machine(() => {
+    cut("--cut-before 1 pay 2")
+    _ = restart()
     simulate(() => for command in ["refill 2", "redeem 1"] { _ = run_command(command) })
     _ = run_command("redeem 1")
-    _ = must("start")
+    _ = restart()
     expect_true_books([Customer { owed: 200, received: tray() }])
   })
 }
@@ -103,15 +80,15 @@ test "whatever fails in a refill or a redemption, the books stay true" with scen
 test "whatever fails while a slip in doubt is redeemed, its customer gets just the change"
     with scenarios {
   set_time_limit(300s)
-  with_machine(() => {
-    expect run_command("--cut-before 1 pay 2.05").exit_code == 4
-    expect run_command("--cut-after 1 start").exit_code == 4
-    _ = must("refill 2")
+  with_small_machine(() => {
+    cut("--cut-before 1 pay 2.05")
+    cut("--cut-after 1 start")
+    _ = output_of("refill 2")
     _ = simulate(() => run_command("redeem 1"))
     _ = run_command("redeem 1")
     expect_true_books([Customer { owed: 205, received: tray() }])
 
-    for coin in ["2", "0.05"] { _ = must("refill {coin}") }
+    for coin in ["2", "0.05"] { _ = output_of("refill {coin}") }
     _ = run_command("redeem 1")
     expect tray() == 205
     expect_true_books([Customer { owed: 205, received: 205 }])
@@ -121,8 +98,8 @@ test "whatever fails while a slip in doubt is redeemed, its customer gets just t
 test "whatever fails in a declaration, it's recorded whole or not at all" with scenarios {
   set_time_limit(300s)
   interrupted = each("pay 4.50", "pay 1.50", "refill 2")
-  with_machine(() => {
-    expect run_command("--cut-before 1 {interrupted}").exit_code == 4
+  with_small_machine(() => {
+    cut("--cut-before 1 {interrupted}")
     check_all_or_nothing("declare 2 5", reads: ["status", "claims", "peek"], ignored_files: [
       "machine/journal.0", "machine/journal.1",
     ])
@@ -132,29 +109,29 @@ test "whatever fails in a declaration, it's recorded whole or not at all" with s
 test "a declared count is still true after a power loss, wherever the last run was killed"
     with scenarios {
   set_time_limit(300s)
-  with_machine(() => {
+  with_small_machine(() => {
     _ = simulate(() => run_command("pay 2"))
     count = real_world().tubes.of(:two_euros)
-    _ = must("declare 2 {count}")
+    _ = output_after_fault("declare 2 {count}")
     power_loss()
     expect real_world().tubes.of(:two_euros) == count
-    expect must("status").starts_with("tube 2.00: {count}\n")
+    expect output_after_fault("status").starts_with("tube 2.00: {count}\n")
   })
 }
 
 // Leaves claim 1 settled, with a debt of 2.50.
-fn leave_a_debt() {
-  expect run_command("--cut-before 1 pay 2.50").exit_code == 4
-  expect run_command("--cut-before 1 start").exit_code == 4
-  for coin in ["2", "0.50"] { _ = must("refill {coin}") }
+fn leave_a_debt_of_two_coins() {
+  cut("--cut-before 1 pay 2.50")
+  cut("--cut-before 1 start")
+  for coin in ["2", "0.50"] { _ = output_of("refill {coin}") }
 }
 
 test "whatever fails in a reimbursement, it's recorded whole or not at all" with scenarios {
   set_time_limit(300s)
   (interrupted, debt) = each(("redeem 1", "0.50"), ("pay 3", "2.50"), ("sell 2 2", "2.50"))
-  with_machine(() => {
-    leave_a_debt()
-    expect run_command("--cut-after 1 {interrupted}").exit_code == 4
+  with_small_machine(() => {
+    leave_a_debt_of_two_coins()
+    _ = output_until_cut("--cut-after 1 {interrupted}")
     check_all_or_nothing(
       "reimburse 1 {debt}",
       reads: ["status", "claims", "cash", "peek"],
@@ -178,8 +155,8 @@ fn reimburse_through_faults(slip: Int, amount: Str) {
 test "a reimbursement that has succeeded, or is refused as a repeat, outlasts a power loss"
     with scenarios {
   set_time_limit(300s)
-  with_machine(() => {
-    leave_a_debt()
+  with_small_machine(() => {
+    leave_a_debt_of_two_coins()
     reimburse_through_faults(1, "2.50")
     expect run_command("redeem 1").exit_code == 1 and tray() == 0
     expect_true_books([Customer { owed: 250, received: 250 }])
@@ -189,22 +166,22 @@ test "a reimbursement that has succeeded, or is refused as a repeat, outlasts a 
 // Reimburses whatever debt claim 1 has, and returns what the clerk hands over.
 fn visit_the_office() -> Int {
   debt = saved_ledger().claim_account(1)?.debt else panic("there's a slip")
-  if debt > 0 { _ = must("reimburse 1 {euros(debt)}") }
+  if debt > 0 { _ = output_after_fault("reimburse 1 {euros(debt)}") }
   debt
 }
 
 test "whatever fails in a redemption, the office and the tray give just the change between them"
     with scenarios {
   set_time_limit(300s)
-  with_machine(() => {
-    leave_a_debt()
+  with_small_machine(() => {
+    leave_a_debt_of_two_coins()
     _ = simulate(() => run_command("redeem 1"))
     var from_office = visit_the_office()
     power_loss()
-    _ = must("start")
+    _ = restart()
     expect_true_books([Customer { owed: 250, received: tray() + from_office }])
 
-    for coin in ["2", "0.50"] { _ = must("refill {coin}") }
+    for coin in ["2", "0.50"] { _ = output_of("refill {coin}") }
     from_office += visit_the_office()
     expect tray() + from_office == 250
   })
@@ -228,8 +205,8 @@ fn Visit.repeat(self) -> Int {
 }
 
 test "a clerk whose command is killed behind a redemption pays nothing" with scenarios {
-  with_machine(() => {
-    leave_a_debt()
+  with_small_machine(() => {
+    leave_a_debt_of_two_coins()
     visit = Visit()
     redemption = start_command("--move-time 3s redeem 1")
     wait(500ms)
@@ -244,11 +221,9 @@ test "a clerk whose command is killed behind a redemption pays nothing" with sce
 // Leaves claim 1 with a debt of 2.00, and a doubt of 2.00 that a refill makes debt. The evidence
 // comes from a second customer, who has 2.00 from the tray.
 fn leave_a_debt_and_a_doubt() {
-  for command in ["pay 4", "start"] {
-    expect run_command("--cut-before 1 {command}").exit_code == 4
-  }
+  for command in ["pay 4", "start"] { cut("--cut-before 1 {command}") }
 
-  _ = must("pay 2")
+  _ = output_of("pay 2")
   expect saved_ledger().claim_account(1)
     == payout.Account { owed: 400, confirmed: 0, doubtful: 200, debt: 200 }
 }
@@ -256,18 +231,18 @@ fn leave_a_debt_and_a_doubt() {
 // Counts the tube, which settles claim 1. Whatever is then confirmed, and didn't fall into the
 // tray, is what the books record as reimbursed.
 fn recorded_as_reimbursed() -> Int {
-  _ = must("refill 2")
+  _ = output_after_fault("refill 2")
   books = saved_ledger().claim_account(1) else panic("there's a slip")
   expect books.doubtful == 0 and books.debt >= 0
   books.confirmed - (tray() - 200)
 }
 
 test "a clerk's repeat isn't recorded again, though a doubt has become debt" with scenarios {
-  with_machine(() => {
+  with_small_machine(() => {
     leave_a_debt_and_a_doubt()
     visit = Visit()
-    _ = must(visit.command())  // It's killed before the clerk sees this.
-    _ = must("refill 2")
+    _ = output_of(visit.command())  // It's killed before the clerk sees this.
+    _ = output_of("refill 2")
     expect (visit.repeat(), recorded_as_reimbursed()) == (200, 200)
   })
 }
@@ -279,7 +254,7 @@ test "whatever stops a clerk's command, and whatever follows, the clerk pays wha
     with scenarios {
   set_time_limit(300s)
   meanwhile = each("claims", "refill 2", "redeem 1", "--cut-after 1 redeem 1")
-  with_machine(() => {
+  with_small_machine(() => {
     leave_a_debt_and_a_doubt()
     visit = Visit()
     first = simulate(() => run_command(visit.command()))
@@ -304,7 +279,7 @@ test "through any stops, repeats and redemptions, the clerks pay just what's rec
   steps: [OfficeStep; 8],
 ) with scenarios {
   set_time_limit(300s)
-  with_machine(() => {
+  with_small_machine(() => {
     leave_a_debt_and_a_doubt()
     var visits: [Visit?; 2] = [none, none], paid = 0
     for number, step in steps[..] + [:repeat(0), :repeat(1)] {
@@ -315,8 +290,8 @@ test "through any stops, repeats and redemptions, the clerks pay just what's rec
           visits[counter] = visit
         }
         :repeat(counter) => paid += visits[counter].take()?.repeat() else 0
-        :redeem(cut) => use_the_machine("{cut_option(cut)} redeem 1")
-        :count_the_tube => _ = must("refill 2")
+        :redeem(power_cut) => use_the_machine("{cut_option(power_cut)} redeem 1")
+        :count_the_tube => _ = output_after_fault("refill 2")
         :lose_power => power_loss()
       }
     }
@@ -338,36 +313,36 @@ fn expect_true_takings(sales: Int, prices: Int, taken: Int) {
 
 test "whatever fails in a sale, its money is taken once, and the books stay true" with scenarios {
   set_time_limit(300s)
-  with_machine(() => {
+  with_small_machine(() => {
     // This leaves room for one coin of 2.00.
-    _ = must("sell 4 2 2")
+    _ = output_of("sell 4 2 2")
     first = simulate(() => run_command("sell 8.50 2 5 2 --sale 1"))
     expect saved_ledger().period.taken == if saved_ledger().payout_count == 2 { 1300 } else { 400 }
 
-    printed = first.stdout + must("sell 8.50 2 5 2 --sale 1")
+    printed = first.stdout + output_after_fault("sell 8.50 2 5 2 --sale 1")
     power_loss()
     expect tray() == 50 or printed.contains("CLAIM SLIP 2")
     expect_true_books([Customer { owed: 0, received: 0 }, Customer { owed: 50, received: tray() }])
     expect_true_takings(2, 1250, 1300)
 
     // With only one doubt, filling the tube has to settle it.
-    _ = must("refill 2")
+    _ = output_after_fault("refill 2")
     expect saved_ledger().takings(1)?.doubtful == 0
   })
 }
 
 test "whatever fails in a collection, no period ends before its books are printed" with scenarios {
   set_time_limit(300s)
-  with_machine(() => {
-    expect run_command("sell 8 5 2 1 --cut-after 1").exit_code == 4
+  with_small_machine(() => {
+    _ = output_until_cut("sell 8 5 2 1 --cut-after 1")
     result = simulate(() => run_command("collect"))
     power_loss()
-    _ = must("start")
+    _ = restart()
     expect_true_takings(1, 800, 800)
     if saved_ledger().period_number() == 1 {
       expect result.exit_code != 0
     } else {
-      expect saved_ledger().period_number() == 2 and result.stdout == must("cash 1")
+      expect saved_ledger().period_number() == 2 and result.stdout == output_of("cash 1")
     }
   })
 }
@@ -406,9 +381,9 @@ const record_size = 29  // Roughly.
 // is then a record or two away.
 fn approach_checkpoint() {
   main_host().run_function(() => repeat_last_record(50_000) catch e { panic("{e}") })
-  expect run_command("--cut-after 1 pay 1").exit_code == 4
-  expect run_command("--cut-before 1 pay 0.20 --sale 41").exit_code == 4
-  _ = must("refill 0.20")
+  cut("--cut-after 1 pay 1")
+  _ = output_until_cut("--cut-before 1 pay 0.20 --sale 41")
+  _ = output_of("refill 0.20")
   loop {
     readings = (checkpoint_size - journal_size()) / record_size
     if readings <= 0 { return }
@@ -418,21 +393,21 @@ fn approach_checkpoint() {
 
 // Runs a command that comes to a checkpoint, with any fault, and then cuts the power.
 fn run_through_checkpoint(command: Str) -> Text {
-  claims = must("claims")
+  claims = output_of("claims")
   expect claims.contains("claim 1 is open") and claims.contains("claim 2 is settled")
   printed = simulate(() => run_command(command)).stdout
   power_loss()
-  finished = must("start")
-  expect must("claims").starts_with(claims)
+  finished = restart()
+  expect output_of("claims").starts_with(claims)
   printed + finished
 }
 
 test "the commands of the next two tests do come to a checkpoint" with scenarios {
   command = each("pay 2 --sale 42", "refill 2 2")
-  with_machine(() => {
+  with_small_machine(() => {
     approach_checkpoint()
     expect journal_size() > 65_000
-    _ = must(command)
+    _ = output_of(command)
     expect journal_size() < 1000
   })
 }
@@ -444,11 +419,11 @@ const earlier_customers = [
 
 test "whatever fails in a checkpoint, it loses no claim, sale or payout" with scenarios {
   set_time_limit(300s)
-  with_machine(() => {
+  with_small_machine(() => {
     approach_checkpoint()
     printed = run_through_checkpoint("pay 2 --sale 42")
     expect run_command("pay 0.05 --sale 41").stderr.contains("a new sale needs a number above")
-    again = must("pay 2 --sale 42")
+    again = output_of("pay 2 --sale 42")
     received = tray() - 100
     expect received == 200 or (printed + again).contains("CLAIM SLIP 3")
     expect_true_books(earlier_customers + [Customer { owed: 200, received }])
@@ -457,17 +432,17 @@ test "whatever fails in a checkpoint, it loses no claim, sale or payout" with sc
 
 test "whatever fails in a checkpoint during a refill, the books stay true" with scenarios {
   set_time_limit(300s)
-  with_machine(() => {
+  with_small_machine(() => {
     approach_checkpoint()
     _ = run_through_checkpoint("refill 2 2")
-    expect must("pay 0.20 --sale 41") == "sale 41 was payout 2, so nothing more is paid\n"
+    expect output_of("pay 0.20 --sale 41") == "sale 41 was payout 2, so nothing more is paid\n"
     expect_true_books(earlier_customers)
   })
 }
 
 test "whatever fails in a checkpoint during a reimbursement, it isn't lost" with scenarios {
   set_time_limit(300s)
-  with_machine(() => {
+  with_small_machine(() => {
     // A reimbursement is just one record, so more readings make the checkpoint overdue.
     approach_checkpoint()
     main_host().run_function(() => repeat_last_record(2000) catch e { panic("{e}") })
@@ -475,7 +450,7 @@ test "whatever fails in a checkpoint during a reimbursement, it isn't lost" with
     if each(true, false) {
       reimburse_through_faults(2, "0.20")
     } else {
-      _ = must("reimburse 2 0.20")
+      _ = output_of("reimburse 2 0.20")
       expect journal_size() < 1000
     }
 
@@ -486,12 +461,12 @@ test "whatever fails in a checkpoint during a reimbursement, it isn't lost" with
 test "whatever fails in a checkpoint, a voucher is recorded once and remembered" with scenarios {
   set_time_limit(300s)
   command = "reimburse 2 0.20 --voucher 7"
-  with_machine(() => {
+  with_small_machine(() => {
     approach_checkpoint()
     main_host().run_function(() => repeat_last_record(2000) catch e { panic("{e}") })
-    if simulate(() => run_command(command)).exit_code != 0 { _ = must(command) }
+    if simulate(() => run_command(command)).exit_code != 0 { _ = output_after_fault(command) }
     power_loss()
-    expect must(command).starts_with("voucher 7 was already recorded\n")
+    expect output_after_fault(command).starts_with("voucher 7 was already recorded\n")
     expect_true_books([Customer { owed: 100, received: 100 }, Customer { owed: 20, received: 20 }])
   })
 }
@@ -499,16 +474,16 @@ test "whatever fails in a checkpoint, a voucher is recorded once and remembered"
 // Runs the scene with the name and the contents of the journal's file, which has claim 1 open and a
 // payout cut short. Once the file is put back, the machine has to carry on from there.
 fn with_journal_to_damage(scene: fn(Str, [u8])) {
-  with_machine(() => {
-    expect run_command("--cut-after 1 pay 2").exit_code == 4
-    expect run_command("--cut-after 1 pay 1.50").exit_code == 4
+  with_small_machine(() => {
+    cut("--cut-after 1 pay 2")
+    _ = output_until_cut("--cut-after 1 pay 1.50")
     index = if used_size(journal_file(0)) == journal_size() { 0 } else { 1 }
     (name, contents) = ("machine/journal.{index}", journal_file(index))
     scene(name, contents)
     expect tray() == 300
 
     write_file(name, contents)
-    expect must("start").contains("CLAIM SLIP 2")
+    expect restart().contains("CLAIM SLIP 2")
     expect_true_books([
       Customer { owed: 200, received: 200 },
       Customer { owed: 150, received: 150 },
@@ -529,9 +504,9 @@ const damage_report = CommandResult {
 }
 
 test "a journal that's damaged after a redemption warns against a backup" with scenarios {
-  with_machine(() => {
-    leave_a_debt()
-    _ = must("redeem 1")
+  with_small_machine(() => {
+    leave_a_debt_of_two_coins()
+    _ = output_of("redeem 1")
     if each(true, false) {
       for index in 0..2 {
         write_file("machine/journal.{index}", "This is no journal. ".repeat(8) + "\n")
@@ -611,8 +586,8 @@ test "whatever becomes of the journal's files, no command advises putting them b
     with scenarios {
   set_time_limit(300s)
   command = each(journal_commands)
-  with_machine(() => {
-    leave_a_debt()
+  with_small_machine(() => {
+    leave_a_debt_of_two_coins()
     for index in 0..2 {
       name = "machine/journal.{index}"
       match each("kept", "removed", "emptied", "junk", "a folder") {
@@ -633,7 +608,7 @@ test "whatever becomes of the journal's files, no command advises putting them b
 }
 
 test "a run whose journal is changed under it stops, and advises nothing" with scenarios {
-  with_machine(() => {
+  with_small_machine(() => {
     backup = [journal_file(0), journal_file(1)]
     process = start_command("--move-time 1s pay 4")
     wait(500ms)
@@ -649,8 +624,8 @@ test "a run whose journal is changed under it stops, and advises nothing" with s
 }
 
 test "a machine that has lost its journal isn't taken for a new one" with scenarios {
-  with_machine(() => {
-    _ = must("pay 2 --sale 1")
+  with_small_machine(() => {
+    _ = output_of("pay 2 --sale 1")
     for index in 0..2 { remove_file("machine/journal.{index}") }
     for command in ["pay 2 --sale 1", "init --coins 50", "status"] {
       expect_fault(command, "the machine's journal has been lost")
@@ -660,12 +635,6 @@ test "a machine that has lost its journal isn't taken for a new one" with scenar
   })
 }
 
-// The only payout has dropped no coin, so the tubes are just as they were when they were new.
-fn leave_a_slip() {
-  expect run_command("--cut-before 1 pay 2").exit_code == 4
-  expect must("start").contains("CLAIM SLIP 1")
-}
-
 fn expect_no_new_start() {
   tubes = read_file_bytes("machine/tubes.json")
   expect run_command("init --coins 50").exit_code == 3
@@ -673,12 +642,12 @@ fn expect_no_new_start() {
 }
 
 test "init starts nothing over while any of a used machine's files is left" with scenarios {
-  lost = ["journal.0", "journal.1", "tubes.json"].filter(_ => each(false, true))
+  lost = file_names.filter(_ => each(false, true))
 
   // With just the journal's unused file left, there's nothing to keep.
   if lost.has("journal.0") and lost.has("tubes.json") { return }
-  with_machine(() => {
-    leave_a_slip()
+  with_small_machine(() => {
+    leave_a_doubt(false)
     for name in lost { remove_file("machine/{name}") }
     if each(false, true) { _ = run_command("start") }
     expect_no_new_start()
@@ -702,22 +671,22 @@ test "without the tubes, the office works as usual, and nothing else is recorded
   set_time_limit(300s)
   command = each(office_commands + tube_commands)
   unfinished = each("start", "--cut-after 1 redeem 1", "--cut-before 1 sell 1 2")
-  with_machine(() => {
-    leave_a_debt()
+  with_small_machine(() => {
+    leave_a_debt_of_two_coins()
     use_the_machine(unfinished)
-    for name in ["journal.0", "journal.1", "tubes.json"] {
+    for name in file_names {
       write_file("whole/{name}", read_file_bytes("machine/{name}") else panic("it's there"))
     }
 
     remove_file("machine/tubes.json")
-    before = [journal_file(0), journal_file(1)]
+    before = files()
     result = run_command(command)
     if office_commands.has(command) {
       expect result == run_command("-m whole {command}")
-        and must("claims") == must("-m whole claims")
+        and output_of("claims") == output_of("-m whole claims")
     } else {
       expect result == CommandResult { exit_code: 3, stderr: "payout: the tubes are missing\n" }
-      expect [journal_file(0), journal_file(1)] == before
+      expect files() == before
     }
 
     expect read_file_bytes("machine/tubes.json") is none
@@ -728,7 +697,7 @@ test "staff are told to run init just when it works" with scenarios {
   set_time_limit(300s)
   (command, last_job) = (each("claims", "start"), each("refill 2", "pay 0", "--cut-before 1 pay 2"))
   is_damaged = each(false, true)
-  with_machine(() => {
+  with_small_machine(() => {
     use_the_machine(last_job)
     remove_file("machine/tubes.json")
     if is_damaged { ruin("machine/journal.0", :junk_record) }
@@ -742,19 +711,19 @@ test "whatever fails during init, the machine works, or staff are told to run it
     with scenarios {
   set_time_limit(300s)
   command = each("claims", "start")
-  scenarios.run(program.main, autostart: false, () => {
+  with_computer(() => {
     _ = simulate(() => run_command("init"))
     result = run_command(command)
     if result.exit_code != 0 {
       expect result.stderr == "payout: the machine hasn't been set up: run init\n"
-      for again in ["init", command] { _ = must(again) }
+      for again in ["init", command] { _ = output_after_fault(again) }
     }
   })
 }
 
 test "init starts nothing over, wherever the journal is cut short" with scenarios {
-  with_machine(() => {
-    leave_a_slip()
+  with_small_machine(() => {
+    leave_a_doubt(false)
     files = [journal_file(0), journal_file(1)]
     for size in 0..journal_size() {
       for index, file in files {
@@ -768,7 +737,7 @@ test "init starts nothing over, wherever the journal is cut short" with scenario
 
 test "customers who come at once don't get the same coins" with scenarios {
   set_time_limit(300s)
-  with_machine(() => {
+  with_small_machine(() => {
     // The tubes hold 19.25, which is enough for two of them.
     results = simulate(only: [], () => tasks.map_index(3, _ => run_command("pay 8")))
     expect results.map(result => result.exit_code).sorted() == [0, 0, 1]
@@ -780,13 +749,13 @@ test "customers who come at once don't get the same coins" with scenarios {
 test "two commands at once act as if one ran after the other" with scenarios {
   set_time_limit(300s)
   other = each("refill 2", "declare 2 5", "status")
-  with_machine(() => check_concurrent("pay 2", other, reads: ["status", "peek"]))
+  with_small_machine(() => check_concurrent("pay 2", other, reads: ["status", "peek"]))
 }
 
 test "a sale and another command at once act as if one ran after the other" with scenarios {
   set_time_limit(300s)
   other = each("sell 2 2 --sale 1", "sell 1 2 --sale 1", "collect", "cash")
-  with_machine(() => {
+  with_small_machine(() => {
     check_concurrent("sell 1 2 --sale 1", other, reads: ["status", "peek", "cash 1", "cash"])
   })
 }
@@ -794,8 +763,8 @@ test "a sale and another command at once act as if one ran after the other" with
 test "a slip that's at two counters and at the machine at once is paid once" with scenarios {
   set_time_limit(300s)
   commands = ["reimburse 1 2.50", "reimburse 1 2.50", "redeem 1"]
-  with_machine(() => {
-    leave_a_debt()
+  with_small_machine(() => {
+    leave_a_debt_of_two_coins()
     results = simulate(only: [], () => tasks.map_index(3, i => run_command(commands[i])))
     expect results.map(result => result.exit_code).sorted() == [0, 1, 1]
     expect tray() == if results[2].exit_code == 0 { 250 } else { 0 }
@@ -805,10 +774,10 @@ test "a slip that's at two counters and at the machine at once is paid once" wit
 
 test "a voucher that's given three times at once is recorded once" with scenarios {
   set_time_limit(300s)
-  with_machine(() => {
+  with_small_machine(() => {
     leave_a_debt_and_a_doubt()
     command = Visit().command()
-    printed = simulate(only: [], () => tasks.map_index(3, _ => must(command)))
+    printed = simulate(only: [], () => tasks.map_index(3, _ => output_of(command)))
     expect printed.count(text => text.starts_with("voucher 7 was already recorded\n")) == 2
     expect recorded_as_reimbursed() == 200
   })
@@ -829,8 +798,8 @@ type Job =
   | redeem(Few)
   | sell_twos(Few, change: Fives)
 
-fn cut_option(cut: Cut?) -> Text {
-  Cut { is_after, movement } = cut else return ""
+fn cut_option(power_cut: Cut?) -> Text {
+  Cut { is_after, movement } = power_cut else return ""
   if is_after { "--cut-after {movement}" } else { "--cut-before {movement}" }
 }
 
@@ -848,13 +817,13 @@ fn Job.command(self) -> Text {
 
 test "through any jobs and cuts, the books match the tray" (steps: [Step; 8]) with scenarios {
   set_time_limit(300s)
-  with_machine(() => {
+  with_small_machine(() => {
     var customers = List<Customer>()
     for step in steps {
       before = tray()
       first = run_command("{cut_option(step.cuts[0])} {step.job.command()}")
       second = run_command("{cut_option(step.cuts[1])} start")
-      printed = first.stdout + second.stdout + must("start")
+      printed = first.stdout + second.stdout + restart()
       expect first.exit_code is 0 | 1 | 4 and second.exit_code is 0 | 4
       received = tray() - before
       match step.job {
@@ -933,11 +902,11 @@ fn false_slips(received: Map<Int, Int>) -> List<Int> {
 // says nothing false because of it.
 fn check_meddling(steps: [(Meddling?, Job, Cut?)]) {
   var unnoticed = Unnoticed {}, received = Map<Int, Int>()
-  for (meddling, job, cut) in steps {
+  for (meddling, job, power_cut) in steps {
     if meddling is some(done) { unnoticed.meddle(done) }
     (before, next) = (tray(), saved_ledger().payout_count + 1)
     (misleading, were_false) = (unnoticed.tubes.keys(), false_slips(received))
-    printed = unnoticed.run("{cut_option(cut)} {job.command()}")
+    printed = unnoticed.run("{cut_option(power_cut)} {job.command()}")
     fell = tray() - before
     received.get_or_insert(if job is :redeem(slip) { slip } else { next }, 0) += fell
     expect not misleading.is_empty() or false_slips(received).all(slip => were_false.has(slip))
@@ -948,7 +917,7 @@ fn check_meddling(steps: [(Meddling?, Job, Cut?)]) {
         else => panic("only a payment or a sale begins a payout")
       }
 
-      may_pass = cut?.is_after == false and misleading.any(coin => coin.cents == owed - fell)
+      may_pass = power_cut?.is_after == false and misleading.any(coin => coin.cents == owed - fell)
       expect fell == owed or printed.contains("CLAIM SLIP {next}") or may_pass
     }
   }
@@ -956,10 +925,10 @@ fn check_meddling(steps: [(Meddling?, Job, Cut?)]) {
   // Refills put it right. The first may find what was done, and the second then counts the tube.
   for coin in Coin.all {
     _ = unnoticed.run("refill {euros(coin.cents)}")
-    expect must("refill {euros(coin.cents)}").ends_with("added 0, now 8\n")
+    expect output_of("refill {euros(coin.cents)}").ends_with("added 0, now 8\n")
   }
 
-  expect must("pay 30.80").ends_with("30.80 paid in full\n")
+  expect output_of("pay 30.80").ends_with("30.80 paid in full\n")
 }
 
 test "the machine outlives any meddling, jobs and cuts" (
@@ -967,25 +936,29 @@ test "the machine outlives any meddling, jobs and cuts" (
   steps: [(Meddling?, Job, Cut?); 8],
 ) with scenarios {
   set_time_limit(300s)
-  with_machine(() => {
+  with_small_machine(() => {
     // Only a tube that's already low can be emptied without its sensor noticing.
-    if starts_low { _ = must("pay 6") }
+    if starts_low { _ = output_of("pay 6") }
     check_meddling(steps)
   })
 }
 
 test "a doubt isn't settled by a tube that has been reported, whatever it held" with scenarios {
   set_time_limit(300s)
-  cut = Cut { is_after: each(true, false), movement: each(1, 3) }
+  power_cut = Cut { is_after: each(true, false), movement: each(1, 3) }
   meddling = Meddling.with_twos(each(0..=8))
   job: Job = each(:pay_twos(1), :refill(:two_euros, 1), :refill_twos, :sell_twos(2, 0))
-  with_machine(() => {
-    check_meddling([(none, :pay_twos(3), cut), (meddling, job, none), (none, :refill_twos, none)])
+  with_small_machine(() => {
+    check_meddling([
+      (none, :pay_twos(3), power_cut),
+      (meddling, job, none),
+      (none, :refill_twos, none),
+    ])
   })
 }
 
 test "a coin that's taken out before a cut may pass for the one that was cut" with scenarios {
-  with_machine(() => {
+  with_small_machine(() => {
     var unnoticed = Unnoticed {}
     unnoticed.meddle(:with_twos(4))
     expect unnoticed.run("--cut-before 1 pay 6") == "payout 1: 6.00 paid in full\n"
@@ -996,9 +969,9 @@ test "a coin that's taken out before a cut may pass for the one that was cut" wi
 test "a tube that's changed before a cut costs a customer no more than the cut coin"
     with scenarios {
   set_time_limit(300s)
-  cut = Cut { is_after: each(true, false), movement: each(1, 2, 3) }
+  power_cut = Cut { is_after: each(true, false), movement: each(1, 2, 3) }
   meddling = Meddling.with_twos(each(0..=8))
-  with_machine(() => check_meddling([(meddling, :pay_twos(3), cut)]))
+  with_small_machine(() => check_meddling([(meddling, :pay_twos(3), power_cut)]))
 }
 
 fn new_journal() -> Journal {

@@ -1,27 +1,10 @@
 // These tests run the real main on a simulated computer.
 import server/scenarios {
-  CommandResult, read_file, read_file_bytes, remove_file, run_command, start_command, wait,
-  write_file,
+  CommandResult, read_file, remove_file, run_command, start_command, wait, write_file,
 }
-
-fn with_computer(scene: fn()) { scenarios.run(main, autostart: false, scene) }
-
-// Runs a command that has to succeed, and returns what it prints.
-fn output_of(command: Str) -> Text {
-  result = run_command(command)
-  expect (result.exit_code, result.stderr) == (0, "")
-  result.stdout
-}
-
-// Each tube holds 10 coins at most, and reads low at 2.
-fn with_machine(coins: Int, scene: fn()) {
-  with_computer(() => {
-    expect run_command("init --capacity 10 --low-mark 2 --coins {coins}") == CommandResult {
-      stderr: "journal: journal wasn't in machine, so a new empty one was created there\n",
-    }
-
-    scene()
-  })
+import ./helpers {
+  cut, files, leave_a_doubt, output_of, output_until_cut, restart, tray, with_computer,
+  with_machine,
 }
 
 test "a new machine knows its tubes exactly" with scenarios {
@@ -58,22 +41,8 @@ test "whatever fails during init, the tubes and the journal end up agreeing" wit
   })
 }
 
-fn cut(command: Str) {
-  expect run_command(command)
-    == CommandResult { exit_code: 4, stderr: "payout: the power has been cut\n" }
-}
-
 fn refusal(message: Str) -> CommandResult {
   CommandResult { exit_code: 1, stderr: "payout: {message}\n" }
-}
-
-fn tray() -> Text { output_of("peek").lines()[6].trim_prefix("tray: ") }
-
-// Restarts after a power cut, when the journal may have something to say on standard error.
-fn restart() -> Text {
-  result = run_command("start")
-  expect result.exit_code == 0
-  result.stdout
 }
 
 test "change is quoted and paid" with scenarios {
@@ -81,7 +50,7 @@ test "change is quoted and paid" with scenarios {
     expect output_of("quote 4.20") == "can pay 4.20\n  2 x 2.00\n  1 x 0.20\n"
     expect output_of("pay 4.20") == "payout 1: 4.20 paid in full\n"
     expect output_of("pay 0") == "payout 2: 0.00 paid in full\n"
-    expect tray() == "4.20" and output_of("status").starts_with("tube 2.00: 5\ntube 1.00: 7\n")
+    expect tray() == 420 and output_of("status").starts_with("tube 2.00: 5\ntube 1.00: 7\n")
   })
 }
 
@@ -95,7 +64,7 @@ test "an amount that can't be paid exactly moves no coin" with scenarios {
       expect run_command("pay {amount}").exit_code == 2
     }
 
-    expect tray() == "0.00"
+    expect tray() == 0
   })
 }
 
@@ -116,7 +85,7 @@ test "after a cut, the certain part is paid and the rest gets a slip" (fell: Boo
       "Please keep this slip.",
     ]
     expect restart() == ""
-    expect tray() == if fell { "3.70" } else { "2.70" }
+    expect tray() == if fell { 370 } else { 270 }
   })
 }
 
@@ -133,14 +102,6 @@ const settled_as_paid =
 
 const settled_as_debt =
   "claim 1 is settled: owed 2.00 = confirmed 0.00 + doubtful 0.00 + debt 2.00\n"
-
-// Leaves claim 1 open, for one coin of 2.00.
-fn leave_a_doubt(fell: Bool) {
-  cut(if fell { "--cut-after 1 pay 2" } else { "--cut-before 1 pay 2" })
-  expect restart().contains("CLAIM SLIP 1")
-  expect output_of("claims")
-    == "claim 1 is open: owed 2.00 = confirmed 0.00 + doubtful 2.00 + debt 0.00\n"
-}
 
 test "the sensor settles a claim as a later payout passes its mark" with scenarios {
   fell = each(true, false)
@@ -174,7 +135,7 @@ test "a coin that's taken out undeclared after a cut passes for one that fell" w
     cut("pay 2 --cut-before 1")
     tamper("[6,6,", "[5,6,")
     expect restart() == "payout 1: 2.00 paid in full\n"
-    expect tray() == "0.00" and output_of("claims") == ""
+    expect tray() == 0 and output_of("claims") == ""
   })
 }
 
@@ -186,7 +147,7 @@ test "a tube that someone has emptied stops the run" with scenarios {
       stderr: "payout: tube 1.00: it doesn't hold what the journal says\n",
     }
 
-    expect tray() == "0.00"
+    expect tray() == 0
   })
 }
 
@@ -199,12 +160,12 @@ test "after a sensor's contradiction, the customer gets a slip and can redeem it
       stderr: "payout: tube 2.00: it doesn't hold what the journal says\n",
     }
 
-    expect restart().contains("CLAIM SLIP 1") and tray() == "3.00"
+    expect restart().contains("CLAIM SLIP 1") and tray() == 300
     expect output_of("status").lines()[0] == "tube 2.00: 0 to 2"
     expect output_of("claims")
       == "claim 1 is settled: owed 5.00 = confirmed 3.00 + doubtful 0.00 + debt 2.00\n"
     expect output_of("refill 2") == "tube 2.00: added 8, now 10\n"
-    expect output_of("redeem 1") == "payout 1: 5.00 paid in full\n" and tray() == "5.00"
+    expect output_of("redeem 1") == "payout 1: 5.00 paid in full\n" and tray() == 500
   })
 }
 
@@ -214,12 +175,12 @@ test "a coin that an empty tube couldn't release is owed, and never confirmed" w
     tamper("[1,1,", "[0,1,")
     expect run_command("pay 3")
       == CommandResult { exit_code: 3, stderr: "payout: tube 2.00: the tube is empty\n" }
-    expect restart().contains("CLAIM SLIP 1") and tray() == "1.00"
+    expect restart().contains("CLAIM SLIP 1") and tray() == 100
     expect output_of("status").lines()[0] == "tube 2.00: 0"
     expect output_of("refill 2") == "tube 2.00: added 10, now 10\n"
     expect output_of("claims")
       == "claim 1 is settled: owed 3.00 = confirmed 1.00 + doubtful 0.00 + debt 2.00\n"
-    expect output_of("redeem 1") == "payout 1: 3.00 paid in full\n" and tray() == "3.00"
+    expect output_of("redeem 1") == "payout 1: 3.00 paid in full\n" and tray() == 300
   })
 }
 
@@ -240,7 +201,7 @@ test "a tube that has been found empty doesn't show that a doubtful coin fell" w
     expect run_command("pay 2").stderr == "payout: tube 2.00: the tube is empty\n"
     _ = restart()
     expect output_of("refill 2") == "tube 2.00: added 10, now 10\n"
-    expect output_of("claims").starts_with("claim 1 is open") and tray() == "0.00"
+    expect output_of("claims").starts_with("claim 1 is open") and tray() == 0
   })
 }
 
@@ -260,7 +221,7 @@ test "a refill that contradicts a tube's range settles nothing" with scenarios {
     expect output_of("refill 2") == "tube 2.00: added 0, now 10\n"
     expect output_of("claims")
       == "claim 1 is open: owed 2.00 = confirmed 0.00 + doubtful 2.00 + debt 0.00\n"
-    expect tray() == "0.00"
+    expect tray() == 0
   })
 }
 
@@ -322,7 +283,7 @@ test "a slip is redeemed once, and only for a coin that stayed" with scenarios {
     }
 
     expect run_command("redeem 1") == refusal("nothing is due on claim 1")
-    expect output_of("claims") == settled_as_paid and tray() == "2.00"
+    expect output_of("claims") == settled_as_paid and tray() == 200
   })
 }
 
@@ -334,7 +295,7 @@ test "a cut while a slip is redeemed opens its claim again" with scenarios {
     expect output_of("claims").starts_with("claim 1 is open")
     expect restart().contains("CLAIM SLIP 1")
     expect run_command("redeem 1") == refusal("claim 1 is still in doubt")
-    expect output_of("refill 2").starts_with(settled_as_paid) and tray() == "2.00"
+    expect output_of("refill 2").starts_with(settled_as_paid) and tray() == 200
   })
 }
 
@@ -346,7 +307,7 @@ test "a sale that's asked for again after a cut isn't paid again" with scenarios
     expect again.stdout.ends_with("sale 41 was payout 1, so nothing more is paid\n")
     expect run_command("pay 2 --sale 41") == refusal("a new sale needs a number above 41")
     expect run_command("pay 3 --sale 40") == refusal("a new sale needs a number above 41")
-    expect tray() == "3.00"
+    expect tray() == 300
     expect output_of("pay 3 --sale 42") == "payout 2: 3.00 paid in full\n"
   })
 }
@@ -359,7 +320,7 @@ test "a signal stops a payout between coins, so none is in doubt" with scenarios
     expect process.wait_for_exit(1m) == 143
     expect output_of("status").lines()[6]
       == "payout 1 is unfinished: owed 3.70 = confirmed 3.00 + doubtful 0.00 + debt 0.70"
-    expect restart() == "payout 1: 3.70 paid in full\n" and tray() == "3.70"
+    expect restart() == "payout 1: 3.70 paid in full\n" and tray() == 370
   })
 }
 
@@ -373,7 +334,7 @@ test "a coin that staff take out and declare doesn't cancel a claim" with scenar
     expect output_of("claims")
       == "claim 1 is open: owed 2.00 = confirmed 0.00 + doubtful 2.00 + debt 0.00\n"
     expect declared == CommandResult { stdout: "tube 2.00: declared, now 19\n" }
-    expect refilled == "tube 2.00: added 81, now 100\n" and tray() == "0.00"
+    expect refilled == "tube 2.00: added 81, now 100\n" and tray() == 0
   })
 }
 
@@ -384,18 +345,14 @@ test "several tubes are declared before the next start, and their part of a payo
     tamper("[7,7,", "[6,9,")
     expect output_of("declare 2 6") == "tube 2.00: declared, now 6\n"
     expect output_of("declare 1 9") == "tube 1.00: declared, now 9\n"
-    expect tray() == "0.00" and output_of("status").contains("payout 1 is unfinished")
+    expect tray() == 0 and output_of("status").contains("payout 1 is unfinished")
 
-    expect restart().contains("CLAIM SLIP 1") and tray() == "0.70"
+    expect restart().contains("CLAIM SLIP 1") and tray() == 70
     expect output_of("quote 21") == "can pay 21.00\n  6 x 2.00\n  9 x 1.00\n"
     expect output_of("refill 2") == "tube 2.00: added 4, now 10\n"
     expect output_of("claims")
       == "claim 1 is open: owed 5.70 = confirmed 0.70 + doubtful 2.00 + debt 3.00\n"
   })
-}
-
-fn files() -> List<List<u8>?> {
-  ["journal.0", "journal.1", "tubes.json"].map(name => read_file_bytes("machine/{name}"))
 }
 
 test "a declaration that's refused changes nothing" with scenarios {
@@ -460,7 +417,7 @@ test "a doubt of 0.05 doesn't hold back a debt of 2.00" with scenarios {
     expect output_of("declare 0.05 19") == "tube 0.05: declared, now 19\n"
     expect output_of("refill 0.05") == "tube 0.05: added 81, now 100\n"
     expect run_command("redeem 1") == refusal("claim 1 is still in doubt")
-    expect tray() == "2.00"
+    expect tray() == 200
   })
 }
 
@@ -478,7 +435,7 @@ test "if one of a slip's old and new doubts fell, one coin is confirmed and one 
 
     expect output_of("refill 2")
       .starts_with("claim 1 is settled: owed 4.00 = confirmed 2.00 + doubtful 0.00 + debt 2.00\n")
-    expect output_of("redeem 1") == "payout 1: 4.00 paid in full\n" and tray() == "4.00"
+    expect output_of("redeem 1") == "payout 1: 4.00 paid in full\n" and tray() == 400
     expect run_command("redeem 1") == refusal("nothing is due on claim 1")
   })
 }
@@ -490,13 +447,13 @@ test "a debt is paid whole or not at all, and a later debt in its turn" with sce
     _ = output_of("declare 1 0")
     _ = restart()
     expect run_command("redeem 1") == refusal("can't promise exact change for 1.00")
-    expect tray() == "0.00"
+    expect tray() == 0
 
     _ = output_of("refill 1")
-    expect output_of("redeem 1").contains("CLAIM SLIP 1") and tray() == "1.00"
+    expect output_of("redeem 1").contains("CLAIM SLIP 1") and tray() == 100
     expect output_of("refill 2")
       .starts_with("claim 1 is settled: owed 3.00 = confirmed 1.00 + doubtful 0.00 + debt 2.00\n")
-    expect output_of("redeem 1") == "payout 1: 3.00 paid in full\n" and tray() == "3.00"
+    expect output_of("redeem 1") == "payout 1: 3.00 paid in full\n" and tray() == 300
   })
 }
 
@@ -518,7 +475,7 @@ test "a sale pays the change, and keeps the coins that fit" with scenarios {
     expect output_of("sell 3.30 2 2") == "payout 1: 0.70 paid in full\n"
     expect counts() == [10, 9, 8, 8, 9, 9]
     expect output_of("sell 85.10 0.05 5 10 20 50.00 0.05") == "payout 2: 0.00 paid in full\n"
-    expect counts() == [10, 9, 8, 8, 9, 10] and tray() == "0.70"
+    expect counts() == [10, 9, 8, 8, 9, 10] and tray() == 70
     expect output_of("status").ends_with("tube 0.05: 10\n")
   })
 }
@@ -574,8 +531,7 @@ test "the next start finishes the change and then stores the coins, even after a
     _ = output_of("declare 1 7")
     expect counts() == [6, 7, 7, 7, 7, 7]
 
-    result = run_command("start --cut-after 2")
-    expect result.exit_code == 4 and result.stdout.contains("CLAIM SLIP 1")
+    expect output_until_cut("start --cut-after 2").contains("CLAIM SLIP 1")
     expect counts() == [7, 7, 6, 7, 7, 7]
     expect restart() == "" and counts() == [7, 8, 6, 7, 7, 7]
   })
@@ -595,7 +551,7 @@ test "a cut coin gives no slip, isn't stored again, and may leave a claim open" 
   with_machine(7, () => {
     // Either way, the tube is left with 7.
     leave_a_doubt(fell)
-    expect run_command("sell 2 2 --cut-{if fell { "after" } else { "before" }} 1").exit_code == 4
+    _ = output_until_cut("sell 2 2 --cut-{if fell { "after" } else { "before" }} 1")
     expect restart() == ""
     expect output_of("refill 2") == "tube 2.00: added 3, now 10\n"
     expect output_of("claims")
@@ -620,11 +576,8 @@ fn places(period: Int) -> Text { output_of("cash {period}").lines()[1] }
 test "the books follow two sales through a cut and a collection" with scenarios {
   with_machine(9, () => {
     expect output_of("sell 3.30 2 2 --sale 1") == "payout 1: 0.70 paid in full\n"
-    expect run_command("sell 4.50 5 1 1 --sale 2 --cut-after 3") == CommandResult {
-      exit_code: 4,
-      stdout: "payout 2: 2.50 paid in full\n",
-      stderr: "payout: the power has been cut\n",
-    }
+    expect output_until_cut("sell 4.50 5 1 1 --sale 2 --cut-after 3")
+      == "payout 2: 2.50 paid in full\n"
 
     before = files()
     expect output_of("cash").lines() == [
@@ -675,8 +628,7 @@ test "only sales count, and a period that hasn't begun is refused" with scenario
 test "later evidence settles a collected period, unless the tube was declared" with scenarios {
   (went_in, is_declared) = (each(true, false), each(true, false))
   with_machine(7, () => {
-    expect run_command("sell 3 1 2 --cut-{if went_in { "after" } else { "before" }} 1").exit_code
-      == 4
+    _ = output_until_cut("sell 3 1 2 --cut-{if went_in { "after" } else { "before" }} 1")
     if is_declared { _ = output_of("declare 2 {if went_in { 8 } else { 7 }}") }
     open = "taken 3.00 = tubes 1.00 + box 0.00 + doubtful 2.00 + waiting 0.00"
     expect output_of("collect").lines()[1] == open
@@ -695,7 +647,7 @@ test "later evidence settles a collected period, unless the tube was declared" w
 
 test "a coin that's cut on its way to a full tube is certainly in the box" with scenarios {
   with_machine(10, () => {
-    expect run_command("sell 2 2 --cut-{each("before", "after")} 1").exit_code == 4
+    _ = output_until_cut("sell 2 2 --cut-{each("before", "after")} 1")
     expect places(1) == "taken 2.00 = tubes 0.00 + box 2.00 + doubtful 0.00 + waiting 0.00"
   })
 }
@@ -743,7 +695,7 @@ test "the office pays a slip's debt, and its doubt is settled and redeemed later
       "claim 1 is settled: owed 3.00 = confirmed 2.00 + doubtful 0.00 + debt 1.00",
       "tube 1.00: added 0, now 10",
     ]
-    expect output_of("redeem 1") == "payout 1: 3.00 paid in full\n" and tray() == "1.00"
+    expect output_of("redeem 1") == "payout 1: 3.00 paid in full\n" and tray() == 100
   })
 }
 
@@ -763,7 +715,7 @@ test "a debt is paid once, by the office or by the machine" with scenarios {
     }
 
     expect output_of("claims") == settled_as_paid
-    expect tray() == if first == "redeem 1" { "2.00" } else { "0.00" }
+    expect tray() == if first == "redeem 1" { 200 } else { 0 }
   })
 }
 
@@ -795,7 +747,7 @@ test "a reimbursement leaves the machine off, and what it was doing unfinished" 
   interrupted = each("pay 3", "refill 1", "sell 3 2 1", "sell 0.50 2 1")
   with_machine(7, () => {
     leave_a_debt()
-    expect run_command("--cut-after 1 {interrupted}").exit_code == 4
+    _ = output_until_cut("--cut-after 1 {interrupted}")
     tamper(",7,7]", ",7,0]")  // A start would find this.
     before = ["status", "cash", "peek"].map(command => output_of(command))
     expect output_of("reimburse 1 2 --cut-before 1") == settled_as_paid
@@ -818,7 +770,7 @@ test "the coins of a redemption that was cut aren't released once the office has
     line = "claim 1 is open: owed 6.00 = confirmed 2.00 + doubtful 4.00 + debt 0.00\n"
     expect output_of("reimburse 1 2") == line and output_of("claims") == line
     expect restart().contains("Still due                 0.00") and output_of("claims") == line
-    expect tray() == if fell { "2.00" } else { "0.00" }
+    expect tray() == if fell { 200 } else { 0 }
 
     _ = output_of("refill 2")
     expect run_command("reimburse 1 2").exit_code == if fell { 1 } else { 0 }
