@@ -163,11 +163,23 @@ test "a reimbursement that has succeeded, or is refused as a repeat, outlasts a 
   })
 }
 
-// Reimburses whatever debt claim 1 has, and returns what the clerk hands over.
-fn visit_the_office() -> Int {
-  debt = saved_ledger().claim_account(1)?.debt else panic("there's a slip")
-  if debt > 0 { _ = output_after_fault("reimburse 1 {euros(debt)}") }
-  debt
+// A customer's visit to a clerk, who reads the debt on claim 1 and reimburses it. One who follows
+// README.md takes a fresh voucher.
+data Visit { cents: Int, voucher: Int? }
+
+fn Visit.new(voucher: Int?) -> Visit {
+  Visit { cents: saved_ledger().claim_account(1)?.debt else panic("there's a slip"), voucher }
+}
+
+fn Visit.command(self) -> Text {
+  "reimburse 1 {euros(@cents)}" + if @voucher is some(number) { " --voucher {number}" } else { "" }
+}
+
+// Runs the command to its end, perhaps as a repeat, and returns what the clerk then hands over.
+fn Visit.finish(self) -> Int {
+  result = run_command(@command())
+  expect result.exit_code is 0 | 1
+  if result.exit_code == 0 { @cents } else { 0 }
 }
 
 test "whatever fails in a redemption, the office and the tray give just the change between them"
@@ -176,45 +188,30 @@ test "whatever fails in a redemption, the office and the tray give just the chan
   with_small_machine(() => {
     leave_a_debt_of_two_coins()
     _ = simulate(() => run_command("redeem 1"))
-    var from_office = visit_the_office()
+    first = Visit(none)
+    if first.cents > 0 { expect first.finish() == first.cents }
     power_loss()
     _ = restart()
-    expect_true_books([Customer { owed: 250, received: tray() + from_office }])
+    expect_true_books([Customer { owed: 250, received: tray() + first.cents }])
 
     for coin in ["2", "0.50"] { _ = output_of("refill {coin}") }
-    from_office += visit_the_office()
-    expect tray() + from_office == 250
+    second = Visit(none)
+    if second.cents > 0 { expect second.finish() == second.cents }
+    expect tray() + first.cents + second.cents == 250
   })
-}
-
-// A customer's visit to a clerk who follows README.md.
-data Visit { cents: Int, voucher: Int }
-
-// The clerk reads the debt on claim 1, and takes a fresh voucher.
-fn Visit.new(voucher: Int = 7) -> Visit {
-  Visit { cents: saved_ledger().claim_account(1)?.debt else panic("there's a slip"), voucher }
-}
-
-fn Visit.command(self) -> Text { "reimburse 1 {euros(@cents)} --voucher {@voucher}" }
-
-// Repeats a command that has stopped, and returns what the clerk then hands over.
-fn Visit.repeat(self) -> Int {
-  result = run_command(@command())
-  expect result.exit_code is 0 | 1
-  if result.exit_code == 0 { @cents } else { 0 }
 }
 
 test "a clerk whose command is killed behind a redemption pays nothing" with scenarios {
   with_small_machine(() => {
     leave_a_debt_of_two_coins()
-    visit = Visit()
+    visit = Visit(7)
     redemption = start_command("--move-time 3s redeem 1")
     wait(500ms)
     waiting = start_command(visit.command())
     wait(500ms)
     waiting.signal(:kill)
     expect (waiting.wait_for_exit(1m), redemption.wait_for_exit(1m)) == (137, 0)
-    expect (tray(), visit.repeat()) == (250, 0)
+    expect (tray(), visit.finish()) == (250, 0)
   })
 }
 
@@ -240,10 +237,10 @@ fn recorded_as_reimbursed() -> Int {
 test "a clerk's repeat isn't recorded again, though a doubt has become debt" with scenarios {
   with_small_machine(() => {
     leave_a_debt_and_a_doubt()
-    visit = Visit()
+    visit = Visit(7)
     _ = output_of(visit.command())  // It's killed before the clerk sees this.
     _ = output_of("refill 2")
-    expect (visit.repeat(), recorded_as_reimbursed()) == (200, 200)
+    expect (visit.finish(), recorded_as_reimbursed()) == (200, 200)
   })
 }
 
@@ -256,10 +253,10 @@ test "whatever stops a clerk's command, and whatever follows, the clerk pays wha
   meanwhile = each("claims", "refill 2", "redeem 1", "--cut-after 1 redeem 1")
   with_small_machine(() => {
     leave_a_debt_and_a_doubt()
-    visit = Visit()
+    visit = Visit(7)
     first = simulate(() => run_command(visit.command()))
     use_the_machine(meanwhile)
-    paid = if first.exit_code == 0 { visit.cents } else { visit.repeat() }
+    paid = if first.exit_code == 0 { visit.cents } else { visit.finish() }
     power_loss()
     expect recorded_as_reimbursed() == paid
   })
@@ -289,7 +286,7 @@ test "through any stops, repeats and redemptions, the clerks pay just what's rec
           if has_run { _ = run_command(visit.command()) }
           visits[counter] = visit
         }
-        :repeat(counter) => paid += visits[counter].take()?.repeat() else 0
+        :repeat(counter) => paid += visits[counter].take()?.finish() else 0
         :redeem(power_cut) => use_the_machine("{cut_option(power_cut)} redeem 1")
         :count_the_tube => _ = output_after_fault("refill 2")
         :lose_power => power_loss()
@@ -353,6 +350,11 @@ fn journal_file(index: Int) -> List<u8> {
 
 // The bytes of a journal's file that are in use. The rest are zeros.
 fn used_size(file: [u8]) -> Int { (file.find_last_where(byte => byte != 0) else -1) + 1 }
+
+// The index of the file that's in use. The other one is idle until the next checkpoint.
+fn active_index() -> Int {
+  if used_size(journal_file(0)) == journal_size() { 0 } else { 1 }
+}
 
 fn journal_size() -> Int { max(used_size(journal_file(0)), used_size(journal_file(1))) }
 
@@ -477,7 +479,7 @@ fn with_journal_to_damage(scene: fn(Str, [u8])) {
   with_small_machine(() => {
     cut("--cut-after 1 pay 2")
     _ = output_until_cut("--cut-after 1 pay 1.50")
-    index = if used_size(journal_file(0)) == journal_size() { 0 } else { 1 }
+    index = active_index()
     (name, contents) = ("machine/journal.{index}", journal_file(index))
     scene(name, contents)
     expect tray() == 300
@@ -512,7 +514,7 @@ test "a journal that's damaged after a redemption warns against a backup" with s
         write_file("machine/journal.{index}", "This is no journal. ".repeat(8) + "\n")
       }
     } else {
-      index = if used_size(journal_file(0)) == journal_size() { 0 } else { 1 }
+      index = active_index()
       var damaged = journal_file(index)
       damaged[100] ^= 0x10
       write_file("machine/journal.{index}", damaged)
@@ -535,31 +537,39 @@ test "a changed byte before the journal's last record stops the machine" with sc
   })
 }
 
-// Every command but `peek`.
-const journal_commands: List<Text> = [
-  "start",
-  "quote 2",
-  "pay 2",
-  "refill 2",
-  "redeem 1",
-  "declare 2 4",
-  "status",
-  "claims",
-  "init",
-  "sell 1 2",
-  "cash",
-  "collect",
-  "reimburse 1 2",
-  "reimburse 1 2 --voucher 7",
-]
+// There's one of these for each command, to try on a machine that has lost something.
+table Sample | line: Str                      | needs_journal: Bool | needs_tubes: Bool {
+  start      | "start"                        | true                | true
+  quote      | "quote 2"                      | true                | true
+  pay        | "pay 2"                        | true                | true
+  sell       | "sell 1 2"                     | true                | true
+  refill     | "refill 2"                     | true                | true
+  redeem     | "redeem 1"                     | true                | true
+  collect    | "collect"                      | true                | true
+  declare    | "declare 2 4"                  | true                | true
+  reimburse  | "reimburse 1 2.50"             | true                | false
+  voucher    | "reimburse 1 2.50 --voucher 7" | true                | false
+  claims     | "claims"                       | true                | false
+  status     | "status"                       | true                | false
+  cash       | "cash"                         | true                | false
+  init       | "init"                         | true                | false
+  peek       | "peek"                         | false               | true
+}
 
-type Damage = removed | emptied | zeroed | junk_record
+const journal_samples = Sample.all.filter(sample => sample.needs_journal)
+
+type Damage = removed | emptied | zeroed | overwritten | made_a_folder | junk_record
 
 fn ruin(name: Str, damage: Damage) {
   match damage {
     :removed => remove_file(name)
     :emptied => write_file(name, "")
     :zeroed => write_file(name, List.filled(read_file_bytes(name)?.size else 0, u8(0)))
+    :overwritten => write_file(name, "junk\n".repeat(40))
+    :made_a_folder => {
+      remove_file(name)
+      write_file("{name}/file", "")
+    }
     :junk_record => main_host().run_function(() => {
       var log = wal.open_blocking("machine", "journal", _ => true) catch e { panic("{e}") }
       log.append("junk") catch e { panic("{e}") }
@@ -568,10 +578,12 @@ fn ruin(name: Str, damage: Damage) {
 }
 
 test "no command acts on a ruined journal, or starts it over" with scenarios {
-  damage = each(Damage.all)
+  damage: Damage = each(:removed, :emptied, :zeroed, :junk_record)
   with_journal_to_damage((name, _) => {
     ruin(name, damage)
-    for command in journal_commands { expect run_command(command) == damage_report }
+
+    // `start` comes first. Until it has, a command that only reads calls a removed file lost.
+    for sample in journal_samples { expect run_command(sample.line) == damage_report }
   })
 }
 
@@ -585,21 +597,12 @@ fn expect_no_other_advice(stderr: Str) {
 test "whatever becomes of the journal's files, no command advises putting them back"
     with scenarios {
   set_time_limit(300s)
-  command = each(journal_commands)
+  command = each(journal_samples).line
   with_small_machine(() => {
     leave_a_debt_of_two_coins()
     for index in 0..2 {
-      name = "machine/journal.{index}"
-      match each("kept", "removed", "emptied", "junk", "a folder") {
-        "removed" => remove_file(name)
-        "emptied" => write_file(name, "")
-        "junk" => write_file(name, "junk\n".repeat(40))
-        "a folder" => {
-          remove_file(name)
-          write_file("{name}/file", "")
-        }
-        else => {}
-      }
+      damage: Damage? = each(none, :removed, :emptied, :overwritten, :made_a_folder)
+      if damage is some(done) { ruin("machine/journal.{index}", done) }
     }
 
     result = run_command(command)
@@ -654,22 +657,9 @@ test "init starts nothing over while any of a used machine's files is left" with
   })
 }
 
-// The office's commands, and then those that need the tubes.
-const office_commands: List<Text> = [
-  "claims",
-  "status",
-  "cash",
-  "reimburse 1 2.50",
-  "reimburse 1 2.50 --voucher 7",
-]
-
-const tube_commands: List<Text> = [
-  "start", "quote 2", "pay 2", "refill 2", "redeem 1", "declare 2 4", "sell 1 2", "collect", "peek",
-]
-
 test "without the tubes, the office works as usual, and nothing else is recorded" with scenarios {
   set_time_limit(300s)
-  command = each(office_commands + tube_commands)
+  sample = each(Sample.all.filter(other => other is not :init))
   unfinished = each("start", "--cut-after 1 redeem 1", "--cut-before 1 sell 1 2")
   with_small_machine(() => {
     leave_a_debt_of_two_coins()
@@ -680,9 +670,9 @@ test "without the tubes, the office works as usual, and nothing else is recorded
 
     remove_file("machine/tubes.json")
     before = files()
-    result = run_command(command)
-    if office_commands.has(command) {
-      expect result == run_command("-m whole {command}")
+    result = run_command(sample.line)
+    if not sample.needs_tubes {
+      expect result == run_command("-m whole {sample.line}")
         and output_of("claims") == output_of("-m whole claims")
     } else {
       expect result == CommandResult { exit_code: 3, stderr: "payout: the tubes are missing\n" }
@@ -776,7 +766,7 @@ test "a voucher that's given three times at once is recorded once" with scenario
   set_time_limit(300s)
   with_small_machine(() => {
     leave_a_debt_and_a_doubt()
-    command = Visit().command()
+    command = Visit(7).command()
     printed = simulate(only: [], () => tasks.map_index(3, _ => output_of(command)))
     expect printed.count(text => text.starts_with("voucher 7 was already recorded\n")) == 2
     expect recorded_as_reimbursed() == 200
