@@ -7,34 +7,16 @@ import server/scenarios {
   remove_file, run_command, start_command, wait, write_file,
 }
 import server/wal
-import ./coins { Coin, Money, euros }
+import ./coins { Money, euros }
+import ./faults/jobs { Cut, cut_option }
 import ./helpers {
-  cut, file_names, files, leave_a_doubt, output_after_fault, output_of, output_until_cut,
-  real_world, restart, saved_ledger, tray, with_computer, with_small_machine,
+  Customer, cut, expect_true_books, file_names, files, leave_a_debt_of_two_coins, leave_a_doubt,
+  output_after_fault, output_of, output_until_cut, real_world, restart, saved_ledger, tray,
+  use_the_machine, with_computer, with_small_machine,
 }
 import ./ledger { Ledger }
-import ./simulator
+import ./payout { Account }
 import ./tube { Design }
-import ./payout
-
-// What one customer was owed, and what really fell for them.
-data Customer { owed: Int, received: Int }
-
-// `customers` are in the order of their payouts.
-fn expect_true_books(customers: [Customer]) {
-  (ledger, world) = (saved_ledger(), real_world())
-  expect ledger.is_idle() and ledger.payout_count == customers.size
-  for coin in Coin.all { expect ledger.tube(coin).range().has(world.tubes.of(coin)) }
-  for i, customer in customers {
-    if ledger.claim_account(i + 1) is some(books) {
-      expect books.confirmed + books.doubtful + books.debt == customer.owed
-      expect 0 <= books.confirmed <= customer.received <= books.confirmed + books.doubtful
-      expect books.debt >= 0
-    } else {
-      expect customer.received == customer.owed
-    }
-  }
-}
 
 test "whatever fails in a payout, the customer ends up with exactly the change" with scenarios {
   set_time_limit(300s)
@@ -117,13 +99,6 @@ test "a declared count is still true after a power loss, wherever the last run w
     expect real_world().tubes.of(:two_euros) == count
     expect output_after_fault("status").starts_with("tube 2.00: {count}\n")
   })
-}
-
-// Leaves claim 1 settled, with a debt of 2.50.
-fn leave_a_debt_of_two_coins() {
-  cut("--cut-before 1 pay 2.50")
-  cut("--cut-before 1 start")
-  for coin in ["2", "0.50"] { _ = output_of("refill {coin}") }
 }
 
 test "whatever fails in a reimbursement, it's recorded whole or not at all" with scenarios {
@@ -222,7 +197,7 @@ fn leave_a_debt_and_a_doubt() {
 
   _ = output_of("pay 2")
   expect saved_ledger().claim_account(1)
-    == payout.Account { owed: 400, confirmed: 0, doubtful: 200, debt: 200 }
+    == Account { owed: 400, confirmed: 0, doubtful: 200, debt: 200 }
 }
 
 // Counts the tube, which settles claim 1. Whatever is then confirmed, and didn't fall into the
@@ -243,9 +218,6 @@ test "a clerk's repeat isn't recorded again, though a doubt has become debt" wit
     expect (visit.finish(), recorded_as_reimbursed()) == (200, 200)
   })
 }
-
-// Does something at the machine, which may be refused or cut.
-fn use_the_machine(command: Str) { expect run_command(command).exit_code is 0 | 1 | 4 }
 
 test "whatever stops a clerk's command, and whatever follows, the clerk pays what's recorded"
     with scenarios {
@@ -771,197 +743,6 @@ test "a voucher that's given three times at once is recorded once" with scenario
     expect printed.count(text => text.starts_with("voucher 7 was already recorded\n")) == 2
     expect recorded_as_reimbursed() == 200
   })
-}
-
-type Few = Int where 1 <= it <= 3
-data Cut { is_after: Bool, movement: Few }
-type Fives = Int where 0 <= it <= 100
-
-// A job's first cut is in its own run, and its second is in the restart.
-data Step { job: Job, cuts: [Cut?; 2] }
-
-type Job =
-  | pay(fives: Fives)
-  | pay_twos(Few)
-  | refill(Coin, Few?)
-  | refill_twos
-  | redeem(Few)
-  | sell_twos(Few, change: Fives)
-
-fn cut_option(power_cut: Cut?) -> Text {
-  Cut { is_after, movement } = power_cut else return ""
-  if is_after { "--cut-after {movement}" } else { "--cut-before {movement}" }
-}
-
-fn Job.command(self) -> Text {
-  match self {
-    :pay(fives) => "pay {euros(5 * fives)}"
-    :pay_twos(count) => "pay {2 * count}"
-    :refill(coin, some(count)) => "refill {euros(coin.cents)} {count}"
-    :refill(coin, none) => "refill {euros(coin.cents)}"
-    :refill_twos => "refill 2"
-    :redeem(number) => "redeem {number}"
-    :sell_twos(count, fives) => "sell {euros(500 + 200 * count - 5 * fives)} 5{" 2".repeat(count)}"
-  }
-}
-
-test "through any jobs and cuts, the books match the tray" (steps: [Step; 8]) with scenarios {
-  set_time_limit(300s)
-  with_small_machine(() => {
-    var customers = List<Customer>()
-    for step in steps {
-      before = tray()
-      first = run_command("{cut_option(step.cuts[0])} {step.job.command()}")
-      second = run_command("{cut_option(step.cuts[1])} start")
-      printed = first.stdout + second.stdout + restart()
-      expect first.exit_code is 0 | 1 | 4 and second.exit_code is 0 | 4
-      received = tray() - before
-      match step.job {
-        _ if first.exit_code == 1 => expect received == 0
-        :pay(fives) | :sell_twos(_, fives) => customers.push(Customer { owed: 5 * fives, received })
-        :pay_twos(count) => customers.push(Customer { owed: 200 * count, received })
-        :redeem(number) => customers[number - 1].received += received
-        :refill(_, _) | :refill_twos => expect received == 0
-      }
-
-      if step.job is :pay(_) | :pay_twos(_) | :sell_twos(_, _) and first.exit_code != 1 {
-        is_short = received < customers[customers.size - 1].owed
-        expect not is_short or printed.contains("CLAIM SLIP {customers.size}")
-      }
-
-      expect_true_books(customers)
-    }
-  })
-}
-
-// Someone leaves this many coins in a tube, behind the controller's back.
-type Stock = Int where 0 <= it <= 8
-type Meddling = with_any(Coin, Stock) | with_twos(Stock) | empty_twos
-
-// The tubes that have been meddled with, and that no run has reported since.
-data Unnoticed { tubes: Set<Coin> = Set() }
-
-fn Unnoticed.meddle(edit self, meddling: Meddling) {
-  (coin, count) = match meddling {
-    :with_any(coin, count) => (coin, count)
-    :with_twos(count) => (Coin.two_euros, count)
-    :empty_twos => (Coin.two_euros, 0)
-  }
-
-  var world = real_world()
-  world.tubes.counts[Int(coin)] = count
-  main_host().run_function(() => simulator.save("machine", world) catch e { panic("{e}") })
-  _ = @tubes.add(coin)
-}
-
-// Runs the command, and then starts the machine until it's ready. Returns what they print. Each
-// fault has to be news, and every other tube's range has to be true.
-fn Unnoticed.run(edit self, command: Str) -> Text {
-  var result = run_command(command), printed = ""
-  loop {
-    printed.add(result.stdout)
-    if result.exit_code is 0 | 1 { break }
-    if result.exit_code != 4 {
-      reported = Coin.all.first_where(coin => result.stderr.contains("tube {euros(coin.cents)}:"))
-      expect result.exit_code == 3 and reported is some(coin) and @tubes.has(coin)
-      @tubes.retain(coin => reported != coin)
-    }
-
-    result = run_command("start")
-  }
-
-  (ledger, world) = (saved_ledger(), real_world())
-  expect ledger.is_idle()
-  for coin in Coin.all {
-    expect @tubes.has(coin) or ledger.tube(coin).range().has(world.tubes.of(coin))
-  }
-
-  printed
-}
-
-// The slips whose books are wrong about what their customers have had.
-fn false_slips(received: Map<Int, Int>) -> List<Int> {
-  saved_ledger().claim_accounts().filter_map((number, books) => {
-    is_true = books.confirmed <= received[number] <= books.confirmed + books.doubtful
-    if is_true { none } else { number }
-  })
-}
-
-// Whatever is done by hand, the machine goes on, and nobody is short without a slip, except by a
-// coin that was cut in a tube whose change is unnoticed. Once the machine has reported the tube, it
-// says nothing false because of it.
-fn check_meddling(steps: [(Meddling?, Job, Cut?)]) {
-  var unnoticed = Unnoticed {}, received = Map<Int, Int>()
-  for (meddling, job, power_cut) in steps {
-    if meddling is some(done) { unnoticed.meddle(done) }
-    (before, next) = (tray(), saved_ledger().payout_count + 1)
-    (misleading, were_false) = (unnoticed.tubes.keys(), false_slips(received))
-    printed = unnoticed.run("{cut_option(power_cut)} {job.command()}")
-    fell = tray() - before
-    received.get_or_insert(if job is :redeem(slip) { slip } else { next }, 0) += fell
-    expect not misleading.is_empty() or false_slips(received).all(slip => were_false.has(slip))
-    if saved_ledger().payout_count == next {
-      owed = match job {
-        :pay(fives) | :sell_twos(_, fives) => 5 * fives
-        :pay_twos(count) => 200 * count
-        else => panic("only a payment or a sale begins a payout")
-      }
-
-      may_pass = power_cut?.is_after == false and misleading.any(coin => coin.cents == owed - fell)
-      expect fell == owed or printed.contains("CLAIM SLIP {next}") or may_pass
-    }
-  }
-
-  // Refills put it right. The first may find what was done, and the second then counts the tube.
-  for coin in Coin.all {
-    _ = unnoticed.run("refill {euros(coin.cents)}")
-    expect output_of("refill {euros(coin.cents)}").ends_with("added 0, now 8\n")
-  }
-
-  expect output_of("pay 30.80").ends_with("30.80 paid in full\n")
-}
-
-test "the machine outlives any meddling, jobs and cuts" (
-  starts_low: Bool,
-  steps: [(Meddling?, Job, Cut?); 8],
-) with scenarios {
-  set_time_limit(300s)
-  with_small_machine(() => {
-    // Only a tube that's already low can be emptied without its sensor noticing.
-    if starts_low { _ = output_of("pay 6") }
-    check_meddling(steps)
-  })
-}
-
-test "a doubt isn't settled by a tube that has been reported, whatever it held" with scenarios {
-  set_time_limit(300s)
-  power_cut = Cut { is_after: each(true, false), movement: each(1, 3) }
-  meddling = Meddling.with_twos(each(0..=8))
-  job: Job = each(:pay_twos(1), :refill(:two_euros, 1), :refill_twos, :sell_twos(2, 0))
-  with_small_machine(() => {
-    check_meddling([
-      (none, :pay_twos(3), power_cut),
-      (meddling, job, none),
-      (none, :refill_twos, none),
-    ])
-  })
-}
-
-test "a coin that's taken out before a cut may pass for the one that was cut" with scenarios {
-  with_small_machine(() => {
-    var unnoticed = Unnoticed {}
-    unnoticed.meddle(:with_twos(4))
-    expect unnoticed.run("--cut-before 1 pay 6") == "payout 1: 6.00 paid in full\n"
-    expect tray() == 400
-  })
-}
-
-test "a tube that's changed before a cut costs a customer no more than the cut coin"
-    with scenarios {
-  set_time_limit(300s)
-  power_cut = Cut { is_after: each(true, false), movement: each(1, 2, 3) }
-  meddling = Meddling.with_twos(each(0..=8))
-  with_small_machine(() => check_meddling([(meddling, :pay_twos(3), power_cut)]))
 }
 
 fn new_journal() -> Journal {

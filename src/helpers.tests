@@ -75,3 +75,32 @@ pub fn tray() -> Int {
   expect output_of("peek").lines()[6] == "tray: {euros(cents)}"
   cents
 }
+
+// What one customer was owed, and what really fell for them.
+pub data Customer { owed: Int, received: Int }
+
+// `customers` are in the order of their payouts.
+pub fn expect_true_books(customers: [Customer]) {
+  (ledger, world) = (saved_ledger(), real_world())
+  expect ledger.is_idle() and ledger.payout_count == customers.size
+  for coin in Coin.all { expect ledger.tube(coin).range().has(world.tubes.of(coin)) }
+  for i, customer in customers {
+    if ledger.claim_account(i + 1) is some(books) {
+      expect books.confirmed + books.doubtful + books.debt == customer.owed
+      expect 0 <= books.confirmed <= customer.received <= books.confirmed + books.doubtful
+      expect books.debt >= 0
+    } else {
+      expect customer.received == customer.owed
+    }
+  }
+}
+
+// Leaves claim 1 settled, with a debt of 2.50.
+pub fn leave_a_debt_of_two_coins() {
+  cut("--cut-before 1 pay 2.50")
+  cut("--cut-before 1 start")
+  for coin in ["2", "0.50"] { _ = output_of("refill {coin}") }
+}
+
+// Does something at the machine, which may be refused or cut.
+pub fn use_the_machine(command: Str) { expect run_command(command).exit_code is 0 | 1 | 4 }
