@@ -1,21 +1,19 @@
 // These tests put the whole program through failures, and compare its books with what really fell.
 import clock { FakeRandom }
 import system { FakeDisk, FakeLog }
-import tasks
 import server/scenarios {
-  CommandResult, check_all_or_nothing, check_concurrent, main_host, power_loss, read_file_bytes,
-  remove_file, run_command, start_command, wait, write_file,
+  CommandResult, check_all_or_nothing, main_host, power_loss, read_file_bytes, remove_file,
+  run_command, start_command, wait, write_file,
 }
 import server/wal
-import ./coins { Money, euros }
-import ./faults/jobs { Cut, cut_option }
+import ./coins { Money }
+import ./faults/office { reimburse_through_faults }
 import ./helpers {
   Customer, cut, expect_true_books, file_names, files, leave_a_debt_of_two_coins, leave_a_doubt,
   output_after_fault, output_of, output_until_cut, real_world, restart, saved_ledger, tray,
   use_the_machine, with_computer, with_small_machine,
 }
 import ./ledger { Ledger }
-import ./payout { Account }
 import ./tube { Design }
 
 test "whatever fails in a payout, the customer ends up with exactly the change" with scenarios {
@@ -98,174 +96,6 @@ test "a declared count is still true after a power loss, wherever the last run w
     power_loss()
     expect real_world().tubes.of(:two_euros) == count
     expect output_after_fault("status").starts_with("tube 2.00: {count}\n")
-  })
-}
-
-test "whatever fails in a reimbursement, it's recorded whole or not at all" with scenarios {
-  set_time_limit(300s)
-  (interrupted, debt) = each(("redeem 1", "0.50"), ("pay 3", "2.50"), ("sell 2 2", "2.50"))
-  with_small_machine(() => {
-    leave_a_debt_of_two_coins()
-    _ = output_until_cut("--cut-after 1 {interrupted}")
-    check_all_or_nothing(
-      "reimburse 1 {debt}",
-      reads: ["status", "claims", "cash", "peek"],
-      ignored_files: ["machine/journal.0", "machine/journal.1"],
-    )
-  })
-}
-
-// Reimburses with no voucher, and again if a fault stops the first run. Then cuts the power.
-fn reimburse_through_faults(slip: Int, amount: Str) {
-  command = "reimburse {slip} {amount}"
-  if simulate(() => run_command(command)).exit_code != 0 {
-    again = run_command(command)
-    expect again.exit_code == 0
-      or (again.exit_code == 1 and again.stderr.ends_with("nothing is due on claim {slip}\n"))
-  }
-
-  power_loss()
-}
-
-test "a reimbursement that has succeeded, or is refused as a repeat, outlasts a power loss"
-    with scenarios {
-  set_time_limit(300s)
-  with_small_machine(() => {
-    leave_a_debt_of_two_coins()
-    reimburse_through_faults(1, "2.50")
-    expect run_command("redeem 1").exit_code == 1 and tray() == 0
-    expect_true_books([Customer { owed: 250, received: 250 }])
-  })
-}
-
-// A customer's visit to a clerk, who reads the debt on claim 1 and reimburses it. One who follows
-// README.md takes a fresh voucher.
-data Visit { cents: Int, voucher: Int? }
-
-fn Visit.new(voucher: Int?) -> Visit {
-  Visit { cents: saved_ledger().claim_account(1)?.debt else panic("there's a slip"), voucher }
-}
-
-fn Visit.command(self) -> Text {
-  "reimburse 1 {euros(@cents)}" + if @voucher is some(number) { " --voucher {number}" } else { "" }
-}
-
-// Runs the command to its end, perhaps as a repeat, and returns what the clerk then hands over.
-fn Visit.finish(self) -> Int {
-  result = run_command(@command())
-  expect result.exit_code is 0 | 1
-  if result.exit_code == 0 { @cents } else { 0 }
-}
-
-test "whatever fails in a redemption, the office and the tray give just the change between them"
-    with scenarios {
-  set_time_limit(300s)
-  with_small_machine(() => {
-    leave_a_debt_of_two_coins()
-    _ = simulate(() => run_command("redeem 1"))
-    first = Visit(none)
-    if first.cents > 0 { expect first.finish() == first.cents }
-    power_loss()
-    _ = restart()
-    expect_true_books([Customer { owed: 250, received: tray() + first.cents }])
-
-    for coin in ["2", "0.50"] { _ = output_of("refill {coin}") }
-    second = Visit(none)
-    if second.cents > 0 { expect second.finish() == second.cents }
-    expect tray() + first.cents + second.cents == 250
-  })
-}
-
-test "a clerk whose command is killed behind a redemption pays nothing" with scenarios {
-  with_small_machine(() => {
-    leave_a_debt_of_two_coins()
-    visit = Visit(7)
-    redemption = start_command("--move-time 3s redeem 1")
-    wait(500ms)
-    waiting = start_command(visit.command())
-    wait(500ms)
-    waiting.signal(:kill)
-    expect (waiting.wait_for_exit(1m), redemption.wait_for_exit(1m)) == (137, 0)
-    expect (tray(), visit.finish()) == (250, 0)
-  })
-}
-
-// Leaves claim 1 with a debt of 2.00, and a doubt of 2.00 that a refill makes debt. The evidence
-// comes from a second customer, who has 2.00 from the tray.
-fn leave_a_debt_and_a_doubt() {
-  for command in ["pay 4", "start"] { cut("--cut-before 1 {command}") }
-
-  _ = output_of("pay 2")
-  expect saved_ledger().claim_account(1)
-    == Account { owed: 400, confirmed: 0, doubtful: 200, debt: 200 }
-}
-
-// Counts the tube, which settles claim 1. Whatever is then confirmed, and didn't fall into the
-// tray, is what the books record as reimbursed.
-fn recorded_as_reimbursed() -> Int {
-  _ = output_after_fault("refill 2")
-  books = saved_ledger().claim_account(1) else panic("there's a slip")
-  expect books.doubtful == 0 and books.debt >= 0
-  books.confirmed - (tray() - 200)
-}
-
-test "a clerk's repeat isn't recorded again, though a doubt has become debt" with scenarios {
-  with_small_machine(() => {
-    leave_a_debt_and_a_doubt()
-    visit = Visit(7)
-    _ = output_of(visit.command())  // It's killed before the clerk sees this.
-    _ = output_of("refill 2")
-    expect (visit.finish(), recorded_as_reimbursed()) == (200, 200)
-  })
-}
-
-test "whatever stops a clerk's command, and whatever follows, the clerk pays what's recorded"
-    with scenarios {
-  set_time_limit(300s)
-  meanwhile = each("claims", "refill 2", "redeem 1", "--cut-after 1 redeem 1")
-  with_small_machine(() => {
-    leave_a_debt_and_a_doubt()
-    visit = Visit(7)
-    first = simulate(() => run_command(visit.command()))
-    use_the_machine(meanwhile)
-    paid = if first.exit_code == 0 { visit.cents } else { visit.finish() }
-    power_loss()
-    expect recorded_as_reimbursed() == paid
-  })
-}
-
-type Counter = Int where 0 <= it <= 1
-
-// A clerk's command is stopped before it has done anything, or once it has done everything.
-type OfficeStep =
-  | stop(Counter, has_run: Bool)
-  | repeat(Counter)
-  | redeem(Cut?)
-  | count_the_tube
-  | lose_power
-
-test "through any stops, repeats and redemptions, the clerks pay just what's recorded" (
-  steps: [OfficeStep; 8],
-) with scenarios {
-  set_time_limit(300s)
-  with_small_machine(() => {
-    leave_a_debt_and_a_doubt()
-    var visits: [Visit?; 2] = [none, none], paid = 0
-    for number, step in steps[..] + [:repeat(0), :repeat(1)] {
-      match step {
-        :stop(counter, has_run) => {
-          visit = visits[counter] else Visit(number)
-          if has_run { _ = run_command(visit.command()) }
-          visits[counter] = visit
-        }
-        :repeat(counter) => paid += visits[counter].take()?.finish() else 0
-        :redeem(power_cut) => use_the_machine("{cut_option(power_cut)} redeem 1")
-        :count_the_tube => _ = output_after_fault("refill 2")
-        :lose_power => power_loss()
-      }
-    }
-
-    expect recorded_as_reimbursed() == paid and paid + tray() - 200 <= 400
   })
 }
 
@@ -694,54 +524,6 @@ test "init starts nothing over, wherever the journal is cut short" with scenario
 
       expect_no_new_start()
     }
-  })
-}
-
-test "customers who come at once don't get the same coins" with scenarios {
-  set_time_limit(300s)
-  with_small_machine(() => {
-    // The tubes hold 19.25, which is enough for two of them.
-    results = simulate(only: [], () => tasks.map_index(3, _ => run_command("pay 8")))
-    expect results.map(result => result.exit_code).sorted() == [0, 0, 1]
-    expect tray() == 1600
-    expect_true_books([Customer { owed: 800, received: 800 }; 2])
-  })
-}
-
-test "two commands at once act as if one ran after the other" with scenarios {
-  set_time_limit(300s)
-  other = each("refill 2", "declare 2 5", "status")
-  with_small_machine(() => check_concurrent("pay 2", other, reads: ["status", "peek"]))
-}
-
-test "a sale and another command at once act as if one ran after the other" with scenarios {
-  set_time_limit(300s)
-  other = each("sell 2 2 --sale 1", "sell 1 2 --sale 1", "collect", "cash")
-  with_small_machine(() => {
-    check_concurrent("sell 1 2 --sale 1", other, reads: ["status", "peek", "cash 1", "cash"])
-  })
-}
-
-test "a slip that's at two counters and at the machine at once is paid once" with scenarios {
-  set_time_limit(300s)
-  commands = ["reimburse 1 2.50", "reimburse 1 2.50", "redeem 1"]
-  with_small_machine(() => {
-    leave_a_debt_of_two_coins()
-    results = simulate(only: [], () => tasks.map_index(3, i => run_command(commands[i])))
-    expect results.map(result => result.exit_code).sorted() == [0, 1, 1]
-    expect tray() == if results[2].exit_code == 0 { 250 } else { 0 }
-    expect_true_books([Customer { owed: 250, received: 250 }])
-  })
-}
-
-test "a voucher that's given three times at once is recorded once" with scenarios {
-  set_time_limit(300s)
-  with_small_machine(() => {
-    leave_a_debt_and_a_doubt()
-    command = Visit(7).command()
-    printed = simulate(only: [], () => tasks.map_index(3, _ => output_of(command)))
-    expect printed.count(text => text.starts_with("voucher 7 was already recorded\n")) == 2
-    expect recorded_as_reimbursed() == 200
   })
 }
 
