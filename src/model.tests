@@ -395,7 +395,7 @@ fn command_line(job: Job, cut: Cut?) -> Text {
   "{command} --cut-{if is_after { "after" } else { "before" }} {movement}"
 }
 
-fn output_of(command: Str) -> List<Text> { run_command(command).stdout.lines().map(line => line) }
+fn lines_from(command: Str) -> List<Text> { run_command(command).stdout.lines().map(line => line) }
 
 // Runs the job on the program and on the model, which have to agree.
 fn Model.check(edit self, job: Job, cut: Cut? = none) {
@@ -412,11 +412,11 @@ fn Model.check(edit self, job: Job, cut: Cut? = none) {
     expect result.stdout.lines().map(printed => copy printed) == @printed + line
   }
 
-  expect output_of("claims") == @claims()
-  expect output_of("status") == @status()
-  expect output_of("peek") == @peek()
-  expect output_of("cash") == @cash(@periods.size)
-  for past in 1..@periods.size { expect output_of("cash {past}") == @cash(past) }
+  expect lines_from("claims") == @claims()
+  expect lines_from("status") == @status()
+  expect lines_from("peek") == @peek()
+  expect lines_from("cash") == @cash(@periods.size)
+  for past in 1..@periods.size { expect lines_from("cash {past}") == @cash(past) }
 }
 
 fn with_model(coins: Int, scene: fn(edit Model)) {
