@@ -36,8 +36,5 @@ proof fn period_doubts_continue(ledger: Ledger, coin: Coin, story: [Int], now: I
         == spare_in(story, doubts) + spare
   }
 
-  prove ledger.tube(coin).has_doubts(doubts)
-  prove story.size == ledger.tube(coin).doubt_count() + 1
-  spare_continues(story, doubts, gained)
   spare_continues(story, doubts, gained + 1)
 }
