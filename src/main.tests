@@ -910,3 +910,41 @@ test "a quote finishes a sale that was cut, and a refill then settles its slip" 
       """
   })
 }
+
+test "a declaration leaves a doubt, the rest is redeemed once, and a sale is booked at its price"
+    with scenarios {
+  with_computer(() => {
+    expect run_command("init --capacity 8000 --coins 7778").exit_code == 0
+    cut("pay 200 --cut-before 1")
+    expect output_of("declare 2 7777") == "tube 2.00: declared, now 7777\n"
+    expect output_of("start") == """
+      ======== CLAIM SLIP 1 ========
+      Change owed             200.00
+      Confirmed paid            0.00
+      Doubtful                  2.00
+      Still due               198.00
+      Your change was interrupted.
+      Please keep this slip.
+
+      """
+    expect output_of("redeem 1") == """
+      ======== CLAIM SLIP 1 ========
+      Change owed             200.00
+      Confirmed paid          198.00
+      Doubtful                  2.00
+      Still due                 0.00
+      Your change was interrupted.
+      Please keep this slip.
+
+      """
+    expect run_command("redeem 1") == refusal("claim 1 is still in doubt")
+
+    fifties = "50 ".repeat(15)
+    expect output_of("sell 777.75 {fifties}20 5 2 1") == "payout 2: 0.25 paid in full\n"
+    expect output_of("cash") == """
+      period 1: sales 1, prices 777.75, change 0.25
+      taken 778.00 = tubes 3.00 + box 775.00 + doubtful 0.00 + waiting 0.00
+
+      """
+  })
+}
