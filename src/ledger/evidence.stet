@@ -2,16 +2,18 @@
 part of ledger
 
 fn Ledger.start_refill(edit self, refill: Refill) {
-  claim succeeds == (old self).is_idle()
+  claim succeeds == (old self).may_start_refill()
 
   if not @is_idle() { fail OutOfTurn {} }
   @refill = refill
 }
 
+spec fn Ledger.may_start_refill(self) -> Bool { @is_idle() }
+
 // Takes in the mechanism's report of a refill, or of a stored coin.
 fn Ledger.end_refill(edit self, added: Count, is_full: Bool) {
-  claim if old @refill is not none { never fails OutOfTurn }
-  claim @current == old @current
+  claim (fails OutOfTurn) == not (old self).may_end_refill()
+  claim if succeeds { @has_just_ended_refill(old self) }
 
   refill = @refill else fail OutOfTurn {}
   @tubes[Int(refill.coin)].refill(added, is_full)
@@ -20,9 +22,13 @@ fn Ledger.end_refill(edit self, added: Count, is_full: Bool) {
   proof payouts_stay_backed(old self, @current, @tubes)
 }
 
+spec fn Ledger.may_end_refill(self) -> Bool { @refill is not none }
+spec fn Ledger.has_just_ended_refill(self, was: Ledger) -> Bool { @current == was.current }
+
 // Leaves the movement that was under way in doubt.
 fn Ledger.interrupt(edit self) {
-  claim if (old self).is_moving() { succeeds and not @is_moving() }
+  claim succeeds == (old self).may_interrupt()
+  claim if succeeds { @has_just_interrupted() }
 
   if @refill.take() is some(refill) {
     @period.doubt_storing(@tubes[Int(refill.coin)].doubt_count())
@@ -37,11 +43,13 @@ fn Ledger.interrupt(edit self) {
   proof payouts_stay_backed(old self, @current, @tubes)
 }
 
+spec fn Ledger.may_interrupt(self) -> Bool { @is_moving() }
+spec fn Ledger.has_just_interrupted(self) -> Bool { not @is_moving() }
+
 // Takes in a reading of a tube's sensor, which then has no more to say.
 fn Ledger.sense(edit self, coin: Coin, is_low: Bool) {
-  claim if not (old self).is_moving() { never fails OutOfTurn }
-  claim if succeeds { @knows_sensor(coin) }
-  claim @current == old @current
+  claim (fails OutOfTurn) == not (old self).may_sense()
+  claim if succeeds { @has_just_sensed(old self, coin) }
 
   if @is_moving() { fail OutOfTurn {} }
   edit tube = @tubes[Int(coin)]
@@ -49,43 +57,16 @@ fn Ledger.sense(edit self, coin: Coin, is_low: Bool) {
   proof payouts_stay_backed(old self, @current, @tubes)
 }
 
+spec fn Ledger.may_sense(self) -> Bool { not @is_moving() }
+
+spec fn Ledger.has_just_sensed(self, was: Ledger, coin: Coin) -> Bool {
+  @knows_sensor(coin) and @current == was.current
+}
+
 // Starts a tube's range over, since someone has changed its count by hand.
 fn Ledger.start_over(edit self, coin: Coin, finding: Finding) {
-  // Any finding that some count fits can be recorded, so it doesn't stop the machine for good.
-  spec was = old self
-  spec design = was.tube(coin).design
-  claim succeeds == match finding {
-    :empty => was.current?.falling == coin
-    :sensed(_) => not was.is_moving()
-    :refilled(added, is_full) => was.refill?.coin == coin and (is_full or added < design.capacity)
-    :declared(count) => not was.is_moving() and count <= design.capacity
-  }
-
-  // The tube's range is then just what was found. Each count in it goes with each earlier story, so
-  // no later evidence about the count can settle an earlier doubt.
-  claim if succeeds { @tube(coin).range() == design.counts_after(finding) }
-  claim every story: List<Int>, count: Int {
-    if succeeds and was.tube(coin).allows(story) {
-      spare = count - was.tube(coin).count_in(story) + design.capacity
-      @tube(coin).allows(continued(story, spare)) == @tube(coin).range().has(count)
-        and @tube(coin).count_in(continued(story, spare)) == count
-    }
-  }
-
-  // The change teaches nothing about the tube's earlier doubts, or about any other tube.
-  claim if succeeds {
-    doubts = was.tube(coin).doubt_count()
-    @tube(coin).is_sealed(doubts) and @tube(coin).agrees_with(was.tube(coin), doubts)
-  }
-
-  claim every other: Coin { other == coin or @tube(other) == was.tube(other) }
-
-  // What was still to come from that tube becomes debt, and the rest of the payout is as it was.
-  claim if succeeds and was.current is some(earlier) and @current is some(later) {
-    later.paid == earlier.paid and later.doubts == earlier.doubts and every other in Coin.all {
-      later.to_release.of(other) == if other == coin { 0 } else { earlier.to_release.of(other) }
-    }
-  }
+  claim succeeds == (old self).may_start_over(coin, finding)
+  claim if succeeds { @has_just_started_over(old self, coin, finding) }
 
   is_in_turn = match finding {
     :sensed(_) | :declared(_) => not @is_moving()
@@ -101,6 +82,46 @@ fn Ledger.start_over(edit self, coin: Coin, finding: Finding) {
   @refill = none
   if edit @current is some(payout) { payout.give_up(coin) }
   proof payouts_stay_backed(old self, @current, @tubes)
+}
+
+// Any finding that some count fits can be recorded, so it doesn't stop the machine for good.
+spec fn Ledger.may_start_over(self, coin: Coin, finding: Finding) -> Bool {
+  capacity = @tube(coin).design.capacity
+  match finding {
+    :empty => @current?.falling == coin
+    :sensed(_) => not @is_moving()
+    :refilled(added, is_full) => @refill?.coin == coin and (is_full or added < capacity)
+    :declared(count) => not @is_moving() and count <= capacity
+  }
+}
+
+spec fn Ledger.has_just_started_over(self, was: Ledger, coin: Coin, finding: Finding) -> Bool {
+  // The tube's range is just what was found. Each count in it goes with each earlier story, so no
+  // later evidence about the count can settle an earlier doubt.
+  design = was.tube(coin).design
+  is_as_found = @tube(coin).range() == design.counts_after(finding)
+    and every story: List<Int>, count: Int {
+      if was.tube(coin).allows(story) {
+        spare = count - was.tube(coin).count_in(story) + design.capacity
+        @tube(coin).allows(continued(story, spare)) == @tube(coin).range().has(count)
+          and @tube(coin).count_in(continued(story, spare)) == count
+      }
+    }
+
+  // The change teaches nothing about the tube's earlier doubts, or about any other tube.
+  doubts = was.tube(coin).doubt_count()
+  teaches_nothing = @tube(coin).is_sealed(doubts)
+    and @tube(coin).agrees_with(was.tube(coin), doubts)
+    and every other: Coin { other == coin or @tube(other) == was.tube(other) }
+
+  // What was still to come from that tube becomes debt, and the rest of the payout is as it was.
+  gives_up_the_tube = if was.current is some(earlier) and @current is some(later) {
+    later.paid == earlier.paid and later.doubts == earlier.doubts and every other in Coin.all {
+      later.to_release.of(other) == if other == coin { 0 } else { earlier.to_release.of(other) }
+    }
+  }
+
+  is_as_found and teaches_nothing and gives_up_the_tube
 }
 
 // The rest of this file has the rules that `apply` claims of every event.

@@ -3,9 +3,7 @@ part of ledger
 
 // Begins a new payout, which may be the change from a purchase.
 fn Ledger.promise(edit self, plan: Coins, sale: Size?, purchase: Purchase?) {
-  // The ledger never stands in the way of change that can be paid, before a power cut or after it.
-  spec was = old self
-  claim succeeds == (was.is_idle() and plan.fits_in(was.lowest()) and was.accepts_sale(sale))
+  claim succeeds == (old self).may_promise(plan, sale)
   claim if succeeds { @has_just_promised(plan) }
 
   if not @is_idle() or not plan.fits_in(@lowest()) { fail OutOfTurn {} }
@@ -18,6 +16,11 @@ fn Ledger.promise(edit self, plan: Coins, sale: Size?, purchase: Purchase?) {
   @current = Payout(@payout_count, plan)
 }
 
+// The ledger never stands in the way of change that can be paid, before a power cut or after it.
+spec fn Ledger.may_promise(self, plan: Coins, sale: Size?) -> Bool {
+  @is_idle() and plan.fits_in(@lowest()) and @accepts_sale(sale)
+}
+
 // Whether the current payout has no slip yet, and all of this plan is owed and still to be
 // released.
 spec fn Ledger.has_just_promised(self, plan: Coins) -> Bool {
@@ -28,24 +31,28 @@ spec fn Ledger.has_just_promised(self, plan: Coins) -> Bool {
 }
 
 fn Ledger.start_release(edit self, coin: Coin) {
-  claim succeeds
-    == (old @current is some(payout) and payout.falling is none and payout.to_release.of(coin) > 0)
-
-  // A release uses up one coin of the plan for good, so it's never repeated, however it ends.
-  claim if succeeds {
-    old @current is some(before)
-      and @current is some(after)
-      and after.to_release.of(coin) == before.to_release.of(coin) - 1
-  }
+  claim succeeds == (old self).may_start_release(coin)
+  claim if succeeds { @has_just_started_release(old self, coin) }
 
   edit payout = @current else fail OutOfTurn {}
   if payout.falling is not none or payout.to_release.of(coin) == 0 { fail OutOfTurn {} }
   payout.start_release(coin)
 }
 
+spec fn Ledger.may_start_release(self, coin: Coin) -> Bool {
+  @current is some(payout) and payout.falling is none and payout.to_release.of(coin) > 0
+}
+
+// A release uses up one coin of the plan for good, so it's never repeated, however it ends.
+spec fn Ledger.has_just_started_release(self, was: Ledger, coin: Coin) -> Bool {
+  was.current is some(earlier)
+    and @current is some(later)
+    and later.to_release.of(coin) == earlier.to_release.of(coin) - 1
+}
+
 // The coin comes off its tube's range even if it hasn't fallen, which only old journals say.
 fn Ledger.end_release(edit self, has_fallen: Bool) {
-  claim succeeds == (old @current?.falling is not none)
+  claim succeeds == (old self).may_end_release()
 
   edit payout = @current else fail OutOfTurn {}
   coin = payout.falling else fail OutOfTurn {}
@@ -54,33 +61,38 @@ fn Ledger.end_release(edit self, has_fallen: Bool) {
   proof payouts_stay_backed(old self, @current, @tubes)
 }
 
+spec fn Ledger.may_end_release(self) -> Bool { @current?.falling is not none }
+
 // Ends the current payout, and keeps it as a claim if it has a slip.
 fn Ledger.close(edit self) {
-  // A payout ends only when its whole plan has been released.
-  claim succeeds
-    == (old @current is some(payout) and payout.falling is none and payout.to_release.size() == 0)
-
-  // It's forgotten only if it's paid, and never had a slip. So what a redemption has paid is kept
-  // under the slip's number, and can't be redeemed again.
-  claim if succeeds and old @current is some(payout) {
-    @claims.get(payout.number) == payout
-      or (payout.account(@tubes).is_paid() and not (old @claims).has(payout.number))
-  }
-
-  claim if succeeds and old @current is some(payout) {
-    books = payout.account(old @tubes)
-    if @claim_account(payout.number) is some(kept) {
-      kept == books
-    } else {
-      books.confirmed == payout.owed
-    }
-  }
+  claim succeeds == (old self).may_close()
+  claim if succeeds { @has_just_closed(old self) }
 
   payout = @current else fail OutOfTurn {}
   if payout.falling is not none or payout.next_coin() is not none { fail OutOfTurn {} }
   is_paid = payout.account(@tubes).is_paid()
   if @claims.has(payout.number) or not is_paid { @claims[payout.number] = payout }
   @current = none
+}
+
+// A payout ends only when its whole plan has been released.
+spec fn Ledger.may_close(self) -> Bool {
+  @current is some(payout) and payout.falling is none and payout.to_release.size() == 0
+}
+
+spec fn Ledger.has_just_closed(self, was: Ledger) -> Bool {
+  payout = was.current else return false
+
+  // It's forgotten only if it's paid, and never had a slip. So what a redemption has paid is kept
+  // under the slip's number, and can't be redeemed again.
+  may_be_forgotten = payout.account(@tubes).is_paid() and not was.claims.has(payout.number)
+  books = payout.account(was.tubes)
+  (@claims.get(payout.number) == payout or may_be_forgotten)
+    and if @claim_account(payout.number) is some(kept) {
+      kept == books
+    } else {
+      books.confirmed == payout.owed
+    }
 }
 
 // The rest of this file has the rules that `apply` claims of every event.

@@ -3,46 +3,53 @@ part of ledger
 
 // Takes a customer's money, and promises the change.
 fn Ledger.sell(edit self, plan: Coins, sale: Size?, purchase: Purchase) {
-  spec was = old self
-  claim succeeds
-    == (was.is_idle()
-      and plan.fits_in(was.lowest())
-      and was.accepts_sale(sale)
-      and was.period.waiting.size() == 0
-      and purchase.money.cents() == purchase.price + plan.cents())
-  claim if succeeds { @has_just_promised(plan) }
-
-  // Its notes are then in the box, and its coins are waiting.
-  claim if succeeds {
-    @period.sales == was.period.sales + 1
-      and @period.prices == was.period.prices + purchase.price
-      and @period.taken == was.period.taken + purchase.money.cents()
-      and @period.waiting == purchase.money.coins
-      and @period.boxed == was.period.boxed + purchase.money.in_notes()
-      and @period.doubts == was.period.doubts
-  }
+  claim succeeds == (old self).may_sell(plan, sale, purchase)
+  claim if succeeds { @has_just_sold(old self, plan, purchase) }
 
   if @period.waiting.size() > 0 or plan.cents() != purchase.change() { fail OutOfTurn {} }
   @promise(plan, sale, purchase)
   @period.sell(purchase)
 }
 
+spec fn Ledger.may_sell(self, plan: Coins, sale: Size?, purchase: Purchase) -> Bool {
+  @may_promise(plan, sale)
+    and @period.waiting.size() == 0
+    and purchase.money.cents() == purchase.price + plan.cents()
+}
+
+// The sale is booked at its price. Its notes are then in the box, and its coins are waiting.
+spec fn Ledger.has_just_sold(self, was: Ledger, plan: Coins, purchase: Purchase) -> Bool {
+  @has_just_promised(plan)
+    and @period.sales == was.period.sales + 1
+    and @period.prices == was.period.prices + purchase.price
+    and @period.taken == was.period.taken + purchase.money.cents()
+    and @period.waiting == purchase.money.coins
+    and @period.boxed == was.period.boxed + purchase.money.in_notes()
+    and @period.doubts == was.period.doubts
+}
+
 // Sends a waiting coin to its tube. That goes on as a refill does, in ledger/evidence.stet.
 fn Ledger.start_storing(edit self, coin: Coin) {
-  claim succeeds == ((old self).is_idle() and (old @period).waiting.of(coin) > 0)
+  claim succeeds == (old self).may_start_storing(coin)
 
   if not @is_idle() or @period.waiting.of(coin) == 0 { fail OutOfTurn {} }
   @refill = Refill { coin, offered: 1 }
   @period.start_storing(coin)
 }
 
+spec fn Ledger.may_start_storing(self, coin: Coin) -> Bool {
+  @is_idle() and @period.waiting.of(coin) > 0
+}
+
 // Puts the period away, once nothing is waiting, and begins the next.
 fn Ledger.collect(edit self) {
-  claim succeeds == ((old self).is_idle() and (old @period).waiting.size() == 0)
+  claim succeeds == (old self).may_collect()
 
   if not @is_idle() or @period.waiting.size() > 0 { fail OutOfTurn {} }
   @past_periods.push(replace(edit @period, Period()))
 }
+
+spec fn Ledger.may_collect(self) -> Bool { @is_idle() and @period.waiting.size() == 0 }
 
 // The rest of this file has the rules that `apply` claims of every event.
 

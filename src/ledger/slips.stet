@@ -3,21 +3,8 @@ part of ledger
 
 // Takes up a slip's payout again, to pay its debt with `plan`.
 fn Ledger.redeem(edit self, slip: Size, plan: Coins) {
-  spec was = old self
-  claim succeeds
-    == (was.is_idle()
-      and plan.fits_in(was.lowest())
-      and was.claim_account(slip)?.debt == plan.cents())
-
-  // A slip is redeemed for just what its customer certainly hasn't had.
-  claim if succeeds {
-    @current is some(payout)
-      and payout.number == slip
-      and payout.account(@tubes) == was.claim_account(slip)
-      and @claims.get(slip) is some(closed)
-      and payout.paid == closed.paid
-      and payout.doubts == closed.doubts
-  }
+  claim succeeds == (old self).may_redeem(slip, plan)
+  claim if succeeds { @has_just_redeemed(old self, slip) }
 
   if not @is_idle() or not plan.fits_in(@lowest()) { fail OutOfTurn {} }
   payout = @claims.get(slip) else fail OutOfTurn {}
@@ -25,33 +12,24 @@ fn Ledger.redeem(edit self, slip: Size, plan: Coins) {
   @current = payout.reopened(plan, @tubes)
 }
 
+// A slip is redeemed for just what its customer certainly hasn't had.
+spec fn Ledger.may_redeem(self, slip: Size, plan: Coins) -> Bool {
+  @is_idle() and plan.fits_in(@lowest()) and @claim_account(slip)?.debt == plan.cents()
+}
+
+// It's that slip's own payout that goes on, with the books that it had.
+spec fn Ledger.has_just_redeemed(self, was: Ledger, slip: Size) -> Bool {
+  @current is some(payout)
+    and payout.number == slip
+    and payout.account(@tubes) == was.claim_account(slip)
+    and @claims.get(slip) is some(closed)
+    and payout.paid == closed.paid
+    and payout.doubts == closed.doubts
+}
+
 fn Ledger.reimburse(edit self, paid: Reimbursement) {
-  // A slip is reimbursed for just its debt, whatever the machine was doing, and once for a voucher.
-  spec was = old self
-  claim succeeds
-    == (was.claim_account(paid.slip)?.debt == paid.cents
-      and was.cents_for_voucher(paid.slip, paid.voucher) is none)
-
-  // That becomes confirmed.
-  claim if succeeds {
-    was.claim_account(paid.slip) is some(books)
-      and @claim_account(paid.slip)
-        == Account { ..books, confirmed: books.confirmed + paid.cents, debt: 0 }
-  }
-
-  // The slip keeps its doubts, and no coin is left to be released for it.
-  claim if was.current?.number == paid.slip {
-    @current?.doubts == was.current?.doubts and (fails or @current?.to_release.size() == 0)
-  } else {
-    @claims.get(paid.slip)?.doubts == was.claims.get(paid.slip)?.doubts and @current == was.current
-  }
-
-  // Nothing else changes, so a movement that was under way still is.
-  claim identical(@tubes, was.tubes) and @period == was.period
-  claim @refill == was.refill and @current?.falling == was.current?.falling
-  claim every other: Int {
-    other == paid.slip or @claims.get(other) == was.claims.get(other)
-  }
+  claim succeeds == (old self).may_reimburse(paid)
+  claim if succeeds { @has_just_reimbursed(old self, paid) }
 
   Reimbursement { slip, cents, voucher } = paid
   if @claim_account(slip)?.debt != cents { fail OutOfTurn {} }
@@ -62,6 +40,37 @@ fn Ledger.reimburse(edit self, paid: Reimbursement) {
   } else {
     @claims[slip].reimburse(@tubes)
   }
+}
+
+// A slip is reimbursed for just its debt, whatever the machine was doing, and once for a voucher.
+spec fn Ledger.may_reimburse(self, paid: Reimbursement) -> Bool {
+  @claim_account(paid.slip)?.debt == paid.cents
+    and @cents_for_voucher(paid.slip, paid.voucher) is none
+}
+
+spec fn Ledger.has_just_reimbursed(self, was: Ledger, paid: Reimbursement) -> Bool {
+  // The debt becomes confirmed.
+  is_confirmed = was.claim_account(paid.slip) is some(books)
+    and @claim_account(paid.slip)
+      == Account { ..books, confirmed: books.confirmed + paid.cents, debt: 0 }
+
+  // The slip keeps its doubts, and no coin is left to be released for it.
+  has_just_its_doubts = if was.current?.number == paid.slip {
+    @current?.doubts == was.current?.doubts and @current?.to_release.size() == 0
+  } else {
+    @claims.get(paid.slip)?.doubts == was.claims.get(paid.slip)?.doubts and @current == was.current
+  }
+
+  // Nothing else changes, so a movement that was under way still is.
+  keeps_the_rest = identical(@tubes, was.tubes)
+    and @period == was.period
+    and @refill == was.refill
+    and @current?.falling == was.current?.falling
+    and every other: Int {
+      other == paid.slip or @claims.get(other) == was.claims.get(other)
+    }
+
+  is_confirmed and has_just_its_doubts and keeps_the_rest
 }
 
 // The rest of this file has the rules that `apply` claims of every event.
