@@ -33,16 +33,19 @@ try_edit() {
   code=0
   (cd "$work/copy" && stet prove --thorough "$2") > "$work/report" 2>&1 || code=$?
   if [ "$code" = 3 ]; then echo "== rejected: $1"; else echo "== NOT REJECTED: $1"; status=1; fi
-  grep -v -e '^[0-9]* s: ' -e ': proved' "$work/report"
+
+  # Once one claim has failed the rest get only a short try, so just the first is of interest.
+  grep -v ': proved' "$work/report" | awk '/^src\// { seen += 1 } seen == 1 && /^(src\/| )/'
 }
 
-try_edit "a slip is paid again" Ledger.apply src/ledger.stet '    :redeemed(slip, plan) => @' <<'END'
+try_edit "a slip is paid again" Ledger.apply src/ledger.stet \
+  '    :redeemed(slip, plan) => @redeem(' <<'END'
     :redeemed(slip, plan) =>
       if plan.cents() == 19800 { @promise(plan, none, none) } else { @redeem(slip, plan) }
 END
 
 try_edit "a declaration settles a claim" Ledger.apply src/ledger.stet \
-  '    :disturbed(coin, finding) => @' <<'END'
+  '    :disturbed(coin, finding) => @start_over(' <<'END'
     :disturbed(coin, finding) => {
       if finding is :declared(7777) and not @is_moving() and @tube(coin).range().has(7777) {
         edit tube = @tubes[Int(coin)]
@@ -55,7 +58,7 @@ try_edit "a declaration settles a claim" Ledger.apply src/ledger.stet \
 END
 
 try_edit "a sale is booked at the wrong price" Ledger.apply src/ledger.stet \
-  '    :sold(plan, sale, purchase) => @' <<'END'
+  '    :sold(plan, sale, purchase) => @sell(' <<'END'
     :sold(plan, sale, purchase) => if purchase.price == 77775 {
       if @period.waiting.size() > 0 or plan.cents() != purchase.change() { fail OutOfTurn {} }
       @promise(plan, sale, purchase)

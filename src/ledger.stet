@@ -237,12 +237,22 @@ pub fn Ledger.takings(self, number: Int) -> Takings? {
   period.takings(@tubes)
 }
 
-// Takes in an event, or refuses it. Each event's method says when it's accepted and what it does.
-// The claims here are the rules that every event keeps, including any that's added later.
+// Takes in an event, or refuses it. The journal records and replays by this alone, so what's
+// claimed of an event's method holds for the program only if it's claimed here too.
 pub fn Ledger.apply(edit self, event: Event) {
   spec before = old self
   claim if fails { identical(self, before) }
 
+  // Each event keeps its own rules. Only evidence may be refused in its turn, as a contradiction.
+  claim if event is :refilled(_, _) | :sensed(_, _) {
+    (fails OutOfTurn) == not before.may_apply(event)
+  } else {
+    succeeds == before.may_apply(event)
+  }
+
+  claim if succeeds { @has_just_applied(before, event) }
+
+  // The rest are the rules that every event keeps, including any that's added later.
   // These are in ledger/payouts.stet.
   claim keeps_the_payout(before, event, self)
   claim if succeeds { keeps_the_plan(before, event, self) }
@@ -292,6 +302,48 @@ pub fn Ledger.apply(edit self, event: Event) {
     :interrupted => @interrupt()
     :sensed(coin, is_low) => @sense(coin, is_low)
     :disturbed(coin, finding) => @start_over(coin, finding)
+  }
+}
+
+// When each event is accepted. These rules, and those of the next function, stand beside the
+// event's method.
+spec fn Ledger.may_apply(self, event: Event) -> Bool {
+  match event {
+    :promised(plan, sale) => @may_promise(plan, sale)
+    :releasing(coin) => @may_start_release(coin)
+    :released | :missed => @may_end_release()
+    :closed => @may_close()
+    :redeemed(slip, plan) => @may_redeem(slip, plan)
+    :reimbursed(_, _) | :vouchered(_, _, _) =>
+      event.reimbursement() is some(paid) and @may_reimburse(paid)
+    :sold(plan, sale, purchase) => @may_sell(plan, sale, purchase)
+    :storing(coin) => @may_start_storing(coin)
+    :collected => @may_collect()
+    :refilling(_) => @may_start_refill()
+    :refilled(_, _) => @may_end_refill()
+    :interrupted => @may_interrupt()
+    :sensed(_, _) => @may_sense()
+    :disturbed(coin, finding) => @may_start_over(coin, finding)
+  }
+}
+
+// What each event has then done to the ledger that was.
+spec fn Ledger.has_just_applied(self, was: Ledger, event: Event) -> Bool {
+  match event {
+    :promised(plan, _) => @has_just_promised(plan)
+    :releasing(coin) => @has_just_started_release(was, coin)
+    :closed => @has_just_closed(was)
+    :redeemed(slip, _) => @has_just_redeemed(was, slip)
+    :reimbursed(_, _) | :vouchered(_, _, _) =>
+      event.reimbursement() is some(paid) and @has_just_reimbursed(was, paid)
+    :sold(plan, _, purchase) => @has_just_sold(was, plan, purchase)
+    :refilled(_, _) => @has_just_ended_refill(was)
+    :interrupted => @has_just_interrupted()
+    :sensed(coin, _) => @has_just_sensed(was, coin)
+    :disturbed(coin, finding) => @has_just_started_over(was, coin, finding)
+
+    // The rules that every event keeps already say what these do.
+    :released | :missed | :storing(_) | :collected | :refilling(_) => true
   }
 }
 

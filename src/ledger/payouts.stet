@@ -118,7 +118,7 @@ spec fn keeps_the_plan(before: Ledger, event: Event, after: Ledger) -> Bool {
 }
 
 // A coin goes in the books of the payout that it was released for, as what the report calls it.
-// `start_over` and `reimburse` have their own claims on what they do to those books.
+// `has_just_started_over` and `has_just_reimbursed` say what their events do to those books.
 spec fn books_the_released_coin(before: Ledger, event: Event, after: Ledger) -> Bool {
   if event is :disturbed(_, _) or event.is_at_the_office() { return true }
   earlier = before.current else return true
