@@ -212,21 +212,31 @@ fn do_job(edit journal: Journal, job: Job) {
   }
 }
 
-// Whether the job pays a customer just as the command asked, or else neither pays anyone.
+// Whether this is the job that the command asks for.
 spec fn is_as_asked(job: Job, command: Command) -> Bool {
   match command {
+    :start => job is :start
+    :quote(amount) => job == :quote(amount.units)
     :pay(amount, payment) => job == :pay(amount.units, payment.sale)
     :sell(price, values, payment) => job is :sell(purchase, sale)
       and purchase.price == price.units
       and purchase.money.cents() == values.sum(value => value.units)
       and sale == payment.sale
+    :refill(value, count) =>
+      job is :refill(coin, offered) and coin.cents == value.units and offered == count
     :redeem(slip) => job == :redeem(slip)
-    else => job is not :pay(_, _) | :sell(_, _) | :redeem(_)
+    :collect => job is :collect
+    else => false
   }
 }
 
 fn run(options: Options) {
+  // If the command asks for a job, that job is handed on once, and nothing else turns it down.
   claim before while_on(_, _, job) { is_as_asked(job, options.command) }
+  claim while_on.calls.size <= 1
+  claim every job: Job {
+    if is_as_asked(job, options.command) { while_on called and fails == (while_on failed _) }
+  }
 
   folder: Path = if options.machine is some(named) { named.path() } else { "machine" }
   Options { cut_before, cut_after, move_time, .. } = options
