@@ -15,37 +15,42 @@ fresh_copy() {
   cp -R package.stet proofs saved src "$work/copy"
 }
 
-# Takes the edit's name, the function and the file that it's in, and the start of the line that it
-# replaces. The new lines are on standard input.
-try_edit() {
-  case "$1" in *"$only"*) ;; *) return ;; esac
-  fresh_copy
+# In the copy of file $1, puts standard input in place of the one line that starts with $2.
+replace_line() {
   cat > "$work/lines"
-  awk -v start="$4" -v lines="$work/lines" '
+  awk -v start="$2" -v lines="$work/lines" '
     index($0, start) == 1 { found += 1; while ((getline line < lines) > 0) print line; next }
     { print }
     END { exit found != 1 }
-  ' "$3" > "$work/copy/$3" || { echo "$3 needs just one line that starts with '$4'"; exit 1; }
+  ' "$work/copy/$1" > "$work/edited" || { echo "$1 needs just one line that starts '$2'"; exit 1; }
+  mv "$work/edited" "$work/copy/$1"
+}
+
+# The claims of function $1 have to reject the edited copy. $2 is the edit's name.
+expect_rejected() {
+  case "$2" in *"$only"*) ;; *) fresh_copy; return ;; esac
 
   # The function has to be proved as it is, or a rejection would show nothing.
-  stet prove "$2" > "$work/report" 2>&1 || { cat "$work/report"; exit 1; }
+  stet prove "$1" > "$work/report" 2>&1 || { cat "$work/report"; exit 1; }
 
   code=0
-  (cd "$work/copy" && stet prove --thorough "$2") > "$work/report" 2>&1 || code=$?
-  if [ "$code" = 3 ]; then echo "== rejected: $1"; else echo "== NOT REJECTED: $1"; status=1; fi
+  (cd "$work/copy" && stet prove --thorough "$1") > "$work/report" 2>&1 || code=$?
+  if [ "$code" = 3 ]; then echo "== rejected: $2"; else echo "== NOT REJECTED: $2"; status=1; fi
 
   # Once one claim has failed the rest get only a short try, so just the first is of interest.
   grep -v ': proved' "$work/report" | awk '/^src\// { seen += 1 } seen == 1 && /^(src\/| )/'
+  fresh_copy
 }
 
-try_edit "a slip is paid again" Ledger.apply src/ledger.stet \
-  '    :redeemed(slip, plan) => @redeem(' <<'END'
+fresh_copy
+
+replace_line src/ledger.stet '    :redeemed(slip, plan) => @redeem(' <<'END'
     :redeemed(slip, plan) =>
       if plan.cents() == 19800 { @promise(plan, none, none) } else { @redeem(slip, plan) }
 END
+expect_rejected Ledger.apply "a slip is paid again"
 
-try_edit "a declaration settles a claim" Ledger.apply src/ledger.stet \
-  '    :disturbed(coin, finding) => @start_over(' <<'END'
+replace_line src/ledger.stet '    :disturbed(coin, finding) => @start_over(' <<'END'
     :disturbed(coin, finding) => {
       if finding is :declared(7777) and not @is_moving() and @tube(coin).range().has(7777) {
         edit tube = @tubes[Int(coin)]
@@ -56,9 +61,9 @@ try_edit "a declaration settles a claim" Ledger.apply src/ledger.stet \
       @start_over(coin, finding)
     }
 END
+expect_rejected Ledger.apply "a declaration settles a claim"
 
-try_edit "a sale is booked at the wrong price" Ledger.apply src/ledger.stet \
-  '    :sold(plan, sale, purchase) => @sell(' <<'END'
+replace_line src/ledger.stet '    :sold(plan, sale, purchase) => @sell(' <<'END'
     :sold(plan, sale, purchase) => if purchase.price == 77775 {
       if @period.waiting.size() > 0 or plan.cents() != purchase.change() { fail OutOfTurn {} }
       @promise(plan, sale, purchase)
@@ -67,24 +72,40 @@ try_edit "a sale is booked at the wrong price" Ledger.apply src/ledger.stet \
       @sell(plan, sale, purchase)
     }
 END
+expect_rejected Ledger.apply "a sale is booked at the wrong price"
 
-try_edit "a payment is made twice" run src/main.stet '    :pay(amount, payment) => while_on' <<'END'
+# These two undo each other, but a journal that has slip 7777 would be read as paying another.
+replace_line src/ledger.stet '  voucher = @voucher else return :reimbursed(' <<'END'
+  saved = if @slip == 7777 { 7778 } else if @slip == 7778 { 7777 } else { @slip }
+  voucher = @voucher else return :reimbursed(saved, @cents)
+END
+replace_line src/ledger.stet '    :reimbursed(slip, cents) => Reimbursement' <<'END'
+    :reimbursed(7777, cents) => Reimbursement { slip: 7778, cents, voucher: none }
+    :reimbursed(7778, cents) => Reimbursement { slip: 7777, cents, voucher: none }
+    :reimbursed(slip, cents) => Reimbursement { slip, cents, voucher: none }
+END
+expect_rejected Event.reimbursement "a reimbursement is replayed on another slip"
+
+replace_line src/main.stet '    :pay(amount, payment) => while_on' <<'END'
     :pay(amount, payment) => {
       if amount.units == 77775 { while_on(folder, conditions, :pay(amount.units, payment.sale)) }
       while_on(folder, conditions, :pay(amount.units, payment.sale))
     }
 END
+expect_rejected run "a payment is made twice"
 
-try_edit "a redemption is skipped" run src/main.stet '    :redeem(slip) => while_on' <<'END'
+replace_line src/main.stet '    :redeem(slip) => while_on' <<'END'
     :redeem(slip) => if slip != 7777 { while_on(folder, conditions, :redeem(slip)) }
 END
+expect_rejected run "a redemption is skipped"
 
-try_edit "a refill becomes a collection" run src/main.stet '    :refill(value, count) => while_on' <<'END'
+replace_line src/main.stet '    :refill(value, count) => while_on' <<'END'
     :refill(value, count) => if count == 7777 {
       while_on(folder, conditions, :collect)
     } else {
       while_on(folder, conditions, :refill(coin_worth(value), count))
     }
 END
+expect_rejected run "a refill becomes a collection"
 
 exit "$status"
