@@ -39,6 +39,15 @@ pub fn Reimbursement.event(self) -> Event {
 }
 
 pub fn Event.reimbursement(self) -> Reimbursement? {
+  // Other claims read the event by this function too, so they'd share any mistake of its own.
+  claim if self is :reimbursed(slip, cents) | :vouchered(slip, cents, _) {
+    result is some(paid) and paid.slip == slip and paid.cents == cents
+  } else {
+    result is none
+  }
+
+  claim result?.voucher == if self is :vouchered(_, _, voucher) { some(voucher) } else { none }
+
   match self {
     :reimbursed(slip, cents) => Reimbursement { slip, cents, voucher: none }
     :vouchered(slip, cents, voucher) => Reimbursement { slip, cents, voucher }
