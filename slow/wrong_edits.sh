@@ -86,6 +86,12 @@ replace_line src/ledger.stet '    :reimbursed(slip, cents) => Reimbursement' <<'
 END
 expect_rejected Event.reimbursement "a reimbursement is replayed on another slip"
 
+replace_line src/journal.stet '      so_far.apply(event)' <<'END'
+      if event is :reimbursed(7777, _) { return true }
+      so_far.apply(event) catch _ { return false }
+END
+expect_rejected replay "a reimbursement is lost at the next start"
+
 replace_line src/main.stet '    :pay(amount, payment) => while_on' <<'END'
     :pay(amount, payment) => {
       if amount.units == 77775 { while_on(folder, conditions, :pay(amount.units, payment.sale)) }

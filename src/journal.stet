@@ -18,6 +18,12 @@ pub unique type Journal { log: wal.BlockingLog, pub readonly ledger: Ledger }
 
 // Returns false if the record can't be read, or can't follow the earlier ones.
 fn replay(edit ledger: Ledger?, saved: [u8]) -> Bool {
+  // A saved event reaches the ledger once, as it was saved.
+  spec record = bytes.try_decode<Record>(saved)
+  claim before Ledger.apply(_, event) { record is some(:event(decoded)) and decoded == event }
+  claim Ledger.apply.calls.size <= 1
+  claim if result and record is some(:event(_)) { Ledger.apply returned _ }
+
   match bytes.try_decode<Record>(saved) else return false {
     :snapshot(snapshot) => ledger = snapshot
     :event(event) => {
