@@ -106,14 +106,14 @@ This build reads the journals of earlier builds, but they may not read one that 
 - If only the idle one of the journal's two files is missing, `claims` reports a lost journal until the next start.
 
 ## What's proved
-`stet prove` checks these claims, which are mostly in src/controller.stet, src/staff.stet and src/ledger/. They're about one job at a time, and they don't rule out a panic. They assume that the mechanism's answers are true, that each change by hand is rightly declared, and that the disk keeps what it has synced.
+`stet prove` checks these claims, which are mostly in src/controller.stet, src/staff.stet, src/ledger.stet and src/ledger/. An event's rules are proved of the one function by which the journal both records and replays it. The claims are about one job at a time, and they don't rule out a panic. They assume that the mechanism's answers are true, that each change by hand is rightly declared, and that the disk keeps what it has synced.
 - **The books add up.** Confirmed coins, doubtful coins and debt make the change owed, and a slip's doubt and debt are never negative.
 - **Nobody is paid twice.** Each coin is journaled before it's released, and a doubtful release is never repeated. However often a slip is cut, redeemed or reimbursed, its customer gets no more than the change. No sale number gets two payouts.
 - **A promise is kept.** Change is promised only from the tubes' lowest counts, and exact change is found whenever they permit it. A job or a restart then releases just what's due, unless the disk, the output, a signal or a tube stops it.
 - **The ranges tell the truth.** Only what the mechanism reported is recorded as evidence, and a range that held a tube's real count still does after any report or cut.
 - **A claim is settled by evidence alone.** However the cut coins really went, the customer has had all that's confirmed, and none of the debt. Money is doubtful only while the evidence allows both answers, and a declaration never settles it.
 - **No slip is forgotten.** A payout that ends with anything unconfirmed is kept as a claim for good. The step that finishes a payout prints its slip or its receipt before it closes it.
-- **Every cent taken is in the cash books once,** and what really went into the box is between `box` and `box` plus `doubtful`. A customer's coin is journaled before it's stored, and is never stored twice or before the change is paid. `collect` prints a period's books before it ends the period.
+- **Every cent taken is in the cash books once,** and what really went into the box is between `box` and `box` plus `doubtful`. A sale is booked at its own price. A customer's coin is journaled before it's stored, and is never stored twice or before the change is paid. `collect` prints a period's books before it ends the period.
 - **A reimbursement confirms just one slip's whole debt.** It's one record, moves no coin, and changes no other books. Each of a slip's vouchers is recorded at most once, and is never forgotten.
 
 ## What's only tested
@@ -124,5 +124,7 @@ This build reads the journals of earlier builds, but they may not read one that 
 - `init` never starts a used machine over, the office works without the tubes, and no message advises a backup.
 - An undeclared change to a tube stops at most one run, and makes no more claims false once that tube has been reported.
 - Earlier builds' journals keep their ranges, slips and sale numbers, and a signal ends a run even while its output is blocked.
+
+`slow/wrong_edits.sh` checks the proofs themselves, in several minutes. It makes wrong edits to a copy of the program, where an event or a command is handed on, and expects each to be rejected.
 
 NOTES.md has the rules that must always hold, and the finer ones.
