@@ -252,7 +252,8 @@ pub fn Ledger.apply(edit self, event: Event) {
   spec before = old self
   claim if fails { identical(self, before) }
 
-  // Each event keeps its own rules. Only evidence may be refused in its turn, as a contradiction.
+  // Each event keeps its own rules. A refill's report or a sensor's reading may also be refused
+  // for contradicting its tube's range.
   claim if event is :refilled(_, _) | :sensed(_, _) {
     (fails OutOfTurn) == not before.may_apply(event)
   } else {
@@ -262,6 +263,7 @@ pub fn Ledger.apply(edit self, event: Event) {
   claim if succeeds { @has_just_applied(before, event) }
 
   // The rest are the rules that every event keeps, including any that's added later.
+
   // These are in ledger/payouts.stet.
   claim keeps_the_payout(before, event, self)
   claim if succeeds { keeps_the_plan(before, event, self) }
